@@ -1,0 +1,51 @@
+import ./samples { strait, strait_with }
+
+fn mistake_in(source: Str) -> Text {
+  _ = read(source) catch e { return e.message }
+  "none"
+}
+
+test "a cable file is read" {
+  cable = read(strait)
+  expect cable.spans.map(span => span.filter) == [none, none, "equalizer", none]
+  expect cable.rates[2] == Rate { gbps: 800, snr_db: 20.5 }
+  expect cable.channels.frequencies() == [192, 192.6, 193.2, 193.8, 194.4, 195]
+}
+
+test "a mistake is refused, with its place" {
+  expect mistake_in(strait_with(`"filter":`, `"filtre":`))
+    == `"spans[2]": line 32: filtre isn't allowed here. Did you mean filter?`
+  expect mistake_in(strait_with(`"km": 110,`, `"km": 110`))
+    == `must be JSON, but has a syntax error at line 31, column 34`
+  expect mistake_in(strait_with(`"km": 110`, `"km": -1`)) == `"spans[2].km": must be 0.0 to 1000.0`
+  expect mistake_in(strait_with(`"km": 110`, `"km": 1e999`)) == `"spans[2].km": is out of range`
+  expect mistake_in(strait_with(`: 99,`, `: 0,`))
+    == `"required_percent": must be more than 0 and at most 100`
+  expect mistake_in(strait_with(`"gbps": 600`, `"gbps": 400`)) == `two rates have the same gbps`
+  expect mistake_in(strait_with(`"count": 6`, `"count": 98`))
+    == `"channels": the last channel is above 250 THz`
+  expect mistake_in(strait_with(`"symbol_rate_gbd": 95`, `"symbol_rate_gbd": 601`))
+    == `"channels": the symbol rate is more than the spacing`
+  expect mistake_in(strait_with(`"low": 1.5`, `"low": 3.5`))
+    == `"seabeds.*.repair_db, line 26": must have 0 <= low <= high`
+  expect mistake_in(strait_with(`"high": 0.02`, `"high": 2`))
+    == `"amplifiers.*.fade_db_per_year, line 21": must be at most 1`
+  expect mistake_in(strait_with(`[194, 19.5]`, `[192, 19.5]`))
+    == `"amplifiers.*.gain_db, line 17": must have one or more points, in rising order, from 100 to 300 THz`
+  expect mistake_in(strait_with(`[194, 19.5]`, `[194, 195]`))
+    == `"amplifiers.*.gain_db, line 17": must be 0 to 50 dB`
+  expect mistake_in(strait_with(`[[193, 4.5]]`, `[]`))
+    == `"amplifiers.*.noise_figure_db, line 18": must have one or more points, in rising order, from 100 to 300 THz`
+}
+
+test "a curve is straight between its points, and has no value beyond them" {
+  curve: Curve = [(192, 10.0), (194, 14.0), (195, 13.0)]
+  expect value_at(curve, 192) == 10.0
+  expect value_at(curve, 192.5) == 11.0
+  expect value_at(curve, 194) == 14.0
+  expect value_at(curve, 195) == 13.0
+  expect value_at(curve, 191.999999) is none
+  expect value_at(curve, 195.000001) is none
+}
+
+test "a curve of one point is flat" { expect value_at([(193, 4.5)], each(150, 193, 250)) == 4.5 }

@@ -1,0 +1,9 @@
+// Cable files that several modules' tests share.
+
+pub const strait: Str = embed "../examples/strait.json"
+
+// Returns the Strait's file with each place that has `from` changed.
+pub fn strait_with(from: Str, to: Str) -> Text {
+  expect strait.contains(from)
+  strait.replace(from, to)
+}
