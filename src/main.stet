@@ -5,6 +5,7 @@ import cli
 import io
 import system
 import ./cable
+import ./chain
 
 // Plans the capacity of an undersea cable, over many random histories of aging and repairs.
 data Options {
@@ -15,7 +16,8 @@ Options is cli.Cli { file as "CABLE" }
 
 fn report_on(source: Str) -> Text {
   described = cable.read(source)
-  "{described.name}: {described.spans.size} spans, {described.channels.count} wavelengths\n"
+  built = chain.of(described)
+  "{described.name}: {built.stages.size} spans, {built.channel_count} wavelengths\n"
 }
 
 fn main() -> u8 {

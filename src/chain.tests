@@ -1,0 +1,37 @@
+import ./samples { strait, strait_with }
+
+fn is_near(actual: F32, expected: F64) -> Bool { (F64(actual) / expected - 1.0).abs() < 1e-4 }
+
+fn mistake_in(source: Str) -> Text {
+  _ = of(cable.read(source)) catch e { return e.message }
+  "none"
+}
+
+test "decibels become factors at each wavelength" {
+  chain = of(cable.read(strait))
+  expect is_near(chain.launch_mw, 1.5849)
+  expect is_near(chain.nonlinearity, 1.2589e-4)
+  expect chain.stages[0].bands.all(band => band.filter == 1.0)
+
+  // At 193.2 THz the gain is 19.1 dB and the filter takes 1.4 dB. One photon per second per hertz
+  // in 95 GHz is 1.21615e-5 mW, and the gain and the noise figure come to 23.6 dB.
+  band = chain.stages[2].bands[2]
+  expect is_near(band.filter, 0.72444)
+  expect is_near(band.gain, 81.283)
+  expect is_near(band.noise_mw, 1.21615e-5 * 229.087)
+}
+
+test "a name that isn't defined is refused" {
+  expect mistake_in(strait_with(`"deep":`, `"abyss":`)) == `span "Slope": no seabed is named "deep"`
+  expect mistake_in(strait_with(`"repeater":`, `"booster":`))
+    == `span "West shore": no amplifier is named "repeater"`
+  expect mistake_in(strait_with(`"equalizer":`, `"flattener":`))
+    == `span "Trench": no filter is named "equalizer"`
+}
+
+test "a curve has to reach every wavelength" {
+  expect mistake_in(strait_with("[195, 19]", "[194.9, 19]"))
+    == `gain_db of "repeater" doesn't reach 195 THz`
+  expect mistake_in(strait_with("[192, 0.5]", "[192.1, 0.5]"))
+    == `loss_db of "equalizer" doesn't reach 192 THz`
+}
