@@ -1,4 +1,6 @@
 // Cable files that several modules' tests share.
+import ./cable
+import ./chain { Chain }
 
 pub const strait: Str = embed "../examples/strait.json"
 
@@ -7,3 +9,5 @@ pub fn strait_with(from: Str, to: Str) -> Text {
   expect strait.contains(from)
   strait.replace(from, to)
 }
+
+pub fn chain_of(source: Str) -> Chain { chain.of(cable.read(source)) }

@@ -1,0 +1,59 @@
+// Random histories: what age and repairs have done to each span by the end of the cable's life.
+import random { Rng }
+import ./cable { Range }
+import ./chain { Chain, Stage, from_db }
+
+pub type HistoryCount = Int where 1 <= it <= 1_000_000_000
+
+// The histories of a study. Each depends only on the seed and its number, so it's the same
+// whichever lane or core it's given to.
+pub data Sample { seed: Int, size: HistoryCount }
+
+// One span's state at the end of a history.
+pub data Wear {
+  transmission: F32,  // the share of the light that gets through the fiber and its splices
+  limit_mw: F32,      // the most that the faded amplifier can put out
+}
+
+// Returns the wear on each span in the history with this number.
+pub fn draw(chain: Chain, seed: Int, number: Int) -> List<Wear> {
+  claim result.size == chain.stages.size
+
+  var rng = random.stream(seed, number)
+
+  // The whole cable is one kind of fiber, so it all ages alike. A rate for each span would average
+  // out over a long chain, and hide the risk.
+  aging_db_per_km = within(chain.aging_db_per_km_year, edit rng) * chain.life_years
+
+  var history = List<Wear>()
+  for stage in chain.stages {
+    // With a generator for each span, an edit to one span leaves the others' histories alone, and a
+    // longer life only adds to the repairs of a shorter one.
+    var span_rng = random.new(rng.next())
+    fade_db = within(stage.fade_db_per_year, edit span_rng) * chain.life_years
+    splices_db = repairs_db(stage, chain.life_years, edit span_rng)
+    history.push(Wear {
+      transmission: F32(from_db(-(stage.loss_db + aging_db_per_km * stage.km + splices_db))),
+      limit_mw: F32(from_db(stage.limit_dbm - fade_db)),
+    })
+  }
+
+  history
+}
+
+// Returns the total loss of a span's repairs, which come as a Poisson process.
+fn repairs_db(stage: Stage, years: F64, edit rng: Rng) -> F64 {
+  expected_repairs = stage.seabed.repairs_per_1000_km_year * stage.km / 1000.0 * years
+  var total_db = 0.0, elapsed = wait(edit rng)
+  while elapsed < expected_repairs {
+    total_db += within(stage.seabed.repair_db, edit rng)
+    elapsed += wait(edit rng)
+  }
+
+  total_db
+}
+
+// Returns the time until the next repair, in units of the mean time between repairs.
+fn wait(edit rng: Rng) -> F64 { -(1.0 - rng.float()).ln() }
+
+fn within(range: Range, edit rng: Rng) -> F64 { range.low + (range.high - range.low) * rng.float() }

@@ -1,0 +1,63 @@
+import ./samples { chain_of, strait, strait_with }
+
+const draws = 10_000
+
+fn to_db(factor: F32) -> F64 { 10.0 * F64(factor).log10() }
+
+// Returns the loss that a span has gained, in each of many histories.
+fn added_losses_db(source: Str, span: Int) -> List<F64> {
+  built = chain_of(source)
+  List.filled_by(
+    draws,
+    n => -to_db(draw(built, 1, n)[span].transmission) - built.stages[span].loss_db,
+  )
+}
+
+fn mean(values: [F64]) -> F64 { values.sum() / F64(values.size) }
+
+test "a new cable has the losses and limits in its file" (seed: Int, number: u32) {
+  history = draw(chain_of(strait_with(`"life_years": 25`, `"life_years": 0`)), seed, number)
+  expect history.map(wear => to_db(wear.transmission).to_fixed(4))
+    == ["-15.0000", "-16.5000", "-18.0000", "-16.0000"]
+  expect history.all(wear => wear.limit_mw == 10.0)
+}
+
+test "repairs come at the seabed's rate, with the seabed's loss" {
+  // The West shore expects 0.5 × 0.09 × 25 = 1.125 repairs, of 0.5 dB on average. Each tolerance is
+  // four standard errors.
+  losses = added_losses_db(strait_with(`"high": 0.0002`, `"high": 0`), 0)
+  expect (mean(losses) - 0.5625).abs() < 0.023
+  unrepaired = F64(losses.count(db => db < 0.001)) / F64(draws)
+  expect (unrepaired - (-1.125).exp()).abs() < 0.019
+  expect losses.all(db => db.abs() < 0.001 or db > 0.199)
+}
+
+test "fiber ages by its length, at one rate along the whole cable" {
+  source = strait_with(`_year": 0.5`, `_year": 0`).replace(`_year": 0.05`, `_year": 0`)
+  slope = added_losses_db(source, 1)
+  trench = added_losses_db(source, 2)
+  expect slope.all(db => -0.0001 < db < 0.5001)
+  expect (mean(slope) - 0.25).abs() < 0.006
+  for n in 0..draws { expect (trench[n] - 1.1 * slope[n]).abs() < 0.0001 }
+}
+
+test "each amplifier fades at a rate of its own" {
+  built = chain_of(strait)
+  histories = List.filled_by(draws, n => draw(built, 1, n))
+  fades = histories.map(history => 10.0 - to_db(history[0].limit_mw))
+  expect fades.all(db => -0.0001 < db < 0.5001)
+  expect (mean(fades) - 0.25).abs() < 0.006
+  expect 4800 < histories.count(history => history[0].limit_mw < history[1].limit_mw) < 5200
+}
+
+test "time never heals a span" (seed: Int, number: u32) {
+  young = draw(chain_of(strait_with(`"life_years": 25`, `"life_years": 10`)), seed, number)
+  for span, wear in draw(chain_of(strait), seed, number) {
+    expect wear.transmission <= young[span].transmission and wear.limit_mw <= young[span].limit_mw
+  }
+}
+
+test "an edit to one span leaves the other spans' histories alone" (seed: Int, number: u32) {
+  edited = draw(chain_of(strait_with(`"km": 90`, `"km": 900`)), seed, number)
+  expect edited[1..] == draw(chain_of(strait), seed, number)[1..]
+}
