@@ -1,4 +1,5 @@
 // Cable files that several modules' tests share.
+import random
 import ./cable
 import ./chain { Chain }
 
@@ -11,3 +12,69 @@ pub fn strait_with(from: Str, to: Str) -> Text {
 }
 
 pub fn chain_of(source: Str) -> Chain { chain.of(cable.read(source)) }
+
+// Returns the file of a small random cable. A wild one uses the whole range of every quantity,
+// and favors the ends. The others could be built, so their SNRs are near what their rates need.
+pub fn random_cable(seed: Int, is_wild: Bool) -> Text {
+  var dice = Dice { rng: random.new(seed), is_wild }
+  amplifiers = ["a", "b"].map(name => """
+    "{name}": \{
+      "gain_db": {dice.curve((12, 16), (0, 50))},
+      "noise_figure_db": {dice.curve((4, 9), (0, 20))},
+      "limit_dbm": {dice.number((-5, 8), (-10, 40))},
+      "fade_db_per_year": {dice.range((0, 0.05), (0, 1))}
+    }
+    """)
+  spans = List.filled_by(dice.rng.between(1, 7), i => """
+    \{
+      "name": "span {i}", "seabed": "bed", "amplifier": "{if dice.rng.chance(0.5) { "a" } else { "b" }}",
+      "km": {dice.number((40, 90), (0, 1000))}, "loss_db": {dice.number((9, 15), (0, 100))},
+      "filter": {if dice.rng.chance(0.3) { `"f"` } else { "null" }}
+    }
+    """)
+
+  """
+    \{
+      "name": "Random", "life_years": {dice.number((5, 30), (0, 100))},
+      "required_percent": {dice.rng.between(1, 100)}, "margin_db": {dice.rng.between(0, 2)},
+      "rates": [{[24, 14, 20, 17, 22].map(db => "\{\"gbps\": {db * 25}, \"snr_db\": {db}}").join(", ")}],
+      "channels": \{
+        "count": {dice.rng.between(1, 5)}, "first_thz": 192, "spacing_ghz": 1000,
+        "symbol_rate_gbd": {dice.number((30, 130), (1, 1000))},
+        "launch_dbm": {dice.number((-5, 3), (-30, 30))}
+      },
+      "fiber": \{
+        "aging_db_per_km_year": {dice.range((0, 0.0005), (0, 1))},
+        "nonlinear_snr_db": {dice.number((28, 45), (0, 200))}
+      },
+      "amplifiers": \{{amplifiers.join(", ")}},
+      "filters": \{"f": \{"loss_db": {dice.curve((0, 3), (0, 60))}}},
+      "seabeds": \{"bed": \{
+        "repairs_per_1000_km_year": {dice.number((0, 1), (0, 100))},
+        "repair_db": {dice.range((0, 3), (0, 100))}
+      }},
+      "spans": [{spans.join(", ")}]
+    }
+    """
+}
+
+type Dice { rng: random.Rng, is_wild: Bool }
+
+fn Dice.number(edit self, usual: (F64, F64), allowed: (F64, F64)) -> F64 {
+  if @is_wild and @rng.chance(0.3) {
+    return if @rng.chance(0.5) { allowed.0 } else { allowed.1 }
+  }
+
+  (low, high) = if @is_wild and @rng.chance(0.3) { allowed } else { usual }
+  (low + (high - low) * @rng.float()).round_to(if high < 0.1 { 6 } else { 2 })
+}
+
+fn Dice.range(edit self, usual: (F64, F64), allowed: (F64, F64)) -> Text {
+  ends = [@number(usual, allowed), @number(usual, allowed)]
+  (low, high) = if ends[0] < ends[1] { (ends[0], ends[1]) } else { (ends[1], ends[0]) }
+  "\{\"low\": {low}, \"high\": {high}}"
+}
+
+fn Dice.curve(edit self, usual: (F64, F64), allowed: (F64, F64)) -> Text {
+  "[[192, {@number(usual, allowed)}], [196, {@number(usual, allowed)}]]"
+}

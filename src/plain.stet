@@ -1,0 +1,60 @@
+// The plain version of the simulation, which follows one history at a time. It defines the answers.
+import ./chain { Band, Chain }
+import ./history { Wear }
+import ./snr { Level }
+
+// The light in one wavelength, in milliwatts.
+pub data Wave { signal: F32, noise: F32 }
+
+// Returns each wavelength's SNR at the far end of the cable.
+pub fn follow(chain: Chain, history: [Wear]) -> List<Level> {
+  require history.size == chain.stages.size
+
+  var light = List.filled(chain.channel_count, Wave { signal: chain.launch_mw, noise: 0.0 })
+  for at, stage in chain.stages {
+    for channel, band in stage.bands {
+      light[channel] = cross(light[channel], band, history[at].transmission, chain.nonlinearity)
+    }
+
+    hold_to_limit(edit light, history[at].limit_mw)
+  }
+
+  light.map(wave => level_of(wave))
+}
+
+// Takes a wave through a stage's filter, its fiber and its amplifier at full gain.
+fn cross(wave: Wave, band: Band, transmission: F32, nonlinearity: F32) -> Wave {
+  signal = wave.signal * band.filter
+  noise = wave.noise * band.filter
+
+  // Nonlinearity scrambles some of the signal into noise, and adds no power.
+  power = signal + noise
+  share = nonlinearity * power * power
+  scrambled = signal * if share < 1.0 { share } else { 1.0 }
+
+  net_gain = transmission * band.gain
+  amplified = (signal - scrambled) * net_gain
+  Wave {
+    signal: if amplified < snr.faintest_mw { 0.0 } else { amplified },
+    noise: (noise + scrambled) * net_gain + band.noise_mw,
+  }
+}
+
+// If the wavelengths together want more power than an amplifier has, they all lose the same share.
+fn hold_to_limit(edit light: [Wave], limit_mw: F32) {
+  var wanted = F32(0)
+  for wave in light { wanted += wave.signal + wave.noise }
+
+  // Each addition may round down, so aim far enough below the limit that the true total is under
+  // it.
+  ceiling = limit_mw * (1.0 - F32(light.size + 8) * F32.epsilon())
+  squeeze = if wanted > ceiling { ceiling / wanted } else { 1.0 }
+  for edit wave in light {
+    wave = Wave { signal: wave.signal * squeeze, noise: wave.noise * squeeze }
+  }
+}
+
+fn level_of(wave: Wave) -> Level {
+  hundredths = 1000.0 * (wave.signal / wave.noise).log10()
+  i32(hundredths.floor().to_int_clamped(snr.lowest, snr.highest))
+}

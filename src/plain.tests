@@ -1,0 +1,97 @@
+import random
+import ./cable { Cable }
+import ./samples { chain_of, random_cable }
+
+fn total_mw(light: [Wave]) -> F64 { light.map(wave => F64(wave.signal) + F64(wave.noise)).sum() }
+
+fn linear(db: F64) -> F64 { (db * (10.0).ln() / 10.0).exp() }
+
+// A textbook account of the cable, in 64-bit floats and straight from its file. It tracks each
+// wavelength's total power and the share of that which is signal. Returns SNRs in decibels.
+fn textbook_snrs(described: Cable, wear: [Wear]) -> List<F64> {
+  grid = described.channels
+  var power = List.filled(grid.count, linear(grid.launch_dbm))
+  var purity = List.filled(grid.count, 1.0)
+  for at, span in described.spans {
+    amplifier = described.amplifiers[span.amplifier]
+    for c in 0..grid.count {
+      thz = 192.0 + F64(c)
+      if span.filter is some(name) {
+        power[c] /= linear(on_line(described.filters[name].loss_db, thz))
+      }
+
+      purity[c] *= 1.0
+        - (power[c].powi(2) / linear(described.fiber.nonlinear_snr_db)).clamp(0.0, 1.0)
+      arriving = power[c] * F64(wear[at].transmission)
+      photons_mw = 6.62607015e-34 * thz * 1e12 * F64(grid.symbol_rate_gbd.units) * 1e6 * 1000.0
+      with_noise = arriving + linear(on_line(amplifier.noise_figure_db, thz)) * photons_mw
+      purity[c] *= arriving / with_noise
+      power[c] = with_noise * linear(on_line(amplifier.gain_db, thz))
+    }
+
+    excess = power.sum() / F64(wear[at].limit_mw)
+    if excess > 1.0 { power = power.map(mw => mw / excess) }
+  }
+
+  purity.map(share => 10.0 * (share / (1.0 - share)).log10())
+}
+
+// A random cable's curves all run straight from 192 to 196 THz.
+fn on_line(curve: cable.Curve, thz: F64) -> F64 {
+  (curve[0].1 * (196.0 - thz) + curve[1].1 * (thz - 192.0)) / 4.0
+}
+
+test "SNRs are the textbook's, rounded down" (seed: Int, is_wild: Bool) {
+  described = cable.read(random_cable(seed, is_wild))
+  built = chain.of(described)
+  wear = history.draw(built, seed, 0)
+  expected = textbook_snrs(described, wear)
+  for channel, level in follow(built, wear) {
+    rounded_off = expected[channel].clamp(-20.0, 50.0) - F64(level) / 100.0
+    expect -0.001 < rounded_off < 0.011
+  }
+}
+
+test "a chain with power to spare meets the engineers' rule of thumb" {
+  // OSNR in 12.5 GHz is 58 dB + launch - span loss - noise figure - 10 log(spans). The 58 is 57.96
+  // at this wavelength, so that's 57.96 - 2 - 20 - 5 - 10.
+  span = `{"name": "s", "km": 100, "loss_db": 20, "seabed": "calm", "amplifier": "a"}`
+  built = chain_of("""
+    \{
+      "name": "Thumb", "life_years": 0, "required_percent": 100, "margin_db": 0,
+      "rates": [\{"gbps": 100, "snr_db": 10}],
+      "channels": \{
+        "count": 1, "first_thz": 193, "spacing_ghz": 50, "symbol_rate_gbd": 12.5, "launch_dbm": -2
+      },
+      "fiber": \{"aging_db_per_km_year": \{"low": 0, "high": 0}, "nonlinear_snr_db": 200},
+      "amplifiers": \{"a": \{
+        "gain_db": [[193, 20]], "noise_figure_db": [[193, 5]], "limit_dbm": 20,
+        "fade_db_per_year": \{"low": 0, "high": 0}
+      }},
+      "seabeds": \{"calm": \{"repairs_per_1000_km_year": 0, "repair_db": \{"low": 0, "high": 0}}},
+      "spans": [{List.filled(10, span).join(", ")}]
+    }
+    """)
+  expect follow(built, history.draw(built, 1, 0)) == [2096]
+}
+
+test "an amplifier puts out no more than its limit, and no less than it can" (seed: Int, size: u8) {
+  var rng = random.new(seed)
+  var light = List.filled_by(Int(size) + 1, _ => Wave {
+    signal: F32(linear(rng.float() * 60.0 - 50.0)),
+    noise: F32(linear(rng.float() * 60.0 - 60.0)),
+  })
+
+  wanted = total_mw(light)
+  limit = F32(wanted * each(1e-9, 0.5, 0.9999999, 1.0, 1.0000001, 2.0))
+  hold_to_limit(edit light, limit)
+  expect total_mw(light) <= F64(limit)
+  expect total_mw(light) > 0.9999 * F64(limit).clamp(0.0, wanted)
+}
+
+test "wavelengths too weak to show in a rounded total still count toward the limit" {
+  var light = List.filled(100_000, Wave { signal: 5e-8, noise: 0.0 })
+  light[0].signal = 1.0
+  hold_to_limit(edit light, 1.0)
+  expect total_mw(light) <= 1.0
+}
