@@ -1,0 +1,81 @@
+// Decides which rate each wavelength is offered.
+import ./cable { Rate, RequiredShare }
+import ./history { HistoryCount }
+
+// What a wavelength has to do to be offered a rate.
+pub data Terms { rates: List<Rate>, required_percent: RequiredShare, histories: HistoryCount }
+
+// A rate, and the number of histories in which a wavelength qualified for it.
+pub data Score { rate: Rate, qualified: Int }
+
+// An offer for each wavelength, or none if it can't carry any rate.
+pub type Plan { pub readonly offers: List<Score?>, pub readonly capacity_gbps: Int }
+  claim @capacity_gbps == @offers.sum(offer => gbps_of(offer))
+
+pub fn gbps_of(offer: Score?) -> Int { offer?.rate.gbps else 0 }
+
+// SPEC.md's rule, with nothing rounded: count / histories is at least required_percent / 100. A
+// Percent has four places.
+spec fn is_required_share(terms: Terms, count: Int) -> Bool {
+  count * 100 * 10_000 >= terms.required_percent.units * terms.histories
+}
+
+spec fn is_right_offer(terms: Terms, counts: [Int], offer: Score?) -> Bool {
+  require counts.size == terms.rates.size
+
+  is_earned = if offer is some(score) {
+    is_required_share(terms, score.qualified) and any i in 0..counts.size {
+      score.rate == terms.rates[i] and score.qualified == counts[i]
+    }
+  } else {
+    true
+  }
+
+  is_earned and every i in 0..counts.size {
+    if is_required_share(terms, counts[i]) { terms.rates[i].gbps <= gbps_of(offer) }
+  }
+}
+
+// Returns the fewest histories that make up the required share.
+pub fn Terms.quorum(self) -> Int {
+  claim is_required_share(self, result) and not is_required_share(self, result - 1)
+  claim 1 <= result <= @histories
+
+  (@required_percent.units * @histories).ceil_div(1_000_000)
+}
+
+// `qualified` has a count for each wavelength and rate.
+pub fn Plan.new(terms: Terms, qualified: [List<Int>]) -> Plan {
+  require every counts in qualified { counts.size == terms.rates.size }
+
+  claim result.offers.size == qualified.size
+  claim every channel, counts in qualified { is_right_offer(terms, counts, result.offers[channel]) }
+
+  // Nobody is sold a rate that never worked, however small the share is. And if every history is
+  // required, nobody is sold one that ever failed.
+  claim every offer in result.offers {
+    if offer is some(score) {
+      score.qualified > 0
+        and if terms.required_percent == 100 { score.qualified >= terms.histories }
+    }
+  }
+
+  offers = qualified.map(counts => best_offer(terms, counts))
+  Plan { offers, capacity_gbps: offers.sum(offer => gbps_of(offer)) }
+}
+
+fn best_offer(terms: Terms, counts: [Int]) -> Score? {
+  require counts.size == terms.rates.size
+
+  claim is_right_offer(terms, counts, result)
+
+  quorum = terms.quorum()
+  var best: Score? = none
+  for i, rate in terms.rates {
+    if counts[i] >= quorum and rate.gbps > gbps_of(best) {
+      best = Score { rate, qualified: counts[i] }
+    }
+  }
+
+  best
+}
