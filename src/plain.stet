@@ -1,22 +1,43 @@
 // The plain version of the simulation, which follows one history at a time. It defines the answers.
 import ./chain { Band, Chain }
-import ./history { Wear }
+import ./history { Sample, Wear }
 import ./snr { Level }
+import ./tally { Findings, Tally }
 
 // The light in one wavelength, in milliwatts.
-pub data Wave { signal: F32, noise: F32 }
+data Wave { signal: F32, noise: F32 }
+
+// Counts the histories in which each wavelength reaches each of the levels in `needs`.
+pub fn study(chain: Chain, sample: Sample, needs: [Level]) -> Findings {
+  var findings = Findings(chain.channel_count, needs.size)
+  for number in 0..sample.size {
+    levels = follow(chain, history.draw(chain, sample.seed, number))
+    count(edit findings.as_is, levels, needs)
+    for channel, level in levels { findings.spreads[channel].add(level, 1) }
+  }
+
+  findings
+}
+
+fn count(edit counts: Tally, levels: [Level], needs: [Level]) {
+  for channel, level in levels {
+    for rate, need in needs {
+      if level >= need { counts.qualified[channel][rate] += 1 }
+    }
+  }
+}
 
 // Returns each wavelength's SNR at the far end of the cable.
-pub fn follow(chain: Chain, history: [Wear]) -> List<Level> {
-  require history.size == chain.stages.size
+fn follow(chain: Chain, wear: [Wear]) -> List<Level> {
+  require wear.size == chain.stages.size
 
   var light = List.filled(chain.channel_count, Wave { signal: chain.launch_mw, noise: 0.0 })
   for at, stage in chain.stages {
     for channel, band in stage.bands {
-      light[channel] = cross(light[channel], band, history[at].transmission, chain.nonlinearity)
+      light[channel] = cross(light[channel], band, wear[at].transmission, chain.nonlinearity)
     }
 
-    hold_to_limit(edit light, history[at].limit_mw)
+    hold_to_limit(edit light, wear[at].limit_mw)
   }
 
   light.map(wave => level_of(wave))

@@ -1,6 +1,6 @@
 import random
 import ./cable { Cable }
-import ./samples { chain_of, random_cable }
+import ./samples { chain_of, random_cable, strait_with }
 
 fn total_mw(light: [Wave]) -> F64 { light.map(wave => F64(wave.signal) + F64(wave.noise)).sum() }
 
@@ -94,4 +94,12 @@ test "wavelengths too weak to show in a rounded total still count toward the lim
   light[0].signal = 1.0
   hold_to_limit(edit light, 1.0)
   expect total_mw(light) <= 1.0
+}
+
+test "a level that's exactly a rate's need qualifies" {
+  built = chain_of(strait_with(`"life_years": 25`, `"life_years": 0`))
+  level = follow(built, history.draw(built, 1, 0))[0]
+  findings = study(built, Sample { seed: 1, size: 7 }, [level - 1, level, level + 1])
+  expect findings.as_is.qualified[0] == [7, 7, 0]
+  expect findings.spreads[0].assured(7) == level
 }

@@ -1,0 +1,49 @@
+// What a study counts over its histories.
+import ./cable { Cable }
+import ./snr { Level }
+
+pub data Findings { as_is: Tally, spreads: List<Spread> }
+
+pub data Tally {
+  // The number of histories that qualify, by wavelength and then by rate in the file's order.
+  qualified: List<List<Int>>,
+}
+
+// How many histories ended at each level, for one wavelength. It covers just the levels from the
+// lowest that was seen to the highest, which are seldom more than a few hundred.
+pub type Spread { first: Int = 0, counts: List<Int> = [] }
+
+// Returns the lowest level that qualifies for each rate: its own SNR, plus the owners' margin.
+pub fn needs_of(described: Cable) -> List<Level> {
+  described.rates.map(rate => i32((rate.snr_db + described.margin_db).units))
+}
+
+pub fn Findings.new(channel_count: Size, rate_count: Size) -> Findings {
+  Findings {
+    as_is: Tally { qualified: List.filled(channel_count, List.filled(rate_count, 0)) },
+    spreads: List.filled(channel_count, Spread {}),
+  }
+}
+
+pub fn Spread.add(edit self, level: Int, histories: Int) {
+  if @counts.is_empty() { @first = level }
+  if level < @first {
+    @counts = List.filled(@first - level, 0) + @counts
+    @first = level
+  }
+
+  at = level - @first
+  if at >= @counts.size { @counts.grow_to(at + 1, 0) }
+  @counts[at] += histories
+}
+
+// Returns the highest level that at least `quorum` histories reached.
+pub fn Spread.assured(self, quorum: Int) -> Int {
+  var reached = 0
+  for at, count in reverse @counts {
+    reached += count
+    if reached >= quorum { return @first + at }
+  }
+
+  panic("a quorum is no more than all the histories")
+}
