@@ -6,7 +6,7 @@
   "rates": [
     {"gbps": 400, "snr_db": 12.5},
     {"gbps": 600, "snr_db": 17},
-    {"gbps": 800, "snr_db": 20.5}
+    {"gbps": 800, "snr_db": 19.2}
   ],
   "channels": {
     "count": 6, "first_thz": 192, "spacing_ghz": 600, "symbol_rate_gbd": 95, "launch_dbm": 2

@@ -8,7 +8,7 @@ fn mistake_in(source: Str) -> Text {
 test "a cable file is read" {
   cable = read(strait)
   expect cable.spans.map(span => span.filter) == [none, none, "equalizer", none]
-  expect cable.rates[2] == Rate { gbps: 800, snr_db: 20.5 }
+  expect cable.rates[2] == Rate { gbps: 800, snr_db: 19.2 }
   expect cable.channels.frequencies() == [192, 192.6, 193.2, 193.8, 194.4, 195]
 }
 

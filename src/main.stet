@@ -1,4 +1,4 @@
-// ampchain CABLE
+// ampchain [OPTIONS] CABLE
 //
 // Reads a cable file and prints a report on it. This is the only module that uses ports.
 import cli
@@ -6,24 +6,31 @@ import io
 import system
 import ./cable
 import ./chain
+import ./history { HistoryCount, Sample }
+import ./plain
+import ./report
+import ./tally
 
 // Plans the capacity of an undersea cable, over many random histories of aging and repairs.
 data Options {
-  file: cli.File,  // the cable, in JSON
+  file: cli.File,                    // the cable, in JSON
+  histories: HistoryCount = 10_000,  // draw N histories
+  seed: Int = 1,                     // the same seed draws the same histories
 }
 
-Options is cli.Cli { file as "CABLE" }
+Options is cli.Cli { file as "CABLE", histories as "-n --histories" }
 
-fn report_on(source: Str) -> Text {
+fn report_on(source: Str, sample: Sample) -> Text {
   described = cable.read(source)
-  built = chain.of(described)
-  "{described.name}: {built.stages.size} spans, {built.channel_count} wavelengths\n"
+  findings = plain.study(chain.of(described), sample, tally.needs_of(described))
+  report.write(described, sample, findings)
 }
 
 fn main() -> u8 {
   options = cli.read<Options>("ampchain") catch e { return cli.report(e) }
   source = io.read_text(options.file.path()) catch e { return io.report(2, "ampchain: {e}") }
-  text = report_on(source) catch mistake {
+  sample = Sample { seed: options.seed, size: options.histories }
+  text = report_on(source, sample) catch mistake {
     return io.report(1, "ampchain: {options.file}: {system.unquoted_line(mistake.message)}")
   }
 

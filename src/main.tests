@@ -1,6 +1,8 @@
 // These tests run the real main on a simulated machine.
 import server/scenarios { CommandResult, run_command }
-import ./samples { strait, strait_with }
+import ./samples { random_cable, strait, strait_with }
+
+const strait_report: Str = embed "../examples/strait.txt"
 
 fn with_cable(source: Str, scene: fn()) {
   scenarios.run(main, autostart: false, files: [("cable.json", source)], scene)
@@ -8,8 +10,52 @@ fn with_cable(source: Str, scene: fn()) {
 
 test "the report on the Strait" with scenarios {
   with_cable(strait, () => {
-    expect run_command("cable.json") == CommandResult { stdout: "Strait: 4 spans, 6 wavelengths\n" }
+    expect run_command("cable.json -n 1000") == CommandResult { stdout: strait_report }
   })
+}
+
+// Returns the cells in each row of the table whose heading has this text.
+fn rows_under(heading: Str, text: Str) -> List<List<Text>> {
+  (_, some(rest)) = text.cut_text(heading) else panic("the report has that table")
+  (table_text, _) = rest.cut_text("\n\n")
+  table_text.lines()[1..].map(line => line.words().map(word => "{word}"))
+}
+
+fn number(cell: Str) -> F64 {
+  cell.replace(",", "").to_float() else panic("that's a number")
+}
+
+test "the printed report keeps its promises" (seed: Int, is_wild: Bool, more: u8) {
+  source = random_cable(seed, is_wild)
+  described = cable.read(source)
+  histories = 1 + Int(more) % 50
+  text = report_on(source, Sample { seed, size: histories })
+  enough = F64(described.required_percent.to_int(:down) * histories) / 100.0
+
+  var total = 0
+  for row in rows_under("Spare dB", text) {
+    [_, _, _, gbps, qualified, spare, next, next_qualified, ..] = row else panic("a short row")
+    if gbps != "-" {
+      total += gbps.to_int() else panic("a rate is a number")
+      expect number(qualified) >= enough and number(spare) >= 0.0
+    }
+
+    if next == "-" { expect gbps == "600" } else { expect number(next_qualified) < enough }
+  }
+
+  expect text.contains("Total capacity: {total.with_commas()} Gb/s")
+}
+
+test "a cable that carries nothing is reported as such" {
+  text = report_on(strait_with(`"loss_db": 18`, `"loss_db": 100`), Sample { seed: 1, size: 5 })
+  expect rows_under("Spare dB", text)[0]
+    == ["1", "192.0000", "1561.42", "-", "-", "-", "400", "0", "lost"]
+  expect text.contains("Total capacity: 0 Gb/s, on 0 of 6 wavelengths")
+}
+
+test "a name can't send control characters to the terminal" {
+  text = report_on(strait_with(`"name": "`, `"name": "\u001b[2J`), Sample { seed: 1, size: 5 })
+  expect not text.bytes.has(27)
 }
 
 test "a mistake in the cable file ends the command with 1" with scenarios {
@@ -26,5 +72,6 @@ test "a wrong command line or a missing file ends the command with 2" with scena
     expect run_command("x")
       == CommandResult { exit_code: 2, stderr: "ampchain: \"x\": no such file or folder\n" }
     expect run_command("").exit_code == 2
+    expect run_command("cable.json -n 0").exit_code == 2
   })
 }

@@ -11,5 +11,5 @@ test "the assured level is the one that many places from the top" (
 }
 
 test "a rate needs its SNR and the margin" {
-  expect needs_of(cable.read(samples.strait)) == [1300, 1750, 2100]
+  expect needs_of(cable.read(samples.strait)) == [1300, 1750, 1970]
 }

@@ -3,8 +3,8 @@
 set -eu
 examples=$(dirname "$0")/../examples
 
-"$PROGRAM" "$examples/strait.json" > out
-grep -q '^Strait: 4 spans' out
+"$PROGRAM" "$examples/strait.json" -n 1000 > out
+diff "$examples/strait.txt" out
 
 code=0
 "$PROGRAM" missing.json 2> err || code=$?
