@@ -11,3 +11,10 @@ A rate needs its SNR plus 0.50 dB in 99% of them, which is 990.
 6  195.0000  1537.40   800        992      0.35     -          -   20.05  ████████████████████
 
 Total capacity: 4,600 Gb/s, on 6 of 6 wavelengths
+
+Where another repair would hurt most:
+#  Span        From km  Seabed  Repair dB  Gb/s lost  Mean dB lost
+3  Trench          190  deep         3.00       1200         1.760
+2  Slope            90  deep         3.00       1000         1.061
+4  East shore      300  shelf        0.80        200         0.173
+1  West shore        0  shelf        0.80          0         0.113

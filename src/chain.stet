@@ -20,6 +20,7 @@ pub data Stage {
   limit_dbm: F64,
   fade_db_per_year: Range,
   seabed: Seabed,
+  worst_repair: F32,  // the share of the light that gets through the seabed's worst repair
   bands: List<Band>,
 }
 
@@ -67,6 +68,7 @@ fn stage_of(described: Cable, span: Span, frequencies: [Thz]) -> Stage {
     limit_dbm: amplifier.limit_dbm,
     fade_db_per_year: amplifier.fade_db_per_year,
     seabed,
+    worst_repair: F32(from_db(-seabed.repair_db.high)),
     bands,
   }
 }

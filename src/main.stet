@@ -11,26 +11,29 @@ import ./plain
 import ./report
 import ./tally
 
+type SpanCount = Int where 0 <= it
+
 // Plans the capacity of an undersea cable, over many random histories of aging and repairs.
 data Options {
   file: cli.File,                    // the cable, in JSON
   histories: HistoryCount = 10_000,  // draw N histories
+  spans: SpanCount = 10,             // list the N spans where a repair hurts most. 0 is much faster
   seed: Int = 1,                     // the same seed draws the same histories
 }
 
 Options is cli.Cli { file as "CABLE", histories as "-n --histories" }
 
-fn report_on(source: Str, sample: Sample) -> Text {
+fn report_on(source: Str, sample: Sample, span_count: SpanCount) -> Text {
   described = cable.read(source)
-  findings = plain.study(chain.of(described), sample, tally.needs_of(described))
-  report.write(described, sample, findings)
+  findings = plain.study(chain.of(described), sample, tally.needs_of(described), span_count > 0)
+  report.write(described, sample, findings, span_count)
 }
 
 fn main() -> u8 {
   options = cli.read<Options>("ampchain") catch e { return cli.report(e) }
   source = io.read_text(options.file.path()) catch e { return io.report(2, "ampchain: {e}") }
   sample = Sample { seed: options.seed, size: options.histories }
-  text = report_on(source, sample) catch mistake {
+  text = report_on(source, sample, options.spans) catch mistake {
     return io.report(1, "ampchain: {options.file}: {system.unquoted_line(mistake.message)}")
   }
 

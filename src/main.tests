@@ -29,7 +29,7 @@ test "the printed report keeps its promises" (seed: Int, is_wild: Bool, more: u8
   source = random_cable(seed, is_wild)
   described = cable.read(source)
   histories = 1 + Int(more) % 50
-  text = report_on(source, Sample { seed, size: histories })
+  text = report_on(source, Sample { seed, size: histories }, span_count: 3)
   enough = F64(described.required_percent.to_int(:down) * histories) / 100.0
 
   var total = 0
@@ -46,15 +46,31 @@ test "the printed report keeps its promises" (seed: Int, is_wild: Bool, more: u8
   expect text.contains("Total capacity: {total.with_commas()} Gb/s")
 }
 
+test "--spans sets how many spans are listed" with scenarios {
+  with_cable(strait, () => {
+    listed = rows_under("Gb/s lost", run_command("cable.json -n 20 --spans 2").stdout)
+    expect listed.map(row => row[1]) == ["Trench", "Slope"]
+    expect not run_command("cable.json -n 20 --spans 0").stdout.contains("repair")
+  })
+}
+
 test "a cable that carries nothing is reported as such" {
-  text = report_on(strait_with(`"loss_db": 18`, `"loss_db": 100`), Sample { seed: 1, size: 5 })
+  text = report_on(
+    strait_with(`"loss_db": 18`, `"loss_db": 100`),
+    Sample { seed: 1, size: 5 },
+    span_count: 3,
+  )
   expect rows_under("Spare dB", text)[0]
     == ["1", "192.0000", "1561.42", "-", "-", "-", "400", "0", "lost"]
   expect text.contains("Total capacity: 0 Gb/s, on 0 of 6 wavelengths")
 }
 
 test "a name can't send control characters to the terminal" {
-  text = report_on(strait_with(`"name": "`, `"name": "\u001b[2J`), Sample { seed: 1, size: 5 })
+  text = report_on(
+    strait_with(`"name": "`, `"name": "\u001b[2J`),
+    Sample { seed: 1, size: 5 },
+    span_count: 3,
+  )
   expect not text.bytes.has(27)
 }
 

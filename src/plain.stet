@@ -7,13 +7,22 @@ import ./tally { Findings, Tally }
 // The light in one wavelength, in milliwatts.
 data Wave { signal: F32, noise: F32 }
 
-// Counts the histories in which each wavelength reaches each of the levels in `needs`.
-pub fn study(chain: Chain, sample: Sample, needs: [Level]) -> Findings {
-  var findings = Findings(chain.channel_count, needs.size)
+// Counts the histories in which each wavelength reaches each of the levels in `needs`. With
+// `tries_repairs`, it counts them again for each span, with one more repair there.
+pub fn study(chain: Chain, sample: Sample, needs: [Level], tries_repairs: Bool) -> Findings {
+  repair_count = if tries_repairs { chain.stages.size } else { 0 }
+  var findings = Findings(chain.channel_count, needs.size, repair_count)
   for number in 0..sample.size {
-    levels = follow(chain, history.draw(chain, sample.seed, number))
+    wear = history.draw(chain, sample.seed, number)
+    levels = follow(chain, wear)
     count(edit findings.as_is, levels, needs)
     for channel, level in levels { findings.spreads[channel].add(level, 1) }
+
+    for span in 0..repair_count {
+      var repaired = copy wear
+      repaired[span].transmission *= chain.stages[span].worst_repair
+      count(edit findings.repaired[span], follow(chain, repaired), needs)
+    }
   }
 
   findings
@@ -21,6 +30,7 @@ pub fn study(chain: Chain, sample: Sample, needs: [Level]) -> Findings {
 
 fn count(edit counts: Tally, levels: [Level], needs: [Level]) {
   for channel, level in levels {
+    counts.level_sum += level
     for rate, need in needs {
       if level >= need { counts.qualified[channel][rate] += 1 }
     }

@@ -99,7 +99,24 @@ test "wavelengths too weak to show in a rounded total still count toward the lim
 test "a level that's exactly a rate's need qualifies" {
   built = chain_of(strait_with(`"life_years": 25`, `"life_years": 0`))
   level = follow(built, history.draw(built, 1, 0))[0]
-  findings = study(built, Sample { seed: 1, size: 7 }, [level - 1, level, level + 1])
+  findings =
+    study(built, Sample { seed: 1, size: 7 }, [level - 1, level, level + 1], tries_repairs: false)
   expect findings.as_is.qualified[0] == [7, 7, 0]
   expect findings.spreads[0].assured(7) == level
+}
+
+test "one more repair is the same as a span with that much more loss" {
+  sample = Sample { seed: 3, size: 200 }
+  needs: List<Level> = [1750, 1970, 2100]
+  repaired = study(chain_of(samples.strait), sample, needs, tries_repairs: true).repaired
+
+  // A repair can cost 0.8 dB on the shelf, and 3 dB in the deep.
+  (span, from, to) =
+    each((0, "15,", "15.8,"), (1, "16.5,", "19.5,"), (2, "18,", "21,"), (3, "16,", "16.8,"))
+  lossier = chain_of(strait_with(`"loss_db": ` + from, `"loss_db": ` + to))
+  expected = study(lossier, sample, needs, tries_repairs: false).as_is
+  expect repaired[span].qualified == expected.qualified
+
+  // The two losses are rounded differently, which can tip a few of the 1,200 levels.
+  expect (repaired[span].level_sum - expected.level_sum).abs() <= 3
 }

@@ -3,12 +3,13 @@ import unicode
 import ./cable { Cable, Db, Thz }
 import ./history { Sample }
 import ./plan { Plan, Score, Terms }
+import ./risk { Hurt }
 import ./snr
 import ./tally { Findings }
 
 const light_nm_thz = 299_792.458
 
-pub fn write(described: Cable, sample: Sample, findings: Findings) -> Text {
+pub fn write(described: Cable, sample: Sample, findings: Findings, span_count: Int) -> Text {
   terms = Terms {
     rates: described.rates,
     required_percent: described.required_percent,
@@ -17,11 +18,15 @@ pub fn write(described: Cable, sample: Sample, findings: Findings) -> Text {
 
   promised = Plan(terms, findings.as_is.qualified)
 
-  [
+  var parts: List<Text> = [
     heading(described, sample, terms),
     wavelength_table(described, terms, promised, findings),
     capacity(promised),
-  ].join("\n")
+  ]
+  worst = risk.worst(risk.hurts(terms, findings), span_count)
+  if not worst.is_empty() { parts.push(span_table(described, sample, worst)) }
+
+  parts.join("\n")
 }
 
 fn heading(described: Cable, sample: Sample, terms: Terms) -> Text {
@@ -95,4 +100,26 @@ fn capacity(promised: Plan) -> Text {
   lit = promised.offers.count(offer => offer is not none)
   wavelengths = promised.offers.size.with_noun("wavelength", "wavelengths")
   "Total capacity: {promised.capacity_gbps.with_commas()} Gb/s, on {lit} of {wavelengths}\n"
+}
+
+fn span_table(described: Cable, sample: Sample, worst: [Hurt]) -> Text {
+  var rows: List<List<Text>> = [
+    ["#", "Span", "From km", "Seabed", "Repair dB", "Gb/s lost", "Mean dB lost"],
+  ]
+  level_count = F64(sample.size * described.channels.count)
+  for hurt in worst {
+    span = described.spans[hurt.span]
+    rows.push([
+      "{hurt.span + 1}",
+      span.name,
+      described.spans[..hurt.span].map(earlier => earlier.km).sum().to_fixed(0),
+      span.seabed,
+      described.seabeds[span.seabed].repair_db.high.to_fixed(2),
+      "{hurt.lost_gbps}",
+      (F64(hurt.lost_levels) / level_count / 100.0).round_to(3).to_fixed(3),
+    ])
+  }
+
+  "Where another repair would hurt most:\n"
+    + unicode.format_table(rows, [:right, :left, :right, :left, :right, :right, :right])
 }

@@ -2,11 +2,16 @@
 import ./cable { Cable }
 import ./snr { Level }
 
-pub data Findings { as_is: Tally, spreads: List<Spread> }
+pub data Findings {
+  as_is: Tally,
+  spreads: List<Spread>,  // of the histories as they are, for each wavelength
+  repaired: List<Tally>,  // with one more repair in each span, or empty if none was tried
+}
 
 pub data Tally {
   // The number of histories that qualify, by wavelength and then by rate in the file's order.
   qualified: List<List<Int>>,
+  level_sum: Int = 0,  // of every wavelength in every history
 }
 
 // How many histories ended at each level, for one wavelength. It covers just the levels from the
@@ -18,10 +23,12 @@ pub fn needs_of(described: Cable) -> List<Level> {
   described.rates.map(rate => i32((rate.snr_db + described.margin_db).units))
 }
 
-pub fn Findings.new(channel_count: Size, rate_count: Size) -> Findings {
+pub fn Findings.new(channel_count: Size, rate_count: Size, repair_count: Size) -> Findings {
+  blank = Tally { qualified: List.filled(channel_count, List.filled(rate_count, 0)) }
   Findings {
-    as_is: Tally { qualified: List.filled(channel_count, List.filled(rate_count, 0)) },
+    as_is: blank,
     spreads: List.filled(channel_count, Spread {}),
+    repaired: List.filled(repair_count, blank),
   }
 }
 

@@ -1,0 +1,55 @@
+// Ranks the spans by how much one more repair would hurt.
+import ./plan { Plan, Terms }
+import ./tally { Findings }
+
+// What one more repair in a span would cost. Either loss can be negative, since less power also
+// means less nonlinear noise.
+pub data Hurt {
+  span: Int,
+  lost_gbps: Int,
+  lost_levels: Int,  // summed over every wavelength in every history
+}
+
+pub fn hurts(terms: Terms, findings: Findings) -> List<Hurt> {
+  capacity_gbps = Plan(terms, findings.as_is.qualified).capacity_gbps
+  List.filled_by(findings.repaired.size, span => {
+    repaired = findings.repaired[span]
+    Hurt {
+      span,
+      lost_gbps: capacity_gbps - Plan(terms, repaired.qualified).capacity_gbps,
+      lost_levels: findings.as_is.level_sum - repaired.level_sum,
+    }
+  })
+}
+
+spec fn hurts_more(a: Hurt, b: Hurt) -> Bool {
+  a.lost_gbps > b.lost_gbps or (a.lost_gbps == b.lost_gbps and a.lost_levels > b.lost_levels)
+}
+
+// Returns the `count` worst, with the worst first. Spans that tie stay in order.
+pub fn worst(hurts: [Hurt], count: Int) -> List<Hurt> {
+  require count >= 0
+
+  claim result.size == min(count, hurts.size)
+  claim every listed in result { hurts.has(listed) }
+  claim every i in 1..result.size { not hurts_more(result[i], result[i - 1]) }
+  claim every hurt in hurts {
+    result.has(hurt) or every listed in result { not hurts_more(hurt, listed) }
+  }
+
+  var ranked = hurts.sorted_by(hurt => (-hurt.lost_gbps, -hurt.lost_levels))
+  ranked.truncate(count)
+  ranked
+}
+
+test "capacity counts first, then SNR, then the place in the chain" {
+  losses = [(0, 900), (100, 5), (0, 900), (-100, 9999), (100, 7), (0, 1)]
+  all = List.filled_by(6, span => Hurt {
+    span,
+    lost_gbps: losses[span].0,
+    lost_levels: losses[span].1,
+  })
+
+  expect worst(all, 9).map(hurt => hurt.span) == [4, 1, 0, 2, 5, 3]
+  expect worst(all, 3).map(hurt => hurt.span) == [4, 1, 0]
+}
