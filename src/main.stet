@@ -7,6 +7,7 @@ import system
 import ./cable
 import ./chain
 import ./history { HistoryCount, Sample }
+import ./lanes
 import ./plain
 import ./report
 import ./tally
@@ -19,13 +20,21 @@ data Options {
   histories: HistoryCount = 10_000,  // draw N histories
   spans: SpanCount = 10,             // list the N spans where a repair hurts most. 0 is much faster
   seed: Int = 1,                     // the same seed draws the same histories
+  plain: Bool,                       // use the slow, plain version, which gives the same report
 }
 
 Options is cli.Cli { file as "CABLE", histories as "-n --histories" }
 
-fn report_on(source: Str, sample: Sample, span_count: SpanCount) -> Text {
+fn report_on(source: Str, sample: Sample, span_count: SpanCount, is_plain: Bool = false) -> Text {
   described = cable.read(source)
-  findings = plain.study(chain.of(described), sample, tally.needs_of(described), span_count > 0)
+  built = chain.of(described)
+  needs = tally.needs_of(described)
+  findings = if is_plain {
+    plain.study(built, sample, needs, tries_repairs: span_count > 0)
+  } else {
+    lanes.study(built, sample, needs, tries_repairs: span_count > 0)
+  }
+
   report.write(described, sample, findings, span_count)
 }
 
@@ -33,7 +42,7 @@ fn main() -> u8 {
   options = cli.read<Options>("ampchain") catch e { return cli.report(e) }
   source = io.read_text(options.file.path()) catch e { return io.report(2, "ampchain: {e}") }
   sample = Sample { seed: options.seed, size: options.histories }
-  text = report_on(source, sample, options.spans) catch mistake {
+  text = report_on(source, sample, options.spans, options.plain) catch mistake {
     return io.report(1, "ampchain: {options.file}: {system.unquoted_line(mistake.message)}")
   }
 

@@ -1,0 +1,50 @@
+import ./cable
+import ./samples { chain_of, random_cable, strait }
+
+fn expect_agreement(source: Str, sample: Sample, tries_repairs: Bool) {
+  built = chain_of(source)
+  needs = tally.needs_of(cable.read(source))
+  expect study(built, sample, needs, tries_repairs)
+    == plain.study(built, sample, needs, tries_repairs)
+}
+
+test "every count is the plain version's" (
+  seed: Int,
+  is_wild: Bool,
+  more: u8,
+  tries_repairs: Bool,
+) {
+  expect_agreement(
+    random_cable(seed, is_wild),
+    Sample { seed, size: 1 + Int(more) % 40 },
+    tries_repairs,
+  )
+}
+
+test "the spare lanes of a last block aren't counted" {
+  expect_agreement(strait, Sample { seed: 1, size: each(1, 15, 16, 17, 31, 32, 33) }, true)
+}
+
+test "a level that's exactly a rate's need qualifies" {
+  built = chain_of(strait)
+  sample = Sample { seed: 1, size: 20 }
+  needs: List<Level> = List.filled_by(400, i => i32(1900 + i))
+  expect study(built, sample, needs, false) == plain.study(built, sample, needs, false)
+}
+
+test "no amplifier in any lane puts out more than its limit" (seed: Int, is_wild: Bool) {
+  source = random_cable(seed, is_wild)
+  described = cable.read(source)
+  built = chain_of(source)
+  block = Block.draw(built, Sample { seed, size: width }, 0)
+  var light = Light.launch(built)
+  for at, span in described.spans {
+    light.cross(built.stages[at].bands, block.wear[at], built.nonlinearity)
+    for k in 0..width {
+      squeeze = light.squeeze[k]
+      output_mw = light.waves.map(w => F64(w.signal[k] * squeeze) + F64(w.noise[k] * squeeze)).sum()
+      expect output_mw <= F64(block.wear[at].limit_mw[k])
+      expect 10.0 * output_mw.log10() <= described.amplifiers[span.amplifier].limit_dbm
+    }
+  }
+}

@@ -1,0 +1,10 @@
+#!/bin/sh
+# Other tests run vector code a lane at a time. This one compares the real vector instructions with
+# the plain version, on a cable of a real size.
+set -eu
+cable=$(dirname "$0")/../examples/ocean.json
+
+"$PROGRAM" "$cable" -n 1003 --spans 88 > fast
+"$PROGRAM" "$cable" -n 1003 --spans 88 --plain > plain
+grep -q '^Total capacity' fast
+diff plain fast
