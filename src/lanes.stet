@@ -2,6 +2,7 @@
 //
 // Each lane does the same float operations as plain.stet, in the same order, so the two agree to
 // the last bit. Change them together.
+import parallel
 import ./chain { Band, Chain }
 import ./history { Sample }
 import ./plain
@@ -9,6 +10,7 @@ import ./snr { Level }
 import ./tally { Findings, Tally }
 
 const width = 16
+const max_parts = 32  // Each part of the work has its own findings, so more parts take more memory.
 
 // One number from each history of a block.
 type Row = [F32; width]
@@ -28,12 +30,15 @@ pub fn study(chain: Chain, sample: Sample, needs: [Level], tries_repairs: Bool) 
   tested claim same as plain.study
 
   repair_count = if tries_repairs { chain.stages.size } else { 0 }
-  var findings = Findings(chain.channel_count, needs.size, repair_count)
-  for first in 0..sample.size by width {
-    study_block(edit findings, chain, Block.draw(chain, sample, first), needs)
-  }
-
-  findings
+  parallel.fold(
+    sample.size.ceil_div(width),
+    max_parts,
+    Findings(chain.channel_count, needs.size, repair_count),
+    (edit findings, number) => {
+      study_block(edit findings, chain, Block.draw(chain, sample, number * width), needs)
+    },
+    (edit findings, take later) => findings.merge(later),
+  )
 }
 
 fn Block.draw(chain: Chain, sample: Sample, first: Int) -> Block {

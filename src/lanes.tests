@@ -25,6 +25,10 @@ test "the spare lanes of a last block aren't counted" {
   expect_agreement(strait, Sample { seed: 1, size: each(1, 15, 16, 17, 31, 32, 33) }, true)
 }
 
+test "parts of several blocks each add up to the plain version's counts" {
+  expect_agreement(strait, Sample { seed: 2, size: 2 * max_parts * width + 37 }, true)
+}
+
 test "a level that's exactly a rate's need qualifies" {
   built = chain_of(strait)
   sample = Sample { seed: 1, size: 20 }

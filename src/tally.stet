@@ -32,6 +32,22 @@ pub fn Findings.new(channel_count: Size, rate_count: Size, repair_count: Size) -
   }
 }
 
+// Adds in the findings from other histories of the same study.
+pub fn Findings.merge(edit self, other: Findings) {
+  @as_is.merge(other.as_is)
+  for span, repaired in other.repaired { @repaired[span].merge(repaired) }
+  for channel, spread in other.spreads {
+    for at, count in spread.counts { @spreads[channel].add(spread.first + at, count) }
+  }
+}
+
+fn Tally.merge(edit self, other: Tally) {
+  @level_sum += other.level_sum
+  for channel, counts in other.qualified {
+    for rate, count in counts { @qualified[channel][rate] += count }
+  }
+}
+
 pub fn Spread.add(edit self, level: Int, histories: Int) {
   if @counts.is_empty() { @first = level }
   if level < @first {

@@ -8,3 +8,10 @@ cable=$(dirname "$0")/../examples/ocean.json
 "$PROGRAM" "$cable" -n 1003 --spans 88 --plain > plain
 grep -q '^Total capacity' fast
 diff plain fast
+
+# The report doesn't depend on the number of cores either.
+if command -v taskset > /dev/null; then
+  first_core=$(taskset -cp $$ | sed 's/.*: //; s/[,-].*//')
+  taskset -c "$first_core" "$PROGRAM" "$cable" -n 1003 --spans 88 > one_core
+  diff plain one_core
+fi
