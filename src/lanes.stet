@@ -1,7 +1,7 @@
 // The fast version of the simulation, which carries one history in each SIMD lane.
 //
-// Each lane does the same float operations as plain.stet, in the same order, so the two agree to
-// the last bit. Change them together.
+// Each lane does the same float operations as the plain version, in the same order, so the two
+// agree to the last bit. Change them together.
 import parallel
 import ./chain { Band, Chain }
 import ./history { Sample }
@@ -120,6 +120,7 @@ simd fn Light.cross(edit self, bands: [Band], wear: Wears, nonlinearity: F32) {
     @waves[channel] = Waves { signal, noise }
   }
 
+  // power_limit.stet proves that this leaves enough room for rounding.
   headroom = 1.0 - F32(bands.size + 8) * F32.epsilon()
   for k in 0..width {
     ceiling = wear.limit_mw[k] * headroom

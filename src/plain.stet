@@ -1,11 +1,9 @@
 // The plain version of the simulation, which follows one history at a time. It defines the answers.
 import ./chain { Band, Chain }
 import ./history { Sample, Wear }
+import ./power_limit { Wave, hold_to_limit }
 import ./snr { Level }
 import ./tally { Findings, Tally }
-
-// The light in one wavelength, in milliwatts.
-data Wave { signal: F32, noise: F32 }
 
 // Counts the histories in which each wavelength reaches each of the levels in `needs`. With
 // `tries_repairs`, it counts them again for each span, with one more repair there.
@@ -47,7 +45,7 @@ fn follow(chain: Chain, wear: [Wear]) -> List<Level> {
       light[channel] = cross(light[channel], band, wear[at].transmission, chain.nonlinearity)
     }
 
-    hold_to_limit(edit light, wear[at].limit_mw)
+    light = hold_to_limit(light, wear[at].limit_mw)
   }
 
   light.map(wave => level_of(wave))
@@ -68,20 +66,6 @@ fn cross(wave: Wave, band: Band, transmission: F32, nonlinearity: F32) -> Wave {
   Wave {
     signal: if amplified < snr.faintest_mw { 0.0 } else { amplified },
     noise: (noise + scrambled) * net_gain + band.noise_mw,
-  }
-}
-
-// If the wavelengths together want more power than an amplifier has, they all lose the same share.
-fn hold_to_limit(edit light: [Wave], limit_mw: F32) {
-  var wanted = F32(0)
-  for wave in light { wanted += wave.signal + wave.noise }
-
-  // Each addition may round down, so aim far enough below the limit that the true total is under
-  // it.
-  ceiling = limit_mw * (1.0 - F32(light.size + 8) * F32.epsilon())
-  squeeze = if wanted > ceiling { ceiling / wanted } else { 1.0 }
-  for edit wave in light {
-    wave = Wave { signal: wave.signal * squeeze, noise: wave.noise * squeeze }
   }
 }
 

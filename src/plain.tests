@@ -1,8 +1,5 @@
-import random
 import ./cable { Cable }
 import ./samples { chain_of, random_cable, strait_with }
-
-fn total_mw(light: [Wave]) -> F64 { light.map(wave => F64(wave.signal) + F64(wave.noise)).sum() }
 
 fn linear(db: F64) -> F64 { (db * (10.0).ln() / 10.0).exp() }
 
@@ -73,27 +70,6 @@ test "a chain with power to spare meets the engineers' rule of thumb" {
     }
     """)
   expect follow(built, history.draw(built, 1, 0)) == [2096]
-}
-
-test "an amplifier puts out no more than its limit, and no less than it can" (seed: Int, size: u8) {
-  var rng = random.new(seed)
-  var light = List.filled_by(Int(size) + 1, _ => Wave {
-    signal: F32(linear(rng.float() * 60.0 - 50.0)),
-    noise: F32(linear(rng.float() * 60.0 - 60.0)),
-  })
-
-  wanted = total_mw(light)
-  limit = F32(wanted * each(1e-9, 0.5, 0.9999999, 1.0, 1.0000001, 2.0))
-  hold_to_limit(edit light, limit)
-  expect total_mw(light) <= F64(limit)
-  expect total_mw(light) > 0.9999 * F64(limit).clamp(0.0, wanted)
-}
-
-test "wavelengths too weak to show in a rounded total still count toward the limit" {
-  var light = List.filled(100_000, Wave { signal: 5e-8, noise: 0.0 })
-  light[0].signal = 1.0
-  hold_to_limit(edit light, 1.0)
-  expect total_mw(light) <= 1.0
 }
 
 test "a level that's exactly a rate's need qualifies" {
