@@ -48,6 +48,8 @@ fn wanted_mw(light: [Wave]) -> F32 {
   for i, wave in light {
     invariant 0.0 <= F64(wanted) <= F64(i) * 3e12
     invariant 0.0 <= total_mw(light, i) <= F64(i) * 3e12
+
+    // The rounded sum falls behind the true one by at most one rounding for each wavelength.
     invariant is_at_most(total_mw(light, i), F64(wanted), sum_error(i))
 
     proof one_more_added(total_mw(light, i), wanted, wave, sum_error(i), sum_error(i + 1))
@@ -97,13 +99,6 @@ proof fn one_more_added(total: F64, rounded: F32, wave: Wave, error: F64, next_e
   require is_at_most(total, F64(rounded), error)
 
   claim is_at_most(total + power_mw(wave), F64(rounded + (wave.signal + wave.noise)), next_error)
-
-  power = wave.signal + wave.noise
-  prove power_mw(wave) <= F64(power) * error + 1e-40
-  prove total + power_mw(wave) <= (F64(rounded) + F64(power) + 1e-30) * error * 1.000000001
-  prove F64(rounded) + F64(power) + 1e-30 <= (F64(rounded + power) + 1e-30) * 1.00000007
-  prove total + power_mw(wave) <= (F64(rounded + power) + 1e-30) * 1.000000072 * error
-  prove 1.000000073 * error <= next_error
 }
 
 proof fn one_more_scaled(
@@ -123,11 +118,6 @@ proof fn one_more_scaled(
     (before + power_mw(wave)) * F64(squeeze),
     next_error,
   )
-
-  prove power_mw(wave.times(squeeze)) <= power_mw(wave) * F64(squeeze) * error + 1e-44
-  prove after + power_mw(wave.times(squeeze))
-    <= ((before + power_mw(wave)) * F64(squeeze) + 1e-30) * error * 1.0000000000001
-  prove error * 1.0000000000002 <= next_error
 }
 
 proof fn total_is_scaled(light: [Wave], output: [Wave], squeeze: F32, count: Int) {
@@ -178,9 +168,5 @@ proof fn headroom_covers_errors(
 
   claim after <= F64(limit)
 
-  prove after <= before * F64(squeeze) * 1.00000031 + 2e-30
   prove before * F64(squeeze) <= (F64(wanted) * summing + 1e-30 * summing) * F64(squeeze)
-  prove before * F64(squeeze) <= F64(wanted) * F64(squeeze) * summing * 1.000000000001 + 2e-30
-  prove F64(wanted) * F64(squeeze) * summing <= F64(limit) * aim * summing
-  prove F64(limit) * aim * summing <= F64(limit) * 0.99999961
 }
