@@ -10,7 +10,6 @@ import ./snr { Level }
 import ./tally { Findings, Tally }
 
 const width = 16
-const max_parts = 32  // Each part of the work has its own findings, so more parts take more memory.
 
 // One number from each history of a block.
 type Row = [F32; width]
@@ -26,13 +25,23 @@ type Light { waves: List<Waves>, squeeze: Row }
 // Up to `width` histories. The lanes from `live` on repeat the last one, and aren't counted.
 type Block { wear: List<Wears>, live: Int where 1 <= it <= width }
 
-pub fn study(chain: Chain, sample: Sample, needs: [Level], tries_repairs: Bool) -> Findings {
+// The histories are split into `parts`, which run at the same time. Findings are whole numbers, so
+// the split can't change them. Each part keeps its own, so more parts than cores only cost memory.
+pub fn study(
+  chain: Chain,
+  sample: Sample,
+  needs: [Level],
+  tries_repairs: Bool,
+  parts: Int,
+) -> Findings {
+  proved require parts > 0
+
   tested claim same as plain.study
 
   repair_count = if tries_repairs { chain.stages.size } else { 0 }
   parallel.fold(
     sample.size.ceil_div(width),
-    max_parts,
+    parts,
     Findings(chain.channel_count, needs.size, repair_count),
     (edit findings, number) => {
       study_block(edit findings, chain, Block.draw(chain, sample, number * width), needs)

@@ -1,10 +1,10 @@
 import ./cable
 import ./samples { chain_of, random_cable, strait }
 
-fn expect_agreement(source: Str, sample: Sample, tries_repairs: Bool) {
+fn expect_agreement(source: Str, sample: Sample, tries_repairs: Bool, parts: Int = 2) {
   built = chain_of(source)
   needs = tally.needs_of(cable.read(source))
-  expect study(built, sample, needs, tries_repairs)
+  expect study(built, sample, needs, tries_repairs, parts)
     == plain.study(built, sample, needs, tries_repairs)
 }
 
@@ -25,15 +25,15 @@ test "the spare lanes of a last block aren't counted" {
   expect_agreement(strait, Sample { seed: 1, size: each(1, 15, 16, 17, 31, 32, 33) }, true)
 }
 
-test "parts of several blocks each add up to the plain version's counts" {
-  expect_agreement(strait, Sample { seed: 2, size: 2 * max_parts * width + 37 }, true)
+test "the counts are the plain version's on any number of cores" {
+  expect_agreement(strait, Sample { seed: 2, size: 1061 }, true, parts: each(1, 3, 32, 100))
 }
 
 test "a level that's exactly a rate's need qualifies" {
   built = chain_of(strait)
   sample = Sample { seed: 1, size: 20 }
   needs: List<Level> = List.filled_by(400, i => i32(1900 + i))
-  expect study(built, sample, needs, false) == plain.study(built, sample, needs, false)
+  expect study(built, sample, needs, false, parts: 1) == plain.study(built, sample, needs, false)
 }
 
 test "no amplifier in any lane puts out more than its limit" (seed: Int, is_wild: Bool) {

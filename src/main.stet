@@ -2,6 +2,7 @@
 //
 // Reads a cable file and prints a report on it. This is the only module that uses ports.
 import cli
+import cores
 import io
 import system
 import ./cable
@@ -32,7 +33,7 @@ fn report_on(source: Str, sample: Sample, span_count: SpanCount, is_plain: Bool 
   findings = if is_plain {
     plain.study(built, sample, needs, tries_repairs: span_count > 0)
   } else {
-    lanes.study(built, sample, needs, tries_repairs: span_count > 0)
+    lanes.study(built, sample, needs, tries_repairs: span_count > 0, parts: cores.count())
   }
 
   report.write(described, sample, findings, span_count)

@@ -99,7 +99,7 @@ fn bar(level: Int) -> Text {
 fn capacity(promised: Plan) -> Text {
   lit = promised.offers.count(offer => offer is not none)
   wavelengths = promised.offers.size.with_noun("wavelength", "wavelengths")
-  "Total capacity: {promised.capacity_gbps.with_commas()} Gb/s, on {lit} of {wavelengths}\n"
+  "Total capacity: {promised.capacity_gbps.with_commas()} Gb/s, on {lit.with_commas()} of {wavelengths}\n"
 }
 
 fn span_table(described: Cable, sample: Sample, worst: [Hurt]) -> Text {

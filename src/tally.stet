@@ -16,7 +16,7 @@ pub data Tally {
 
 // How many histories ended at each level, for one wavelength. It covers just the levels from the
 // lowest that was seen to the highest, which are seldom more than a few hundred.
-pub type Spread { first: Int = 0, counts: List<Int> = [] }
+pub type Spread { first: Int = 0, counts: List<u32> = [] }
 
 // Returns the lowest level that qualifies for each rate: its own SNR, plus the owners' margin.
 pub fn needs_of(described: Cable) -> List<Level> {
@@ -48,10 +48,10 @@ fn Tally.merge(edit self, other: Tally) {
   }
 }
 
-pub fn Spread.add(edit self, level: Int, histories: Int) {
+pub fn Spread.add(edit self, level: Int, histories: u32) {
   if @counts.is_empty() { @first = level }
   if level < @first {
-    @counts = List.filled(@first - level, 0) + @counts
+    @counts = List.filled(@first - level, u32(0)) + @counts
     @first = level
   }
 

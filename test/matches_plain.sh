@@ -10,8 +10,7 @@ grep -q '^Total capacity' fast
 diff plain fast
 
 # The report doesn't depend on the number of cores either.
-if command -v taskset > /dev/null; then
-  first_core=$(taskset -cp $$ | sed 's/.*: //; s/[,-].*//')
-  taskset -c "$first_core" "$PROGRAM" "$cable" -n 1003 --spans 88 > one_core
-  diff plain one_core
-fi
+for cores in 1 3; do
+  STET_CORES=$cores "$PROGRAM" "$cable" -n 1003 --spans 88 > fast
+  diff plain fast
+done
