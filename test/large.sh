@@ -1,0 +1,30 @@
+#!/bin/sh
+# Runs large studies through the built program, and checks the sum and the counts in each report.
+set -eu
+examples=$(dirname "$0")/../examples
+
+# Takes the number of wavelengths, and the number of histories that a rate needs.
+check_report() {
+  awk -v wavelengths="$1" -v quorum="$2" '
+    /Spare dB/ { in_table = 1; next }
+    /^$/ { in_table = 0 }
+    in_table {
+      rows += 1
+      if ($4 != "-") { sum += $4; if ($5 < quorum || $6 < 0) wrong += 1 }
+      if ($7 != "-" && $8 >= quorum) wrong += 1
+    }
+    /^Total capacity/ { gsub(",", "", $3); total = $3 + 0 }
+    END { exit !(rows == wavelengths && sum > 0 && sum == total && wrong == 0) }
+  ' report
+}
+
+"$PROGRAM" "$examples/ocean.json" -n 100000 > report
+check_report 60 99000
+
+# The most wavelengths that a cable can have, with flat curves.
+sed -e 's/"count": 6, .*/"count": 100000, "first_thz": 150, "spacing_ghz": 1, "symbol_rate_gbd": 1, "launch_dbm": -20/' \
+  -e 's/"gain_db": .*/"gain_db": [[193, 18]],/' \
+  -e 's/"limit_dbm": 10/"limit_dbm": 30/' \
+  -e 's/\[\[192, 0.5\].*\]\]/[[193, 1]]/' "$examples/strait.json" > wide.json
+"$PROGRAM" wide.json -n 20 > report
+check_report 100000 20
