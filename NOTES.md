@@ -6,6 +6,9 @@ SPEC.md is a brief, so these were decided here. Each one moves the answers.
 - **Does a saturated amplifier tilt its gain?** Here it lowers its whole gain curve by one factor.
   A real one also tilts as its input falls, and a real cable has adjustable equalizers that take the
   tilt out again. SPEC.md supplies data for neither, so neither is modeled.
+- **When is a history judged?** On the cable's first day and its last, by whichever SNR is worse.
+  The days between aren't simulated. Losses only grow, so one of them could be the worst only on a
+  cable where less power sometimes helps, because nonlinear noise dominates.
 - **Is the share required of each wavelength, or of all at once?** Of each by itself, as SPEC.md
   words it. The share of histories in which *every* wavelength keeps its rate can be lower.
 - **Is the share one of the histories that were drawn?** Yes. Nothing is added for sampling error,

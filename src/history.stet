@@ -15,6 +15,14 @@ pub data Wear {
   limit_mw: F32,      // the most that the faded amplifier can put out
 }
 
+// Returns each span's state when the cable is new, which is where every history starts.
+pub fn first_day(chain: Chain) -> List<Wear> {
+  chain.stages.map(stage => Wear {
+    transmission: F32(from_db(-stage.loss_db)),
+    limit_mw: F32(from_db(stage.limit_dbm)),
+  })
+}
+
 // Returns the wear on each span in the history with this number.
 pub fn draw(chain: Chain, seed: Int, number: Int) -> List<Wear> {
   claim result.size == chain.stages.size

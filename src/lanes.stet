@@ -4,7 +4,7 @@
 // agree to the last bit. Change them together.
 import parallel
 import ./chain { Band, Chain }
-import ./history { Sample }
+import ./history { Sample, Wear }
 import ./plain
 import ./snr { Level }
 import ./tally { Findings, Tally }
@@ -39,12 +39,13 @@ pub fn study(
   tested claim same as plain.study
 
   repair_count = if tries_repairs { chain.stages.size } else { 0 }
+  when_new = first_day_levels(chain)
   parallel.fold(
     sample.size.ceil_div(width),
     parts,
     Findings(chain.channel_count, needs.size, repair_count),
     (edit findings, number) => {
-      study_block(edit findings, chain, Block.draw(chain, sample, number * width), needs)
+      study_block(edit findings, chain, Block.draw(chain, sample, number * width), when_new, needs)
     },
     (edit findings, take later) => findings.merge(later),
   )
@@ -52,7 +53,11 @@ pub fn study(
 
 fn Block.draw(chain: Chain, sample: Sample, first: Int) -> Block {
   live = min(width, sample.size - first)
-  histories = List.filled_by(live, lane => history.draw(chain, sample.seed, first + lane))
+  Block.of(chain, List.filled_by(live, lane => history.draw(chain, sample.seed, first + lane)))
+}
+
+fn Block.of(chain: Chain, histories: [List<Wear>]) -> Block {
+  live = histories.size
   var wear =
     List.filled(chain.stages.size, Wears { transmission: [0.0; width], limit_mw: [0.0; width] })
   for lane in 0..width {
@@ -65,7 +70,23 @@ fn Block.draw(chain: Chain, sample: Sample, first: Int) -> Block {
   Block { wear, live }
 }
 
-fn study_block(edit findings: Findings, chain: Chain, block: Block, needs: [Level]) {
+fn first_day_levels(chain: Chain) -> List<i32> {
+  block = Block.of(chain, [history.first_day(chain)])
+  var light = Light.launch(chain)
+  for at, stage in chain.stages { light.cross(stage.bands, block.wear[at], chain.nonlinearity) }
+
+  var levels = List.filled(chain.channel_count, [i32(0); width])
+  light.measure(edit levels, List.filled(chain.channel_count, i32(snr.highest)))
+  levels.map(row => row[0])
+}
+
+fn study_block(
+  edit findings: Findings,
+  chain: Chain,
+  block: Block,
+  when_new: [i32],
+  needs: [Level],
+) {
   var light = Light.launch(chain), branch = Light.launch(chain)
   var levels = List.filled(chain.channel_count, [i32(0); width])
   for at, stage in chain.stages {
@@ -75,14 +96,14 @@ fn study_block(edit findings: Findings, chain: Chain, block: Block, needs: [Leve
       branch.waves.copy_from(light.waves)
       branch.squeeze = light.squeeze
       branch.finish_with_repair(chain, block, at)
-      branch.measure(edit levels)
+      branch.measure(edit levels, when_new)
       count(edit findings.repaired[at], levels, block.live, needs)
     }
 
     light.cross(stage.bands, block.wear[at], chain.nonlinearity)
   }
 
-  light.measure(edit levels)
+  light.measure(edit levels, when_new)
   count(edit findings.as_is, levels, block.live, needs)
   for channel, row in levels {
     for level in row[..block.live] { findings.spreads[channel].add(level, 1) }
@@ -137,14 +158,16 @@ simd fn Light.cross(edit self, bands: [Band], wear: Wears, nonlinearity: F32) {
   }
 }
 
-simd fn Light.measure(self, edit levels: [LevelRow]) {
-  require levels.size == @waves.size
+// Sets each wavelength's level to that of its SNR, or to its level in `earlier` if that was worse.
+simd fn Light.measure(self, edit levels: [LevelRow], earlier: [i32]) {
+  require levels.size == @waves.size, earlier.size == @waves.size
 
   for channel, waves in @waves {
     var row = [i32(0); width]
     for k in 0..width {
       ratio = (waves.signal[k] * @squeeze[k]) / (waves.noise[k] * @squeeze[k])
-      row[k] = i32((1000.0 * ratio.log10()).floor().to_int_clamped(snr.lowest, snr.highest))
+      level = i32((1000.0 * ratio.log10()).floor().to_int_clamped(snr.lowest, snr.highest))
+      row[k] = min(level, earlier[channel])
     }
 
     levels[channel] = row

@@ -54,6 +54,18 @@ test "--spans sets how many spans are listed" with scenarios {
   })
 }
 
+test "a rate that only works once the amplifiers have faded isn't offered" {
+  // This cable is driven so hard that it gains a decibel or more as it ages.
+  source = strait_with(`"nonlinear_snr_db": 39`, `"nonlinear_snr_db": 24`)
+    .replace(`"low": 0, "high": 0.02`, `"low": 0.1, "high": 0.12`)
+    .replace(`"snr_db": 17`, `"snr_db": 14`)
+  sample = Sample { seed: 1, size: 50 }
+  aged = rows_under("Spare dB", report_on(source, sample, span_count: 0))
+  new_source = source.replace(`"life_years": 25`, `"life_years": 0`)
+  expect aged == rows_under("Spare dB", report_on(new_source, sample, span_count: 0))
+  expect aged.all(row => row[3] != "600")
+}
+
 test "a cable that carries nothing is reported as such" {
   text = report_on(
     strait_with(`"loss_db": 18`, `"loss_db": 100`),

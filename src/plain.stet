@@ -10,20 +10,27 @@ import ./tally { Findings, Tally }
 pub fn study(chain: Chain, sample: Sample, needs: [Level], tries_repairs: Bool) -> Findings {
   repair_count = if tries_repairs { chain.stages.size } else { 0 }
   var findings = Findings(chain.channel_count, needs.size, repair_count)
+  when_new = follow(chain, history.first_day(chain))
   for number in 0..sample.size {
     wear = history.draw(chain, sample.seed, number)
-    levels = follow(chain, wear)
+    levels = worse_of(when_new, follow(chain, wear))
     count(edit findings.as_is, levels, needs)
     for channel, level in levels { findings.spreads[channel].add(level, 1) }
 
     for span in 0..repair_count {
       var repaired = copy wear
       repaired[span].transmission *= chain.stages[span].worst_repair
-      count(edit findings.repaired[span], follow(chain, repaired), needs)
+      count(edit findings.repaired[span], worse_of(when_new, follow(chain, repaired)), needs)
     }
   }
 
   findings
+}
+
+// A rate has to work on the first day as well as the last. The first is the worse one where
+// nonlinear noise dominates, since fading amplifiers then help.
+fn worse_of(when_new: [Level], when_old: [Level]) -> List<Level> {
+  List.filled_by(when_new.size, channel => min(when_new[channel], when_old[channel]))
 }
 
 fn count(edit counts: Tally, levels: [Level], needs: [Level]) {
