@@ -12,7 +12,11 @@ pub data Score { rate: Rate, qualified: Int }
 pub type Plan { pub readonly offers: List<Score?>, pub readonly capacity_gbps: Int }
   claim @capacity_gbps == @offers.sum(offer => gbps_of(offer))
 
-pub fn gbps_of(offer: Score?) -> Int { offer?.rate.gbps else 0 }
+pub fn gbps_of(offer: Score?) -> Int {
+  claim if offer is some(score) { result == score.rate.gbps } else { result == 0 }
+
+  offer?.rate.gbps else 0
+}
 
 // SPEC.md's rule, with nothing rounded: count / histories is at least required_percent / 100. A
 // Percent has four places.
