@@ -27,3 +27,24 @@ SPEC.md is a brief, so these were decided here. Each one moves the answers.
 5. No span that's left off the list would be hurt more by another repair than one that's on it.
 6. The same cable, options and seed always give the same report, on any number of cores.
 7. A cable file with a mistake in it is refused, and nothing is guessed in its place.
+
+## Other rules that a user would notice
+- Each quantity in a cable file has a range, far wider than a real cable needs, which keeps the
+  arithmetic finite. src/cable.stet has them. A study has at most a billion histories.
+- An unknown field, or two rates with the same `gbps`, is a mistake. Rates may come in any order.
+- `snr_db` and `margin_db` have at most two decimal places, and `required_percent` four.
+- An SNR is rounded down to 0.01 dB, and one that then equals a rate's need qualifies.
+- A share that isn't a whole number of histories is rounded up.
+- An SNR of -20 dB or less counts as -20, and prints as `lost`. One of 50 dB or more counts as 50,
+  and prints as `50.00+`.
+- A wavelength that's offered no rate prints `-` and adds nothing to the total. It's still lit, so
+  it takes its share of each amplifier's power.
+- Only noise within a wavelength's symbol rate counts toward an amplifier's limit.
+- A saturated amplifier runs just under its limit, by about 0.0001 dB for each 200 wavelengths, to
+  leave room for rounding.
+- A span's loss, its aging and its repairs are the same at every wavelength. Every span has the same
+  nonlinearity, whatever its length.
+- A repair's cost can be negative, where less power means less nonlinear noise. Spans that tie are
+  listed in the cable's order.
+- With the same seed, more histories only add to those of a smaller study, and an edit to one span's
+  numbers leaves the other spans' histories alone.

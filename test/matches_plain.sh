@@ -1,6 +1,6 @@
 #!/bin/sh
-# Other tests run vector code a lane at a time. This one compares the real vector instructions with
-# the plain version, on a cable of a real size.
+# Other tests run vector code a lane at a time. Given an optimized build, this one compares the real
+# vector instructions with the plain version, on a cable of a real size.
 set -eu
 cable=$(dirname "$0")/../examples/ocean.json
 
