@@ -3,27 +3,21 @@
 // Each lane does the same float operations as the plain version, in the same order, so the two
 // agree to the last bit. Change them together.
 import parallel
+import ./blocks { Block, Wears }
 import ./chain { Band, Chain }
-import ./history { Sample, Wear }
+import ./history { Sample }
 import ./plain
+import ./rows { Row, width }
 import ./snr { Level }
 import ./tally { Findings, Tally }
 
-const width = 16
-
-// One number from each history of a block.
-type Row = [F32; width]
 type LevelRow = [i32; width]
 
 data Waves { signal: Row, noise: Row }
-data Wears { transmission: Row, limit_mw: Row }
 
 // The light at an amplifier. It puts out each of `waves` times `squeeze`, but that's only known
 // once they've all been added up. So the next stage multiplies, and each stage takes just one pass.
 type Light { waves: List<Waves>, squeeze: Row }
-
-// Up to `width` histories. The lanes from `live` on repeat the last one, and aren't counted.
-type Block { wear: List<Wears>, live: Int where 1 <= it <= width }
 
 // The histories are split into `parts`, which run at the same time. Findings are whole numbers, so
 // the split can't change them. Each part keeps its own, so more parts than cores only cost memory.
@@ -41,37 +35,18 @@ pub fn study(
   repair_count = if tries_repairs { chain.stages.size } else { 0 }
   when_new = first_day_levels(chain)
   parallel.fold(
-    sample.size.ceil_div(width),
+    blocks.count_in(sample),
     parts,
     Findings(chain.channel_count, needs.size, repair_count),
     (edit findings, number) => {
-      study_block(edit findings, chain, Block.draw(chain, sample, number * width), when_new, needs)
+      study_block(edit findings, chain, Block.draw(chain, sample, number), when_new, needs)
     },
     (edit findings, take later) => findings.merge(later),
   )
 }
 
-fn Block.draw(chain: Chain, sample: Sample, first: Int) -> Block {
-  live = min(width, sample.size - first)
-  Block.of(chain, List.filled_by(live, lane => history.draw(chain, sample.seed, first + lane)))
-}
-
-fn Block.of(chain: Chain, histories: [List<Wear>]) -> Block {
-  live = histories.size
-  var wear =
-    List.filled(chain.stages.size, Wears { transmission: [0.0; width], limit_mw: [0.0; width] })
-  for lane in 0..width {
-    for at, one in histories[min(lane, live - 1)] {
-      wear[at].transmission[lane] = one.transmission
-      wear[at].limit_mw[lane] = one.limit_mw
-    }
-  }
-
-  Block { wear, live }
-}
-
 fn first_day_levels(chain: Chain) -> List<i32> {
-  block = Block.of(chain, [history.first_day(chain)])
+  block = Block.of_one(history.first_day(chain))
   var light = Light.launch(chain)
   for at, stage in chain.stages { light.cross(stage.bands, block.wear[at], chain.nonlinearity) }
 

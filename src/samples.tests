@@ -4,6 +4,7 @@ import ./cable
 import ./chain { Chain }
 
 pub const strait: Str = embed "../examples/strait.json"
+pub const pacific: Str = embed "../examples/pacific.json"
 
 // Returns the Strait's file with each place that has `from` changed.
 pub fn strait_with(from: Str, to: Str) -> Text {

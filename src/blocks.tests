@@ -1,0 +1,27 @@
+import ./samples { chain_of, pacific, random_cable }
+
+fn expect_plain_histories(built: Chain, seed: Int, number: Int) {
+  block = Block.draw(built, Sample { seed, size: 1_000_000_000 }, number)
+  for k in 0..width {
+    drawn =
+      block.wear.map(it => Wear { transmission: it.transmission[k], limit_mw: it.limit_mw[k] })
+    expect drawn == history.draw(built, seed, number * width + k)
+  }
+}
+
+test "each lane draws the plain version's history" (seed: Int, is_wild: Bool, number: u32) {
+  expect_plain_histories(chain_of(random_cable(seed, is_wild)), seed, Int(number) % 62_500_000)
+}
+
+test "so does each lane of a real cable" {
+  built = chain_of(pacific)
+  for number in 0..20 { expect_plain_histories(built, 1, number) }
+}
+
+test "a factor that's almost halfway between two floats is rounded the right way" (bits: u32) {
+  low = F32.from_bits(bits % F32(1e4).bits())
+  halfway = (F64(low) + F64(low.nextafter(1e5))) / 2.0
+  db = 10.0 * halfway.log10()
+  step = each(1e-14, 1e-11, 1e-10)
+  expect factors(k => db + F64(k - 8) * step) == row(k => F32(from_db(db + F64(k - 8) * step)))
+}
