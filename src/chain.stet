@@ -1,6 +1,6 @@
 // A cable in the form that a simulation needs: names looked up, curves read at each wavelength, and
 // decibels turned into plain factors. All powers are in milliwatts.
-import ./cable { Cable, Curve, Mistake, Range, Seabed, Span, Thz }
+import ./cable { Amplifier, Cable, Curve, Mistake, Range, Seabed, Span, Thz }
 
 const planck_joule_seconds = 6.62607015e-34
 
@@ -20,8 +20,8 @@ pub data Stage {
   limit_dbm: F64,
   fade_db_per_year: Range,
   seabed: Seabed,
-  worst_repair: F32,  // the share of the light that gets through the seabed's worst repair
-  bands: List<Band>,
+  worst_repair: F32,          // the share of the light that gets through the seabed's worst repair
+  bands: Frozen<List<Band>>,  // shared by the stages that have the same amplifier and filter
 }
 
 // What a stage does to one wavelength.
@@ -31,27 +31,46 @@ pub data Band {
   noise_mw: F32,  // what the amplifier adds to its output at that gain
 }
 
+// The names of a span's amplifier and filter.
+type Equipment = (Text, Text?)
+
 pub fn from_db(db: F64) -> F64 { (10.0).pow(db / 10.0) }
 
 pub fn of(described: Cable) -> Chain {
-  frequencies = described.channels.frequencies()
+  var known = Map<Equipment, Frozen<List<Band>>>()
   Chain {
     channel_count: described.channels.count,
     launch_mw: F32(from_db(described.channels.launch_dbm)),
     nonlinearity: F32(from_db(-described.fiber.nonlinear_snr_db)),
     aging_db_per_km_year: described.fiber.aging_db_per_km_year,
     life_years: described.life_years,
-    stages: described.spans.map(span => stage_of(described, span, frequencies)),
+    stages: described.spans.map(span => stage_of(described, span, edit known)),
   }
 }
 
-fn stage_of(described: Cable, span: Span, frequencies: [Thz]) -> Stage {
+fn stage_of(described: Cable, span: Span, edit known: Map<Equipment, Frozen<List<Band>>>) -> Stage {
   seabed = described.seabeds.get(span.seabed) else fail unknown(span, "seabed", span.seabed)
   amplifier =
     described.amplifiers.get(span.amplifier) else fail unknown(span, "amplifier", span.amplifier)
-  bandwidth_hz = F64(described.channels.symbol_rate_gbd.units) * 1e6
+  equipment: Equipment = (span.amplifier, span.filter)
+  if not known.has(equipment) {
+    known[equipment] = Frozen.of(bands_of(described, span, amplifier))
+  }
 
-  bands = frequencies.map(thz => {
+  Stage {
+    km: span.km,
+    loss_db: span.loss_db,
+    limit_dbm: amplifier.limit_dbm,
+    fade_db_per_year: amplifier.fade_db_per_year,
+    seabed,
+    worst_repair: F32(from_db(-seabed.repair_db.high)),
+    bands: known[equipment],
+  }
+}
+
+fn bands_of(described: Cable, span: Span, amplifier: Amplifier) -> List<Band> {
+  bandwidth_hz = F64(described.channels.symbol_rate_gbd.units) * 1e6
+  described.channels.frequencies().map(thz => {
     gain = from_db(db_at(amplifier.gain_db, thz, "gain_db", span.amplifier))
     noise_figure = from_db(db_at(amplifier.noise_figure_db, thz, "noise_figure_db", span.amplifier))
     photon_millijoules = planck_joule_seconds * F64(thz.units) * 1e6 * 1e3
@@ -61,16 +80,6 @@ fn stage_of(described: Cable, span: Span, frequencies: [Thz]) -> Stage {
       noise_mw: F32(noise_figure * gain * photon_millijoules * bandwidth_hz),
     }
   })
-
-  Stage {
-    km: span.km,
-    loss_db: span.loss_db,
-    limit_dbm: amplifier.limit_dbm,
-    fade_db_per_year: amplifier.fade_db_per_year,
-    seabed,
-    worst_repair: F32(from_db(-seabed.repair_db.high)),
-    bands,
-  }
 }
 
 fn filter_loss_db(described: Cable, span: Span, thz: Thz) -> F64 {
