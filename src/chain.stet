@@ -22,7 +22,11 @@ pub data Stage {
   seabed: Seabed,
   worst_repair: F32,          // the share of the light that gets through the seabed's worst repair
   bands: Frozen<List<Band>>,  // shared by the stages that have the same amplifier and filter
+  extremes: Extremes,
 }
+
+// What a stage does to any of its wavelengths, at least and at most. The gains include the filter.
+pub data Extremes { is_filtered: Bool, least_gain: F32, most_gain: F32, most_noise_mw: F32 }
 
 // What a stage does to one wavelength.
 pub data Band {
@@ -65,6 +69,7 @@ fn stage_of(described: Cable, span: Span, edit known: Map<Equipment, Frozen<List
     seabed,
     worst_repair: F32(from_db(-seabed.repair_db.high)),
     bands: known[equipment],
+    extremes: extremes_of(known[equipment]),
   }
 }
 
@@ -80,6 +85,24 @@ fn bands_of(described: Cable, span: Span, amplifier: Amplifier) -> List<Band> {
       noise_mw: F32(noise_figure * gain * photon_millijoules * bandwidth_hz),
     }
   })
+}
+
+fn extremes_of(bands: [Band]) -> Extremes {
+  var found = Extremes {
+    is_filtered: false,
+    least_gain: F32.infinity(),
+    most_gain: 0.0,
+    most_noise_mw: 0.0,
+  }
+
+  for band in bands {
+    if band.filter != 1.0 { found.is_filtered = true }
+    found.least_gain = found.least_gain.min_ignoring_nan(band.filter * band.gain)
+    found.most_gain = found.most_gain.max_ignoring_nan(band.filter * band.gain)
+    found.most_noise_mw = found.most_noise_mw.max_ignoring_nan(band.noise_mw)
+  }
+
+  found
 }
 
 fn filter_loss_db(described: Cable, span: Span, thz: Thz) -> F64 {

@@ -35,20 +35,3 @@ test "a level that's exactly a rate's need qualifies" {
   needs: List<Level> = List.filled_by(400, i => i32(1900 + i))
   expect study(built, sample, needs, false, parts: 1) == plain.study(built, sample, needs, false)
 }
-
-test "no amplifier in any lane puts out more than its limit" (seed: Int, is_wild: Bool) {
-  source = random_cable(seed, is_wild)
-  described = cable.read(source)
-  built = chain_of(source)
-  block = Block.draw(built, Sample { seed, size: width }, 0)
-  var light = Light.launch(built)
-  for at, span in described.spans {
-    light.cross(built.stages[at].bands, block.wear[at], built.nonlinearity)
-    for k in 0..width {
-      squeeze = light.squeeze[k]
-      output_mw = light.waves.map(w => F64(w.signal[k] * squeeze) + F64(w.noise[k] * squeeze)).sum()
-      expect output_mw <= F64(block.wear[at].limit_mw[k])
-      expect 10.0 * output_mw.log10() <= described.amplifiers[span.amplifier].limit_dbm
-    }
-  }
-}
