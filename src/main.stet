@@ -6,14 +6,11 @@ import cores
 import io
 import system
 import ./cable
-import ./chain
+import ./fast
 import ./history { HistoryCount, Sample }
-import ./lanes
 import ./plain
 import ./report
-import ./tally
-
-type SpanCount = Int where 0 <= it
+import ./studies { SpanCount }
 
 // Plans the capacity of an undersea cable, over many random histories of aging and repairs.
 data Options {
@@ -28,15 +25,13 @@ Options is cli.Cli { file as "CABLE", histories as "-n --histories" }
 
 fn report_on(source: Str, sample: Sample, span_count: SpanCount, is_plain: Bool = false) -> Text {
   described = cable.read(source)
-  built = chain.of(described)
-  needs = tally.needs_of(described)
-  findings = if is_plain {
-    plain.study(built, sample, needs, tries_repairs: span_count > 0)
+  outcome = if is_plain {
+    plain.outcome(described, sample, span_count)
   } else {
-    lanes.study(built, sample, needs, tries_repairs: span_count > 0, parts: cores.count())
+    fast.outcome(described, sample, span_count, parts: cores.count())
   }
 
-  report.write(described, sample, findings, span_count)
+  report.write(described, sample, outcome)
 }
 
 fn main() -> u8 {

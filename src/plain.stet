@@ -1,9 +1,16 @@
 // The plain version of the simulation, which follows one history at a time. It defines the answers.
+import ./cable { Cable }
 import ./chain { Band, Chain }
 import ./history { Sample, Wear }
 import ./power_limit { Wave, hold_to_limit }
 import ./snr { Level }
+import ./studies { Outcome, SpanCount, Study }
 import ./tally { Findings, Tally }
+
+pub fn outcome(described: Cable, sample: Sample, span_count: SpanCount) -> Outcome {
+  asked = Study(described, sample, span_count)
+  asked.outcome(study(asked.chain, sample, asked.needs, tries_repairs: span_count > 0))
+}
 
 // Counts the histories in which each wavelength reaches each of the levels in `needs`. With
 // `tries_repairs`, it counts them again for each span, with one more repair there.

@@ -1,5 +1,5 @@
 // Decides which rate each wavelength is offered.
-import ./cable { Rate, RequiredShare }
+import ./cable { Cable, Rate, RequiredShare }
 import ./history { HistoryCount }
 
 // What a wavelength has to do to be offered a rate.
@@ -11,6 +11,10 @@ pub data Score { rate: Rate, qualified: Int }
 // An offer for each wavelength, or none if it can't carry any rate.
 pub type Plan { pub readonly offers: List<Score?>, pub readonly capacity_gbps: Int }
   claim @capacity_gbps == @offers.sum(offer => gbps_of(offer))
+
+pub fn Terms.new(described: Cable, histories: HistoryCount) -> Terms {
+  Terms { rates: described.rates, required_percent: described.required_percent, histories }
+}
 
 pub fn gbps_of(offer: Score?) -> Int {
   claim if offer is some(score) { result == score.rate.gbps } else { result == 0 }

@@ -5,26 +5,20 @@ import ./history { Sample }
 import ./plan { Plan, Score, Terms }
 import ./risk { Hurt }
 import ./snr
-import ./tally { Findings }
+import ./studies { Outcome }
 
 const light_nm_thz = 299_792.458
 
-pub fn write(described: Cable, sample: Sample, findings: Findings, span_count: Int) -> Text {
-  terms = Terms {
-    rates: described.rates,
-    required_percent: described.required_percent,
-    histories: sample.size,
-  }
-
-  promised = Plan(terms, findings.as_is.qualified)
+pub fn write(described: Cable, sample: Sample, outcome: Outcome) -> Text {
+  terms = Terms(described, sample.size)
+  promised = Plan(terms, outcome.qualified)
 
   var parts: List<Text> = [
     heading(described, sample, terms),
-    wavelength_table(described, terms, promised, findings),
+    wavelength_table(described, terms, promised, outcome),
     capacity(promised),
   ]
-  worst = risk.worst(risk.hurts(terms, findings), span_count)
-  if not worst.is_empty() { parts.push(span_table(described, sample, worst)) }
+  if not outcome.worst.is_empty() { parts.push(span_table(described, sample, outcome.worst)) }
 
   parts.join("\n")
 }
@@ -44,13 +38,13 @@ fn heading(described: Cable, sample: Sample, terms: Terms) -> Text {
     + "which is {terms.quorum().with_commas()}.\n"
 }
 
-fn wavelength_table(described: Cable, terms: Terms, promised: Plan, findings: Findings) -> Text {
+fn wavelength_table(described: Cable, terms: Terms, promised: Plan, outcome: Outcome) -> Text {
   var rows: List<List<Text>> = [
     ["#", "THz", "nm", "Gb/s", "Qualified", "Spare dB", "Next", "Qualified", "SNR dB"],
   ]
   for channel, thz in described.channels.frequencies() {
     offer = promised.offers[channel]
-    assured = findings.spreads[channel].assured(terms.quorum())
+    assured = outcome.assured[channel]
 
     var row: List<Text> = ["{channel + 1}", in_thz(thz).to_fixed(4)]
     row.push((light_nm_thz / in_thz(thz)).to_fixed(2))
@@ -62,7 +56,7 @@ fn wavelength_table(described: Cable, terms: Terms, promised: Plan, findings: Fi
         "-"
       }
     )
-    row.append(score_cells(next_up(terms, findings.as_is.qualified[channel], offer)))
+    row.append(score_cells(next_up(terms, outcome.qualified[channel], offer)))
     row.push(level_text(assured))
     row.push(bar(assured))
     rows.push(row)

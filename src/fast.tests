@@ -1,0 +1,12 @@
+import ./samples { random_cable }
+
+fn expect_agreement(source: Str, sample: Sample, span_count: SpanCount, parts: Int = 2) {
+  described = cable.read(source)
+  expect outcome(described, sample, span_count, parts)
+    == plain.outcome(described, sample, span_count)
+}
+
+test "the outcome is the plain version's" (seed: Int, is_wild: Bool, more: u8, spans: u8) {
+  sample = Sample { seed, size: 1 + Int(more) % 40 }
+  expect_agreement(random_cable(seed, is_wild), sample, Int(spans) % 9)
+}

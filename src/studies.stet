@@ -1,0 +1,37 @@
+// What a study asks, and as much of the answer as a report shows.
+import ./cable { Cable }
+import ./chain { Chain }
+import ./history { Sample }
+import ./plan { Terms }
+import ./risk { Hurt }
+import ./snr { Level }
+import ./tally { Findings }
+
+pub type SpanCount = Int where 0 <= it
+
+pub data Study {
+  chain: Chain,
+  sample: Sample,
+  terms: Terms,
+  needs: List<Level>,     // for each rate
+  span_count: SpanCount,  // how many spans to list
+}
+
+pub data Outcome {
+  qualified: List<List<Int>>,  // the number of histories, by wavelength and then by rate
+  assured: List<Int>,  // the level that each wavelength reached in the required share of them
+  worst: List<Hurt>,  // the spans where another repair would hurt most, in order
+}
+
+pub fn Study.new(described: Cable, sample: Sample, span_count: SpanCount) -> Study {
+  terms = Terms(described, sample.size)
+  Study { chain: chain.of(described), sample, terms, needs: tally.needs_of(described), span_count }
+}
+
+pub fn Study.outcome(self, findings: Findings) -> Outcome {
+  Outcome {
+    qualified: findings.as_is.qualified,
+    assured: findings.spreads.map(spread => spread.assured(@terms.quorum())),
+    worst: risk.worst(risk.hurts(@terms, findings), @span_count),
+  }
+}
