@@ -60,13 +60,16 @@ simd fn Light.cross(edit self, stage: Stage, wear: Wears, nonlinearity: F32) {
     @amplify(stage.bands, wear.transmission, nonlinearity, is_filtered: false, may_vanish: false)
   }
 
-  // power_limit.stet proves that this leaves enough room for rounding.
-  headroom = 1.0 - F32(@waves.size + 8) * F32.epsilon()
+  aim = headroom(@waves.size)
   for k in 0..width {
-    ceiling = wear.limit_mw[k] * headroom
+    ceiling = wear.limit_mw[k] * aim
     @squeeze[k] = if wanted[k] > ceiling { ceiling / wanted[k] } else { 1.0 }
   }
 }
+
+// Returns the share of its limit that a saturated amplifier aims for. power_limit.stet proves that
+// this leaves enough room for rounding.
+pub fn headroom(channel_count: Int) -> F32 { 1.0 - F32(channel_count + 8) * F32.epsilon() }
 
 // Takes each wave through a stage at full gain, and returns their total power. Unless a signal
 // `may_vanish`, none is wholly scrambled or becomes too faint to keep.
@@ -133,17 +136,23 @@ inline fn Waves.amplified(self, transmission: Row, band: Band, may_vanish: Bool)
   }
 }
 
+// Returns a wavelength's signal over its noise.
+pub inline fn Light.ratios(self, channel: Int) -> Row {
+  waves = @waves[channel]
+  row(k => (waves.signal[k] * @squeeze[k]) / (waves.noise[k] * @squeeze[k]))
+}
+
 // Returns the level of each wavelength's SNR, or its level in `earlier` if that was worse.
 pub simd fn Light.levels(self, earlier: [Level]) -> List<LevelRow> {
   require earlier.size == @waves.size
 
   var levels = List<LevelRow>()
   levels.reserve(@waves.size)
-  for channel, waves in @waves {
+  for channel in 0..@waves.size {
+    ratios = @ratios(channel)
     var measured = [i32(0); width]
     for k in 0..width {
-      ratio = (waves.signal[k] * @squeeze[k]) / (waves.noise[k] * @squeeze[k])
-      level = i32((1000.0 * ratio.log10()).floor().to_int_clamped(snr.lowest, snr.highest))
+      level = i32((1000.0 * ratios[k].log10()).floor().to_int_clamped(snr.lowest, snr.highest))
       measured[k] = min(level, earlier[channel])
     }
 

@@ -59,7 +59,58 @@ pub fn random_cable(seed: Int, is_wild: Bool) -> Text {
     """
 }
 
+// Returns the file of a random cable of up to 40 spans, whose gains about make up for its losses.
+// Its amplifiers may be saturated or starved, its gain flat or lopsided, and its spans all alike.
+pub fn long_cable(seed: Int) -> Text {
+  var dice = Dice { rng: random.new(seed), is_wild: false }
+  gain_db = 12.0 + dice.one_of([0, 0.5, 1, 2, 4])
+  ripple_db = dice.one_of([0, 0.1, 0.3, 1])
+  spread_db = dice.one_of([0, 0.5, 2])
+  amplifiers = ["a", "b"].map(name => """
+    "{name}": \{
+      "gain_db": {dice.curve((gain_db, gain_db + ripple_db), (0, 50))},
+      "noise_figure_db": {dice.curve((4, dice.one_of([6, 18])), (0, 20))},
+      "limit_dbm": {dice.one_of([5, 6, 6, 8, 20])},
+      "fade_db_per_year": {dice.range((0, 0.04), (0, 1))}
+    }
+    """)
+  spans = List.filled_by(dice.rng.between(10, 40), i => """
+    \{
+      "name": "span {i}", "seabed": "{if dice.rng.chance(0.7) { "deep" } else { "shelf" }}",
+      "amplifier": "{if dice.rng.chance(0.5) { "a" } else { "b" }}", "km": 70,
+      "loss_db": {dice.number((11.5 - spread_db, 11.5 + spread_db), (0, 100))},
+      "filter": {if i % 7 == 6 { `"f"` } else { "null" }}
+    }
+    """)
+  rates = List.filled_by(24, i => "\{\"gbps\": {100 + 25 * (i ^ 1)}, \"snr_db\": {i + 1}}")
+
+  """
+    \{
+      "name": "Long", "life_years": {dice.one_of([0, 10, 25, 25, 25])}, "margin_db": 0.5,
+      "required_percent": {dice.one_of([50, 90, 99, 99, 99.9, 100])}, "rates": [{rates.join(", ")}],
+      "channels": \{
+        "count": {dice.rng.between(1, 9)}, "first_thz": 192, "spacing_ghz": 500,
+        "symbol_rate_gbd": {dice.number((30, 130), (1, 1000))},
+        "launch_dbm": {dice.number((-5, 1), (-30, 30))}
+      },
+      "fiber": \{
+        "aging_db_per_km_year": {dice.range((0, 0.0003), (0, 1))},
+        "nonlinear_snr_db": {dice.one_of([24, 30, 34, 38, 200])}
+      },
+      "amplifiers": \{{amplifiers.join(", ")}},
+      "filters": \{"f": \{"loss_db": {dice.curve((0, 2), (0, 60))}}},
+      "seabeds": \{
+        "shelf": \{"repairs_per_1000_km_year": 0.3, "repair_db": {dice.range((0, 1), (0, 100))}},
+        "deep": \{"repairs_per_1000_km_year": 0.03, "repair_db": {dice.range((0, dice.one_of([0, 3, 3, 10])), (0, 100))}}
+      },
+      "spans": [{spans.join(", ")}]
+    }
+    """
+}
+
 type Dice { rng: random.Rng, is_wild: Bool }
+
+fn Dice.one_of(edit self, choices: [F64]) -> F64 { choices[@rng.below(choices.size)] }
 
 fn Dice.number(edit self, usual: (F64, F64), allowed: (F64, F64)) -> F64 {
   if @is_wild and @rng.chance(0.3) {

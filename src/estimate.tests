@@ -1,0 +1,47 @@
+import ./history { Sample }
+import ./light { Light }
+import ./samples { chain_of, long_cable, pacific, random_cable }
+import ./chain
+
+// Returns the trusted lanes, and the widest that any of their bounds were, as a share.
+fn check_bounds(source: Str, seed: Int) -> (Lanes, F32) {
+  built = chain_of(source)
+  tables = model.of(built) else return (0, 0.0)
+  block = Block.draw(built, Sample { seed, size: width }, 0)
+  var estimate = Estimate(tables), exact = Light.launch(built), widest = F32(0)
+  estimate.follow(tables, block)
+  exact.travel(built, block, 0, built.stages.size)
+  trust = estimate.trust(tables, 1.0)
+  for channel in 0..built.channel_count {
+    bounds = estimate.impurity(tables, trust, channel)
+    ratios = exact.ratios(channel)
+    rows.for_each_lane(trust.lanes, k => {
+      // A signal that's too faint is dropped, but only when it's far below the lowest level.
+      expect bounds.low[k] <= 1.0 / ratios[k]
+      expect 1.0 / ratios[k] <= bounds.high[k] or (ratios[k] == 0.0 and bounds.low[k] > 1e6)
+      widest = greater(widest, bounds.high[k] / bounds.low[k] - 1.0)
+    })
+  }
+
+  (trust.lanes, widest)
+}
+
+test "an SNR is within its bounds on a short cable" (seed: Int, is_wild: Bool) {
+  _ = check_bounds(random_cable(seed, is_wild), seed)
+}
+
+test "an SNR is within its bounds on a long cable" (seed: Int) {
+  _ = check_bounds(long_cable(seed), seed)
+}
+
+test "a real cable's SNRs are bounded to 0.002 dB" {
+  (trusted, widest) = check_bounds(pacific, each(1, 2))
+  expect trusted == 0xffff and widest < 4.6e-4
+}
+
+test "turning an SNR into a level uses under half of what's left for it" (bits: u32) {
+  (lowest, highest) = (F32(0.009).bits(), F32(110_000).bits())
+  ratio = F32.from_bits(lowest + bits % (highest - lowest))
+  measured = chain.from_db(F64(1000.0 * ratio.log10()) / 100.0)
+  expect (measured / F64(ratio) - 1.0).abs() < F64(last_roundings) / 2.0
+}
