@@ -28,6 +28,19 @@ pub fn Block.of_one(one: [Wear]) -> Block {
 
 pub fn Block.live_lanes(self) -> Lanes { u16((1 << @live) - 1) }
 
+// Adds a copy of the history in one lane of another block.
+pub fn Block.add_lane(edit self, other: Block, lane: Lane) {
+  require @live < width, other.wear.size == @wear.size
+
+  free = @live
+  for span, edit wear in @wear {
+    wear.transmission[free] = other.wear[span].transmission[lane]
+    wear.limit_mw[free] = other.wear[span].limit_mw[lane]
+  }
+
+  @live += 1
+}
+
 // Returns the block of the sample's histories that has this number.
 pub simd fn Block.draw(chain: Chain, sample: Sample, number: Int) -> Block {
   simd512.enable()

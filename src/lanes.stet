@@ -35,13 +35,13 @@ pub fn study(
   )
 }
 
-fn first_day_levels(chain: Chain) -> List<Level> {
+pub fn first_day_levels(chain: Chain) -> List<Level> {
   var light = Light.launch(chain)
   light.travel(chain, Block.of_one(history.first_day(chain)), 0, chain.stages.size)
   light.levels(List.filled(chain.channel_count, snr.highest)).map(levels => levels[0])
 }
 
-fn study_block(
+pub fn study_block(
   edit findings: Findings,
   chain: Chain,
   block: Block,
