@@ -196,7 +196,7 @@ pub inline fn Estimate.impurity(self, model: Model, trust: Trust, channel: Int) 
   }
 }
 
-// These bound (1 + noise) × e^scrambling - 1, for scrambling up to 1.
+// These bound (1 + noise) × e^scrambling - 1, for scrambling up to 1.2.
 inline fn least_impurity(noise: F32, scrambling: F32) -> F32 {
   impurity_by_series(noise, scrambling, 1.0 / 120.0) * (1.0 - last_roundings)
 }
