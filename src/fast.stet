@@ -3,6 +3,8 @@ import ./cable { Cable }
 import ./history { Sample }
 import ./lanes
 import ./plain
+import ./plan { Plan }
+import ./shortlist
 import ./studies { Outcome, SpanCount, Study }
 import ./model
 import ./survey
@@ -14,16 +16,33 @@ pub fn outcome(described: Cable, sample: Sample, span_count: SpanCount, parts: I
   tested claim same as plain.outcome
 
   asked = Study(described, sample, span_count)
-  if span_count == 0 and is_worth_surveying(asked) and model.of(asked.chain) is some(tables) {
-    if survey.run(asked, tables, parts) is some(found) { return found }
-  }
-
-  asked.outcome(lanes.study(asked.chain, sample, asked.needs, span_count > 0, parts))
+  by_estimates(asked, parts) else follow_all(asked, tries_repairs: span_count > 0, parts: parts)
 }
 
-// The model takes as long to make as a few histories for each span take to follow. An estimate's
-// cost grows with the square of the spans.
-fn is_worth_surveying(asked: Study) -> Bool {
+fn follow_all(asked: Study, tries_repairs: Bool, parts: Int) -> Outcome {
+  proved require parts > 0
+
+  asked.outcome(lanes.study(asked.chain, asked.sample, asked.needs, tries_repairs, parts))
+}
+
+// Returns none if estimates can't be made, or would save no time.
+fn by_estimates(asked: Study, parts: Int) -> Outcome? {
+  proved require parts > 0
+
+  // The model takes as long to make as a few histories for each span take to follow, and an
+  // estimate's cost grows with the square of the spans.
   spans = asked.chain.stages.size
-  asked.sample.size >= 20 * spans and spans <= 8 * asked.chain.channel_count
+  surveys = asked.sample.size >= 20 * spans and spans <= 8 * asked.chain.channel_count
+  shortlists =
+    asked.sample.size >= 3 * shortlist.pilot_size and asked.span_count <= (spans - 10) / 2
+  if not (if asked.span_count == 0 { surveys } else { shortlists }) { return none }
+
+  tables = try model.of(asked.chain)
+  surveyed = if surveys { survey.run(asked, tables, parts) } else { none }
+  var found = surveyed else follow_all(asked, tries_repairs: false, parts: parts)
+  if asked.span_count > 0 {
+    found.worst = shortlist.worst(asked, tables, Plan(asked.terms, found.qualified), parts)
+  }
+
+  found
 }

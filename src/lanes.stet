@@ -23,14 +23,68 @@ pub fn study(
   tested claim same as plain.study
 
   repair_count = if tries_repairs { chain.stages.size } else { 0 }
+  study_spans(chain, sample, needs, List.filled_by(repair_count, span => span), parts)
+}
+
+// Tries a repair in just these spans, which are in rising order, and has a tally for each.
+pub fn study_spans(
+  chain: Chain,
+  sample: Sample,
+  needs: [Level],
+  spans: [Int],
+  parts: Int,
+) -> Findings {
+  proved require parts > 0
+
+  study_blocks(
+    chain,
+    needs,
+    spans,
+    parts,
+    blocks.count_in(sample),
+    number => Block.draw(chain, sample, number),
+  )
+}
+
+// Does the same for just the histories that have these numbers.
+pub fn study_histories(
+  chain: Chain,
+  seed: Int,
+  numbers: [u32],
+  needs: [Level],
+  spans: [Int],
+  parts: Int,
+) -> Findings {
+  proved require parts > 0
+
+  study_blocks(chain, needs, spans, parts, numbers.size.ceil_div(width), number => {
+    Block.draw_each(chain, seed, numbers[number * width..].first_items(width))
+  })
+}
+
+fn study_blocks(
+  chain: Chain,
+  needs: [Level],
+  spans: [Int],
+  parts: Int,
+  block_count: Int,
+  draw: pure fn(Int) -> Block,
+) -> Findings {
+  proved require parts > 0
+
   when_new = first_day_levels(chain)
   parallel.fold(
-    blocks.count_in(sample),
+    block_count,
     parts,
-    Findings(chain.channel_count, needs.size, repair_count),
-    (edit findings, number) => {
-      study_block(edit findings, chain, Block.draw(chain, sample, number), when_new, needs)
-    },
+    Findings(chain.channel_count, needs.size, spans.size),
+    (edit findings, number) => study_block(
+      edit findings,
+      chain,
+      draw(number),
+      when_new,
+      needs,
+      spans,
+    ),
     (edit findings, take later) => findings.merge(later),
   )
 }
@@ -47,18 +101,21 @@ pub fn study_block(
   block: Block,
   when_new: [Level],
   needs: [Level],
+  spans: [Int],
 ) {
-  var light = Light.launch(chain)
-  for span, edit repaired in findings.repaired {
+  var light = Light.launch(chain), reached = 0
+  for i, span in spans {
+    light.travel(chain, block, reached, span)
+    reached = span
+
     // A repair changes nothing before its span, so its run branches off from the light as it is
     // here.
     var branch = copy light
     branch.finish_with_repair(chain, block, span)
-    count(edit repaired, branch.levels(when_new), block.live, needs)
-    light.travel(chain, block, span, span + 1)
+    count(edit findings.repaired[i], branch.levels(when_new), block.live, needs)
   }
 
-  light.travel(chain, block, findings.repaired.size, chain.stages.size)
+  light.travel(chain, block, reached, chain.stages.size)
   levels = light.levels(when_new)
   count(edit findings.as_is, levels, block.live, needs)
   for channel, row in levels {

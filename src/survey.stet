@@ -132,7 +132,7 @@ fn Part.add(
 
 fn Part.follow_waiting(edit self, asked: Study, when_new: [Level]) {
   if @waiting.live > 0 {
-    lanes.study_block(edit @exact, asked.chain, @waiting, when_new, asked.needs)
+    lanes.study_block(edit @exact, asked.chain, @waiting, when_new, asked.needs, spans: [])
   }
 
   @waiting.live = 0
