@@ -26,6 +26,10 @@ pub fn Block.of_one(one: [Wear]) -> Block {
   Block { wear, live: 1 }
 }
 
+pub fn Block.empty(chain: Chain) -> Block {
+  Block { ..Block.of_one(history.first_day(chain)), live: 0 }
+}
+
 pub fn Block.live_lanes(self) -> Lanes { u16((1 << @live) - 1) }
 
 // Adds a copy of the history in one lane of another block.
@@ -42,18 +46,10 @@ pub fn Block.add_lane(edit self, other: Block, lane: Lane) {
 }
 
 // Returns the block of the sample's histories that has this number.
-pub fn Block.draw(chain: Chain, sample: Sample, number: Int) -> Block {
-  first = number * width
-  numbers = List.filled_by(min(width, sample.size - first), k => u32(first + k))
-  Block.draw_each(chain, sample.seed, numbers)
-}
-
-// Returns a block of the histories that have these numbers.
-pub simd fn Block.draw_each(chain: Chain, seed: Int, numbers: [u32]) -> Block {
-  require numbers.size <= width
-
+pub simd fn Block.draw(chain: Chain, sample: Sample, number: Int) -> Block {
   simd512.enable()
-  var rng = Generators.streams(seed, numbers)
+  first = number * width
+  var rng = Generators.streams(sample.seed, first)
   var aging_db_per_km = rng.floats()
   for k in 0..width {
     aging_db_per_km[k] = within(chain.aging_db_per_km_year, aging_db_per_km[k]) * chain.life_years
@@ -82,7 +78,7 @@ pub simd fn Block.draw_each(chain: Chain, seed: Int, numbers: [u32]) -> Block {
   }
 
   for group in suspects.chunks(width) { add_repairs(edit wear, chain, group, aging_db_per_km) }
-  Block { wear, live: numbers.size }
+  Block { wear, live: min(width, sample.size - first) }
 }
 
 // Draws the repairs of up to `width` suspects, with one in each lane.
@@ -180,11 +176,11 @@ inline fn Generators.new(seeds: Words) -> Generators {
   }
 }
 
-// Returns `random.stream(seed, numbers[k])` in each lane k.
-inline fn Generators.streams(seed: Int, numbers: [u32]) -> Generators {
+// Returns `random.stream(seed, first + k)` in each lane k.
+inline fn Generators.streams(seed: Int, first: Int) -> Generators {
   var seeds = [u64(0); width]
-  for k, number in numbers {
-    seeds[k] = u64.wrap(seed) +% u64(number) *% 4 *% golden_gamma
+  for k in 0..width {
+    seeds[k] = u64.wrap(seed) +% u64(first + k) *% 4 *% golden_gamma
   }
 
   Generators(seeds)

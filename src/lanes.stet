@@ -36,55 +36,14 @@ pub fn study_spans(
 ) -> Findings {
   proved require parts > 0
 
-  study_blocks(
-    chain,
-    needs,
-    spans,
-    parts,
-    blocks.count_in(sample),
-    number => Block.draw(chain, sample, number),
-  )
-}
-
-// Does the same for just the histories that have these numbers.
-pub fn study_histories(
-  chain: Chain,
-  seed: Int,
-  numbers: [u32],
-  needs: [Level],
-  spans: [Int],
-  parts: Int,
-) -> Findings {
-  proved require parts > 0
-
-  study_blocks(chain, needs, spans, parts, numbers.size.ceil_div(width), number => {
-    Block.draw_each(chain, seed, numbers[number * width..].first_items(width))
-  })
-}
-
-fn study_blocks(
-  chain: Chain,
-  needs: [Level],
-  spans: [Int],
-  parts: Int,
-  block_count: Int,
-  draw: pure fn(Int) -> Block,
-) -> Findings {
-  proved require parts > 0
-
   when_new = first_day_levels(chain)
   parallel.fold(
-    block_count,
+    blocks.count_in(sample),
     parts,
     Findings(chain.channel_count, needs.size, spans.size),
-    (edit findings, number) => study_block(
-      edit findings,
-      chain,
-      draw(number),
-      when_new,
-      needs,
-      spans,
-    ),
+    (edit findings, number) => {
+      study_block(edit findings, chain, Block.draw(chain, sample, number), when_new, needs, spans)
+    },
     (edit findings, take later) => findings.merge(later),
   )
 }

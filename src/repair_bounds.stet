@@ -34,14 +34,19 @@ pub type Setup {
   dimming: List<F32>,       // by each span's worst repair
   most_dimming: F32,
   mix_ranges: List<(F32, F32)>,  // of each amplifier's noise, over all those from it on
-  when_new: List<Level>,
-  needs: List<Int>,  // A history is in doubt if a repair may take a wavelength below its need.
+  pub readonly when_new: List<Level>,
+  pub readonly needs: List<Int>,  // A repair is in doubt if it may take a wavelength below this.
 }
 
-// One core's sums, and its working space.
+// What one more repair in a span could do to a block.
+pub data Verdict {
+  settled: Lanes,  // the histories in which every wavelength would still meet its need
+  level_sum: Int,  // no more than the sum of their levels
+}
+
+// One core's working space.
 pub type Bounder {
-  // For each span, no more than the sum of the levels in the settled histories, after a repair.
-  pub readonly level_sums: List<Int>,
+  pub readonly verdicts: List<Verdict>,  // for each span, on the last block
   estimate: Estimate,
   shares: List<Bounds>,  // the carrier's share of the power, with the noise up to each stage
   wakes: List<Wake>,
@@ -82,7 +87,7 @@ pub fn Setup.new(
 pub fn Bounder.new(model: Model) -> Bounder {
   count = model.stage_count
   Bounder {
-    level_sums: List.filled(count, 0),
+    verdicts: List.filled(count, Verdict { settled: 0, level_sum: 0 }),
     estimate: Estimate(model),
     shares: List.filled(count, Bounds { low: zeros, high: zeros }),
     wakes: List.filled(count, Wake {
@@ -96,36 +101,35 @@ pub fn Bounder.new(model: Model) -> Bounder {
   }
 }
 
-// Adds in the histories that no repair can take below a need, and returns their lanes.
-pub simd fn Bounder.add(edit self, model: Model, setup: Setup, block: Block) -> Lanes {
+pub simd fn Bounder.bound(edit self, model: Model, setup: Setup, block: Block) {
   simd512.enable()
   @estimate.follow(model, block)
   trust = @estimate.trust(model, setup.most_dimming)
   @find_wakes(setup, trust.lanes)
 
   @sums.fill([rounder; width])
-  var settled = trust.lanes & block.live_lanes()
-  for group in 0..model.cells.size { settled &= @bound_group(model, setup, trust, group) }
+  @verdicts.fill(Verdict { settled: trust.lanes & block.live_lanes(), level_sum: 0 })
+  for group in 0..model.cells.size { @bound_group(model, setup, trust, group) }
 
-  // The numbers of a wavelength that's far below its noise can overflow.
-  for sum in @sums { settled &= ~lanes_where(k => sum[k].is_nan()) }
-
-  for sums in @sums.chunks(model.stage_count) {
-    for span, sum in sums {
-      var total: i32 = 0
-      for k in 0..width {
-        whole = i32.wrap(sum[k].bits() -% rounder.bits())
-        total = total +% if settled & (u16(1) << k) != 0 { whole } else { 0 }
-      }
-
-      @level_sums[span] += total
+  for span, edit verdict in @verdicts {
+    var total = [0.0; width]
+    for at in span..@sums.size by model.stage_count {
+      sum = @sums[at]
+      for k in 0..width { total[k] += F64(sum[k] - rounder) }
     }
-  }
 
-  settled
+    // The numbers of a wavelength that's far below its noise can overflow.
+    verdict.settled &= ~lanes_where(k => total[k].is_nan())
+    for k in 0..width {
+      total[k] = if verdict.settled & (u16(1) << k) != 0 { total[k] } else { 0.0 }
+    }
+
+    verdict.level_sum = total.sum().to_int() else panic("settled levels are finite")
+  }
 }
 
 simd fn Bounder.find_wakes(edit self, setup: Setup, trusted: Lanes) {
+  simd512.enable()
   carriers = @estimate.carriers
   var least_total = ones, most_total = ones
   for at, carrier in carriers {
@@ -180,12 +184,13 @@ simd fn Bounder.find_wakes(edit self, setup: Setup, trusted: Lanes) {
 
     // Now that the factors beyond the wake are known, make each step a correction to them.
     square_factor = row(k => greater(square_factor[k], up / (low_total[k] * low_total[k])))
-    for i, edit step in @steps[first_step..first_step + step_count] {
-      carrier = carriers[span + i]
-      for k in 0..width {
-        step.more_dimness[k] = greater(step.more_dimness[k] - high[k], 0.0) * carrier.dimness[k]
-        step.less_square[k] =
-          greater(square_factor[k] - step.less_square[k], 0.0) * carrier.sent_square[k]
+    for i in 0..step_count {
+      (carrier, step) = (carriers[span + i], @steps[first_step + i])
+      @steps[first_step + i] = Step {
+        more_dimness: row(k => greater(step.more_dimness[k] - high[k], 0.0) * carrier.dimness[k]),
+        less_square: row(
+          k => greater(square_factor[k] - step.less_square[k], 0.0) * carrier.sent_square[k]
+        ),
       }
     }
 
@@ -230,15 +235,8 @@ inline fn tangent_of(
   Tangent { level, per_noise, per_square }
 }
 
-// Adds a group of wavelengths to `sums`, and returns the lanes in which they always meet their
-// needs.
-simd fn Bounder.bound_group(
-  edit self,
-  model: Model,
-  setup: Setup,
-  trust: Trust,
-  group: Int,
-) -> Lanes {
+// Adds a group of wavelengths to `sums`, and unsettles the lanes in which one may miss its need.
+simd fn Bounder.bound_group(edit self, model: Model, setup: Setup, trust: Trust, group: Int) {
   simd512.enable()
   var level = [zeros; group_size], per_noise = [zeros; group_size], per_square = [zeros; group_size]
   var end_power = [ones; group_size]
@@ -250,17 +248,18 @@ simd fn Bounder.bound_group(
     (level[member], per_noise[member], per_square[member]) =
       (tangent.level, tangent.per_noise, tangent.per_square)
     end_power[member] = row(k => 1.0 + @estimate.sums[channel].noise[k])
-    (caps[member], needs[member]) = (F32(setup.when_new[channel]), F32(setup.needs[channel]))
+    (caps[member], needs[member]) = (F32(setup.when_new[channel]), F32(setup.needs[channel]) - 0.5)
   }
 
   count = model.stage_count
   cells = model.cells[group][..count]
   edit sums = @sums[group / groups_per_sum * count..][..count]
+  edit verdicts = @verdicts[..count]
+  (wakes, carriers) = (@wakes[..count], @estimate.carriers[..count])
   var later_noise = [zeros; group_size], later_squares = [zeros; group_size]
-  var lowest = [[F32.infinity(); width]; group_size]
   for span in reverse 0..count {
-    wake = @wakes[span]
-    carrier = @estimate.carriers[span]
+    wake = wakes[span]
+    carrier = carriers[span]
     var more_noise = [zeros; group_size], relief = [zeros; group_size]
     for m in 0..group_size {
       for k in 0..width {
@@ -279,8 +278,9 @@ simd fn Bounder.bound_group(
       }
     }
 
-    var sum = sums[span]
+    var sum = sums[span], passing: Lanes = 0xffff
     for m in 0..group_size {
+      var bound = zeros
       for k in 0..width {
         power = end_power[m][k] - later_noise[m][k]
         square = power * power
@@ -289,18 +289,16 @@ simd fn Bounder.bound_group(
         relieved = (-relief[m][k]).mul_add(square, later * wake.square_factor[k])
         more_squares = (rise * rise).mul_add(relieved, -later)
         noisier = (-per_noise[m][k]).mul_add(more_noise[m][k], level[m][k])
-        bound = lesser(caps[m], (-per_square[m][k]).mul_add(more_squares, noisier))
-        sum[k] += bound
-        lowest[m][k] = lesser(lowest[m][k], bound)
+        bound[k] = lesser(caps[m], (-per_square[m][k]).mul_add(more_squares, noisier))
+        sum[k] += bound[k]
         later_squares[m][k] =
           (carrier.sent_square[k] * cells[span].square[m]).mul_add(square, later)
       }
+
+      passing &= lanes_where(k => bound[k] > needs[m])
     }
 
     sums[span] = sum
+    verdicts[span].settled &= passing
   }
-
-  var passing: Lanes = 0xffff
-  for m in 0..group_size { passing &= lanes_where(k => lowest[m][k] > needs[m] - 0.5) }
-  passing
 }

@@ -17,18 +17,23 @@ fn check_bounds(source: Str, seed: Int, longest_wake: Size = 32) -> Int? {
     repaired.levels(when_new).map(levels => Int(levels[0]))
   })
 
-  // A need that one repair just misses has to leave the history in doubt.
   var bounder = Bounder(tables)
   no_needs = List.filled(built.channel_count, no_need)
   setup = Setup { ..Setup(built, tables, when_new, no_needs), longest_wake }
+
+  // A need that a repair just misses has to leave it in doubt.
   for channel in 0..built.channel_count {
     var needs = copy no_needs
-    needs[channel] = 1 + (exact.map(levels => levels[channel]).min() else panic("there's a span"))
-    expect bounder.add(tables, Setup { ..setup, needs }, block) == 0
+    needs[channel] = exact[(seed ^ channel).floor_mod(exact.size)][channel] + 1
+    bounder.bound(tables, Setup { ..setup, needs }, block)
+    for span, verdict in bounder.verdicts {
+      expect verdict.settled == 0 or exact[span][channel] >= needs[channel]
+    }
   }
 
-  if bounder.add(tables, setup, block) == 0 { return none }
-  gaps = List.filled_by(exact.size, span => exact[span].sum() - bounder.level_sums[span])
+  bounder.bound(tables, setup, block)
+  if bounder.verdicts.any(verdict => verdict.settled == 0) { return none }
+  gaps = List.filled_by(exact.size, span => exact[span].sum() - bounder.verdicts[span].level_sum)
   expect gaps.all(gap => gap >= 0)
   gaps.max()
 }

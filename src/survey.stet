@@ -105,7 +105,7 @@ fn Part.new(asked: Study, model: Model, questions: [Question]) -> Part {
   answer_count = questions.sum(question => 1 + question.contests.size)
   Part {
     exact: Findings(model.channel_count, asked.needs.size, 0),
-    waiting: Block { ..Block.of_one(history.first_day(asked.chain)), live: 0 },
+    waiting: Block.empty(asked.chain),
     estimate: Estimate(model),
     answers: List.filled(answer_count, 0),
     counts: List.filled(answer_count, 0),

@@ -1,0 +1,105 @@
+// Works out the least that each span's tally could be, with one more repair there. The bounds
+// settle most repairs. Those that may cost a wavelength its offer are followed exactly, so the
+// counts are exact for every rate that needs no more than the offer does.
+import parallel
+import ./blocks { Block }
+import ./history { Sample }
+import ./light { Light }
+import ./model { Model }
+import ./repair_bounds { Bounder, Setup }
+import ./rows { for_each_lane, lanes_where, width }
+import ./studies { Study }
+import ./tally { Tally }
+
+pub type Screening {
+  pub readonly level_sums: List<Int>,  // at least, for each span
+  pub readonly followed: Int = 0,      // the number of repairs that the bounds left in doubt
+  // The histories that miss a rate, by wavelength and rate, and then by span.
+  misses: Map<(Int, Int), List<u32>> = Map(),
+}
+
+// One core's share of the histories.
+data Part {
+  found: Screening,
+  bounder: Bounder,
+  waiting: Block,  // repaired histories to be followed exactly, once they fill the block
+  waiting_spans: [Int; width] = [0; width],
+}
+
+pub fn run(asked: Study, model: Model, setup: Setup, sample: Sample, parts: Int) -> Screening {
+  proved require parts > 0
+
+  var all = Screening { level_sums: List.filled(model.stage_count, 0) }
+  finished = parallel.filled_by(parts, index => {
+    var part = Part { found: all, bounder: Bounder(model), waiting: Block.empty(asked.chain) }
+    for number in index..blocks.count_in(sample) by parts {
+      part.add(asked, model, setup, Block.draw(asked.chain, sample, number))
+    }
+
+    part.follow_waiting(asked, setup)
+    part.found
+  })
+
+  for found in finished { all.merge(found) }
+  all
+}
+
+// Returns no more than the tally that a repair in this span would leave.
+pub fn Screening.least_tally(self, asked: Study, setup: Setup, span: Int) -> Tally {
+  qualified = List.filled_by(setup.needs.size, channel => {
+    List.filled_by(asked.needs.size, rate => {
+      if asked.needs[rate] > setup.needs[channel] { return 0 }
+      misses = @misses.get((channel, rate)) else return asked.sample.size
+      asked.sample.size - misses[span]
+    })
+  })
+
+  Tally { qualified, level_sum: @level_sums[span] }
+}
+
+fn Screening.merge(edit self, other: Screening) {
+  @followed += other.followed
+  for span, sum in other.level_sums { @level_sums[span] += sum }
+  for (channel, rate), misses in other.misses {
+    for span, count in misses { @add_misses(channel, rate, span, count) }
+  }
+}
+
+fn Screening.add_misses(edit self, channel: Int, rate: Int, span: Int, count: u32) {
+  span_count = @level_sums.size
+  @misses.get_or_insert_by((channel, rate), () => List.filled(span_count, 0))[span] += count
+}
+
+fn Part.add(edit self, asked: Study, model: Model, setup: Setup, block: Block) {
+  @bounder.bound(model, setup, block)
+  for span, stage in asked.chain.stages {
+    verdict = @bounder.verdicts[span]
+    @found.level_sums[span] += verdict.level_sum
+    for_each_lane(block.live_lanes() & ~verdict.settled, lane => {
+      free = @waiting.live
+      @waiting.add_lane(block, lane)
+      @waiting.wear[span].transmission[free] *= stage.worst_repair
+      @waiting_spans[free] = span
+      if @waiting.live == width { @follow_waiting(asked, setup) }
+    })
+  }
+}
+
+simd fn Part.follow_waiting(edit self, asked: Study, setup: Setup) {
+  var light = Light.launch(asked.chain), sums = [0; width]
+  light.travel(asked.chain, @waiting, 0, asked.chain.stages.size)
+  for channel, levels in light.levels(setup.when_new) {
+    for k in 0..width { sums[k] += levels[k] }
+
+    offered = setup.needs[channel]
+    for_each_lane(lanes_where(k => levels[k] < offered) & @waiting.live_lanes(), k => {
+      for rate, need in asked.needs {
+        if levels[k] < need <= offered { @found.add_misses(channel, rate, @waiting_spans[k], 1) }
+      }
+    })
+  }
+
+  for k in 0..@waiting.live { @found.level_sums[@waiting_spans[k]] += sums[k] }
+  @found.followed += @waiting.live
+  @waiting.live = 0
+}
