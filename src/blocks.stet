@@ -1,11 +1,11 @@
 // Draws a block of histories at once, one in each SIMD lane. They're `history.draw`'s to the last
 // bit, so change the two together.
-import hint
 import cpu/simd512
-import ./cable { Range }
-import ./chain { Chain, Stage, from_db }
+import ./chain { Chain }
 import ./history { Sample, Wear }
-import ./rows { Lane, Lanes, Row, for_each_lane, lanes_where, row, width, zeros }
+import ./rows {
+  Lane, LaneCount, Lanes, Row, first_lanes, for_each_bit, for_each_lane, lanes_where, width, zeros,
+}
 
 type Words = [u64; width]
 type WideRow = [F64; width]
@@ -13,10 +13,15 @@ type WideRow = [F64; width]
 pub data Wears { transmission: Row, limit_mw: Row }
 
 // Up to `width` histories. The lanes from `live` on hold others, which aren't counted.
-pub data Block { wear: List<Wears>, live: Int where 0 <= it <= width }
+pub data Block { wear: List<Wears>, live: LaneCount }
 
-// A span that may have been repaired in one lane's history, and the seed of its generator there.
-data Suspect { span: Int, lane: Lane, seed: u64 }
+// A span in one lane's history.
+data Place { span: Size, lane: Lane }
+
+// A set of places, with a bit for each.
+type Places { words: List<u64> }
+
+const spans_per_word = 64 / width
 
 pub fn count_in(sample: Sample) -> Int { sample.size.ceil_div(width) }
 
@@ -30,7 +35,7 @@ pub fn Block.empty(chain: Chain) -> Block {
   Block { ..Block.of_one(history.first_day(chain)), live: 0 }
 }
 
-pub fn Block.live_lanes(self) -> Lanes { u16((1 << @live) - 1) }
+pub fn Block.live_lanes(self) -> Lanes { first_lanes(@live) }
 
 // Adds a copy of the history in one lane of another block.
 pub fn Block.add_lane(edit self, other: Block, lane: Lane) {
@@ -50,116 +55,165 @@ pub simd fn Block.draw(chain: Chain, sample: Sample, number: Int) -> Block {
   simd512.enable()
   first = number * width
   var rng = Generators.streams(sample.seed, first)
+  aging = chain.aging_db_per_km_year
   var aging_db_per_km = rng.floats()
   for k in 0..width {
-    aging_db_per_km[k] = within(chain.aging_db_per_km_year, aging_db_per_km[k]) * chain.life_years
+    aging_db_per_km[k] =
+      (aging.low + (aging.high - aging.low) * aging_db_per_km[k]) * chain.life_years
   }
 
   // Few spans are ever repaired, so this draws each as if it weren't, and notes those that may be.
-  var wear = List<Wears>(), suspects = List<Suspect>()
-  wear.reserve(chain.stages.size)
+  // With no branch or call in the loop, it all stays in registers.
+  count = chain.stages.size
+  var wear = List.filled(count, Wears { transmission: zeros, limit_mw: zeros })
+  var seeds = List.filled(count, [u64(0); width])
+  var repaired = Places(count), unsure = Places(count)
   for span, stage in chain.stages {
-    seeds = rng.next()
-    var span_rng = Generators(seeds)
+    span_seeds = rng.next()
+    var span_rng = Generators(span_seeds)
     fades = span_rng.floats()
     waits = span_rng.floats()
-    wear.push(Wears {
-      transmission: factors(k => -(stage.loss_db + aging_db_per_km[k] * stage.km)),
-      limit_mw: factors(
-        k => stage.limit_dbm - within(stage.fade_db_per_year, fades[k]) * chain.life_years
-      ),
-    })
+    (loss, km) = (stage.loss_db * -doublings_per_db, stage.km * -doublings_per_db)
+    transmission = powers_of_two(k => aging_db_per_km[k].mul_add(km, loss))
+    fade = stage.fade_db_per_year
+    highest = (stage.limit_dbm - fade.low * chain.life_years) * doublings_per_db
+    range = (fade.low - fade.high) * chain.life_years * doublings_per_db
+    limit_mw = powers_of_two(k => fades[k].mul_add(range, highest))
+    wear[span] = Wears { transmission: transmission.values, limit_mw: limit_mw.values }
+    seeds[span] = span_seeds
 
     // The wait for the first repair is -ln(1 - x), which is never less than x.
-    expected = expected_repairs(stage, chain.life_years)
-    for_each_lane(lanes_where(k => waits[k] < expected), lane => {
-      suspects.push(Suspect { span, lane, seed: seeds[lane] })
+    repaired.add(span, lanes_where(k => waits[k] < stage.expected_repairs))
+    unsure.add(span, transmission.unsure | limit_mw.unsure)
+  }
+
+  for group in repaired.list().chunks(width) {
+    for_each_lane(add_repairs(edit wear, chain, group, seeds, aging_db_per_km), k => {
+      unsure.add(group[k].span, u16(1) << group[k].lane)
     })
   }
 
-  for group in suspects.chunks(width) { add_repairs(edit wear, chain, group, aging_db_per_km) }
+  for Place { span, lane } in unsure.list() {
+    one = history.draw_span(
+      chain.stages[span],
+      chain.life_years,
+      aging_db_per_km[lane],
+      seeds[span][lane],
+    )
+    (wear[span].transmission[lane], wear[span].limit_mw[lane]) = (one.transmission, one.limit_mw)
+  }
+
   Block { wear, live: min(width, sample.size - first) }
 }
 
-// Draws the repairs of up to `width` suspects, with one in each lane.
+// The plain version adds up waits of -ln(1 - x), until they reach the number of repairs that's
+// expected. This multiplies the 1 - x instead, from e to the power of that number down to 1. For up
+// to `most_expected` repairs, the two agree unless the product comes this near to 1.
+const close_call = 1e-6
+const most_expected = 50.0
+
+// Draws the repairs in up to `width` places, one in each lane. Returns the lanes that it's unsure
+// of.
 simd fn add_repairs(
   edit wear: [Wears],
   chain: Chain,
-  suspects: [Suspect],
+  places: [Place],
+  all_seeds: [Words],
   aging_db_per_km: WideRow,
-) {
-  require suspects.size <= width
+) -> Lanes {
+  require places.size <= width
 
   simd512.enable()
   var seeds = [u64(0); width], expected = [0.0; width], fiber_db = [0.0; width]
   var low_db = [0.0; width], high_db = [0.0; width]
-  for k, suspect in suspects {
-    stage = chain.stages[suspect.span]
-    seeds[k] = suspect.seed
-    expected[k] = expected_repairs(stage, chain.life_years)
-    fiber_db[k] = stage.loss_db + aging_db_per_km[suspect.lane] * stage.km
+  for k, place in places {
+    stage = chain.stages[place.span]
+    seeds[k] = all_seeds[place.span][place.lane]
+    expected[k] = stage.expected_repairs
+    fiber_db[k] = stage.loss_db + aging_db_per_km[place.lane] * stage.km
     (low_db[k], high_db[k]) = (stage.seabed.repair_db.low, stage.seabed.repair_db.high)
   }
 
-  var rng = Generators(seeds), elapsed = [0.0; width], splices_db = [0.0; width]
+  var unsure = lanes_where(k => expected[k] > most_expected), left = [0.0; width]
+  for k in 0..width {
+    left[k] = if expected[k] > most_expected { 0.0 } else { expected[k].exp() }
+  }
+
+  var rng = Generators(seeds), splices_db = [0.0; width]
   _ = rng.next()  // That was the amplifier's fade.
   loop {
     waits = rng.floats()
-    for k in 0..width { elapsed[k] -= (1.0 - waits[k]).ln() }
-    if lanes_where(k => elapsed[k] < expected[k]) == 0 { break }
+    for k in 0..width { left[k] *= 1.0 - waits[k] }
+    unsure |= lanes_where(k => (left[k] - 1.0).abs() < close_call)
+    if lanes_where(k => left[k] > 1.0) == 0 { break }
 
     sizes = rng.floats()
     for k in 0..width {
       repair_db = low_db[k] + (high_db[k] - low_db[k]) * sizes[k]
-      splices_db[k] += if elapsed[k] < expected[k] { repair_db } else { 0.0 }
+      splices_db[k] += if left[k] > 1.0 { repair_db } else { 0.0 }
     }
   }
 
-  transmission = factors(k => -(fiber_db[k] + splices_db[k]))
-  for k, suspect in suspects {
-    wear[suspect.span].transmission[suspect.lane] = transmission[k]
+  transmission = powers_of_two(k => (fiber_db[k] + splices_db[k]) * -doublings_per_db)
+  for k, place in places {
+    wear[place.span].transmission[place.lane] = transmission.values[k]
   }
+
+  (unsure | transmission.unsure) & first_lanes(places.size)
 }
 
-fn expected_repairs(stage: Stage, years: F64) -> F64 {
-  stage.seabed.repairs_per_1000_km_year * stage.km / 1000.0 * years
+fn Places.new(span_count: Size) -> Places {
+  Places { words: List.filled(span_count.ceil_div(spans_per_word), 0) }
 }
 
-inline fn within(range: Range, part: F64) -> F64 { range.low + (range.high - range.low) * part }
+inline fn Places.add(edit self, span: Size, lanes: Lanes) {
+  @words[span / spans_per_word] |= u64(lanes) << (span % spans_per_word * width)
+}
+
+simd fn Places.list(self) -> List<Place> {
+  var places = List<Place>()
+  places.reserve(@words.sum(bits => bits.count_ones()))
+  for word, bits in @words {
+    for_each_bit(bits, bit => {
+      places.push(Place { span: word * spans_per_word + bit / width, lane: bit % width })
+    })
+  }
+
+  places
+}
 
 const doublings_per_db = (10.0).log2() / 10.0
 
-// The series of 2^x, which is right to a part in 1e11 from -0.5 to 0.5.
+// The series of 2^x is right to a part in 1e11 from -0.5 to 0.5. This one is always a little low.
 const series_terms = 10
-const series: List<F64> = List.filled_by(series_terms, n => (2.0).ln().powi(n) / F64(n + 1).gamma())
 const series_error = 2e-11
 
-// Adding this rounds a number to a whole one, and leaves that in the low bits.
-const rounder = F64(3 << 51)
+const series: List<F64> = List.filled_by(series_terms, n => {
+  (1.0 - series_error) * (2.0).ln().powi(n) / F64(n + 1).gamma()
+})
 
-// Returns `F32(from_db(db(k)))` in each lane, for up to 300 dB. A short series is near enough to
-// say which F32 that is, unless the answer is almost halfway between two.
-inline fn factors(db: fn(Lane) -> F64) -> Row {
-  var below = zeros, above = zeros, all_db = [0.0; width]
+// Adding this rounds a number to a whole one, and leaves that in the low bits as an F64's exponent.
+const rounder = F64((3 << 51) + 1023)
+
+data Powers { values: Row, unsure: Lanes }
+
+// Returns the F32 that's nearest to each power of two, for exponents up to 100. A short series is
+// enough to say which that is, unless the answer is almost halfway between two.
+inline fn powers_of_two(exponent: fn(Lane) -> F64) -> Powers {
+  var below = zeros, above = zeros
   for k in 0..width {
-    all_db[k] = db(k)
-    unlimited = all_db[k] * doublings_per_db
+    unlimited = exponent(k)
     doublings = if unlimited > -200.0 { unlimited } else { -200.0 }  // That's already 0 as an F32.
     shifted = doublings + rounder
     fraction = doublings - (shifted - rounder)
     var sum = series[series_terms - 1]
     for n in reverse 0..series_terms - 1 { sum = sum.mul_add(fraction, series[n]) }
-    factor = sum * F64.from_bits((shifted.bits() +% 1023) <<% 52)
-    below[k] = F32(factor * (1.0 - series_error))
-    above[k] = F32(factor * (1.0 + series_error))
+    power = sum * F64.from_bits(shifted.bits() <<% 52)
+    below[k] = F32(power)
+    above[k] = F32(power * (1.0 + 2.0 * series_error))
   }
 
-  if lanes_where(k => below[k] != above[k]) == 0 { below } else { slow_factors(all_db) }
-}
-
-simd fn slow_factors(db: WideRow) -> Row {
-  hint.no_inline()
-  row(k => F32(from_db(db[k])))
+  Powers { values: below, unsure: lanes_where(k => below[k] != above[k]) }
 }
 
 // A `random.Rng` in each lane: xoshiro256**, seeded by SplitMix64.

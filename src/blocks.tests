@@ -1,3 +1,4 @@
+import random
 import ./samples { chain_of, pacific, random_cable }
 
 fn expect_plain_histories(built: Chain, seed: Int, number: Int) {
@@ -23,5 +24,22 @@ test "a factor that's almost halfway between two floats is rounded the right way
   halfway = (F64(low) + F64(low.nextafter(1e5))) / 2.0
   db = 10.0 * halfway.log10()
   step = each(1e-14, 1e-11, 1e-10)
-  expect factors(k => db + F64(k - 8) * step) == row(k => F32(from_db(db + F64(k - 8) * step)))
+  powers = powers_of_two(k => (db + F64(k - 8) * step) * doublings_per_db)
+  for_each_lane(~powers.unsure, k => {
+    expect powers.values[k] == F32(chain.from_db(db + F64(k - 8) * step))
+  })
+}
+
+test "a repair that comes on the cable's very last day is drawn as the plain version draws it" (
+  seed: Int,
+) {
+  var rng = random.stream(seed, 0)
+  _ = rng.next()
+  var span_rng = random.new(rng.next())
+  _ = span_rng.next()
+  wait = -(1.0 - span_rng.float()).ln()
+
+  var built = chain_of(samples.strait)
+  built.stages[0].expected_repairs = wait.nextafter(each(0.0, wait, 99.0))
+  expect_plain_histories(built, seed, 0)
 }

@@ -20,6 +20,7 @@ pub data Stage {
   limit_dbm: F64,
   fade_db_per_year: Range,
   seabed: Seabed,
+  expected_repairs: F64,      // in the cable's life
   worst_repair: F32,          // the share of the light that gets through the seabed's worst repair
   bands: Frozen<List<Band>>,  // shared by the stages that have the same amplifier and filter
   extremes: Extremes,
@@ -67,6 +68,7 @@ fn stage_of(described: Cable, span: Span, edit known: Map<Equipment, Frozen<List
     limit_dbm: amplifier.limit_dbm,
     fade_db_per_year: amplifier.fade_db_per_year,
     seabed,
+    expected_repairs: seabed.repairs_per_1000_km_year * span.km / 1000.0 * described.life_years,
     worst_repair: F32(from_db(-seabed.repair_db.high)),
     bands: known[equipment],
     extremes: extremes_of(known[equipment]),

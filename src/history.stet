@@ -37,23 +37,26 @@ pub fn draw(chain: Chain, seed: Int, number: Int) -> List<Wear> {
   for stage in chain.stages {
     // With a generator for each span, an edit to one span leaves the others' histories alone, and a
     // longer life only adds to the repairs of a shorter one.
-    var span_rng = random.new(rng.next())
-    fade_db = within(stage.fade_db_per_year, edit span_rng) * chain.life_years
-    splices_db = repairs_db(stage, chain.life_years, edit span_rng)
-    history.push(Wear {
-      transmission: F32(from_db(-(stage.loss_db + aging_db_per_km * stage.km + splices_db))),
-      limit_mw: F32(from_db(stage.limit_dbm - fade_db)),
-    })
+    history.push(draw_span(stage, chain.life_years, aging_db_per_km, rng.next()))
   }
 
   history
 }
 
+pub fn draw_span(stage: Stage, years: F64, aging_db_per_km: F64, seed: u64) -> Wear {
+  var rng = random.new(seed)
+  fade_db = within(stage.fade_db_per_year, edit rng) * years
+  splices_db = repairs_db(stage, edit rng)
+  Wear {
+    transmission: F32(from_db(-(stage.loss_db + aging_db_per_km * stage.km + splices_db))),
+    limit_mw: F32(from_db(stage.limit_dbm - fade_db)),
+  }
+}
+
 // Returns the total loss of a span's repairs, which come as a Poisson process.
-fn repairs_db(stage: Stage, years: F64, edit rng: Rng) -> F64 {
-  expected_repairs = stage.seabed.repairs_per_1000_km_year * stage.km / 1000.0 * years
+fn repairs_db(stage: Stage, edit rng: Rng) -> F64 {
   var total_db = 0.0, elapsed = wait(edit rng)
-  while elapsed < expected_repairs {
+  while elapsed < stage.expected_repairs {
     total_db += within(stage.seabed.repair_db, edit rng)
     elapsed += wait(edit rng)
   }

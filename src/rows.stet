@@ -4,6 +4,7 @@ import masks { Lane16 }
 pub const width = 16
 
 pub type Lane = Lane16
+pub type LaneCount = Int where 0 <= it <= width
 pub type Row = [F32; width]
 
 // A set of lanes, with a bit for each.
@@ -20,8 +21,14 @@ pub inline fn row(value: fn(Lane) -> F32) -> Row {
 
 pub inline fn lanes_where(test: fn(Lane) -> Bool) -> Lanes { masks.bitmask_x16(test) }
 
+pub inline fn first_lanes(count: LaneCount) -> Lanes { u16((1 << count) - 1) }
+
 pub inline fn for_each_lane(lanes: Lanes, visit: fn(Lane)) {
-  var left = u64(lanes)
+  for_each_bit(lanes, bit => visit(bit))
+}
+
+pub inline fn for_each_bit(bits: u64, visit: fn(masks.Lane64)) {
+  var left = bits
   while left != 0 {
     visit(masks.first_set_bit(left))
     left = masks.clear_first_set_bit(left)
