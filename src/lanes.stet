@@ -1,7 +1,7 @@
 // The fast version of the simulation, which carries one history in each SIMD lane.
-import parallel
 import ./blocks { Block }
 import ./chain { Chain }
+import ./crew
 import ./history { Sample }
 import ./light { LevelRow, Light }
 import ./plain
@@ -37,15 +37,19 @@ pub fn study_spans(
   proved require parts > 0
 
   when_new = first_day_levels(chain)
-  parallel.fold(
-    blocks.count_in(sample),
-    parts,
-    Findings(chain.channel_count, needs.size, spans.size),
+  blank = Findings(chain.channel_count, needs.size, spans.size)
+  block_count = blocks.count_in(sample)
+  var finished = crew.share(
+    List.filled(min(parts, block_count), blank),
+    block_count,
     (edit findings, number) => {
       study_block(edit findings, chain, Block.draw(chain, sample, number), when_new, needs, spans)
     },
-    (edit findings, take later) => findings.merge(later),
   )
+
+  var all = finished.pop() else panic("there's a part")
+  for findings in finished { all.merge(findings) }
+  all
 }
 
 pub fn first_day_levels(chain: Chain) -> List<Level> {

@@ -1,8 +1,8 @@
 // Works out the least that each span's tally could be, with one more repair there. The bounds
 // settle most repairs. Those that may cost a wavelength its offer are followed exactly, so the
 // counts are exact for every rate that needs no more than the offer does.
-import parallel
 import ./blocks { Block }
+import ./crew
 import ./history { Sample }
 import ./light { Light }
 import ./model { Model }
@@ -30,17 +30,21 @@ pub fn run(asked: Study, model: Model, setup: Setup, sample: Sample, parts: Int)
   proved require parts > 0
 
   var all = Screening { level_sums: List.filled(model.stage_count, 0) }
-  finished = parallel.filled_by(parts, index => {
-    var part = Part { found: all, bounder: Bounder(model), waiting: Block.empty(asked.chain) }
-    for number in index..blocks.count_in(sample) by parts {
-      part.add(asked, model, setup, Block.draw(asked.chain, sample, number))
-    }
-
-    part.follow_waiting(asked, setup)
-    part.found
+  idle = List.filled_by(parts, _ => Part {
+    found: all,
+    bounder: Bounder(model),
+    waiting: Block.empty(asked.chain),
   })
 
-  for found in finished { all.merge(found) }
+  var finished = crew.share(idle, blocks.count_in(sample), (edit part, number) => {
+    part.add(asked, model, setup, Block.draw(asked.chain, sample, number))
+  })
+
+  for edit part in finished {
+    part.follow_waiting(asked, setup)
+    all.merge(part.found)
+  }
+
   all
 }
 

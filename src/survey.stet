@@ -1,8 +1,8 @@
 // Counts the histories as they are, with no more repairs. An estimate settles most of them: it
 // shows which side of each rate's need they're on, and that they aren't among the few worst, which
 // decide the assured level. The rest are followed exactly.
-import parallel
 import ./blocks { Block }
+import ./crew
 import ./estimate { Estimate, impurity_at }
 import ./history { Sample }
 import ./lanes
@@ -65,17 +65,13 @@ fn finish(
 
   when_new = lanes.first_day_levels(asked.chain)
   questions = List.filled_by(floors.size, c => Question(floors[c], when_new[c], asked.needs))
-  finished = parallel.filled_by(parts, index => {
-    var part = Part(asked, model, questions)
-    for number in first_block + index..blocks.count_in(asked.sample) by parts {
-      part.add(asked, model, questions, when_new, Block.draw(asked.chain, asked.sample, number))
-    }
-
-    part.follow_waiting(asked, when_new)
-    part.findings(asked.needs, questions, when_new)
+  idle = List.filled_by(parts, _ => Part(asked, model, questions))
+  finished = crew.share(idle, blocks.count_in(asked.sample) - first_block, (edit part, i) => {
+    block = Block.draw(asked.chain, asked.sample, first_block + i)
+    part.add(asked, model, questions, when_new, block)
   })
 
-  for findings in finished { found.merge(findings) }
+  for part in take finished { found.merge(part.findings(asked, questions, when_new)) }
   outcome = asked.outcome(found)
 
   // A settled history is at or above the floor, and was counted no lower than it is. So an assured
@@ -163,7 +159,8 @@ simd fn Part.settle(edit self, model: Model, questions: [Question], block: Block
 
 // Returns the findings from all of the part's histories, with no sum of levels. In the spreads, a
 // settled history that isn't known to be at the floor has the highest level that it could have.
-fn Part.findings(take self, needs: [Level], questions: [Question], when_new: [Level]) -> Findings {
+fn Part.findings(take self, asked: Study, questions: [Question], when_new: [Level]) -> Findings {
+  @follow_waiting(asked, when_new)
   var all = take @exact, at = 0
   for channel, question in questions {
     all.spreads[channel].add(question.floor, @counts[at])
@@ -174,7 +171,7 @@ fn Part.findings(take self, needs: [Level], questions: [Question], when_new: [Le
       at += 1
     }
 
-    for rate, need in needs {
+    for rate, need in asked.needs {
       if need <= question.floor { all.as_is.qualified[channel][rate] += @settled }
     }
   }
