@@ -5,7 +5,7 @@ import ./crew
 import ./history { Sample }
 import ./light { LevelRow, Light }
 import ./plain
-import ./rows { width }
+import ./rows { LaneCount, first_lanes, lanes_where, width }
 import ./snr { Level }
 import ./tally { Findings, Tally }
 
@@ -66,19 +66,31 @@ pub fn study_block(
   needs: [Level],
   spans: [Int],
 ) {
+  // A repair changes nothing before its span, so its run branches off from the light as it is
+  // there. A branch travels with that light until the next one starts, and then those two go on
+  // together.
+  end = chain.stages.size
   var light = Light.launch(chain), reached = 0
-  for i, span in spans {
-    light.travel(chain, block, reached, span)
-    reached = span
+  for i in 0..spans.size by 2 {
+    light.travel(chain, block, reached, spans[i])
+    var first = copy light
+    first.cross_repaired(chain, block, spans[i])
+    light.travel(chain, block, spans[i], spans[i] + 1)
 
-    // A repair changes nothing before its span, so its run branches off from the light as it is
-    // here.
-    var branch = copy light
-    branch.finish_with_repair(chain, block, span)
-    count(edit findings.repaired[i], branch.levels(when_new), block.live, needs)
+    reached = spans.get(i + 1) else end
+    light.travel_with(edit first, chain, block, spans[i] + 1, reached)
+    if reached < end {
+      var second = copy light
+      second.cross_repaired(chain, block, reached)
+      first.travel(chain, block, reached, reached + 1)
+      first.travel_with(edit second, chain, block, reached + 1, end)
+      count(edit findings.repaired[i + 1], second.levels(when_new), block.live, needs)
+    }
+
+    count(edit findings.repaired[i], first.levels(when_new), block.live, needs)
   }
 
-  light.travel(chain, block, reached, chain.stages.size)
+  light.travel(chain, block, reached, end)
   levels = light.levels(when_new)
   count(edit findings.as_is, levels, block.live, needs)
   for channel, row in levels {
@@ -86,19 +98,15 @@ pub fn study_block(
   }
 }
 
-simd fn count(edit counts: Tally, levels: [LevelRow], live: Int, needs: [Level]) {
-  require 1 <= live <= width
-
-  live_lanes = (u32(1) << live) - 1
-  for channel, row in levels {
-    for level in row[..live] { counts.level_sum += level }
-    for rate, need in needs {
-      var passing: u32 = 0
-      for k in 0..width {
-        passing |= if row[k] >= need { u32(1) << k } else { 0 }
-      }
-
-      counts.qualified[channel][rate] += (passing & live_lanes).count_ones()
+simd fn count(edit counts: Tally, levels: [LevelRow], live: LaneCount, needs: [Level]) {
+  var sums = [0; width]
+  for channel, edit qualified in counts.qualified {
+    row = copy levels[channel]
+    for k in 0..width { sums[k] += row[k] }
+    for rate, edit passed in qualified[..needs.size] {
+      passed += (lanes_where(k => row[k] >= needs[rate]) & first_lanes(live)).count_ones()
     }
   }
+
+  counts.level_sum += sums[..live].sum()
 }

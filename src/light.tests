@@ -25,11 +25,21 @@ test "no wave is outside the bounds that let a stage skip its tests" (seed: Int,
   var light = Light.launch(built)
   for at in 0..built.stages.size {
     light.travel(built, block, at, at + 1)
-    for waves in light.waves {
+    for waves in light.waves[..built.channel_count] {
       for k in 0..width {
-        expect waves.signal[k] + waves.noise[k] <= light.strongest[k]
-        expect waves.signal[k] >= light.weakest[k] or light.weakest[k] < snr.faintest_mw
+        expect waves.signal[k] + waves.noise[k] <= light.reach.strongest[k]
+        expect waves.signal[k] >= light.reach.weakest[k] or light.reach.weakest[k] < snr.faintest_mw
       }
+    }
+  }
+}
+
+test "an SNR at the very edge of a level is given the plain version's" {
+  for level in snr.lowest..=snr.highest {
+    edge = F32(chain.from_db(F64(level) / 100.0)).bits()
+    for bits in edge - 100..edge + 100 by 3 {
+      ratio = F32.from_bits(u32(bits))
+      expect floored_levels([ratio; width])[0] == (1000.0 * ratio.log10()).floor()
     }
   }
 }

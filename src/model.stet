@@ -20,7 +20,7 @@ import ./light
 pub const group_size = 4
 
 // And so are this many stages.
-pub const run_size = 6
+pub const run_size = 8
 
 // The most by which one F32 operation can be off, as a share of its result.
 pub const rounding = F32.epsilon() / 2.0

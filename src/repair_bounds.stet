@@ -17,8 +17,6 @@ import ./snr { Level }
 const up = F32(1.0 + 6e-7)
 const down = F32(1.0 - 6e-7)
 
-const levels_per_neper = F32(1000.0 / (10.0).ln())
-
 // Adding a float to this rounds it to a whole number. Taking off a half first makes that round
 // down, and the extra covers the rounding in working out a level.
 const rounder = F32(3 << 22)
@@ -226,7 +224,7 @@ inline fn tangent_of(
     impurity = most_impurity(noise, sums.scrambled[k] * factor)
     unclamped = -1000.0 * impurity.log10()
     is_lost = not (unclamped > F32(snr.lowest))
-    slope = if is_lost { 0.0 } else { levels_per_neper * (1.0 + impurity) / impurity }
+    slope = if is_lost { 0.0 } else { snr.levels_per_neper * (1.0 + impurity) / impurity }
     level[k] = (if is_lost { F32(snr.lowest) + 0.5 } else { unclamped }) - round_down
     per_noise[k] = slope * (1.0 + 2.0 * trust.drift[k]) / (1.0 + noise)
     per_square[k] = slope * factor * model.nonlinearity

@@ -13,7 +13,8 @@ fn check_bounds(source: Str, seed: Int, longest_wake: Size = 32) -> Int? {
   exact = List.filled_by(built.stages.size, span => {
     var repaired = Light.launch(built)
     repaired.travel(built, block, 0, span)
-    repaired.finish_with_repair(built, block, span)
+    repaired.cross_repaired(built, block, span)
+    repaired.travel(built, block, span + 1, built.stages.size)
     repaired.levels(when_new).map(levels => Int(levels[0]))
   })
 

@@ -1,6 +1,7 @@
 // Counts the histories as they are, with no more repairs. An estimate settles most of them: it
 // shows which side of each rate's need they're on, and that they aren't among the few worst, which
 // decide the assured level. The rest are followed exactly.
+import cpu/simd512
 import ./blocks { Block }
 import ./crew
 import ./estimate { Estimate, impurity_at }
@@ -136,6 +137,7 @@ fn Part.follow_waiting(edit self, asked: Study, when_new: [Level]) {
 
 // Counts the histories whose estimates answer every question, and returns their lanes.
 simd fn Part.settle(edit self, model: Model, questions: [Question], block: Block) -> Lanes {
+  simd512.enable()
   @estimate.follow(model, block)
   trust = @estimate.trust(model, 1.0)
   var settled = trust.lanes & block.live_lanes(), at = 0
