@@ -1,5 +1,6 @@
 import ./cable
 import ./samples { chain_of, random_cable, strait }
+import ./plain
 
 fn expect_agreement(source: Str, sample: Sample, tries_repairs: Bool, parts: Int = 2) {
   built = chain_of(source)

@@ -13,6 +13,8 @@ import ./model { Model, group_size, run_size }
 import ./rows { Lanes, Row, greater, lanes_where, lesser, ones, row, width, zeros }
 import ./snr { Level }
 
+const usual_longest_wake = 32
+
 // These cover the rounding in one stage of a wake.
 const up = F32(1.0 + 6e-7)
 const down = F32(1.0 - 6e-7)
@@ -28,8 +30,9 @@ const groups_per_sum = 128 / group_size
 
 // What all the blocks of a study share.
 pub type Setup {
-  longest_wake: Size = 32,  // A wake can be cut off anywhere, which only loosens the bounds.
-  dimming: List<F32>,       // by each span's worst repair
+  // A wake can be cut off anywhere, which only loosens the bounds.
+  longest_wake: Size = usual_longest_wake,
+  dimming: List<F32>,  // by each span's worst repair
   most_dimming: F32,
   mix_ranges: List<(F32, F32)>,  // of each amplifier's noise, over all those from it on
   pub readonly when_new: List<Level>,
@@ -84,6 +87,10 @@ pub fn Setup.new(
 
 pub fn Bounder.new(model: Model) -> Bounder {
   count = model.stage_count
+
+  // Room that's never touched costs nothing, where growing would leave old copies behind.
+  var steps = List<Step>()
+  steps.reserve(count * usual_longest_wake)
   Bounder {
     verdicts: List.filled(count, Verdict { settled: 0, level_sum: 0 }),
     estimate: Estimate(model),
@@ -94,7 +101,7 @@ pub fn Bounder.new(model: Model) -> Bounder {
       first_step: 0,
       step_count: 0,
     }),
-    steps: [],
+    steps,
     sums: List.filled(count * model.cells.size.ceil_div(groups_per_sum), zeros),
   }
 }

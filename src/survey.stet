@@ -6,7 +6,7 @@ import ./blocks { Block }
 import ./crew
 import ./estimate { Estimate, impurity_at }
 import ./history { Sample }
-import ./lanes
+import ./lanes { Counter }
 import ./model { Model }
 import ./rows { Lanes, for_each_lane, lanes_where, width }
 import ./snr { Level }
@@ -15,7 +15,8 @@ import ./tally { Findings }
 
 // What an estimate has to decide about one wavelength.
 data Question {
-  floor: Int,  // A history that may be below this level is followed exactly.
+  floor: Int,      // A history that may be below this level is followed exactly.
+  ceiling: Level,  // One that's above the floor is counted as this, to keep the spreads small.
   floor_impurity: F32,
   above_floor_impurity: F32,
   contests: List<Contest>,
@@ -26,7 +27,7 @@ data Contest { rate: Int, impurity: F32 }
 
 // One core's share of the histories.
 data Part {
-  exact: Findings,
+  exact: Counter,
   waiting: Block,  // histories to be followed exactly, once they fill the block
   estimate: Estimate,
   seen: Int = 0,
@@ -69,13 +70,13 @@ fn finish(
   idle = List.filled_by(parts, _ => Part(asked, model, questions))
   finished = crew.share(idle, blocks.count_in(asked.sample) - first_block, (edit part, i) => {
     block = Block.draw(asked.chain, asked.sample, first_block + i)
-    part.add(asked, model, questions, when_new, block)
+    part.add(asked, model, questions, block)
   })
 
-  for part in take finished { found.merge(part.findings(asked, questions, when_new)) }
+  for part in take finished { found.merge(part.findings(asked, questions)) }
   outcome = asked.outcome(found)
 
-  // A settled history is at or above the floor, and was counted no lower than it is. So an assured
+  // The spreads are exact below the floor, and all the other histories reached it. So an assured
   // level that isn't above the floor is the true one.
   for channel, floor in floors {
     if outcome.assured[channel] > floor { return none }
@@ -92,6 +93,7 @@ fn Question.new(floor: Int, when_new: Level, needs: [Level]) -> Question {
 
   Question {
     floor,
+    ceiling: i32(min(floor + 1, when_new)),
     floor_impurity: if floor == snr.lowest { F32.infinity() } else { impurity_at(floor) },
     above_floor_impurity: impurity_at(floor + 1),
     contests,
@@ -101,7 +103,12 @@ fn Question.new(floor: Int, when_new: Level, needs: [Level]) -> Question {
 fn Part.new(asked: Study, model: Model, questions: [Question]) -> Part {
   answer_count = questions.sum(question => 1 + question.contests.size)
   Part {
-    exact: Findings(model.channel_count, asked.needs.size, 0),
+    exact: Counter(
+      asked.chain,
+      asked.needs,
+      spans: [],
+      ceilings: questions.map(question => question.ceiling),
+    ),
     waiting: Block.empty(asked.chain),
     estimate: Estimate(model),
     answers: List.filled(answer_count, 0),
@@ -109,28 +116,19 @@ fn Part.new(asked: Study, model: Model, questions: [Question]) -> Part {
   }
 }
 
-fn Part.add(
-  edit self,
-  asked: Study,
-  model: Model,
-  questions: [Question],
-  when_new: [Level],
-  block: Block,
-) {
+fn Part.add(edit self, asked: Study, model: Model, questions: [Question], block: Block) {
   // Estimates only pay if they settle about half of the histories.
   is_paying = @seen < 16 * width or 2 * @settled >= @seen
   settled = if is_paying { @settle(model, questions, block) } else { 0 }
   @seen += block.live
   for_each_lane(block.live_lanes() & ~settled, lane => {
     @waiting.add_lane(block, lane)
-    if @waiting.live == width { @follow_waiting(asked, when_new) }
+    if @waiting.live == width { @follow_waiting(asked) }
   })
 }
 
-fn Part.follow_waiting(edit self, asked: Study, when_new: [Level]) {
-  if @waiting.live > 0 {
-    lanes.study_block(edit @exact, asked.chain, @waiting, when_new, asked.needs, spans: [])
-  }
+fn Part.follow_waiting(edit self, asked: Study) {
+  if @waiting.live > 0 { @exact.add(asked.chain, @waiting) }
 
   @waiting.live = 0
 }
@@ -160,13 +158,13 @@ simd fn Part.settle(edit self, model: Model, questions: [Question], block: Block
 }
 
 // Returns the findings from all of the part's histories, with no sum of levels. In the spreads, a
-// settled history that isn't known to be at the floor has the highest level that it could have.
-fn Part.findings(take self, asked: Study, questions: [Question], when_new: [Level]) -> Findings {
-  @follow_waiting(asked, when_new)
-  var all = take @exact, at = 0
+// settled history that isn't known to be at the floor is at the ceiling.
+fn Part.findings(take self, asked: Study, questions: [Question]) -> Findings {
+  @follow_waiting(asked)
+  var all = @exact.findings(), at = 0
   for channel, question in questions {
     all.spreads[channel].add(question.floor, @counts[at])
-    all.spreads[channel].add(when_new[channel], u32(@settled) - @counts[at])
+    all.spreads[channel].add(question.ceiling, u32(@settled) - @counts[at])
     at += 1
     for contest in question.contests {
       all.as_is.qualified[channel][contest.rate] += @counts[at]

@@ -18,6 +18,9 @@ pub data Tally {
 // lowest that was seen to the highest, which are seldom more than a few hundred.
 pub type Spread { first: Int = 0, counts: List<u32> = [] }
 
+// A spread grows by this many levels at a time, so that it's seldom moved.
+const spread_step = 64
+
 // Returns the lowest level that qualifies for each rate: its own SNR, plus the owners' margin.
 pub fn needs_of(described: Cable) -> List<Level> {
   described.rates.map(rate => i32((rate.snr_db + described.margin_db).units))
@@ -36,9 +39,7 @@ pub fn Findings.new(channel_count: Size, rate_count: Size, repair_count: Size) -
 pub fn Findings.merge(edit self, other: Findings) {
   @as_is.merge(other.as_is)
   for span, repaired in other.repaired { @repaired[span].merge(repaired) }
-  for channel, spread in other.spreads {
-    for at, count in spread.counts { @spreads[channel].add(spread.first + at, count) }
-  }
+  for channel, spread in other.spreads { @spreads[channel].merge(spread) }
 }
 
 fn Tally.merge(edit self, other: Tally) {
@@ -48,16 +49,26 @@ fn Tally.merge(edit self, other: Tally) {
   }
 }
 
-pub fn Spread.add(edit self, level: Int, histories: u32) {
-  if @counts.is_empty() { @first = level }
-  if level < @first {
-    @counts = List.filled(@first - level, u32(0)) + @counts
-    @first = level
-  }
+pub fn Spread.new() -> Spread { Spread {} }
 
-  at = level - @first
-  if at >= @counts.size { @counts.grow_to(at + 1, 0) }
-  @counts[at] += histories
+pub fn Spread.merge(edit self, other: Spread) {
+  for at, count in other.counts { @add(other.first + at, count) }
+}
+
+pub fn Spread.add(edit self, level: Int, histories: u32) {
+  if not @first <= level < @first + @counts.size { @widen_to(level) }
+  @counts[level - @first] += histories
+}
+
+fn Spread.widen_to(edit self, level: Int) {
+  start = level - level.floor_mod(spread_step)
+  if @counts.is_empty() { @first = start }
+  if start < @first {
+    @counts = List.filled(@first - start, u32(0)) + @counts
+    @first = start
+  } else {
+    @counts.grow_to(start + spread_step - @first, 0)
+  }
 }
 
 // Returns the highest level that at least `quorum` histories reached.
