@@ -3,15 +3,16 @@
 // the wrong way.
 import ./blocks { Block }
 import ./model { Cell, Model, group_size, run_size }
-import ./rows { Lanes, Row, greater, lanes_where, lesser, ones, row, width, zeros }
+import ./rows { Lane, Lanes, Row, greater, lanes_where, lesser, ones, row, width, zeros }
 import ./chain
 
 // At this dimness an amplifier's noise is ten times the carrier, so the lane won't be trusted.
 // Stopping there keeps its numbers from becoming subnormal, and so slow.
 const most_dimness = F32(1e8)
 
-// A lane is trusted if noise never has more than this share of an amplifier's power.
-const most_noise_share = F32(0.6)
+// A lane is trusted if the amplifiers' noise never has more power than the carrier, and no
+// wavelength's scrambled shares come to more than this.
+const most_scrambled = F32(0.6)
 
 // This covers the rounding in working out a bound, and in turning an SNR into a level.
 const last_roundings = F32(3e-6)
@@ -21,7 +22,6 @@ pub data Estimate {
   sums: List<Sums>,         // for each wavelength, up to a whole number of groups
   peak_sent_square: Row,
   peak_noise: Row,  // over all the wavelengths together, at any amplifier
-  worst: Sums,      // the highest of each sum
 }
 
 // The whole carrier in one stage.
@@ -41,7 +41,6 @@ pub data Sums {
 pub data Trust {
   lanes: Lanes,  // Nothing is known about the others.
   drift: Row,    // as in the model, but counting the power that noise takes
-  growth: Row,   // the most by which the repair that's allowed for multiplies a scrambled share
 }
 
 pub data Bounds { low: Row, high: Row }
@@ -57,7 +56,6 @@ pub fn Estimate.new(model: Model) -> Estimate {
     sums: List.filled(model.cells.size * group_size, blank),
     peak_sent_square: zeros,
     peak_noise: zeros,
-    worst: blank,
   }
 }
 
@@ -106,7 +104,6 @@ inline fn add_noise(edit noises: [Row; run_size], mix: [F32; run_size], dimness:
 }
 
 simd fn Estimate.gather(edit self, model: Model) {
-  var worst_noise = zeros, worst_scrambled = zeros
   for group, column in model.cells {
     cells = column[..@carriers.size]
     var noise = [zeros; group_size], squares = [zeros; group_size]
@@ -125,27 +122,32 @@ simd fn Estimate.gather(edit self, model: Model) {
     for member in 0..group_size {
       scrambled = row(k => squares[member][k] * model.nonlinearity)
       @sums[group * group_size + member] = Sums { noise: noise[member], scrambled }
-      worst_noise = row(k => greater(worst_noise[k], noise[member][k]))
-      worst_scrambled = row(k => greater(worst_scrambled[k], scrambled[k]))
     }
   }
-
-  @worst = Sums { noise: worst_noise, scrambled: worst_scrambled }
 }
 
 // Returns what holds for these histories, even with one more repair that multiplies the dimness by
 // up to `dimming`. That multiplies no noise by more. For the histories as they are, pass 1.
 pub inline fn Estimate.trust(self, model: Model, dimming: F32) -> Trust {
-  rise = row(k => 1.0 + (dimming - 1.0) * lesser(@worst.noise[k], 1.0))
-  growth = row(k => rise[k] * rise[k])
-  noise_share = row(k => {
-    1.0 - 1.0 / (1.0 + @peak_noise[k] * dimming) + @worst.scrambled[k] * growth[k]
-  })
+  var scrambled = zeros
+  for sums in @sums {
+    scrambled = row(k => greater(scrambled[k], sums.scrambled_after(dimming, k)))
+  }
 
-  // An error in the noise moves the squeeze by the noise's share, which adds to that error. The
+  // Scrambled light drifts as noise does, and is part of the total power. And an error in the
+  // amplifiers' noise moves the squeeze by their share of that power, which adds to the error. The
   // last 2% covers the errors' squares.
-  drift = row(k => 1.02 * model.drift / (1.0 - noise_share[k]))
-  Trust { lanes: lanes_where(k => noise_share[k] <= most_noise_share), drift, growth }
+  drift = row(k => 1.02 * model.drift * (1.0 + scrambled[k]) * (1.0 + @peak_noise[k] * dimming))
+  is_quiet = lanes_where(k => @peak_noise[k] * dimming <= 1.0)
+  Trust { lanes: is_quiet & lanes_where(k => scrambled[k] <= most_scrambled), drift }
+}
+
+// Returns the most that `scrambled` can be after such a repair. It can only rise by the
+// wavelength's own noise adding to its power.
+inline fn Sums.scrambled_after(self, dimming: F32, k: Lane) -> F32 {
+  if dimming == 1.0 { return @scrambled[k] }
+  rise = 1.0 + (dimming - 1.0) * lesser(@noise[k], 1.0)
+  @scrambled[k] * rise * rise
 }
 
 // Bounds the plain version's -ln Π (1 - scrambled[i]), as a multiple of the estimated sum.
@@ -163,7 +165,7 @@ pub inline fn Estimate.scrambling_factors(
   for k in 0..width {
     // A share goes by the square of a power, in which both the carrier and the noise may drift.
     noise = sums.noise[k] * dimming
-    scrambled = sums.scrambled[k] * trust.growth[k]
+    scrambled = sums.scrambled_after(dimming, k)
     error = 2.0 * trust.drift[k] * (1.0 + lesser(noise + scrambled, 1.0))
 
     // Up to 0.6, -ln(1 - x) / x is between 1 + x / 2 and 1 + x / 2 + x².

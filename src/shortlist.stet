@@ -25,7 +25,7 @@ pub fn worst(asked: Study, model: Model, promised: Plan, parts: Int) -> List<Hur
 
   // A repair that's in doubt is followed from the launch, which costs twice what branching off
   // does.
-  if 5 * screened_pilot.followed > 2 * pilot.size * model.stage_count {
+  if 4 * screened_pilot.followed > pilot.size * model.stage_count {
     return asked.outcome(lanes.study(asked.chain, asked.sample, asked.needs, true, parts)).worst
   }
 
