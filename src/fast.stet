@@ -33,8 +33,9 @@ fn by_estimates(asked: Study, parts: Int) -> Outcome? {
   // estimate's cost grows with the square of the spans.
   spans = asked.chain.stages.size
   surveys = asked.sample.size >= 20 * spans and spans <= 8 * asked.chain.channel_count
-  shortlists =
-    asked.sample.size >= 3 * shortlist.pilot_size and asked.span_count <= (spans - 10) / 2
+
+  // Bounding every repair costs about as much as following ten, so it has to rule out many more.
+  shortlists = asked.sample.size >= 200 and asked.span_count <= (spans - 10) / 2
   if not (if asked.span_count == 0 { surveys } else { shortlists }) { return none }
 
   tables = try model.of(asked.chain)

@@ -12,15 +12,16 @@ import ./screen { Screening }
 import ./studies { Study }
 import ./tally { Tally }
 
-// This many histories are both bounded and followed, to see how loose the bounds are.
-pub const pilot_size = 64
+// One history in 64, and up to this many, is both bounded and followed, to see how loose the bounds
+// are.
+const largest_pilot = 64
 
 pub fn worst(asked: Study, model: Model, promised: Plan, parts: Int) -> List<Hurt> {
   proved require parts > 0
 
   needs = offered_needs(asked, promised)
   setup = Setup(asked.chain, model, lanes.first_day_levels(asked.chain), needs)
-  pilot = Sample { ..asked.sample, size: min(pilot_size, asked.sample.size) }
+  pilot = Sample { ..asked.sample, size: min(largest_pilot, asked.sample.size.ceil_div(64)) }
   screened_pilot = screen.run(asked, model, setup, pilot, parts)
 
   // A repair that's in doubt is followed from the launch, which costs twice what branching off
