@@ -1,6 +1,6 @@
 import ./history { Sample }
 import ./light { Light }
-import ./samples { chain_of, long_cable, pacific, random_cable }
+import ./samples { chain_of, long_cable, pacific, random_cable, strait }
 import ./chain
 
 // Returns the trusted lanes, and the widest that any of their bounds were, as a share.
@@ -32,6 +32,20 @@ test "an SNR is within its bounds on a short cable" (seed: Int, is_wild: Bool) {
 
 test "an SNR is within its bounds on a long cable" (seed: Int) {
   _ = check_bounds(long_cable(seed), seed)
+}
+
+// Roundings mostly cancel. Here every stage is the same, so some of them all go the same way.
+test "an SNR is within its bounds when rounding builds up" {
+  span = """
+    \{"name": "s", "km": 0, "loss_db": 19, "seabed": "deep", "amplifier": "repeater"}
+    """
+  (start, _) = strait.cut_text(`"spans"`)
+  source = "{start}\"spans\": [{List.filled(900, span).join(", ")}]}"
+    .replace("[[192, 18.5], [194, 19.5], [195, 19]]", "[[192, {each(18.999, 19.0, 19.001)}]]")
+    .replace(`"nonlinear_snr_db": 39`, `"nonlinear_snr_db": 200`)
+    .replace(`"symbol_rate_gbd": 95`, `"symbol_rate_gbd": 5`)
+    .replace(`"limit_dbm": 10`, `"limit_dbm": 30`)
+  expect check_bounds(source, 1).0 == 0xffff
 }
 
 test "a real cable's SNRs are bounded to 0.002 dB" {

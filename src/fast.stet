@@ -2,11 +2,11 @@
 import ./cable { Cable }
 import ./history { Sample }
 import ./lanes
+import ./model
 import ./plain
 import ./plan { Plan }
 import ./shortlist
 import ./studies { Outcome, SpanCount, Study }
-import ./model
 import ./survey
 
 // The work is split into `parts`, which run at the same time.

@@ -8,7 +8,10 @@ import ./lanes
 fn check_bounds(source: Str, seed: Int, longest_wake: Size = 32) -> Int? {
   built = chain_of(source)
   tables = try model.of(built)
-  when_new = lanes.first_day_levels(built)
+
+  // Where scrambling dominates, the first day is the worst, and would hide a bound that's too high.
+  when_new =
+    each(lanes.first_day_levels(built), List.filled(built.channel_count, Level(snr.highest)))
   block = Block.draw(built, Sample { seed, size: 1 }, 0)
   exact = List.filled_by(built.stages.size, span => {
     var repaired = Light.launch(built)
