@@ -48,9 +48,29 @@ Where another repair would hurt most:
 It exits with 1 for a mistake in the cable file, 2 for a wrong option or a file that can't be read,
 and 3 if the report couldn't be written.
 
-`tmp/ampchain examples/ocean.json` studies a cable of 88 spans and 60 wavelengths. On four cores
-with AVX-512 that takes 0.3 s, against 17 s with `--plain`. Time grows with histories × wavelengths
-× spans², or just × spans with `--spans 0`. The numbers in both examples are made up.
+## Speed
+[examples/pacific.json](examples/pacific.json) has 180 spans and 120 wavelengths, and
+[examples/ocean.json](examples/ocean.json) has 88 and 60. The numbers in all the examples are made
+up. On four cores:
+
+| Study | With AVX-512 | With AVX2 | Memory |
+|-|-|-|-|
+| `examples/pacific.json -n 100000` | 1.0 s | 2.1 s | 6.3 MB |
+| `examples/pacific.json -n 1000000 --spans 0` | 0.6 s | 1.1 s | 4.6 MB |
+
+The report is meant to be `--plain`'s to the last digit. The time is saved on work that can't change
+it:
+- Each history is first estimated, with bounds that allow for every rounding going the wrong way
+  (src/model.stet, src/estimate.stet). It's followed exactly if those leave a count in doubt, or it
+  may be one of the worst few (src/survey.stet).
+- One more pass bounds what a repair could cost in every span (src/repair_bounds.stet,
+  src/screen.stet). Only the spans that could still make the list are tried in every history
+  (src/shortlist.stet).
+
+So time usually grows with histories × wavelengths × spans. The bounds stop helping if the required
+share is well under 90%, many histories end with more noise than signal, or the cable has more than
+about 2,000 spans or 16,000 wavelengths. Then a repair is tried in every span, and time grows with
+spans²: about 9 s for the first study above.
 
 ## The cable file
 It's JSON. Start from [examples/strait.json](examples/strait.json), which uses every field.
@@ -94,8 +114,10 @@ Proved:
   more than one that's on it.
 
 Only tested:
-- The SIMD version's counts are exactly the plain version's, on any number of cores, and none of its
-  amplifiers exceeds its limit.
+- The fast version's counts, SNRs and list of spans are exactly the plain version's, on any number
+  of cores. None of its amplifiers exceeds its limit in a history that it follows exactly.
+- The bounds that let it skip a history, or leave a span off the list without working out its cost.
+  They were derived by hand, and the comments give the reasoning.
 - The plain version's SNRs match a separate 64-bit model and a rule of thumb, and an amplifier holds
   back no more power than it has to.
 - Reading the file, drawing and counting the histories, working out a repair's cost, and printing.
