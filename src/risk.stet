@@ -11,6 +11,8 @@ pub data Hurt {
 }
 
 pub fn hurts(terms: Terms, findings: Findings) -> List<Hurt> {
+  claim result.size == findings.repaired.size and is_by_span(result)
+
   capacity_gbps = Plan(terms, findings.as_is.qualified).capacity_gbps
   List.filled_by(findings.repaired.size, span => {
     repaired = findings.repaired[span]
@@ -26,9 +28,39 @@ spec fn hurts_more(a: Hurt, b: Hurt) -> Bool {
   a.lost_gbps > b.lost_gbps or (a.lost_gbps == b.lost_gbps and a.lost_levels > b.lost_levels)
 }
 
-// Returns the `count` worst, with the worst first. Spans that tie stay in order.
+// There's a Hurt for each span, in the cable's order.
+pub spec fn is_by_span(hurts: [Hurt]) -> Bool {
+  every span in 0..hurts.size { hurts[span].span == span }
+}
+
+// The order of the list. Spans that tie go in the cable's order.
+pub spec fn comes_before(a: Hurt, b: Hurt) -> Bool {
+  hurts_more(a, b) or (not hurts_more(b, a) and a.span < b.span)
+}
+
+// The list has the first `count` spans in that order, each once and with its own Hurt.
+pub spec fn is_worst(listed: [Hurt], hurts: [Hurt], count: Int) -> Bool {
+  listed.size == min(count, hurts.size)
+    and (every hurt in listed { 0 <= hurt.span < hurts.size and hurt == hurts[hurt.span] })
+    and (every j in 0..listed.size {
+      every i in 0..j { comes_before(listed[i], listed[j]) }
+    })
+    and every hurt in hurts {
+      listed.has(hurt) or every other in listed { comes_before(other, hurt) }
+    }
+}
+
+// Returns the `count` worst, with the worst first.
 pub fn worst(hurts: [Hurt], count: Int) -> List<Hurt> {
   require count >= 0
+  proved require is_by_span(hurts)
+
+  claim is_worst(result, hurts, count)
+
+  // No span is listed twice.
+  claim every j in 0..result.size {
+    every i in 0..j { result[i].span != result[j].span }
+  }
 
   claim result.size == min(count, hurts.size)
   claim every listed in result { hurts.has(listed) }

@@ -93,6 +93,8 @@ fn hurt_of(asked: Study, promised: Plan, span: Int, repaired: Tally) -> Hurt {
 // Returns the spans whose bounds are as bad as the last on the list is likely to be, in order. A
 // wrong guess only costs another round.
 fn next_spans(hurts: [Hurt], exact: Set<Int>, slack: Size, count: Size) -> List<Int> {
+  proved require risk.is_by_span(hurts)
+
   likely = hurts.map(hurt => {
     if exact.has(hurt.span) { hurt } else { Hurt { ..hurt, lost_levels: hurt.lost_levels - slack } }
   })
