@@ -87,3 +87,21 @@ fn best_offer(terms: Terms, counts: [Int]) -> Score? {
 
   best
 }
+
+pub spec fn are_counts(terms: Terms, qualified: [List<Int>]) -> Bool {
+  every counts in qualified { counts.size == terms.rates.size }
+}
+
+pub spec fn are_at_most(lower: [List<Int>], higher: [List<Int>]) -> Bool {
+  lower.size == higher.size and every channel in 0..lower.size {
+    lower[channel].size == higher[channel].size
+      and every rate in 0..lower[channel].size { lower[channel][rate] <= higher[channel][rate] }
+  }
+}
+
+// Qualifying in fewer histories never earns a cable more capacity.
+pub proof fn lower_counts_give_no_more(terms: Terms, lower: [List<Int>], higher: [List<Int>]) {
+  require are_counts(terms, lower), are_counts(terms, higher), are_at_most(lower, higher)
+
+  claim Plan(terms, lower).capacity_gbps <= Plan(terms, higher).capacity_gbps
+}

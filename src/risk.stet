@@ -74,6 +74,18 @@ pub fn worst(hurts: [Hurt], count: Int) -> List<Hurt> {
   ranked
 }
 
+pub proof fn only_one_list_is_worst(a: [Hurt], b: [Hurt], hurts: [Hurt], count: Int) {
+  require is_worst(a, hurts, count), is_worst(b, hurts, count)
+
+  claim a == b
+
+  prove every i in 0..a.size { a[i] == b[i] } by {
+    prove hurts.has(a[i]) and hurts.has(b[i])
+    prove not comes_before(a[i], b[i])
+    prove not comes_before(b[i], a[i])
+  }
+}
+
 test "capacity counts first, then SNR, then the place in the chain" {
   losses = [(0, 900), (100, 5), (0, 900), (-100, 9999), (100, 7), (0, 1)]
   all = List.filled_by(6, span => Hurt {

@@ -5,7 +5,8 @@
 import ./history { Sample }
 import ./lanes
 import ./model { Model }
-import ./plan { Plan }
+import ./plan { Plan, Terms }
+import ./ranking { Ranking }
 import ./repair_bounds { Setup, no_need }
 import ./risk { Hurt }
 import ./screen { Screening }
@@ -30,27 +31,24 @@ pub fn worst(asked: Study, model: Model, promised: Plan, parts: Int) -> List<Hur
     return asked.outcome(lanes.study(asked.chain, asked.sample, asked.needs, true, parts)).worst
   }
 
-  var hurts = most_hurts(asked, model, setup, promised, parts)
-  slack = slack_of(asked, screened_pilot, pilot, risk.worst(hurts, asked.span_count), parts)
+  bounds = most_hurts(asked, model, setup, promised, parts)
+  slack = slack_of(asked, screened_pilot, pilot, risk.worst(bounds, asked.span_count), parts)
 
-  // Once the worst are all exact, the others are no worse than their bounds, so can't displace
-  // them.
-  var exact = Set<Int>(), level_sum = 0
+  var ranked = Ranking(bounds), level_sum = 0
   loop {
-    listed = risk.worst(hurts, asked.span_count)
-    if listed.all(hurt => exact.has(hurt.span)) {
-      return listed.map(hurt => Hurt { ..hurt, lost_levels: level_sum + hurt.lost_levels })
-    }
+    if ranked.worst(asked.span_count) is some(listed) { return measured_from(level_sum, listed) }
 
-    spans = next_spans(hurts, exact, slack, listed.size)
+    spans = ranked.next_spans(slack, asked.span_count)
     found = lanes.study_spans(asked.chain, asked.sample, asked.needs, spans, parts)
     level_sum = found.as_is.level_sum
     for i, span in spans {
-      hurts[span] = hurt_of(asked, promised, span, found.repaired[i])
+      ranked.record(hurt_of(asked.terms, promised, span, found.repaired[i]))
     }
-
-    exact.extend(spans)
   }
+}
+
+fn measured_from(level_sum: Int, hurts: [Hurt]) -> List<Hurt> {
+  hurts.map(hurt => Hurt { ..hurt, lost_levels: level_sum + hurt.lost_levels })
 }
 
 // Returns the level that each wavelength needs for the rate that it's offered.
@@ -68,7 +66,7 @@ fn most_hurts(asked: Study, model: Model, setup: Setup, promised: Plan, parts: I
 
   screened = screen.run(asked, model, setup, asked.sample, parts)
   List.filled_by(model.stage_count, span => {
-    hurt_of(asked, promised, span, screened.least_tally(asked, setup, span))
+    hurt_of(asked.terms, promised, span, screened.least_tally(asked, setup, span))
   })
 }
 
@@ -85,23 +83,25 @@ fn slack_of(asked: Study, screened: Screening, pilot: Sample, leaders: [Hurt], p
   widest * asked.sample.size.ceil_div(pilot.size)
 }
 
-fn hurt_of(asked: Study, promised: Plan, span: Int, repaired: Tally) -> Hurt {
-  lost_gbps = promised.capacity_gbps - Plan(asked.terms, repaired.qualified).capacity_gbps
+fn hurt_of(terms: Terms, promised: Plan, span: Int, repaired: Tally) -> Hurt {
+  lost_gbps = promised.capacity_gbps - Plan(terms, repaired.qualified).capacity_gbps
   Hurt { span, lost_gbps, lost_levels: -repaired.level_sum }
 }
 
-// Returns the spans whose bounds are as bad as the last on the list is likely to be, in order. A
-// wrong guess only costs another round.
-fn next_spans(hurts: [Hurt], exact: Set<Int>, slack: Size, count: Size) -> List<Int> {
-  proved require risk.is_by_span(hurts)
+// This is why the least that a tally could be gives the most that its repair could hurt.
+pub proof fn a_lower_tally_hurts_no_less(
+  terms: Terms,
+  promised: Plan,
+  span: Int,
+  least: Tally,
+  actual: Tally,
+) {
+  require plan.are_counts(terms, least.qualified), plan.are_counts(terms, actual.qualified)
+  require plan.are_at_most(least.qualified, actual.qualified), least.level_sum <= actual.level_sum
 
-  likely = hurts.map(hurt => {
-    if exact.has(hurt.span) { hurt } else { Hurt { ..hurt, lost_levels: hurt.lost_levels - slack } }
-  })
+  claim if hurt_of(terms, promised, span, least) returns bound {
+    if hurt_of(terms, promised, span, actual) returns hurt { not risk.comes_before(hurt, bound) }
+  }
 
-  last = risk.worst(likely, count)[count - 1]
-  rivals = hurts.filter(hurt => not exact.has(hurt.span) and rank(hurt) <= rank(last))
-  rivals.map(hurt => hurt.span)
+  plan.lower_counts_give_no_more(terms, least.qualified, actual.qualified)
 }
-
-fn rank(hurt: Hurt) -> (Int, Int, Int) { (-hurt.lost_gbps, -hurt.lost_levels, hurt.span) }
