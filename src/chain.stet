@@ -4,36 +4,49 @@ import ./cable { Amplifier, Cable, Curve, Mistake, Range, Seabed, Span, Thz }
 
 const planck_joule_seconds = 6.62607015e-34
 
+// The ranges here follow from those of a cable file. They're checked as the chain is made, so that
+// proofs about the light can rely on them.
+pub type Share = F32 where 0.0 <= it <= 1.0
+pub type Gain = F32 where 0.0 <= it <= 2e5
+pub type NoiseMw = F32 where 1e-8 <= it <= 1e6
+pub type Nonlinearity = F32 where 1e-21 <= it <= 1.0
+
 pub data Chain {
   channel_count: Int where 1 <= it <= 100_000,
-  launch_mw: F32,
-  nonlinearity: F32,  // A span turns this × power² of a wavelength's signal into noise.
-  aging_db_per_km_year: Range,
-  life_years: F64,
+  launch_mw: F32 where 1e-4 <= it <= 1e4,
+  nonlinearity: Nonlinearity,  // A span turns this × power² of a wavelength's signal into noise.
+  aging_db_per_km_year: Range where it.high <= 1.0,
+  life_years: F64 where 0.0 <= it <= 100.0,
   stages: List<Stage>,
 } where stages.all(stage => stage.bands.size == channel_count)
 
 // A span and the amplifier at its far end.
 pub data Stage {
-  km: F64,
-  loss_db: F64,
-  limit_dbm: F64,
-  fade_db_per_year: Range,
+  km: F64 where 0.0 <= it <= 1000.0,
+  loss_db: F64 where 0.0 <= it <= 100.0,
+  limit_dbm: F64 where -10.0 <= it <= 40.0,
+  fade_db_per_year: Range where it.high <= 1.0,
   seabed: Seabed,
-  expected_repairs: F64,      // in the cable's life
-  worst_repair: F32,          // the share of the light that gets through the seabed's worst repair
+  expected_repairs: F64 where 0.0 <= it <= 10_000.0,  // in the cable's life
+  worst_repair: Share,  // of the light, that gets through the seabed's worst repair
   bands: Frozen<List<Band>>,  // shared by the stages that have the same amplifier and filter
   extremes: Extremes,
-}
+} where bands.all(band => extremes.covers(band))
 
 // What a stage does to any of its wavelengths, at least and at most. The gains include the filter.
-pub data Extremes { is_filtered: Bool, least_gain: F32, most_gain: F32, most_noise_mw: F32 }
+pub data Extremes { is_filtered: Bool, least_gain: Gain, most_gain: Gain, most_noise_mw: NoiseMw }
 
 // What a stage does to one wavelength.
 pub data Band {
-  filter: F32,  // the share of the light that the filter passes
-  gain: F32,
-  noise_mw: F32,  // what the amplifier adds to its output at that gain
+  filter: Share,  // of the light, that the filter passes
+  gain: Gain,
+  noise_mw: NoiseMw,  // what the amplifier adds to its output at that gain
+}
+
+pub fn Extremes.covers(self, band: Band) -> Bool {
+  (@is_filtered or band.filter == 1.0)
+    and @least_gain <= band.filter * band.gain <= @most_gain
+    and band.noise_mw <= @most_noise_mw
 }
 
 // The names of a span's amplifier and filter.
@@ -90,21 +103,13 @@ fn bands_of(described: Cable, span: Span, amplifier: Amplifier) -> List<Band> {
 }
 
 fn extremes_of(bands: [Band]) -> Extremes {
-  var found = Extremes {
-    is_filtered: false,
-    least_gain: F32.infinity(),
-    most_gain: 0.0,
-    most_noise_mw: 0.0,
+  gains = bands.map(band => band.filter * band.gain)
+  Extremes {
+    is_filtered: bands.any(band => band.filter != 1.0),
+    least_gain: gains.min() else panic("a cable has a wavelength"),
+    most_gain: gains.max() else panic("a cable has a wavelength"),
+    most_noise_mw: bands.map(band => band.noise_mw).max() else panic("a cable has a wavelength"),
   }
-
-  for band in bands {
-    if band.filter != 1.0 { found.is_filtered = true }
-    found.least_gain = found.least_gain.min_ignoring_nan(band.filter * band.gain)
-    found.most_gain = found.most_gain.max_ignoring_nan(band.filter * band.gain)
-    found.most_noise_mw = found.most_noise_mw.max_ignoring_nan(band.noise_mw)
-  }
-
-  found
 }
 
 fn filter_loss_db(described: Cable, span: Span, thz: Thz) -> F64 {

@@ -35,3 +35,31 @@ test "a curve has to reach every wavelength" {
   expect mistake_in(strait_with("[192, 0.5]", "[192.1, 0.5]"))
     == `loss_db of "equalizer" doesn't reach 192 THz`
 }
+
+test "a cable at the ends of its file's ranges is within the chain's" {
+  (thz, gbd, launch, nonlinear, limit, gain, noise_figure) =
+    each((150, 1, -30, 200, -10, 0, 0), (250, 100_000, 30, 0, 40, 50, 20))
+  source = """
+    \{
+      "name": "Ends", "life_years": 100, "required_percent": 100, "margin_db": 10,
+      "rates": [\{"gbps": 100, "snr_db": 40}],
+      "channels": \{
+        "count": 1, "first_thz": {thz}, "spacing_ghz": {gbd}, "symbol_rate_gbd": {gbd},
+        "launch_dbm": {launch}
+      },
+      "fiber": \{"aging_db_per_km_year": \{"low": 1, "high": 1}, "nonlinear_snr_db": {nonlinear}},
+      "amplifiers": \{"a": \{
+        "gain_db": [[193, {gain}]], "noise_figure_db": [[193, {noise_figure}]],
+        "limit_dbm": {limit}, "fade_db_per_year": \{"low": 1, "high": 1}
+      }},
+      "filters": \{"f": \{"loss_db": [[193, {each(0, 60)}]]}},
+      "seabeds": \{"bed": \{
+        "repairs_per_1000_km_year": 100, "repair_db": \{"low": 0, "high": {each(0, 100)}}
+      }},
+      "spans": [
+        \{"name": "s", "km": 1000, "loss_db": 100, "seabed": "bed", "amplifier": "a", "filter": "f"}
+      ]
+    }
+    """
+  expect mistake_in(source) == "none"
+}

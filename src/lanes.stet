@@ -5,6 +5,7 @@ import ./chain { Chain }
 import ./crew
 import ./history { Sample }
 import ./light { LevelRow, Light }
+import ./plain
 import ./rows { LaneCount, first_lanes, lanes_where, width }
 import ./snr { Level }
 import ./tally { Findings, Spread, Tally }
@@ -32,6 +33,8 @@ pub fn study(
   parts: Int,
 ) -> Findings {
   proved require parts > 0
+
+  tested claim same as plain.study
 
   repair_count = if tries_repairs { chain.stages.size } else { 0 }
   ceilings = List.filled(chain.channel_count, Level(snr.highest))

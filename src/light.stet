@@ -42,7 +42,7 @@ const careful = Steps { is_filtered: true, may_vanish: true }
 const slack = F32(1e-4)
 
 pub simd fn Light.launch(chain: Chain) -> Light {
-  signal = [chain.launch_mw; width]
+  signal: Row = [chain.launch_mw; width]
   waves = List.filled_by(chain.channel_count + lookahead, channel => {
     Waves { signal: if channel < chain.channel_count { signal } else { zeros }, noise: zeros }
   })
