@@ -1,6 +1,6 @@
 // The plain version of the simulation, which follows one history at a time. It defines the answers.
 import ./cable { Cable }
-import ./chain { Band, Chain }
+import ./chain { Band, Chain, Stage }
 import ./history { Sample, Wear }
 import ./power_limit { Wave, hold_to_limit }
 import ./snr { Level }
@@ -51,22 +51,66 @@ fn count(edit counts: Tally, levels: [Level], needs: [Level]) {
 
 // Returns each wavelength's SNR at the far end of the cable.
 fn follow(chain: Chain, wear: [Wear]) -> List<Level> {
+  light_at_end(chain, wear).map(wave => level_of(wave))
+}
+
+fn light_at_end(chain: Chain, wear: [Wear]) -> List<Wave> {
   require wear.size == chain.stages.size
+
+  claim identical(result, light_at(chain, wear, wear.size))
 
   var light = List.filled(chain.channel_count, Wave { signal: chain.launch_mw, noise: 0.0 })
   for at, stage in chain.stages {
-    for channel, band in stage.bands {
-      light[channel] = cross(light[channel], band, wear[at].transmission, chain.nonlinearity)
-    }
+    invariant identical(light, light_at(chain, wear, at))
 
-    light = hold_to_limit(light, wear[at].limit_mw)
+    amplified = List.filled_by(light.size, channel => {
+      cross(light[channel], stage.bands[channel], wear[at].transmission, chain.nonlinearity)
+    })
+
+    prove identical(
+      amplified,
+      at_full_gain(light, stage, wear[at].transmission, chain.nonlinearity),
+    )
+    light = hold_to_limit(amplified, wear[at].limit_mw)
   }
 
-  light.map(wave => level_of(wave))
+  light
+}
+
+// The light that enters span `at`, which the amplifier before it put out.
+pub spec fn light_at(chain: Chain, wear: [Wear], at: Int) -> [Wave] {
+  require 0 <= at <= wear.size, wear.size == chain.stages.size
+  decreases at
+
+  claim result.size == chain.channel_count
+
+  if at == 0 {
+    return range_list(0, chain.channel_count).map(_ => Wave { signal: chain.launch_mw, noise: 0.0 })
+  }
+
+  after_stage(light_at(chain, wear, at - 1), chain.stages[at - 1], wear[at - 1], chain.nonlinearity)
+}
+
+pub spec fn after_stage(light: [Wave], stage: Stage, wear: Wear, nonlinearity: F32) -> [Wave] {
+  require light.size == stage.bands.size <= 100_000
+
+  power_limit.held(at_full_gain(light, stage, wear.transmission, nonlinearity), wear.limit_mw)
+}
+
+pub spec fn at_full_gain(
+  light: [Wave],
+  stage: Stage,
+  transmission: F32,
+  nonlinearity: F32,
+) -> [Wave] {
+  require light.size == stage.bands.size
+
+  range_list(0, light.size)
+    .map(channel => cross(light[channel], stage.bands[channel], transmission, nonlinearity))
 }
 
 // Takes a wave through a stage's filter, its fiber and its amplifier at full gain.
-fn cross(wave: Wave, band: Band, transmission: F32, nonlinearity: F32) -> Wave {
+pub fn cross(wave: Wave, band: Band, transmission: F32, nonlinearity: F32) -> Wave {
   signal = wave.signal * band.filter
   noise = wave.noise * band.filter
 
