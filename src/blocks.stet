@@ -23,6 +23,30 @@ type Places { words: List<u64> }
 
 const spans_per_word = 64 / width
 
+pub spec fn Wears.lane(self, k: Int) -> Wear {
+  require 0 <= k < width
+
+  Wear { transmission: @transmission[k], limit_mw: @limit_mw[k] }
+}
+
+// These ranges follow from those of a cable file, and the proofs about the light rely on them.
+pub inline fn Wears.is_in_range(self) -> Bool {
+  claim if result { @has_ranges() }
+
+  lanes_where(
+    k => (0.0 <= @transmission[k])
+      & (@transmission[k] <= 1.0)
+      & (1e-16 <= @limit_mw[k])
+      & (@limit_mw[k] <= 2e4)
+  ) == 0xffff
+}
+
+pub spec fn Wears.has_ranges(self) -> Bool {
+  every k in 0..width {
+    0.0 <= @transmission[k] <= 1.0 and 1e-16 <= @limit_mw[k] <= 2e4
+  }
+}
+
 pub fn count_in(sample: Sample) -> Int { sample.size.ceil_div(width) }
 
 pub fn Block.of_one(one: [Wear]) -> Block {

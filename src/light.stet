@@ -1,9 +1,13 @@
 // The light in a block of histories, with one history in each SIMD lane.
 //
 // Each lane does the same float operations as the plain version, in the same order, apart from
-// those that would change nothing. So the two agree to the last bit. Change them together.
+// those that would change nothing. So the two are proved to agree to the last bit.
+part proofs/light, proofs/reach
+
 import ./blocks { Block, Wears }
-import ./chain { Band, Chain, Stage }
+import ./chain { Band, Chain, Extremes, Nonlinearity, Stage }
+import ./plain
+import ./power_limit { Wave }
 import ./rows { Row, greater, lanes_where, lesser, ones, row, width, zeros }
 import ./snr { Level }
 
@@ -11,12 +15,15 @@ pub type LevelRow = [i32; width]
 
 data Waves { signal: Row, noise: Row }
 
-// The light at an amplifier. It puts out each of `waves` times `squeeze`, but that's only known
-// once they've all been added up. So the next stage multiplies, and each stage takes just one pass.
-pub type Light {
+// The light at an amplifier.
+pub type Light { beam: Beam, reach: Reach }
+  claim @beam.is_sound() and @beam.is_within(@reach)
+
+// An amplifier puts out each of `waves` times `squeeze`, but that's only known once they've all
+// been added up. So the next stage multiplies, and each stage takes just one pass.
+data Beam {
   waves: List<Waves>,  // for each wavelength, and then `lookahead` dark ones
   squeeze: Row,
-  reach: Reach,
 }
 
 // No wave's signal is less than `weakest`, and no wave's signal and noise come to more than
@@ -41,13 +48,31 @@ const careful = Steps { is_filtered: true, may_vanish: true }
 // Far more than the rounding in one stage.
 const slack = F32(1e-4)
 
+// What the amplifier puts out in one lane's history.
+pub spec fn Light.output(self, k: Int) -> [Wave] {
+  require 0 <= k < width
+
+  @beam.output(k)
+}
+
+// In every lane, the light is what the plain version makes of `before` in this stage, and is within
+// the amplifier's limit.
+spec fn Light.is_after(self, before: Light, stage: Stage, wear: Wears, nonlinearity: F32) -> Bool {
+  @beam.waves.size == before.beam.waves.size
+    and before.beam.waves.size == stage.bands.size + lookahead
+    and every k in 0..width {
+      identical(@output(k), plain.after_stage(before.output(k), stage, wear.lane(k), nonlinearity))
+        and power_limit.total_mw(@output(k), stage.bands.size) <= F64(wear.limit_mw[k])
+    }
+}
+
 pub simd fn Light.launch(chain: Chain) -> Light {
   signal: Row = [chain.launch_mw; width]
   waves = List.filled_by(chain.channel_count + lookahead, channel => {
     Waves { signal: if channel < chain.channel_count { signal } else { zeros }, noise: zeros }
   })
 
-  Light { waves, squeeze: ones, reach: Reach { weakest: signal, strongest: signal } }
+  Light { beam: Beam { waves, squeeze: ones }, reach: Reach { weakest: signal, strongest: signal } }
 }
 
 // Takes the light from the start of span `from` to the start of span `to`.
@@ -76,21 +101,33 @@ pub fn Light.cross_repaired(edit self, chain: Chain, block: Block, span: Int) {
   @cross(chain.stages[span], repaired, chain.nonlinearity)
 }
 
-simd fn Light.cross(edit self, stage: Stage, wear: Wears, nonlinearity: F32) {
+simd fn Light.cross(edit self, stage: Stage, wear: Wears, nonlinearity: Nonlinearity) {
+  require wear.is_in_range(), @beam.waves.size == stage.bands.size + lookahead
+
+  claim @is_after(old self, stage, wear, nonlinearity)
+
+  spec before = self
   reach = @reach_after(stage, wear, nonlinearity)
   if reach.may_vanish() {
-    @sweep(stage.bands, wear, nonlinearity, careful)
+    @beam.sweep(stage.bands, wear, nonlinearity, careful)
+    proof sweep_is_plain(
+      before.beam, before.reach, @beam, reach, stage, wear, nonlinearity, careful,
+    )
 
     // The bounds loosen at every stage, until they're of no use and have to be measured again.
-    @reach = @measured_reach()
+    @reach = @beam.measured_reach()
     return
   }
 
   @reach = reach
   if stage.extremes.is_filtered {
-    @sweep(stage.bands, wear, nonlinearity, filtered)
+    @beam.sweep(stage.bands, wear, nonlinearity, filtered)
+    proof sweep_is_plain(
+      before.beam, before.reach, @beam, reach, stage, wear, nonlinearity, filtered,
+    )
   } else {
-    @sweep(stage.bands, wear, nonlinearity, bare)
+    @beam.sweep(stage.bands, wear, nonlinearity, bare)
+    proof sweep_is_plain(before.beam, before.reach, @beam, reach, stage, wear, nonlinearity, bare)
   }
 }
 
@@ -99,8 +136,16 @@ simd fn Light.cross_with(
   edit other: Light,
   stage: Stage,
   wear: Wears,
-  nonlinearity: F32,
+  nonlinearity: Nonlinearity,
 ) {
+  require wear.is_in_range(), @beam.waves.size == stage.bands.size + lookahead
+  require other.beam.waves.size == @beam.waves.size
+
+  claim @is_after(old self, stage, wear, nonlinearity)
+  claim other.is_after(old other, stage, wear, nonlinearity)
+
+  spec before = self
+  spec other_before = other
   reach = @reach_after(stage, wear, nonlinearity)
   other_reach = other.reach_after(stage, wear, nonlinearity)
   if reach.may_vanish() or other_reach.may_vanish() {
@@ -111,29 +156,76 @@ simd fn Light.cross_with(
 
   (@reach, other.reach) = (reach, other_reach)
   if stage.extremes.is_filtered {
-    @sweep_with(edit other, stage.bands, wear, nonlinearity, filtered)
+    @beam.sweep_with(edit other.beam, stage.bands, wear, nonlinearity, filtered)
   } else {
-    @sweep_with(edit other, stage.bands, wear, nonlinearity, bare)
+    @beam.sweep_with(edit other.beam, stage.bands, wear, nonlinearity, bare)
   }
+
+  spec steps = if stage.extremes.is_filtered { filtered } else { bare }
+  proof sweep_is_plain(before.beam, before.reach, @beam, reach, stage, wear, nonlinearity, steps)
+  proof sweep_is_plain(
+    other_before.beam, other_before.reach, other.beam, other_reach, stage, wear, nonlinearity,
+    steps,
+  )
 }
 
 inline fn Light.reach_after(self, stage: Stage, wear: Wears, nonlinearity: F32) -> Reach {
-  extremes = stage.extremes
-  power = row(k => @reach.strongest[k] * @squeeze[k])
-  unscrambled = row(k => greater(1.0 - slack - nonlinearity * power[k] * power[k], 0.0))
-  least_gain = row(k => wear.transmission[k] * extremes.least_gain)
-  most_gain = row(k => wear.transmission[k] * extremes.most_gain)
+  claim result.is_after(@reach, @beam.squeeze, stage.extremes, wear, nonlinearity)
+
+  weakest = row(k => @reach.weakest[k] * @beam.squeeze[k])
+  strongest = row(k => @reach.strongest[k] * @beam.squeeze[k])
   Reach {
-    weakest: row(k => @reach.weakest[k] * @squeeze[k] * unscrambled[k] * least_gain[k]),
-    strongest: row(k => (power[k] * most_gain[k] + extremes.most_noise_mw) * (1.0 + slack)),
+    weakest: row(
+      k => weakest_after(
+        weakest[k],
+        strongest[k],
+        wear.transmission[k],
+        stage.extremes,
+        nonlinearity,
+      )
+    ),
+    strongest: row(k => strongest_after(strongest[k], wear.transmission[k], stage.extremes)),
   }
 }
 
-inline fn Reach.may_vanish(self) -> Bool { lanes_where(k => @weakest[k] < snr.faintest_mw) != 0 }
+inline fn weakest_after(
+  weakest: F32,
+  strongest: F32,
+  transmission: F32,
+  extremes: Extremes,
+  nonlinearity: F32,
+) -> F32 {
+  weakest * least_unscrambled(strongest, nonlinearity) * (transmission * extremes.least_gain)
+}
 
-inline fn Light.measured_reach(self) -> Reach {
+inline fn least_unscrambled(strongest: F32, nonlinearity: F32) -> F32 {
+  greater(1.0 - slack - nonlinearity * strongest * strongest, 0.0)
+}
+
+inline fn strongest_after(strongest: F32, transmission: F32, extremes: Extremes) -> F32 {
+  (strongest * (transmission * extremes.most_gain) + extremes.most_noise_mw) * (1.0 + slack)
+}
+
+inline fn Reach.may_vanish(self) -> Bool {
+  claim if not result {
+    every k in 0..width { not (@weakest[k] < snr.faintest_mw) }
+  }
+
+  lanes_where(k => @weakest[k] < snr.faintest_mw) != 0
+}
+
+inline fn Beam.measured_reach(self) -> Reach {
+  proved require @is_sound()
+
+  claim @is_within(result)
+
   var weakest = [F32.infinity(); width], strongest = zeros
-  for waves in @waves[..@waves.size - lookahead] {
+  for channel, waves in @waves[..@waves.size - lookahead] {
+    invariant every k in 0..width { 0.0 <= weakest[k] and 0.0 <= strongest[k] <= 1e16 }
+    invariant every c in 0..channel {
+      every k in 0..width { is_between(@waves[c].lane(k), weakest[k], strongest[k]) }
+    }
+
     weakest = row(k => lesser(weakest[k], waves.signal[k]))
     strongest = row(k => greater(strongest[k], waves.signal[k] + waves.noise[k]))
   }
@@ -141,37 +233,99 @@ inline fn Light.measured_reach(self) -> Reach {
   Reach { weakest, strongest }
 }
 
-inline fn Light.sweep(edit self, bands: [Band], wear: Wears, nonlinearity: F32, steps: Steps) {
+inline fn Beam.sweep(edit self, bands: [Band], wear: Wears, nonlinearity: F32, steps: Steps) {
   require bands.size > 0, @waves.size == bands.size + lookahead
+  proved require bands.size <= 100_000
+
+  claim @is_swept(old self, bands, wear, nonlinearity, steps)
 
   transmission = wear.transmission
   var pass = Sweep.start(self, bands, nonlinearity, steps)
   for channel, band in bands {
+    invariant pass.is_at(channel, @waves, old self, bands, transmission, nonlinearity, steps)
+
     net_gain = row(k => transmission[k] * band.gain)
+    spec (last, last_waves) = (pass, @waves)
     pass.advance(edit @waves, bands, channel, net_gain, nonlinearity, steps)
+    proof one_more_swept(
+      last,
+      last_waves,
+      pass,
+      @waves,
+      old self,
+      channel,
+      bands,
+      transmission,
+      net_gain,
+      nonlinearity,
+      steps,
+    )
   }
 
   @squeeze = squeeze_for(pass.wanted, wear.limit_mw, bands.size)
 }
 
 // Most of the time that a list of spans takes is spent here.
-inline fn Light.sweep_with(
+inline fn Beam.sweep_with(
   edit self,
-  edit other: Light,
+  edit other: Beam,
   bands: [Band],
   wear: Wears,
   nonlinearity: F32,
   steps: Steps,
 ) {
   require bands.size > 0, @waves.size == bands.size + lookahead, other.waves.size == @waves.size
+  proved require bands.size <= 100_000
+
+  claim @is_swept(old self, bands, wear, nonlinearity, steps)
+  claim other.is_swept(old other, bands, wear, nonlinearity, steps)
 
   transmission = wear.transmission
   var pass = Sweep.start(self, bands, nonlinearity, steps)
   var other_pass = Sweep.start(other, bands, nonlinearity, steps)
   for channel, band in bands {
+    invariant pass.is_at(channel, @waves, old self, bands, transmission, nonlinearity, steps)
+    invariant other_pass.is_at(
+      channel,
+      other.waves,
+      old other,
+      bands,
+      transmission,
+      nonlinearity,
+      steps,
+    )
+
     net_gain = row(k => transmission[k] * band.gain)
+    spec (last, last_waves) = (pass, @waves)
     pass.advance(edit @waves, bands, channel, net_gain, nonlinearity, steps)
+    proof one_more_swept(
+      last,
+      last_waves,
+      pass,
+      @waves,
+      old self,
+      channel,
+      bands,
+      transmission,
+      net_gain,
+      nonlinearity,
+      steps,
+    )
+    spec (other_last, other_waves) = (other_pass, other.waves)
     other_pass.advance(edit other.waves, bands, channel, net_gain, nonlinearity, steps)
+    proof one_more_swept(
+      other_last,
+      other_waves,
+      other_pass,
+      other.waves,
+      old other,
+      channel,
+      bands,
+      transmission,
+      net_gain,
+      nonlinearity,
+      steps,
+    )
   }
 
   @squeeze = squeeze_for(pass.wanted, wear.limit_mw, bands.size)
@@ -183,15 +337,15 @@ inline fn squeeze_for(wanted: Row, limit_mw: Row, channel_count: Int) -> Row {
   row(k => if wanted[k] > ceiling[k] { ceiling[k] / wanted[k] } else { 1.0 })
 }
 
-// Returns the share of its limit that a saturated amplifier aims for. power_limit.stet proves that
-// this leaves enough room for rounding.
+// Returns the share of its limit that a saturated amplifier aims for. proofs/power_limit.stet
+// proves that this leaves enough room for rounding.
 pub fn headroom(channel_count: Int) -> F32 { 1.0 - F32(channel_count + 8) * F32.epsilon() }
 
-inline fn Sweep.start(light: Light, bands: [Band], nonlinearity: F32, steps: Steps) -> Sweep {
-  first = light.waves[0].sent(light.squeeze, bands[0], steps.is_filtered)
+inline fn Sweep.start(beam: Beam, bands: [Band], nonlinearity: F32, steps: Steps) -> Sweep {
+  first = beam.waves[0].sent(beam.squeeze, bands[0], steps.is_filtered)
   Sweep {
-    squeeze: light.squeeze,
-    sent: light.waves[1].sent(light.squeeze, bands[min(1, bands.size - 1)], steps.is_filtered),
+    squeeze: beam.squeeze,
+    sent: beam.waves[1].sent(beam.squeeze, bands[min(1, bands.size - 1)], steps.is_filtered),
     arriving: first.scrambled(nonlinearity, steps.may_vanish),
     wanted: zeros,
   }
@@ -208,6 +362,8 @@ inline fn Sweep.advance(
 ) {
   require channel < bands.size, waves.size == bands.size + lookahead
 
+  claim @is_advanced(old self, waves, old waves, bands, channel, net_gain, nonlinearity, steps)
+
   amplified = @arriving.amplified(net_gain, bands[channel], steps.may_vanish)
   @arriving = @sent.scrambled(nonlinearity, steps.may_vanish)
   ahead = channel + lookahead
@@ -218,6 +374,10 @@ inline fn Sweep.advance(
 }
 
 inline fn Waves.sent(self, squeeze: Row, band: Band, is_filtered: Bool) -> Waves {
+  claim every k in 0..width {
+    identical(result.lane(k), sent_wave(@lane(k), squeeze[k], band, is_filtered))
+  }
+
   signal = row(k => @signal[k] * squeeze[k])
   noise = row(k => @noise[k] * squeeze[k])
   if not is_filtered { return Waves { signal, noise } }
@@ -225,6 +385,10 @@ inline fn Waves.sent(self, squeeze: Row, band: Band, is_filtered: Bool) -> Waves
 }
 
 inline fn Waves.scrambled(self, nonlinearity: F32, may_vanish: Bool) -> Waves {
+  claim every k in 0..width {
+    identical(result.lane(k), scrambled_wave(@lane(k), nonlinearity, may_vanish))
+  }
+
   scrambled = row(k => {
     power = @signal[k] + @noise[k]
     share = nonlinearity * power * power
@@ -235,6 +399,10 @@ inline fn Waves.scrambled(self, nonlinearity: F32, may_vanish: Bool) -> Waves {
 }
 
 inline fn Waves.amplified(self, net_gain: Row, band: Band, may_vanish: Bool) -> Waves {
+  claim every k in 0..width {
+    identical(result.lane(k), amplified_wave(@lane(k), net_gain[k], band, may_vanish))
+  }
+
   signal = row(k => @signal[k] * net_gain[k])
   Waves {
     signal: row(k => if may_vanish & (signal[k] < snr.faintest_mw) { 0.0 } else { signal[k] }),
@@ -244,13 +412,13 @@ inline fn Waves.amplified(self, net_gain: Row, band: Band, may_vanish: Bool) -> 
 
 // Returns a wavelength's signal over its noise.
 pub inline fn Light.ratios(self, channel: Int) -> Row {
-  waves = @waves[channel]
-  row(k => (waves.signal[k] * @squeeze[k]) / (waves.noise[k] * @squeeze[k]))
+  (waves, squeeze) = (@beam.waves[channel], @beam.squeeze)
+  row(k => (waves.signal[k] * squeeze[k]) / (waves.noise[k] * squeeze[k]))
 }
 
 // Returns the level of each wavelength's SNR, or its level in `earlier` if that was worse.
 pub simd fn Light.levels(self, earlier: [Level]) -> List<LevelRow> {
-  require earlier.size + lookahead == @waves.size
+  require earlier.size + lookahead == @beam.waves.size
 
   var levels = List.filled(earlier.size, [i32(0); width])
   for channel, cap in earlier {

@@ -11,8 +11,9 @@ test "no amplifier in any lane puts out more than its limit" (seed: Int, is_wild
   for at, span in described.spans {
     light.cross(built.stages[at], block.wear[at], built.nonlinearity)
     for k in 0..width {
-      squeeze = light.squeeze[k]
-      output_mw = light.waves.map(w => F64(w.signal[k] * squeeze) + F64(w.noise[k] * squeeze)).sum()
+      squeeze = light.beam.squeeze[k]
+      output_mw =
+        light.beam.waves.map(w => F64(w.signal[k] * squeeze) + F64(w.noise[k] * squeeze)).sum()
       expect output_mw <= F64(block.wear[at].limit_mw[k])
       expect 10.0 * output_mw.log10() <= described.amplifiers[span.amplifier].limit_dbm
     }
@@ -25,7 +26,7 @@ test "no wave is outside the bounds that let a stage skip its tests" (seed: Int,
   var light = Light.launch(built)
   for at in 0..built.stages.size {
     light.travel(built, block, at, at + 1)
-    for waves in light.waves[..built.channel_count] {
+    for waves in light.beam.waves[..built.channel_count] {
       for k in 0..width {
         expect waves.signal[k] + waves.noise[k] <= light.reach.strongest[k]
         expect waves.signal[k] >= light.reach.weakest[k] or light.reach.weakest[k] < snr.faintest_mw

@@ -27,6 +27,19 @@ pub proof fn held_is_within_limit(light: [Wave], limit_mw: F32) {
   )
 }
 
+pub proof fn no_wave_is_above_total(light: [Wave], count: Int) {
+  require 0 <= count <= light.size <= 100_000
+  require every wave in light { wave.is_in_range() }
+  decreases count
+
+  claim 0.0 <= total_mw(light, count) <= F64(count) * 3e12
+  claim every i in 0..count {
+    F64(light[i].signal) <= total_mw(light, count) and F64(light[i].noise) <= total_mw(light, count)
+  }
+
+  if count > 0 { no_wave_is_above_total(light, count - 1) }
+}
+
 // The rounded sum falls behind the true one by at most one rounding for each wavelength.
 proof fn wanted_is_near_total(light: [Wave], count: Int) {
   require 0 <= count <= light.size <= 100_000
