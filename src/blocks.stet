@@ -29,16 +29,24 @@ pub spec fn Wears.lane(self, k: Int) -> Wear {
   Wear { transmission: @transmission[k], limit_mw: @limit_mw[k] }
 }
 
-// These ranges follow from those of a cable file, and the proofs about the light rely on them.
-pub inline fn Wears.is_in_range(self) -> Bool {
-  claim if result { @has_ranges() }
+pub spec fn Block.history(self, k: Int) -> [Wear] {
+  require 0 <= k < width
 
-  lanes_where(
+  @wear.map(wear => wear.lane(k))
+}
+
+// These ranges follow from those of a cable file, and the proofs about the light rely on them.
+pub inline fn Wears.check_ranges(self) {
+  claim @has_ranges()
+
+  in_range = lanes_where(
     k => (0.0 <= @transmission[k])
       & (@transmission[k] <= 1.0)
       & (1e-16 <= @limit_mw[k])
       & (@limit_mw[k] <= 2e4)
-  ) == 0xffff
+  )
+
+  if in_range != first_lanes(width) { panic("wear is within the ranges of a cable file") }
 }
 
 pub spec fn Wears.has_ranges(self) -> Bool {

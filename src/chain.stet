@@ -75,6 +75,7 @@ fn stage_of(described: Cable, span: Span, edit known: Map<Equipment, Frozen<List
     known[equipment] = Frozen.of(bands_of(described, span, amplifier))
   }
 
+  // allow(slow-guard): it looks at each band once, as every history does.
   Stage {
     km: span.km,
     loss_db: span.loss_db,

@@ -66,18 +66,70 @@ spec fn Light.is_after(self, before: Light, stage: Stage, wear: Wears, nonlinear
     }
 }
 
+// In every lane, it's the plain version's light at the start of span `at`, with one more repair in
+// span `repair`. For no repair, that's the number of spans.
+pub spec fn Light.is_at(self, at: Int, chain: Chain, block: Block, repair: Int) -> Bool {
+  0 <= at <= chain.stages.size and block.wear.size == chain.stages.size and every k in 0..width {
+    identical(
+      @output(k),
+      plain.light_at(chain, plain.with_repair(chain, block.history(k), repair), at),
+    )
+  }
+}
+
 pub simd fn Light.launch(chain: Chain) -> Light {
+  claim every block: Block {
+    if block.wear.size == chain.stages.size { result.is_at(0, chain, block, chain.stages.size) }
+  }
+
   signal: Row = [chain.launch_mw; width]
   waves = List.filled_by(chain.channel_count + lookahead, channel => {
     Waves { signal: if channel < chain.channel_count { signal } else { zeros }, noise: zeros }
   })
 
-  Light { beam: Beam { waves, squeeze: ones }, reach: Reach { weakest: signal, strongest: signal } }
+  light = Light {
+    beam: Beam { waves, squeeze: ones },
+    reach: Reach { weakest: signal, strongest: signal },
+  }
+
+  prove every k in 0..width { identical(light.output(k), plain.launched(chain)) } by {
+    one_changes_nothing(Wave { signal: chain.launch_mw, noise: 0.0 }, light.beam.squeeze[k])
+    prove every channel in 0..chain.channel_count {
+      identical(light.output(k)[channel], plain.launched(chain)[channel])
+    }
+  }
+
+  light
+}
+
+// If `start` was the plain version's light at `from`, and no repair was due on the way, then this
+// is its light at `to`.
+pub spec fn Light.has_traveled(
+  self,
+  start: Light,
+  from: Int,
+  to: Int,
+  chain: Chain,
+  block: Block,
+) -> Bool {
+  every repair: Int {
+    if from <= to and not from <= repair < to and start.is_at(from, chain, block, repair) {
+      @is_at(to, chain, block, repair)
+    }
+  }
 }
 
 // Takes the light from the start of span `from` to the start of span `to`.
 pub fn Light.travel(edit self, chain: Chain, block: Block, from: Int, to: Int) {
-  for at in from..to { @cross(chain.stages[at], block.wear[at], chain.nonlinearity) }
+  claim @has_traveled(old self, from, to, chain, block)
+
+  for at in from..to {
+    invariant @has_traveled(old self, from, at, chain, block)
+
+    spec last = self
+    @cross(chain.stages[at], block.wear[at], chain.nonlinearity)
+    proof one_more_crossed(old self, last, self, from, at, chain, block)
+  }
 }
 
 // Takes two lights the same way, which is faster than taking one after the other.
@@ -89,23 +141,38 @@ pub fn Light.travel_with(
   from: Int,
   to: Int,
 ) {
+  claim @has_traveled(old self, from, to, chain, block)
+  claim other.has_traveled(old other, from, to, chain, block)
+
   for at in from..to {
+    invariant @has_traveled(old self, from, at, chain, block)
+    invariant other.has_traveled(old other, from, at, chain, block)
+
+    spec (last, other_last) = (self, other)
     @cross_with(edit other, chain.stages[at], block.wear[at], chain.nonlinearity)
+    proof one_more_crossed(old self, last, self, from, at, chain, block)
+    proof one_more_crossed(old other, other_last, other, from, at, chain, block)
   }
 }
 
 // Takes the light through a span that has had one more repair.
 pub fn Light.cross_repaired(edit self, chain: Chain, block: Block, span: Int) {
-  var repaired = block.wear[span]
-  for edit transmission in repaired.transmission { transmission *= chain.stages[span].worst_repair }
-  @cross(chain.stages[span], repaired, chain.nonlinearity)
+  claim if (old self).is_at(span, chain, block, chain.stages.size) {
+    @is_at(span + 1, chain, block, span)
+  }
+
+  (stage, wear) = (chain.stages[span], block.wear[span])
+  repaired = Wears { ..wear, transmission: row(k => wear.transmission[k] * stage.worst_repair) }
+  @cross(stage, repaired, chain.nonlinearity)
+  proof repair_is_crossed(old self, self, repaired, span, chain, block)
 }
 
 simd fn Light.cross(edit self, stage: Stage, wear: Wears, nonlinearity: Nonlinearity) {
-  require wear.is_in_range(), @beam.waves.size == stage.bands.size + lookahead
+  require @beam.waves.size == stage.bands.size + lookahead
 
   claim @is_after(old self, stage, wear, nonlinearity)
 
+  wear.check_ranges()
   spec before = self
   reach = @reach_after(stage, wear, nonlinearity)
   if reach.may_vanish() {
@@ -138,14 +205,14 @@ simd fn Light.cross_with(
   wear: Wears,
   nonlinearity: Nonlinearity,
 ) {
-  require wear.is_in_range(), @beam.waves.size == stage.bands.size + lookahead
+  require @beam.waves.size == stage.bands.size + lookahead
   require other.beam.waves.size == @beam.waves.size
 
   claim @is_after(old self, stage, wear, nonlinearity)
   claim other.is_after(old other, stage, wear, nonlinearity)
 
-  spec before = self
-  spec other_before = other
+  wear.check_ranges()
+  spec (before, other_before) = (self, other)
   reach = @reach_after(stage, wear, nonlinearity)
   other_reach = other.reach_after(stage, wear, nonlinearity)
   if reach.may_vanish() or other_reach.may_vanish() {

@@ -25,13 +25,22 @@ pub fn study(chain: Chain, sample: Sample, needs: [Level], tries_repairs: Bool) 
     for channel, level in levels { findings.spreads[channel].add(level, 1) }
 
     for span in 0..repair_count {
-      var repaired = copy wear
-      repaired[span].transmission *= chain.stages[span].worst_repair
+      repaired = repair(chain, wear, span)
       count(edit findings.repaired[span], worse_of(when_new, follow(chain, repaired)), needs)
     }
   }
 
   findings
+}
+
+fn repair(chain: Chain, wear: [Wear], span: Int) -> List<Wear> {
+  require wear.size == chain.stages.size, 0 <= span < wear.size
+
+  claim identical(result, with_repair(chain, wear, span))
+
+  var repaired = copy wear
+  repaired[span].transmission *= chain.stages[span].worst_repair
+  repaired
 }
 
 // A rate has to work on the first day as well as the last. The first is the worse one where
@@ -77,6 +86,27 @@ fn light_at_end(chain: Chain, wear: [Wear]) -> List<Wave> {
   light
 }
 
+// A history with one more repair in this span, or with none if that's past the last.
+pub spec fn with_repair(chain: Chain, wear: [Wear], span: Int) -> [Wear] {
+  require wear.size == chain.stages.size
+
+  claim result.size == wear.size
+
+  if not 0 <= span < wear.size { return wear }
+  transmission = wear[span].transmission * chain.stages[span].worst_repair
+  wear.with_item_at(span, Wear { ..wear[span], transmission })
+}
+
+pub proof fn later_wear_changes_nothing(chain: Chain, a: [Wear], b: [Wear], at: Int) {
+  require 0 <= at <= a.size, a.size == chain.stages.size, b.size == a.size
+  require every span in 0..at { identical(a[span], b[span]) }
+  decreases at
+
+  claim identical(light_at(chain, a, at), light_at(chain, b, at))
+
+  if at > 0 { later_wear_changes_nothing(chain, a, b, at - 1) }
+}
+
 // The light that enters span `at`, which the amplifier before it put out.
 pub spec fn light_at(chain: Chain, wear: [Wear], at: Int) -> [Wave] {
   require 0 <= at <= wear.size, wear.size == chain.stages.size
@@ -84,11 +114,12 @@ pub spec fn light_at(chain: Chain, wear: [Wear], at: Int) -> [Wave] {
 
   claim result.size == chain.channel_count
 
-  if at == 0 {
-    return range_list(0, chain.channel_count).map(_ => Wave { signal: chain.launch_mw, noise: 0.0 })
-  }
-
+  if at == 0 { return launched(chain) }
   after_stage(light_at(chain, wear, at - 1), chain.stages[at - 1], wear[at - 1], chain.nonlinearity)
+}
+
+pub spec fn launched(chain: Chain) -> [Wave] {
+  range_list(0, chain.channel_count).map(_ => Wave { signal: chain.launch_mw, noise: 0.0 })
 }
 
 pub spec fn after_stage(light: [Wave], stage: Stage, wear: Wear, nonlinearity: F32) -> [Wave] {

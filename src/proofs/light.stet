@@ -377,3 +377,70 @@ proof fn lane_is_plain(
     identical(output[channel], after.waves[channel].lane(k).times(after.squeeze[k]))
   }
 }
+
+proof fn one_more_crossed(
+  start: Light,
+  last: Light,
+  light: Light,
+  from: Int,
+  at: Int,
+  chain: Chain,
+  block: Block,
+) {
+  require from <= at, 0 <= at < chain.stages.size, at < block.wear.size
+  require last.has_traveled(start, from, at, chain, block)
+  require light.is_after(last, chain.stages[at], block.wear[at], chain.nonlinearity)
+
+  claim light.has_traveled(start, from, at + 1, chain, block)
+
+  prove every repair: Int {
+    if repair != at and last.is_at(at, chain, block, repair) {
+      light.is_at(at + 1, chain, block, repair)
+    }
+  } by {
+    prove every k in 0..width {
+      identical(plain.with_repair(chain, block.history(k), repair)[at], block.wear[at].lane(k))
+    }
+  }
+}
+
+proof fn repair_is_crossed(
+  last: Light,
+  light: Light,
+  repaired: Wears,
+  span: Int,
+  chain: Chain,
+  block: Block,
+) {
+  require 0 <= span < chain.stages.size, span < block.wear.size
+  require identical(repaired.limit_mw, block.wear[span].limit_mw)
+  require every k in 0..width {
+    identical(
+      repaired.transmission[k],
+      block.wear[span].transmission[k] * chain.stages[span].worst_repair,
+    )
+  }
+
+  require light.is_after(last, chain.stages[span], repaired, chain.nonlinearity)
+
+  claim if last.is_at(span, chain, block, chain.stages.size) {
+    light.is_at(span + 1, chain, block, span)
+  }
+
+  if last.is_at(span, chain, block, chain.stages.size) {
+    prove every k in 0..width {
+      identical(
+        light.output(k),
+        plain.light_at(chain, plain.with_repair(chain, block.history(k), span), span + 1),
+      )
+    } by {
+      plain.later_wear_changes_nothing(
+        chain,
+        block.history(k),
+        plain.with_repair(chain, block.history(k), span),
+        span,
+      )
+      prove identical(plain.with_repair(chain, block.history(k), span)[span], repaired.lane(k))
+    }
+  }
+}

@@ -45,7 +45,7 @@ proof fn wave_is_plain(
   share = share_of(sent, nonlinearity)
   squeezing_keeps_reach(wave, squeeze, weakest, strongest)
   filtering_keeps_reach(output, band.filter, least, most)
-  if not steps.is_filtered { no_filter_changes_nothing(output, band.filter) }
+  if not steps.is_filtered { one_changes_nothing(output, band.filter) }
   prove identical(sent_wave(wave, squeeze, band, steps.is_filtered), sent)
   prove share >= 0.0
 
@@ -85,16 +85,16 @@ proof fn squeezing_keeps_reach(wave: Wave, squeeze: F32, weakest: F32, strongest
   claim power_of(wave.times(squeeze)) <= F64(strongest * squeeze) * 1.000001 + 1e-40
 }
 
-proof fn no_filter_changes_nothing(wave: Wave, filter: F32) {
-  require is_sendable(wave), filter == 1.0
+proof fn one_changes_nothing(wave: Wave, factor: F32) {
+  require is_sendable(wave), factor == 1.0
 
-  claim identical(wave.times(filter), wave)
+  claim identical(wave.times(factor), wave)
 
-  prove identical(filter, F32(1.0))
+  prove identical(factor, F32(1.0))
   prove identical(wave.signal * 1.0, wave.signal)
   prove identical(wave.noise * 1.0, wave.noise)
-  prove identical(wave.signal * filter, wave.signal * 1.0)
-  prove identical(wave.noise * filter, wave.noise * 1.0)
+  prove identical(wave.signal * factor, wave.signal * 1.0)
+  prove identical(wave.noise * factor, wave.noise * 1.0)
 }
 
 proof fn filtering_keeps_reach(wave: Wave, filter: F32, least: F32, most: F32) {
