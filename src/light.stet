@@ -479,6 +479,12 @@ inline fn Waves.amplified(self, net_gain: Row, band: Band, may_vanish: Bool) -> 
 
 // Returns a wavelength's signal over its noise.
 pub inline fn Light.ratios(self, channel: Int) -> Row {
+  claim if channel < @beam.waves.size - lookahead {
+    every k in 0..width {
+      identical(result[k], @output(k)[channel].signal / @output(k)[channel].noise)
+    }
+  }
+
   (waves, squeeze) = (@beam.waves[channel], @beam.squeeze)
   row(k => (waves.signal[k] * squeeze[k]) / (waves.noise[k] * squeeze[k]))
 }
@@ -487,27 +493,76 @@ pub inline fn Light.ratios(self, channel: Int) -> Row {
 pub simd fn Light.levels(self, earlier: [Level]) -> List<LevelRow> {
   require earlier.size + lookahead == @beam.waves.size
 
+  claim result.size == earlier.size
+  claim if quick_levels_are_right() { @has_levels(result, earlier, earlier.size) }
+
   var levels = List.filled(earlier.size, [i32(0); width])
   for channel, cap in earlier {
-    hundredths = floored_levels(@ratios(channel))
-    var measured = [i32(0); width]
-    for k in 0..width {
-      measured[k] = min(i32(hundredths[k].to_int_clamped(snr.lowest, snr.highest)), cap)
-    }
+    invariant levels.size == earlier.size
+    invariant if quick_levels_are_right() { @has_levels(levels, earlier, channel) }
 
-    levels[channel] = measured
+    levels[channel] = capped_levels(@ratios(channel), cap)
   }
 
   levels
 }
+
+// The first `count` rows have the levels that the plain version would give this light.
+pub spec fn Light.has_levels(self, levels: [LevelRow], earlier: [Level], count: Int) -> Bool {
+  count <= levels.size and count <= earlier.size and every k in 0..width {
+    count <= @output(k).size and every channel in 0..count {
+      wave = @output(k)[channel]
+      levels[channel][k] == min(plain.level_of(wave.signal / wave.noise), earlier[channel])
+    }
+  }
+}
+
+inline fn capped_levels(ratios: Row, cap: Level) -> LevelRow {
+  claim if quick_levels_are_right() {
+    every k in 0..width { result[k] == min(plain.level_of(ratios[k]), cap) }
+  }
+
+  hundredths = floored_levels(ratios)
+  var measured = [i32(0); width]
+  for k in 0..width { measured[k] = min(whole_level(hundredths[k]), cap) }
+  measured
+}
+
+inline fn whole_level(floored: F32) -> i32 { i32(floored.to_int_clamped(snr.lowest, snr.highest)) }
 
 // The levels from `ln` and `log10` differ by less than this.
 const log_error = F32(0.002)
 
 // `ln` is much faster than `log10`, and gives the same level unless that's almost a whole number.
 inline fn floored_levels(ratios: Row) -> Row {
-  quick = row(k => snr.levels_per_neper * ratios[k].ln() + log_error)
-  floored = row(k => quick[k].floor())
-  if lanes_where(k => quick[k] - floored[k] <= 2.0 * log_error) == 0 { return floored }
-  row(k => (1000.0 * ratios[k].log10()).floor())
+  claim if quick_levels_are_right() {
+    every k in 0..width { whole_level(result[k]) == plain.level_of(ratios[k]) }
+  }
+
+  quick = row(k => quick_level(ratios[k]))
+  if is_any_near_edge(quick) { return row(k => (1000.0 * ratios[k].log10()).floor()) }
+  row(k => quick[k].floor())
+}
+
+inline fn is_any_near_edge(quick: Row) -> Bool {
+  claim if not result {
+    every k in 0..width { not is_near_edge(quick[k]) }
+  }
+
+  lanes_where(k => is_near_edge(quick[k])) != 0
+}
+
+inline fn quick_level(ratio: F32) -> F32 { snr.levels_per_neper * ratio.ln() + log_error }
+
+inline fn is_near_edge(quick: F32) -> Bool { quick - quick.floor() <= 2.0 * log_error }
+
+pub inline fn quick_level_is_right(ratio: F32) -> Bool {
+  quick = quick_level(ratio)
+  is_near_edge(quick) or whole_level(quick.floor()) == plain.level_of(ratio)
+}
+
+// The prover knows too little about logarithms to show this, so test/quick_levels.stet tries every
+// float.
+pub spec fn quick_levels_are_right() -> Bool {
+  every ratio: F32 { quick_level_is_right(ratio) }
 }

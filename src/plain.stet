@@ -60,7 +60,17 @@ fn count(edit counts: Tally, levels: [Level], needs: [Level]) {
 
 // Returns each wavelength's SNR at the far end of the cable.
 fn follow(chain: Chain, wear: [Wear]) -> List<Level> {
-  light_at_end(chain, wear).map(wave => level_of(wave))
+  claim result.size == chain.channel_count
+  claim every channel, level in result { level == level_at_end(chain, wear, channel) }
+
+  light_at_end(chain, wear).map(wave => level_of(wave.signal / wave.noise))
+}
+
+pub spec fn level_at_end(chain: Chain, wear: [Wear], channel: Int) -> Int {
+  require wear.size == chain.stages.size, 0 <= channel < chain.channel_count
+
+  wave = light_at(chain, wear, wear.size)[channel]
+  level_of(wave.signal / wave.noise)
 }
 
 fn light_at_end(chain: Chain, wear: [Wear]) -> List<Wave> {
@@ -158,7 +168,7 @@ pub fn cross(wave: Wave, band: Band, transmission: F32, nonlinearity: F32) -> Wa
   }
 }
 
-fn level_of(wave: Wave) -> Level {
-  hundredths = 1000.0 * (wave.signal / wave.noise).log10()
+pub fn level_of(ratio: F32) -> Level {
+  hundredths = 1000.0 * ratio.log10()
   i32(hundredths.floor().to_int_clamped(snr.lowest, snr.highest))
 }
