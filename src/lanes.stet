@@ -1,10 +1,12 @@
 // Follows histories exactly, with one in each SIMD lane, and counts them.
+part proofs/lanes
+
 import cpu/simd512
 import ./blocks { Block }
 import ./chain { Chain }
 import ./crew
 import ./history { Sample }
-import ./light { LevelRow, Light }
+import ./light { LevelRow, Light, quick_levels_are_right }
 import ./plain
 import ./rows { LaneCount, first_lanes, lanes_where, width }
 import ./snr { Level }
@@ -12,15 +14,22 @@ import ./tally { Findings, Spread, Tally }
 
 // What one core has counted. It's Findings in half the memory.
 pub type Counter {
-  spans: List<Int>,  // where a repair is tried, in rising order
+  spans: List<Int> where are_rising(it),  // where a repair is tried
   rate_count: Size,
   needs: List<LevelRow>,  // with a rate in each lane
   when_new: List<Level>,
-  // by run, wavelength and rate. The last run is the one with no repair.
-  qualified: List<[u32; width]>,
-  level_sums: List<Int>,  // by run
+  runs: List<Run>,        // for each of the spans, and then one with no repair
   ceilings: List<Level>,  // A spread counts any higher level as this. With none, it isn't kept.
   spreads: List<Spread>,
+}
+
+data Run {
+  qualified: List<[u32; width]>,  // by wavelength and then by row of needs
+  level_sum: Int = 0,
+}
+
+fn are_rising(spans: [Int]) -> Bool {
+  every i in 1..spans.size { spans[i - 1] < spans[i] }
 }
 
 // The histories are split into `parts`, which run at the same time. Findings are whole numbers, so
@@ -81,26 +90,28 @@ pub fn Counter.new(chain: Chain, needs: [Level], spans: [Int], ceilings: [Level]
     padded
   })
 
-  runs = spans.size + 1
+  blank = Run { qualified: List.filled(chain.channel_count * need_rows.size, [0; width]) }
   Counter {
     spans,
     rate_count: needs.size,
     needs: need_rows,
     when_new: first_day_levels(chain),
-    qualified: List.filled(runs * chain.channel_count * need_rows.size, [0; width]),
-    level_sums: List.filled(runs, 0),
+    runs: List.filled(spans.size + 1, blank),
     ceilings,
     spreads: List.filled(ceilings.size, Spread()),
   }
 }
 
 fn Counter.merge(edit self, other: Counter) {
+  for i, run in other.runs { @runs[i].merge(run) }
+  for channel, spread in other.spreads { @spreads[channel].merge(spread) }
+}
+
+fn Run.merge(edit self, other: Run) {
+  @level_sum += other.level_sum
   for i, counts in other.qualified {
     for k in 0..width { @qualified[i][k] += counts[k] }
   }
-
-  for run, sum in other.level_sums { @level_sums[run] += sum }
-  for channel, spread in other.spreads { @spreads[channel].merge(spread) }
 }
 
 pub fn Counter.findings(take self) -> Findings {
@@ -110,12 +121,13 @@ pub fn Counter.findings(take self) -> Findings {
 }
 
 fn Counter.tally_of(self, run: Int) -> Tally {
+  counted = @runs[run]
   qualified = List.filled_by(@when_new.size, channel => {
-    first = (run * @when_new.size + channel) * @needs.size
-    List.filled_by(@rate_count, rate => Int(@qualified[first + rate / width][rate % width]))
+    first = channel * @needs.size
+    List.filled_by(@rate_count, rate => Int(counted.qualified[first + rate / width][rate % width]))
   })
 
-  Tally { qualified, level_sum: @level_sums[run] }
+  Tally { qualified, level_sum: counted.level_sum }
 }
 
 pub fn first_day_levels(chain: Chain) -> List<Level> {
@@ -124,56 +136,180 @@ pub fn first_day_levels(chain: Chain) -> List<Level> {
   light.levels(List.filled(chain.channel_count, snr.highest)).map(levels => levels[0])
 }
 
+// The plain version's level for one wavelength in one lane's history, with a repair in that span.
+spec fn plain_level(
+  chain: Chain,
+  block: Block,
+  repair: Int,
+  when_new: [Level],
+  channel: Int,
+  lane: Int,
+) -> Int {
+  require block.wear.size == chain.stages.size, when_new.size == chain.channel_count
+  require 0 <= channel < when_new.size, 0 <= lane < width
+
+  wear = plain.with_repair(chain, block.history(lane), repair)
+  min(plain.level_at_end(chain, wear, channel), when_new[channel])
+}
+
+// Each count has risen by the number of live histories that reach its need, and the sum by all
+// their levels.
+spec fn Run.has_added(
+  self,
+  before: Run,
+  when_new: [Level],
+  needs: [LevelRow],
+  chain: Chain,
+  block: Block,
+  repair: Int,
+) -> Bool {
+  opaque
+  block.wear.size == chain.stages.size
+    and when_new.size == chain.channel_count
+    and @qualified.size == when_new.size * needs.size
+    and before.qualified.size == @qualified.size
+    and @level_sum
+      == before.level_sum + range_list(0, block.live).sum(
+        lane => range_list(0, when_new.size)
+          .sum(channel => plain_level(chain, block, repair, when_new, channel, lane))
+      )
+    and every at in 0..@qualified.size {
+      every k in 0..width {
+        (channel, need) = (at / needs.size, needs[at % needs.size][k])
+        @qualified[at][k]
+          == before.qualified[at][k] + range_list(0, block.live)
+            .count(lane => plain_level(chain, block, repair, when_new, channel, lane) >= need)
+      }
+    }
+}
+
+// `runs` are this counter's, with the block added to the first `count` of them.
+spec fn Counter.has_added(self, runs: [Run], count: Int, chain: Chain, block: Block) -> Bool {
+  runs.size == @runs.size and every i in 0..runs.size {
+    repair = @spans.get(i) else chain.stages.size
+    if i < count {
+      runs[i].has_added(@runs[i], @when_new, @needs, chain, block, repair)
+    } else {
+      identical(runs[i], @runs[i])
+    }
+  }
+}
+
 pub fn Counter.add(edit self, chain: Chain, block: Block) {
+  require block.wear.size == chain.stages.size, @when_new.size == chain.channel_count
+  require @runs.size == @spans.size + 1
+  require @spans.is_empty() or (0 <= @spans[0] and @spans[@spans.size - 1] < chain.stages.size)
+
+  // Each run counts the block's histories as the plain version would, with that run's repair.
+  claim if quick_levels_are_right() { (old self).has_added(@runs, @runs.size, chain, block) }
+
   // A repair changes nothing before its span, so its run branches off from the light as it is
   // there. A branch travels with that light until the next one starts, and then those two go on
   // together.
   end = chain.stages.size
   var light = Light.launch(chain), reached = 0
-  for i in 0..@spans.size by 2 {
+  prove every i in 0..@spans.size { @spans[0] <= @spans[i] <= @spans[@spans.size - 1] }
+  for pair in 0..@spans.size.ceil_div(2) {
+    invariant reached == if pair == 0 { 0 } else { @spans.get(2 * pair - 1) else end }
+    invariant light.is_at(reached, chain, block, end)
+    invariant if quick_levels_are_right() {
+      (old self).has_added(@runs, min(2 * pair, @spans.size), chain, block)
+    }
+
+    i = 2 * pair
+    prove 0 <= reached <= @spans[i] < end
     light.travel(chain, block, reached, @spans[i])
     var first = copy light
     first.cross_repaired(chain, block, @spans[i])
     light.travel(chain, block, @spans[i], @spans[i] + 1)
 
     reached = @spans.get(i + 1) else end
+    prove @spans[i] < reached <= end and (reached < end) == (i + 1 < @spans.size)
     light.travel_with(edit first, chain, block, @spans[i] + 1, reached)
+    prove first.is_at(reached, chain, block, @spans[i]) and light.is_at(reached, chain, block, end)
     if reached < end {
       var second = copy light
       second.cross_repaired(chain, block, reached)
       first.travel(chain, block, reached, reached + 1)
       first.travel_with(edit second, chain, block, reached + 1, end)
-      @count(i + 1, second.levels(@when_new), block.live)
+      _ = @runs[i + 1].add(second, @when_new, @needs, chain, block, proof_only(reached))
     }
 
-    @count(i, first.levels(@when_new), block.live)
+    _ = @runs[i].add(first, @when_new, @needs, chain, block, proof_only(@spans[i]))
   }
 
   light.travel(chain, block, reached, end)
-  levels = light.levels(@when_new)
-  @count(@spans.size, levels, block.live)
+  levels = @runs[@spans.size].add(light, @when_new, @needs, chain, block, proof_only(end))
   for channel, edit spread in @spreads {
     for level in levels[channel][..block.live] { spread.add(min(level, @ceilings[channel]), 1) }
   }
 }
 
-simd fn Counter.count(edit self, run: Int, levels: [LevelRow], live: LaneCount) {
-  simd512.enable()
-  var sums = [0; width], at = run * levels.size * @needs.size
-  for row in levels {
-    for k in 0..width { sums[k] += row[k] }
-    for needs in @needs {
-      var passed = [u32(0); width]
-      for level in row[..live] {
-        for k in 0..width { passed[k] += u32(level >= needs[k]) }
-      }
+// Counts the light at the far end, and returns its levels.
+fn Run.add(
+  edit self,
+  light: Light,
+  when_new: [Level],
+  needs: [LevelRow],
+  chain: Chain,
+  block: Block,
+  repair: ProofOnly<Int>,
+) -> List<LevelRow> {
+  require when_new.size == chain.channel_count
+  proved require light.is_at(chain.stages.size, chain, block, repair)
 
+  claim if quick_levels_are_right() { @has_added(old self, when_new, needs, chain, block, repair) }
+
+  levels = light.levels(when_new)
+  @count(levels, needs, block.live)
+  prove if quick_levels_are_right() {
+    @has_added(old self, when_new, needs, chain, block, repair)
+  } by {
+    levels_are_plain(old self, self, light, levels, when_new, needs, chain, block, repair)
+  }
+
+  levels
+}
+
+simd fn Run.count(edit self, levels: [LevelRow], needs: [LevelRow], live: LaneCount) {
+  require @qualified.size == levels.size * needs.size
+
+  claim @has_counted(old self, levels, needs, live)
+
+  simd512.enable()
+  var sums = [0; width], at = 0
+  for channel, row in levels {
+    invariant at == channel * needs.size and @level_sum == old @level_sum
+    invariant are_counted(@qualified, old @qualified, at, levels, needs, live)
+    invariant every k in 0..width { sums[k] == levels[..channel].sum(row => row[k]) }
+
+    for k in 0..width { sums[k] += row[k] }
+    for group, some_needs in needs {
+      invariant at == channel * needs.size + group and @level_sum == old @level_sum
+      invariant are_counted(@qualified, old @qualified, at, levels, needs, live)
+
+      passed = count_passes(row, some_needs, live)
       var counts = @qualified[at]
       for k in 0..width { counts[k] += passed[k] }
+      prove at / needs.size == channel and at % needs.size == group
       @qualified[at] = counts
       at += 1
     }
   }
 
-  @level_sums[run] += sums[..live].sum()
+  @level_sum += sums[..live].sum()
+}
+
+// Returns how many of the live levels reach each need.
+inline fn count_passes(levels: LevelRow, needs: LevelRow, live: LaneCount) -> [u32; width] {
+  claim every k in 0..width { result[k] == passes(levels, needs[k], live) }
+
+  var passed = [u32(0); width]
+  for lane, level in levels[..live] {
+    invariant every k in 0..width { passed[k] == passes(levels, needs[k], lane) }
+
+    for k in 0..width { passed[k] += u32(level >= needs[k]) }
+  }
+
+  passed
 }

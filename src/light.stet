@@ -69,6 +69,7 @@ spec fn Light.is_after(self, before: Light, stage: Stage, wear: Wears, nonlinear
 // In every lane, it's the plain version's light at the start of span `at`, with one more repair in
 // span `repair`. For no repair, that's the number of spans.
 pub spec fn Light.is_at(self, at: Int, chain: Chain, block: Block, repair: Int) -> Bool {
+  opaque
   0 <= at <= chain.stages.size and block.wear.size == chain.stages.size and every k in 0..width {
     identical(
       @output(k),
