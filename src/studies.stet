@@ -29,6 +29,11 @@ pub fn Study.new(described: Cable, sample: Sample, span_count: SpanCount) -> Stu
 }
 
 pub fn Study.outcome(self, findings: Findings) -> Outcome {
+  claim result.qualified == findings.as_is.qualified
+  claim result.assured.size == findings.spreads.size and every channel, spread in findings.spreads {
+    spread.assures(result.assured[channel], @terms.quorum())
+  }
+
   Outcome {
     qualified: findings.as_is.qualified,
     assured: findings.spreads.map(spread => spread.assured(@terms.quorum())),

@@ -4,26 +4,33 @@
 import cpu/simd512
 import ./blocks { Block }
 import ./crew
-import ./estimate { Estimate, impurity_at }
+import ./estimate { Bounds, Estimate, impurity_at }
 import ./history { Sample }
 import ./lanes { Counter }
 import ./model { Model }
-import ./rows { Lanes, for_each_lane, lanes_where, width }
+import ./rows { Lane, Lanes, Row, for_each_lane, lanes_where, width }
 import ./snr { Level }
 import ./studies { Outcome, Study }
-import ./tally { Findings }
+import ./tally { Findings, Spread }
 
 // What an estimate has to decide about one wavelength.
-data Question {
+type Question {
   floor: Int,      // A history that may be below this level is followed exactly.
   ceiling: Level,  // One that's above the floor is counted as this, to keep the spreads small.
+  when_new: Level,
   floor_impurity: F32,
   above_floor_impurity: F32,
   contests: List<Contest>,
 }
+  claim @ceiling == min(@floor + 1, @when_new)
+  claim @floor == snr.lowest or identical(@floor_impurity, impurity_at(@floor))
+  claim identical(@above_floor_impurity, impurity_at(@floor + 1))
+  claim every contest in @contests {
+    @floor < contest.need <= @when_new and identical(contest.impurity, impurity_at(contest.need))
+  }
 
 // A rate whose need is above the floor, but was met on the first day.
-data Contest { rate: Int, impurity: F32 }
+data Contest { rate: Int, need: Level, impurity: F32 }
 
 // One core's share of the histories.
 data Part {
@@ -74,10 +81,38 @@ fn finish(
   })
 
   for part in take finished { found.merge(part.findings(asked, questions)) }
-  outcome = asked.outcome(found)
+  outcome_of(asked, found, floors)
+}
 
-  // The spreads are exact below the floor, and all the other histories reached it. So an assured
-  // level that isn't above the floor is the true one.
+// `counted` is exact below the floor. It may have a history too high that's really at the floor,
+// but has none at the floor that's really above it.
+spec fn stands_in_for(counted: Spread, truth: Spread, floor: Int) -> Bool {
+  counted.reaching(floor + 1) >= truth.reaching(floor + 1) and every level: Int {
+    if level <= floor { counted.reaching(level) == truth.reaching(level) }
+  }
+}
+
+// Returns none unless every assured level is the true one, as it is if it isn't above its floor.
+fn outcome_of(asked: Study, found: Findings, floors: [Int]) -> Outcome? {
+  require floors.size == found.spreads.size
+
+  claim (result is none) == any channel in 0..floors.size {
+    found.spreads[channel].reaching(floors[channel] + 1) >= asked.terms.quorum()
+  }
+
+  claim if result is some(outcome) {
+    outcome.qualified == found.as_is.qualified
+      and outcome.assured.size == floors.size
+      and every channel, floor in floors {
+        every truth: Spread {
+          if stands_in_for(found.spreads[channel], truth, floor) {
+            truth.assures(outcome.assured[channel], asked.terms.quorum())
+          }
+        }
+      }
+  }
+
+  outcome = asked.outcome(found)
   for channel, floor in floors {
     if outcome.assured[channel] > floor { return none }
   }
@@ -86,19 +121,99 @@ fn finish(
 }
 
 fn Question.new(floor: Int, when_new: Level, needs: [Level]) -> Question {
+  claim result.floor == floor and result.when_new == when_new
+
+  // Every other rate is met by any history that reaches the floor, or else by none at all.
+  claim every rate, need in needs {
+    result.contests.count(contest => contest.rate == rate)
+      == if floor < need <= when_new { 1 } else { 0 }
+  }
+
+  claim every contest in result.contests { needs.get(contest.rate) == contest.need }
+
   var contests = List<Contest>()
   for rate, need in needs {
-    if floor < need <= when_new { contests.push(Contest { rate, impurity: impurity_at(need) }) }
+    if floor < need <= when_new {
+      contests.push(Contest { rate, need, impurity: impurity_at(need) })
+    }
   }
 
   Question {
     floor,
     ceiling: i32(min(floor + 1, when_new)),
+    when_new,
     floor_impurity: if floor == snr.lowest { F32.infinity() } else { impurity_at(floor) },
     above_floor_impurity: impurity_at(floor + 1),
     contests,
   }
 }
+
+// These bounds on the impurity are right for a last day's SNR of `level`, which isn't clamped.
+spec fn are_true_bounds(low: F32, high: F32, level: Int) -> Bool {
+  every other: Int {
+    (level >= other or not (high <= impurity_at(other)))
+      and (level < other or not (low > impurity_at(other)))
+  }
+}
+
+// The answers in lane `k` are right for a history whose last day's SNR is `last_level`.
+spec fn Question.is_answered(self, answers: [Lanes], k: Lane, last_level: Int) -> Bool {
+  level = min(max(last_level, snr.lowest), @when_new)
+  answers.size == 1 + @contests.size
+    and level >= @floor
+    and (level == @floor or not has_lane(answers[0], k))
+    and every i, contest in @contests { has_lane(answers[1 + i], k) == (level >= contest.need) }
+}
+
+// Returns the lanes that these bounds settle. `answers` gets those that are known to be at the
+// floor, and then those that win each contest.
+inline fn Question.answer(self, impurity: Bounds, edit answers: [Lanes]) -> Lanes {
+  require answers.size == 1 + @contests.size
+
+  claim every k in 0..width {
+    every level: Int {
+      if has_lane(result, k)
+          and snr.lowest <= @floor <= @when_new
+          and are_true_bounds(impurity.low[k], impurity.high[k], level) {
+        @is_answered(answers, k, level)
+      }
+    }
+  }
+
+  var settled = lanes_up_to(impurity.high, @floor_impurity)
+  answers[0] = lanes_above(impurity.low, @above_floor_impurity)
+  for i, contest in @contests {
+    invariant every k in 0..width {
+      has_lane(answers[0], k) == (impurity.low[k] > @above_floor_impurity)
+        and if has_lane(settled, k) {
+          impurity.high[k] <= @floor_impurity and every j in 0..i {
+            has_lane(answers[1 + j], k) == (impurity.high[k] <= @contests[j].impurity)
+              and (has_lane(answers[1 + j], k) or impurity.low[k] > @contests[j].impurity)
+          }
+        }
+    }
+
+    winners = lanes_up_to(impurity.high, contest.impurity)
+    settled &= winners | lanes_above(impurity.low, contest.impurity)
+    answers[1 + i] = winners
+  }
+
+  settled
+}
+
+inline fn lanes_up_to(values: Row, limit: F32) -> Lanes {
+  claim every k in 0..width { has_lane(result, k) == (values[k] <= limit) }
+
+  lanes_where(k => values[k] <= limit)
+}
+
+inline fn lanes_above(values: Row, limit: F32) -> Lanes {
+  claim every k in 0..width { has_lane(result, k) == (values[k] > limit) }
+
+  lanes_where(k => values[k] > limit)
+}
+
+spec fn has_lane(set: Lanes, k: Lane) -> Bool { (u64(set) >> k) & 1 == 1 }
 
 fn Part.new(asked: Study, model: Model, questions: [Question]) -> Part {
   answer_count = questions.sum(question => 1 + question.contests.size)
@@ -141,15 +256,9 @@ simd fn Part.settle(edit self, model: Model, questions: [Question], block: Block
   var settled = trust.lanes & block.live_lanes(), at = 0
   for channel, question in questions {
     impurity = @estimate.impurity(model, trust, channel)
-    settled &= lanes_where(k => impurity.high[k] <= question.floor_impurity)
-    @answers[at] = lanes_where(k => impurity.low[k] > question.above_floor_impurity)
-    at += 1
-    for contest in question.contests {
-      winners = lanes_where(k => impurity.high[k] <= contest.impurity)
-      settled &= winners | lanes_where(k => impurity.low[k] > contest.impurity)
-      @answers[at] = winners
-      at += 1
-    }
+    next = at + 1 + question.contests.size
+    settled &= question.answer(impurity, edit @answers[at..next])
+    at = next
   }
 
   for i, answer in @answers { @counts[i] += u32((answer & settled).count_ones()) }

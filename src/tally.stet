@@ -49,18 +49,48 @@ fn Tally.merge(edit self, other: Tally) {
   }
 }
 
-pub fn Spread.new() -> Spread { Spread {} }
+// The number of histories that ended at this level or above.
+pub spec fn Spread.reaching(self, level: Int) -> Int {
+  @counts[min(max(level - @first, 0), @counts.size)..].sum()
+}
+
+pub spec fn Spread.assures(self, level: Int, quorum: Int) -> Bool {
+  @reaching(level) >= quorum and @reaching(level + 1) < quorum
+}
+
+pub fn Spread.new() -> Spread {
+  claim every level: Int { result.reaching(level) == 0 }
+
+  Spread {}
+}
 
 pub fn Spread.merge(edit self, other: Spread) {
-  for at, count in other.counts { @add(other.first + at, count) }
+  claim every level: Int {
+    @reaching(level) == (old self).reaching(level) + other.reaching(level)
+  }
+
+  for at, count in other.counts {
+    invariant every level: Int {
+      @reaching(level)
+        == (old self).reaching(level) + other.counts[min(max(level - other.first, 0), at)..at].sum()
+    }
+
+    @add(other.first + at, count)
+  }
 }
 
 pub fn Spread.add(edit self, level: Int, histories: u32) {
+  claim every other: Int {
+    @reaching(other) == (old self).reaching(other) + if level >= other { histories } else { 0 }
+  }
+
   if not @first <= level < @first + @counts.size { @widen_to(level) }
   @counts[level - @first] += histories
 }
 
 fn Spread.widen_to(edit self, level: Int) {
+  claim every other: Int { @reaching(other) == (old self).reaching(other) }
+
   start = level - level.floor_mod(spread_step)
   if @counts.is_empty() { @first = start }
   if start < @first {
@@ -73,8 +103,12 @@ fn Spread.widen_to(edit self, level: Int) {
 
 // Returns the highest level that at least `quorum` histories reached.
 pub fn Spread.assured(self, quorum: Int) -> Int {
+  claim if quorum > 0 { @assures(result, quorum) }
+
   var reached = 0
   for at, count in reverse @counts {
+    invariant reached == @counts[at..].sum() and (quorum <= 0 or reached < quorum)
+
     reached += count
     if reached >= quorum { return @first + at }
   }
