@@ -1,5 +1,6 @@
 import random
-import ./samples { chain_of, pacific, random_cable }
+import ./samples { chain_of, pacific }
+import /test/cables { random_cable }
 
 fn expect_plain_histories(built: Chain, seed: Int, number: Int) {
   block = Block.draw(built, Sample { seed, size: 1_000_000_000 }, number)

@@ -1,6 +1,7 @@
 import ./history { Sample }
 import ./light { Light }
-import ./samples { chain_of, long_cable, pacific, random_cable, strait }
+import ./samples { chain_of, pacific, strait }
+import /test/cables { long_cable, random_cable, varied_cable }
 import ./chain
 
 // Returns the trusted lanes, and the widest that any of their bounds were, as a share.
@@ -32,6 +33,10 @@ test "an SNR is within its bounds on a short cable" (seed: Int, is_wild: Bool) {
 
 test "an SNR is within its bounds on a long cable" (seed: Int) {
   _ = check_bounds(long_cable(seed), seed)
+}
+
+test "an SNR is within its bounds on a wide cable" (seed: Int, more: u8, spans: u8) {
+  _ = check_bounds(varied_cable(seed, 10 + Int(more), 1 + Int(spans) % 20), seed)
 }
 
 // Roundings mostly cancel. Here every stage is the same, so some of them all go the same way.

@@ -1,4 +1,4 @@
-import ./samples { long_cable, random_cable }
+import /test/cables { long_cable, random_cable }
 
 fn expect_agreement(source: Str, sample: Sample, span_count: SpanCount, parts: Int = 2) {
   described = cable.read(source)

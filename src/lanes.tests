@@ -1,5 +1,6 @@
 import ./cable
-import ./samples { chain_of, random_cable, strait }
+import ./samples { chain_of, strait }
+import /test/cables { random_cable, varied_cable }
 import ./plain
 
 fn expect_agreement(source: Str, sample: Sample, tries_repairs: Bool, parts: Int = 2) {
@@ -20,6 +21,11 @@ test "every count is the plain version's" (
     Sample { seed, size: 1 + Int(more) % 40 },
     tries_repairs,
   )
+}
+
+test "so it is with any curves and any number of rates" (seed: Int, wavelengths: u8, spans: u8) {
+  source = varied_cable(seed, 1 + Int(wavelengths) % 20, 1 + Int(spans) % 4)
+  expect_agreement(source, Sample { seed, size: 18 }, true)
 }
 
 test "the spare lanes of a last block aren't counted" {

@@ -1,9 +1,9 @@
 import ./cable
 import ./history { Sample }
-import ./samples { chain_of, random_cable }
+import ./samples { chain_of }
+import /test/cables { random_cable, varied_cable }
 
-test "no amplifier in any lane puts out more than its limit" (seed: Int, is_wild: Bool) {
-  source = random_cable(seed, is_wild)
+fn expect_limits_kept(source: Str, seed: Int) {
   described = cable.read(source)
   built = chain_of(source)
   block = Block.draw(built, Sample { seed, size: width }, 0)
@@ -18,6 +18,14 @@ test "no amplifier in any lane puts out more than its limit" (seed: Int, is_wild
       expect 10.0 * output_mw.log10() <= described.amplifiers[span.amplifier].limit_dbm
     }
   }
+}
+
+test "no amplifier in any lane puts out more than its limit" (seed: Int, is_wild: Bool) {
+  expect_limits_kept(random_cable(seed, is_wild), seed)
+}
+
+test "nor does one with many wavelengths" (seed: Int, more: u8) {
+  expect_limits_kept(varied_cable(seed, wavelengths: 50 + Int(more), spans: 4), seed)
 }
 
 test "no wave is outside the bounds that let a stage skip its tests" (seed: Int, is_wild: Bool) {

@@ -1,6 +1,7 @@
 // These tests run the real main on a simulated machine.
 import server/scenarios { CommandResult, run_command }
-import ./samples { random_cable, strait, strait_with }
+import ./samples { strait, strait_with }
+import /test/cables { random_cable }
 
 const strait_report: Str = embed "../examples/strait.txt"
 

@@ -1,5 +1,6 @@
 import ./cable { Cable }
-import ./samples { chain_of, random_cable, strait_with }
+import ./samples { chain_of, strait_with }
+import /test/cables { random_cable }
 
 fn linear(db: F64) -> F64 { (db * (10.0).ln() / 10.0).exp() }
 

@@ -1,6 +1,7 @@
 import ./history { Sample }
 import ./light { Light }
-import ./samples { chain_of, long_cable, pacific, random_cable }
+import ./samples { chain_of, pacific }
+import /test/cables { long_cable, random_cable }
 import ./lanes
 
 // Compares one history's bounds with its exact levels, after a repair in each span. Returns the

@@ -1,4 +1,4 @@
-import ./samples { long_cable }
+import /test/cables { long_cable }
 import ./cable
 import ./lanes
 

@@ -1,4 +1,4 @@
-import ./samples { long_cable, random_cable }
+import /test/cables { long_cable, random_cable, varied_cable }
 import ./cable
 
 fn expect_agreement(source: Str, sample: Sample, span_count: Size, parts: Int = 2) {
@@ -23,6 +23,11 @@ test "a short cable's list is the one from trying every span" (
 
 test "a long cable's list is the one from trying every span" (seed: Int, more: u8, count: u8) {
   expect_agreement(long_cable(seed), Sample { seed, size: 1 + Int(more) % 100 }, 1 + Int(count) % 5)
+}
+
+test "so is one with any curves and any rates" (seed: Int, wavelengths: u8, count: u8) {
+  source = varied_cable(seed, 1 + Int(wavelengths) % 20, spans: 10)
+  expect_agreement(source, Sample { seed, size: 40 }, 1 + Int(count) % 5)
 }
 
 test "the list is the same on any number of cores" {

@@ -1,4 +1,5 @@
-import ./samples { long_cable, random_cable, strait }
+import ./samples { strait }
+import /test/cables { long_cable, random_cable, varied_cable }
 import ./plain
 import ./cable
 
@@ -18,6 +19,11 @@ test "a short cable's survey is the plain version's" (seed: Int, is_wild: Bool, 
 
 test "a long cable's survey is the plain version's" (seed: Int, more: u8) {
   expect_agreement(long_cable(seed), Sample { seed, size: 150 + Int(more) })
+}
+
+test "so is one with any curves and any rates" (seed: Int, wavelengths: u8, spans: u8) {
+  source = varied_cable(seed, 1 + Int(wavelengths) % 20, 1 + Int(spans) % 8)
+  expect_agreement(source, Sample { seed, size: 300 })
 }
 
 test "a survey is the same on any number of cores" {

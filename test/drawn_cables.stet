@@ -1,0 +1,65 @@
+// The tests run vector code a lane at a time, and on one core. This compares the built program's
+// real vector instructions and threads with --plain, on cables of many shapes.
+import error
+import exec { any_argument }
+import io
+import random
+import system
+import ./cables { long_cable, random_cable, varied_cable }
+
+data Case { source: Text, histories: Int, spans: Int }
+
+fn case_of(seed: Int) -> Case {
+  var rng = random.new(seed)
+  match seed % 6 {
+    0 => Case {
+      source: random_cable(seed, is_wild: true),
+      histories: rng.between(1, 400),
+      spans: rng.below(9),
+    }
+    1 => Case { source: long_cable(seed), histories: rng.between(200, 1000), spans: rng.below(6) }
+
+    // These are followed in every span, surveyed and shortlisted.
+    2 => Case {
+      source: varied_cable(seed, rng.between(1, 300), rng.between(1, 12)),
+      histories: rng.between(1, 100),
+      spans: 10,
+    }
+    3 => Case {
+      source: varied_cable(seed, rng.between(10, 300), rng.between(1, 60)),
+      histories: rng.between(1200, 3000),
+      spans: 0,
+    }
+    4 => Case {
+      source: varied_cable(seed, rng.between(1, 40), rng.between(16, 50)),
+      histories: rng.between(200, 1000),
+      spans: rng.between(1, 3),
+    }
+    else => Case {
+      source: varied_cable(seed, rng.between(120, 300), rng.between(14, 20)),
+      histories: rng.between(200, 400),
+      spans: 2,
+    }
+  }
+}
+
+fn main() -> u8 {
+  program = Env.get("PROGRAM") else fail error.other("PROGRAM isn't set")
+  for seed in 0..120 {
+    drawn = case_of(seed)
+    io.save("cable.json", drawn.source, durable: false)
+    fast = exec.output(
+      "{program} cable.json -n {drawn.histories} --spans {drawn.spans} --seed {seed}",
+      timeout: 5m,
+    )
+    plain = exec.output(
+      "{program} cable.json -n {drawn.histories} --spans {drawn.spans} --seed {seed} --plain",
+      timeout: 5m,
+    )
+    if fast != plain or not fast.contains("Total capacity") {
+      return io.report(1, "the reports on cable {seed} differ")
+    }
+  }
+
+  0
+}
