@@ -1,53 +1,24 @@
-import ./cable { Cable }
+import ./cable
+import ./textbook { Textbook }
 import ./samples { chain_of, strait_with }
-import /test/cables { random_cable }
+import /test/cables { random_cable, varied_cable }
 
-fn linear(db: F64) -> F64 { (db * (10.0).ln() / 10.0).exp() }
-
-// A textbook account of the cable, in 64-bit floats and straight from its file. It tracks each
-// wavelength's total power and the share of that which is signal. Returns SNRs in decibels.
-fn textbook_snrs(described: Cable, wear: [Wear]) -> List<F64> {
-  grid = described.channels
-  var power = List.filled(grid.count, linear(grid.launch_dbm))
-  var purity = List.filled(grid.count, 1.0)
-  for at, span in described.spans {
-    amplifier = described.amplifiers[span.amplifier]
-    for c in 0..grid.count {
-      thz = 192.0 + F64(c)
-      if span.filter is some(name) {
-        power[c] /= linear(on_line(described.filters[name].loss_db, thz))
-      }
-
-      purity[c] *= 1.0
-        - (power[c].powi(2) / linear(described.fiber.nonlinear_snr_db)).clamp(0.0, 1.0)
-      arriving = power[c] * F64(wear[at].transmission)
-      photons_mw = 6.62607015e-34 * thz * 1e12 * F64(grid.symbol_rate_gbd.units) * 1e6 * 1000.0
-      with_noise = arriving + linear(on_line(amplifier.noise_figure_db, thz)) * photons_mw
-      purity[c] *= arriving / with_noise
-      power[c] = with_noise * linear(on_line(amplifier.gain_db, thz))
-    }
-
-    excess = power.sum() / F64(wear[at].limit_mw)
-    if excess > 1.0 { power = power.map(mw => mw / excess) }
-  }
-
-  purity.map(share => 10.0 * (share / (1.0 - share)).log10())
-}
-
-// A random cable's curves all run straight from 192 to 196 THz.
-fn on_line(curve: cable.Curve, thz: F64) -> F64 {
-  (curve[0].1 * (196.0 - thz) + curve[1].1 * (thz - 192.0)) / 4.0
-}
-
-test "SNRs are the textbook's, rounded down" (seed: Int, is_wild: Bool) {
-  described = cable.read(random_cable(seed, is_wild))
+fn expect_textbook_snrs(source: Str, seed: Int) {
+  described = cable.read(source)
   built = chain.of(described)
-  wear = history.draw(built, seed, 0)
-  expected = textbook_snrs(described, wear)
-  for channel, level in follow(built, wear) {
+  expected = Textbook(described).snrs(textbook.when_old(described, seed, 0))
+  for channel, level in follow(built, history.draw(built, seed, 0)) {
     rounded_off = expected[channel].clamp(-20.0, 50.0) - F64(level) / 100.0
     expect -0.001 < rounded_off < 0.011
   }
+}
+
+test "SNRs are the textbook's, rounded down" (seed: Int, is_wild: Bool) {
+  expect_textbook_snrs(random_cable(seed, is_wild), seed)
+}
+
+test "so they are with any grid and curves" (seed: Int, wavelengths: u8, spans: u8) {
+  expect_textbook_snrs(varied_cable(seed, 1 + Int(wavelengths) % 40, 1 + Int(spans) % 10), seed)
 }
 
 test "a chain with power to spare meets the engineers' rule of thumb" {
