@@ -64,3 +64,14 @@ test "turning an SNR into a level uses under half of what's left for it" (bits: 
   measured = chain.from_db(F64(1000.0 * ratio.log10()) / 100.0)
   expect (measured / F64(ratio) - 1.0).abs() < F64(last_roundings) / 2.0
 }
+
+test "the series bounds an impurity, and leaves half of its allowance for the level" (
+  a: u16,
+  b: u16,
+) {
+  noise = each(F32(0), F32(chain.from_db(F64(a) / 800.0 - 60.0)))
+  scrambling = each(F32(1.2) * F32(b) / 65_535.0, F32(chain.from_db(-F64(b) / 800.0)))
+  exact = F64(noise) + (1.0 + F64(noise)) * F64(scrambling).expm1()
+  expect F64(least_impurity(noise, scrambling)) <= exact * (1.0 - 1.5e-6)
+  expect F64(most_impurity(noise, scrambling)) >= exact * (1.0 + 1.5e-6)
+}

@@ -1,8 +1,16 @@
 import ./history { Sample }
-import ./light { Light }
-import ./samples { chain_of, pacific }
-import /test/cables { long_cable, random_cable }
+import ./light { LevelRow, Light }
+import ./samples { chain_of, pacific, strait }
+import /test/cables { long_cable, random_cable, varied_cable }
 import ./lanes
+
+fn repaired_levels(built: Chain, block: Block, span: Int, when_new: [Level]) -> List<LevelRow> {
+  var repaired = Light.launch(built)
+  repaired.travel(built, block, 0, span)
+  repaired.cross_repaired(built, block, span)
+  repaired.travel(built, block, span + 1, built.stages.size)
+  repaired.levels(when_new)
+}
 
 // Compares one history's bounds with its exact levels, after a repair in each span. Returns the
 // most by which a sum of levels was above its bound, or none if the history was left in doubt.
@@ -15,11 +23,7 @@ fn check_bounds(source: Str, seed: Int, longest_wake: Size = 32) -> Int? {
     each(lanes.first_day_levels(built), List.filled(built.channel_count, Level(snr.highest)))
   block = Block.draw(built, Sample { seed, size: 1 }, 0)
   exact = List.filled_by(built.stages.size, span => {
-    var repaired = Light.launch(built)
-    repaired.travel(built, block, 0, span)
-    repaired.cross_repaired(built, block, span)
-    repaired.travel(built, block, span + 1, built.stages.size)
-    repaired.levels(when_new).map(levels => Int(levels[0]))
+    repaired_levels(built, block, span, when_new).map(levels => Int(levels[0]))
   })
 
   var bounder = Bounder(tables)
@@ -51,7 +55,96 @@ test "no repair does more harm than its bound, on a long cable" (seed: Int) {
   _ = check_bounds(long_cable(seed), seed, longest_wake: each(1, 3, 32))
 }
 
+test "no repair does more harm than its bound, with any curves" (seed: Int, wavelengths: u8) {
+  _ = check_bounds(varied_cable(seed, 1 + Int(wavelengths) % 12, spans: 8), seed)
+}
+
 test "on a real cable, the bounds are within 0.004 dB on average" {
   set_time_limit(120s)
   expect check_bounds(pacific, 1) is some(gap) and gap <= 48
+}
+
+// Levels are added up 128 wavelengths at a time. Here each is capped by its first day's, which is
+// far below any repair's, so the bound is the exact sum.
+test "the bounds count every wavelength of a wide cable" {
+  wavelengths = each(127, 128, 129, 256, 257)
+  source = strait
+    .replace(
+      `"count": 6, "first_thz": 192, "spacing_ghz": 600, "symbol_rate_gbd": 95`,
+      "\"count\": {wavelengths}, \"first_thz\": 192, \"spacing_ghz\": 10, \"symbol_rate_gbd\": 10",
+    )
+    .replace(`"limit_dbm": 10`, `"limit_dbm": 26`)
+  built = chain_of(source)
+  tables = model.of(built) else panic("it has a model")
+  block = Block.draw(built, Sample { seed: 1, size: 3 }, 0)
+  lowest_cap = each(-500, 500)
+  when_new = List.filled_by(wavelengths, channel => Level(lowest_cap + channel))
+  var bounder = Bounder(tables)
+  bounder.bound(tables, Setup(built, tables, when_new, List.filled(wavelengths, no_need)), block)
+  for span, verdict in bounder.verdicts {
+    exact = repaired_levels(built, block, span, when_new).sum(levels => Int(levels[..3].sum()))
+    expect verdict.settled == 0b111
+    expect verdict.level_sum == exact
+  }
+}
+
+// A level is too coarse to show whether a wake allows for its own rounding. So this takes the
+// estimate as true, follows each repair from it in 64-bit floats, and compares stage by stage.
+fn expect_wakes_hold(source: Str, seed: Int, longest_wake: Size) {
+  built = chain_of(source)
+  tables = model.of(built) else return
+  setup = Setup { ..Setup(built, tables, [], []), longest_wake }
+  var bounder = Bounder(tables)
+  bounder.estimate.follow(tables, Block.draw(built, Sample { seed, size: width }, 0))
+  trusted = bounder.estimate.trust(tables, setup.most_dimming).lanes
+  bounder.find_wakes(setup, trusted)
+
+  rows.for_each_lane(trusted & 0b111, k => {
+    for span, stage in built.stages {
+      expect_wake_holds(bounder, tables, span, stage.worst_repair, k)
+    }
+  })
+}
+
+fn expect_wake_holds(bounder: Bounder, tables: Model, span: Int, repair: F32, k: Int) {
+  (wake, carriers) = (bounder.wakes[span], bounder.estimate.carriers)
+  dimness = carriers.map(carrier => F64(carrier.dimness[k]))
+  var repaired = copy dimness, factor = 1.0 / F64(repair)
+  for at in span..carriers.size {
+    step = if at - span < wake.step_count {
+      bounder.steps[wake.first_step + at - span]
+    } else {
+      Step { more_dimness: zeros, less_square: zeros }
+    }
+
+    expect (factor - 1.0) * dimness[at]
+      <= F64(wake.noise_rise[k]) * dimness[at] + F64(step.more_dimness[k])
+
+    // The repaired span is sent the same light as before, and the later ones less. Working out a
+    // correction rounds twice, which `tangent_of` allows for along with the sum of the squares.
+    if at > span {
+      square = F64(carriers[at].sent_square[k])
+      correction = F64(step.less_square[k]) * (1.0 - 2.0 * F64(model.rounding))
+      expect square / (factor * factor) <= F64(wake.square_factor[k]) * square - correction
+    }
+
+    repaired[at] *= factor
+    limit = F64(carriers[at].limit_dimness[k])
+    repaired_limit = limit * total_power(tables, repaired, at) / total_power(tables, dimness, at)
+    factor = max(repaired[at], repaired_limit) / max(dimness[at], limit)
+  }
+}
+
+// Returns the power at an amplifier, per unit of carrier.
+fn total_power(tables: Model, dimness: [F64], at: Int) -> F64 {
+  mixes = tables.mixes[at / run_size]
+  1.0 + List.filled_by(at + 1, from => F64(mixes[from][at % run_size]) * dimness[from]).sum()
+}
+
+test "a wake allows for its rounding, on a long cable" (seed: Int) {
+  expect_wakes_hold(long_cable(seed), seed, longest_wake: each(1, 3, 32))
+}
+
+test "and with any curves" (seed: Int, wavelengths: u8) {
+  expect_wakes_hold(varied_cable(seed, 1 + Int(wavelengths), spans: 12), seed, longest_wake: 32)
 }
