@@ -1,4 +1,5 @@
-import /test/cables { long_cable, random_cable }
+import ./samples { strait_with }
+import /test/cables { long_cable, random_cable, varied_cable }
 
 fn expect_agreement(source: Str, sample: Sample, span_count: SpanCount, parts: Int = 2) {
   described = cable.read(source)
@@ -15,4 +16,41 @@ test "so it is with enough spans and histories for estimates to be used" (seed: 
   set_time_limit(120s)
   sample = Sample { seed, size: if spans % 4 == 0 { 801 } else { 201 } }
   expect_agreement(long_cable(seed), sample, Int(spans) % 4)
+}
+
+test "so it is where there are enough histories for a shortlist, but too few for a survey" {
+  expect_agreement(varied_cable(1, wavelengths: 2, spans: 14), Sample { seed: 1, size: 200 }, 2)
+}
+
+test "so it is where the survey gives no outcome" {
+  // Every history is the same, and ends so near the next level that no estimate can tell which it's
+  // at. So the survey counts them above its floor.
+  source = strait_with(`"low": 0, "high": 0.0002`, `"low": 0.0002, "high": 0.0002`)
+    .replace(`"low": 0, "high": 0.02`, `"low": 0, "high": 0`)
+    .replace(`_year": 0.5`, `_year": 0`)
+    .replace(`_year": 0.05`, `_year": 0`)
+    .replace(`"required_percent": 99`, `"required_percent": 50`)
+  sample = Sample { seed: 1, size: 500 }
+  asked = Study(cable.read(source), sample, 0)
+  tables = model.of(asked.chain) else panic("the Strait has a model")
+  expect survey.run(asked, tables, parts: 2) is none
+  expect_agreement(source, sample, 0)
+}
+
+test "so it is where filters leave too little of a wavelength for a model" {
+  source = strait_with("[194, 2]", "[194, 60]")
+    .replace(`"amplifier": "repeater"}`, `"amplifier": "repeater", "filter": "equalizer"}`)
+  expect model.of(samples.chain_of(source)) is none
+  expect_agreement(source, Sample { seed: 1, size: 100 }, 0)
+}
+
+test "there's no model of a cable that's too long for its rounding to be bounded" {
+  (start, _) = samples.strait.cut_text(`"spans"`)
+  span = `{"name": "s", "km": 70, "loss_db": 18, "seabed": "deep", "amplifier": "repeater"}`
+  (count, has_model) = each((2000, true), (2100, false))
+  source = "{start}\"spans\": [{List.filled(count, span).join(", ")}]}".replace(
+    "[[192, 18.5], [194, 19.5], [195, 19]]",
+    "[[192, 19]]",
+  )
+  expect (model.of(samples.chain_of(source)) is not none) == has_model
 }
