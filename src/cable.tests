@@ -38,6 +38,22 @@ test "a mistake is refused, with its place" {
     == `"amplifiers.*.noise_figure_db, line 18": must have one or more points, in rising order, from 100 to 300 THz`
 }
 
+test "nothing is guessed for a field that's missing, repeated or too precise" {
+  expect mistake_in(strait_with(`"life_years": 25,`, "")) == `"life_years": is needed`
+  expect mistake_in(strait_with(`"km": 90`, `"km": null`)) == `"spans[0].km": is null`
+  expect mistake_in(strait_with(`"life_years": 25,`, `"life_years": 25, "life_years": 1,`))
+    == `"life_years": appears twice`
+  expect mistake_in(strait_with(`"deep": {`, `"shelf": {`)) == `"seabeds.*, line 27": appears twice`
+  expect mistake_in(strait_with(`"count": 6`, `"count": 6.5`))
+    == `"channels.count": must be a whole number`
+  expect mistake_in(strait_with(`"snr_db": 17`, `"snr_db": 17.001`))
+    == `"rates[1].snr_db": must have at most 2 digits after the point`
+  expect mistake_in(strait_with(`"margin_db": 0.5`, `"margin_db": 0.505`))
+    == `"margin_db": must have at most 2 digits after the point`
+  expect mistake_in(strait_with(`: 99,`, `: 99.00001,`))
+    == `"required_percent": must have at most 4 digits after the point`
+}
+
 test "a curve is straight between its points, and has no value beyond them" {
   curve: Curve = [(192, 10.0), (194, 14.0), (195, 13.0)]
   expect value_at(curve, 192) == 10.0

@@ -12,6 +12,7 @@ fn with_cable(source: Str, scene: fn()) {
 test "the report on the Strait" with scenarios {
   with_cable(strait, () => {
     expect run_command("cable.json -n 1000") == CommandResult { stdout: strait_report }
+    expect run_command("cable.json -n 1000 --plain") == CommandResult { stdout: strait_report }
   })
 }
 
@@ -45,6 +46,22 @@ test "the printed report keeps its promises" (seed: Int, is_wild: Bool, more: u8
   }
 
   expect text.contains("Total capacity: {total.with_commas()} Gb/s")
+}
+
+test "--seed chooses the histories" with scenarios {
+  with_cable(strait, () => {
+    seeded = run_command("cable.json -n 50 --seed 7").stdout
+    expect seeded == report_on(strait, Sample { seed: 7, size: 50 }, span_count: 10)
+    expect rows_under("Spare dB", seeded)
+      != rows_under("Spare dB", run_command("cable.json -n 50").stdout)
+  })
+}
+
+test "spans that tie are listed in the cable's order" {
+  source = strait_with(`"low": 0.2, "high": 0.8`, `"low": 0, "high": 0`)
+    .replace(`"low": 1.5, "high": 3`, `"low": 0, "high": 0`)
+  text = report_on(source, Sample { seed: 1, size: 20 }, span_count: 3, is_plain: each(false, true))
+  expect rows_under("Gb/s lost", text).map(row => row[0]) == ["1", "2", "3"]
 }
 
 test "--spans sets how many spans are listed" with scenarios {

@@ -10,3 +10,10 @@ code=0
 "$PROGRAM" missing.json 2> err || code=$?
 test "$code" = 2
 grep -q 'no such file or folder' err
+
+if [ -e /dev/full ]; then
+  code=0
+  "$PROGRAM" "$examples/strait.json" -n 10 > /dev/full 2> err || code=$?
+  test "$code" = 3
+  grep -q 'the report is incomplete' err
+fi
