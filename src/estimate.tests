@@ -51,6 +51,54 @@ test "an SNR is within its bounds when rounding builds up" {
     .replace(`"symbol_rate_gbd": 95`, `"symbol_rate_gbd": 5`)
     .replace(`"limit_dbm": 10`, `"limit_dbm": 30`)
   expect check_bounds(source, 1).0 == 0xffff
+
+  // No cable is known on which all of them do, so the allowance has to stay far above what's seen.
+  expect share_of_drift_used(source) < 0.1
+}
+
+// For a cable with no scrambling, returns the largest error as a share of what's allowed for it.
+fn share_of_drift_used(source: Str) -> F32 {
+  built = chain_of(source)
+  tables = model.of(built) else panic("it has a model")
+  block = Block.draw(built, Sample { seed: 1, size: width }, 0)
+  var estimate = Estimate(tables), exact = Light.launch(built), most = F32(0)
+  estimate.follow(tables, block)
+  exact.travel(built, block, 0, built.stages.size)
+  drift = estimate.trust(tables, 1.0).drift
+  for channel in 0..built.channel_count {
+    error = (exact.ratios(channel)[0] * estimate.sums[channel].noise[0] - 1.0).abs()
+    most = greater(most, error / drift[0])
+  }
+
+  most
+}
+
+fn expect_repairs_covered(source: Str, seed: Int) {
+  built = chain_of(source)
+  tables = model.of(built) else return
+  span = seed.floor_mod(built.stages.size)
+  var block = Block.draw(built, Sample { seed, size: width }, 0)
+  var before = Estimate(tables), after = Estimate(tables)
+  before.follow(tables, block)
+  for edit transmission in block.wear[span].transmission { transmission /= 2.0 }
+  after.follow(tables, block)
+
+  trust = before.trust(tables, 2.0)
+  rows.for_each_lane(trust.lanes, k => {
+    with_rounding = 1.0 + trust.drift[k]
+    expect after.peak_noise[k] <= 2.0 * before.peak_noise[k] * with_rounding
+    for channel, sums in after.sums {
+      expect sums.noise[k] <= 2.0 * before.sums[channel].noise[k] * with_rounding
+      expect sums.scrambled[k] <= before.sums[channel].scrambled_after(2.0, k) * with_rounding
+    }
+  })
+}
+
+test "a repair adds no more noise or scrambling than its trust allows for" (
+  seed: Int,
+  is_long: Bool,
+) {
+  expect_repairs_covered(if is_long { long_cable(seed) } else { random_cable(seed, false) }, seed)
 }
 
 test "a real cable's SNRs are bounded to 0.002 dB" {
