@@ -226,7 +226,6 @@ pub fn Counter.add(edit self, chain: Chain, block: Block) {
     reached = @spans.get(i + 1) else end
     prove @spans[i] < reached <= end and (reached < end) == (i + 1 < @spans.size)
     light.travel_with(edit first, chain, block, @spans[i] + 1, reached)
-    prove first.is_at(reached, chain, block, @spans[i]) and light.is_at(reached, chain, block, end)
     if reached < end {
       var second = copy light
       second.cross_repaired(chain, block, reached)
@@ -305,9 +304,7 @@ inline fn count_passes(levels: LevelRow, needs: LevelRow, live: LaneCount) -> [u
   claim every k in 0..width { result[k] == passes(levels, needs[k], live) }
 
   var passed = [u32(0); width]
-  for lane, level in levels[..live] {
-    invariant every k in 0..width { passed[k] == passes(levels, needs[k], lane) }
-
+  for level in levels[..live] {
     for k in 0..width { passed[k] += u32(level >= needs[k]) }
   }
 

@@ -95,9 +95,6 @@ pub simd fn Light.launch(chain: Chain) -> Light {
 
   prove every k in 0..width { identical(light.output(k), plain.launched(chain)) } by {
     one_changes_nothing(Wave { signal: chain.launch_mw, noise: 0.0 }, light.beam.squeeze[k])
-    prove every channel in 0..chain.channel_count {
-      identical(light.output(k)[channel], plain.launched(chain)[channel])
-    }
   }
 
   light
@@ -127,9 +124,7 @@ pub fn Light.travel(edit self, chain: Chain, block: Block, from: Int, to: Int) {
   for at in from..to {
     invariant @has_traveled(old self, from, at, chain, block)
 
-    spec last = self
     @cross(chain.stages[at], block.wear[at], chain.nonlinearity)
-    proof one_more_crossed(old self, last, self, from, at, chain, block)
   }
 }
 
@@ -146,8 +141,9 @@ pub fn Light.travel_with(
   claim other.has_traveled(old other, from, to, chain, block)
 
   for at in from..to {
+    // Each light goes as it would alone.
     invariant @has_traveled(old self, from, at, chain, block)
-    invariant other.has_traveled(old other, from, at, chain, block)
+      and other.has_traveled(old other, from, at, chain, block)
 
     spec (last, other_last) = (self, other)
     @cross_with(edit other, chain.stages[at], block.wear[at], chain.nonlinearity)
@@ -310,6 +306,7 @@ inline fn Beam.sweep(edit self, bands: [Band], wear: Wears, nonlinearity: F32, s
   transmission = wear.transmission
   var pass = Sweep.start(self, bands, nonlinearity, steps)
   for channel, band in bands {
+    // The waves before this one are done, and it and the next are under way.
     invariant pass.is_at(channel, @waves, old self, bands, transmission, nonlinearity, steps)
 
     net_gain = row(k => transmission[k] * band.gain)
@@ -498,12 +495,7 @@ pub simd fn Light.levels(self, earlier: [Level]) -> List<LevelRow> {
   claim if quick_levels_are_right() { @has_levels(result, earlier, earlier.size) }
 
   var levels = List.filled(earlier.size, [i32(0); width])
-  for channel, cap in earlier {
-    invariant levels.size == earlier.size
-    invariant if quick_levels_are_right() { @has_levels(levels, earlier, channel) }
-
-    levels[channel] = capped_levels(@ratios(channel), cap)
-  }
+  for channel, cap in earlier { levels[channel] = capped_levels(@ratios(channel), cap) }
 
   levels
 }

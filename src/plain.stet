@@ -86,10 +86,6 @@ fn light_at_end(chain: Chain, wear: [Wear]) -> List<Wave> {
       cross(light[channel], stage.bands[channel], wear[at].transmission, chain.nonlinearity)
     })
 
-    prove identical(
-      amplified,
-      at_full_gain(light, stage, wear[at].transmission, chain.nonlinearity),
-    )
     light = hold_to_limit(amplified, wear[at].limit_mw)
   }
 

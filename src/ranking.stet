@@ -82,12 +82,7 @@ pub fn Ranking.next_spans(self, slack: Size, count: Size) -> List<Int> {
 
   // With no rivals, the likely leaders would all be exact, and would be the list.
   prove if rivals.is_empty() { @worst(count) is not none } by {
-    prove every hurt in @hurts { @exact.has(hurt.span) or comes_before(last, hurt) }
     prove every hurt in leaders { hurt == last or comes_before(hurt, last) }
-    prove every hurt in leaders { @exact.has(hurt.span) }
-    prove every span in 0..@hurts.size {
-      if @exact.has(span) { likely[span] == @hurts[span] }
-    }
 
     prove is_worst(leaders, @hurts, count)
     risk.only_one_list_is_worst(leaders, risk.worst(@hurts, count), @hurts, count)

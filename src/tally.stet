@@ -107,8 +107,6 @@ pub fn Spread.assured(self, quorum: Int) -> Int {
 
   var reached = 0
   for at, count in reverse @counts {
-    invariant reached == @counts[at..].sum() and (quorum <= 0 or reached < quorum)
-
     reached += count
     if reached >= quorum { return @first + at }
   }

@@ -229,13 +229,6 @@ proof fn one_more_swept(
   }
 
   claim pass.is_at(channel + 1, waves, before, bands, transmission, nonlinearity, steps)
-
-  prove every k in 0..width {
-    identical(
-      waves[channel].lane(k),
-      swept_lane(before, k, bands, transmission, nonlinearity, steps)[channel],
-    )
-  }
 }
 
 spec fn Beam.is_swept(
@@ -392,16 +385,6 @@ proof fn one_more_crossed(
   require light.is_after(last, chain.stages[at], block.wear[at], chain.nonlinearity)
 
   claim light.has_traveled(start, from, at + 1, chain, block)
-
-  prove every repair: Int {
-    if repair != at and last.is_at(at, chain, block, repair) {
-      light.is_at(at + 1, chain, block, repair)
-    }
-  } by {
-    prove every k in 0..width {
-      identical(plain.with_repair(chain, block.history(k), repair)[at], block.wear[at].lane(k))
-    }
-  }
 }
 
 proof fn repair_is_crossed(
@@ -440,7 +423,6 @@ proof fn repair_is_crossed(
         plain.with_repair(chain, block.history(k), span),
         span,
       )
-      prove identical(plain.with_repair(chain, block.history(k), span)[span], repaired.lane(k))
     }
   }
 }
