@@ -8,6 +8,7 @@ import ./light { Light }
 import ./model { Model }
 import ./repair_bounds { Bounder, Setup }
 import ./rows { for_each_lane, lanes_where, width }
+import ./snr { Level }
 import ./studies { Study }
 import ./tally { Tally }
 
@@ -16,6 +17,12 @@ pub type Screening {
   pub readonly followed: Int = 0,      // the number of repairs that the bounds left in doubt
   // The histories that miss a rate, by wavelength and rate, and then by span.
   misses: Map<(Int, Int), List<u32>> = Map(),
+}
+
+// The number of histories that are known to miss a rate, with one more repair in this span.
+pub spec fn Screening.missed(self, channel: Int, rate: Int, span: Int) -> Int {
+  misses = @misses.get((channel, rate)) else return 0
+  misses.get(span) else 0
 }
 
 // One core's share of the histories.
@@ -50,6 +57,18 @@ pub fn run(asked: Study, model: Model, setup: Setup, sample: Sample, parts: Int)
 
 // Returns no more than the tally that a repair in this span would leave.
 pub fn Screening.least_tally(self, asked: Study, setup: Setup, span: Int) -> Tally {
+  // Misses are only looked for up to the offer's need, so no history is counted for a higher one.
+  claim result.qualified.size == setup.needs.size and every channel, counts in result.qualified {
+    counts.size == asked.needs.size and every rate, need in asked.needs {
+      counts[rate]
+        == if need > setup.needs[channel] {
+          0
+        } else {
+          asked.sample.size - @missed(channel, rate, span)
+        }
+    }
+  }
+
   qualified = List.filled_by(setup.needs.size, channel => {
     List.filled_by(asked.needs.size, rate => {
       if asked.needs[rate] > setup.needs[channel] { return 0 }
@@ -70,8 +89,55 @@ fn Screening.merge(edit self, other: Screening) {
 }
 
 fn Screening.add_misses(edit self, channel: Int, rate: Int, span: Int, count: u32) {
+  claim every c: Int {
+    every r: Int {
+      every s: Int {
+        @missed(c, r, s)
+          == (old self).missed(c, r, s) + if (c, r, s) == (channel, rate, span) { count } else { 0 }
+      }
+    }
+  }
+
   span_count = @level_sums.size
   @misses.get_or_insert_by((channel, rate), () => List.filled(span_count, 0))[span] += count
+}
+
+// Counts a history as missing each rate that needs more than its level, up to the `offered` need.
+fn Screening.add_level(
+  edit self,
+  channel: Int,
+  span: Int,
+  level: Level,
+  needs: [Level],
+  offered: Int,
+) {
+  claim @has_added_level(old self, channel, span, level, needs, offered)
+
+  for rate, need in needs {
+    invariant @has_added_level(old self, channel, span, level, needs[..rate], offered)
+
+    if level < need <= offered { @add_misses(channel, rate, span, 1) }
+  }
+}
+
+spec fn Screening.has_added_level(
+  self,
+  before: Screening,
+  channel: Int,
+  span: Int,
+  level: Int,
+  needs: [Level],
+  offered: Int,
+) -> Bool {
+  every c: Int {
+    every r: Int {
+      every s: Int {
+        is_miss =
+          c == channel and s == span and needs.get(r) is some(need) and level < need <= offered
+        @missed(c, r, s) == before.missed(c, r, s) + if is_miss { 1 } else { 0 }
+      }
+    }
+  }
 }
 
 fn Part.add(edit self, asked: Study, model: Model, setup: Setup, block: Block) {
@@ -97,9 +163,7 @@ simd fn Part.follow_waiting(edit self, asked: Study, setup: Setup) {
 
     offered = setup.needs[channel]
     for_each_lane(lanes_where(k => levels[k] < offered) & @waiting.live_lanes(), k => {
-      for rate, need in asked.needs {
-        if levels[k] < need <= offered { @found.add_misses(channel, rate, @waiting_spans[k], 1) }
-      }
+      @found.add_level(channel, @waiting_spans[k], levels[k], asked.needs, offered)
     })
   }
 
