@@ -104,22 +104,52 @@ A wavelength's SNR in a history is the worse of the first day's and the last day
 [NOTES.md](NOTES.md) says what the model leaves out.
 
 ## What's proved, and what's tested
-Proved:
-- Given the counts, a wavelength is offered a rate only if its count is at least the required share,
-  and it's offered the highest such rate. Total capacity is exactly the sum of the offers.
-- In the plain version, the step that shares out an amplifier's power never puts out more than the
-  limit that it's given, rounding included, as measured in 64-bit floats. That its inputs are in the
-  ranges that the proof needs is checked on every call.
-- Given what each span's repair would cost, the list is in order, and no span that's left off costs
-  more than one that's on it.
+### Proved
+- **The power limit.** In the fast version and the plain one, an amplifier never puts out more than
+  the limit that its history gives it. That's for any number of wavelengths and spans, rounding
+  included, as measured in 64-bit floats. Working out that limit from the file is only tested. An
+  estimate isn't covered, since it only bounds what following the light would give.
+- **The light.** Given a history, each SIMD lane carries exactly the plain version's light, to the
+  last bit, from the launch to the far end, with or without one more repair.
+- **A block's counts.** Given up to 16 histories and the first day's SNRs, a full run adds to each
+  count just those histories whose SNR in the plain version meets the need. That holds for each
+  repair that's tried, and for the sum behind Mean dB lost. It supposes one fact about `ln`, which
+  test/quick_levels.stet tries on every float from -30 to 60 dB, and slow/every_ratio.sh on all.
+- **The offers.** Given the counts, a wavelength is offered a rate only if its count is at least the
+  required share, and it's offered the highest such rate. Total capacity is exactly the sum of the
+  offers. Given how many histories ended at each SNR, the one that's reported is the highest that
+  the required share reached.
+- **The list.** Given what each span's repair would cost, the list is in order, ties keep the
+  cable's order, no span is listed twice, and none that's left off costs more than one that's on it.
+- **The shortcuts, if their bounds hold.**
+  - A history that an estimate settles is put on the right side of each need that's in question. If
+    the lowest SNRs were counted exactly, the survey reports the true one or gives up.
+  - A repair that the screen follows is counted as missing just the rates that it misses, up to the
+    offer's need. Counts that are too low can only overstate what a repair costs.
+  - If no span's cost is understated, the ranking gives the same list as working them all out would.
 
-Only tested:
-- The fast version's counts, SNRs and list of spans are exactly the plain version's, on any number
-  of cores. None of its amplifiers exceeds its limit in a history that it follows exactly.
-- The bounds that let it skip a history, or leave a span off the list without working out its cost.
-  They were derived by hand, and the comments give the reasoning.
-- The plain version's SNRs match a separate 64-bit model and a rule of thumb, and an amplifier holds
-  back no more power than it has to.
-- Reading the file, drawing and counting the histories, working out a repair's cost, and printing.
+  Each of these is about one step. That the steps are given the right numbers, and that their
+  results are added up properly, is only tested.
+
+### Checked as it runs
+If one of these fails, the command prints no report and exits with 101. That would be a bug.
+- Gains, losses, noise and limits are within the ranges that the proofs need.
+- Each span whose cost is worked out for the shortlist costs no more than its bound.
+
+### Only tested
+- That the whole outcome is the plain version's, on any number of cores. `fast.outcome` and
+  `lanes.study` each have a tested claim. Scripts compare the built program's real vector code with
+  `--plain` on the examples and on 120 drawn cables, with up to 300 wavelengths, bent curves and up
+  to 40 rates. They only try the instructions that the machine has.
+- The bounds that let the fast version skip a history, or leave a span off the list without working
+  out its cost. They were derived by hand, and the comments give the reasoning. Tests compare them
+  with exact runs, and some of their steps with 64-bit floats. No known cable comes near the worst
+  case, so no test would miss a few of the allowances for rounding: the drift's growth with noise in
+  `Estimate.trust`, and in src/repair_bounds.stet `round_down`'s extra, the padding of `mix_ranges`
+  and two of the drifts in `tangent_of`.
+- Reading the file, drawing the histories, adding up the blocks' counts, working out a repair's
+  cost, and printing. Each number in a report's tables is compared with a separate 64-bit model,
+  which works from the cable file alone (src/textbook.tests), to within 0.001 dB on each SNR.
+- The plain version meets a rule of thumb, and an amplifier holds back no more power than it has to.
 
 Nothing has been compared with measurements of a real cable.
