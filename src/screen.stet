@@ -114,8 +114,6 @@ fn Screening.add_level(
   claim @has_added_level(old self, channel, span, level, needs, offered)
 
   for rate, need in needs {
-    invariant @has_added_level(old self, channel, span, level, needs[..rate], offered)
-
     if level < need <= offered { @add_misses(channel, rate, span, 1) }
   }
 }
