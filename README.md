@@ -144,9 +144,9 @@ If one of these fails, the command prints no report and exits with 101. That wou
 - The bounds that let the fast version skip a history, or leave a span off the list without working
   out its cost. They were derived by hand, and the comments give the reasoning. Tests compare them
   with exact runs, and some of their steps with 64-bit floats. No known cable comes near the worst
-  case, so no test would miss a few of the allowances for rounding: the drift's growth with noise in
-  `Estimate.trust`, and in src/repair_bounds.stet `round_down`'s extra, the padding of `mix_ranges`
-  and two of the drifts in `tangent_of`.
+  case, so a few of the allowances for rounding could be removed without failing those tests: the
+  drift's growth with noise in `Estimate.trust`, and in src/repair_bounds.stet `round_down`'s extra,
+  the padding of `mix_ranges` and the drifts in `tangent_of`.
 - Reading the file, drawing the histories, adding up the blocks' counts, working out a repair's
   cost, and printing. Each number in a report's tables is compared with a separate 64-bit model,
   which works from the cable file alone (src/textbook.tests), to within 0.001 dB on each SNR.
