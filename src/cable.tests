@@ -54,6 +54,15 @@ test "nothing is guessed for a field that's missing, repeated or too precise" {
     == `"required_percent": must have at most 4 digits after the point`
 }
 
+test "a mistake in an amplifier, a filter or a seabed names it" {
+  expect mistake_in(samples.pacific.replace(`"medium": {`, `"short": {`))
+    == `"amplifiers.short": appears twice`
+  expect mistake_in(strait_with(`{"loss_db": [[192, 0.5], [194, 2], [195, 1]]}`, "\{}"))
+    == `"filters.equalizer.loss_db": is needed`
+  expect mistake_in(strait_with(`"repairs_per_1000_km_year": 0.05, `, ""))
+    == `"seabeds.deep.repairs_per_1000_km_year": is needed`
+}
+
 test "a curve is straight between its points, and has no value beyond them" {
   curve: Curve = [(192, 10.0), (194, 14.0), (195, 13.0)]
   expect value_at(curve, 192) == 10.0
