@@ -98,7 +98,7 @@ fn is_within(points: [(Thz, F64)], low: F64, high: F64) -> Bool {
 
 pub fn read(source: Str) -> Cable {
   json.decode_strict<Cable>(source, accepts_non_finite: false) catch e {
-    fail Mistake { message: "{e}" }
+    fail Mistake { message: e.public_message() }
   }
 }
 

@@ -14,7 +14,7 @@ test "a cable file is read" {
 
 test "a mistake is refused, with its place" {
   expect mistake_in(strait_with(`"filter":`, `"filtre":`))
-    == `"spans[2]": line 32: filtre isn't allowed here. Did you mean filter?`
+    == `"spans[2].filtre": line 32: filtre isn't allowed here. Did you mean filter?`
   expect mistake_in(strait_with(`"km": 110,`, `"km": 110`))
     == `must be JSON, but has a syntax error at line 31, column 34`
   expect mistake_in(strait_with(`"km": 110`, `"km": -1`)) == `"spans[2].km": must be 0.0 to 1000.0`
@@ -27,15 +27,15 @@ test "a mistake is refused, with its place" {
   expect mistake_in(strait_with(`"symbol_rate_gbd": 95`, `"symbol_rate_gbd": 601`))
     == `"channels": the symbol rate is more than the spacing`
   expect mistake_in(strait_with(`"low": 1.5`, `"low": 3.5`))
-    == `"seabeds.*.repair_db, line 26": must have 0 <= low <= high`
+    == `"seabeds.deep.repair_db": must have 0 <= low <= high`
   expect mistake_in(strait_with(`"high": 0.02`, `"high": 2`))
-    == `"amplifiers.*.fade_db_per_year, line 21": must be at most 1`
+    == `"amplifiers.repeater.fade_db_per_year": must be at most 1`
   expect mistake_in(strait_with(`[194, 19.5]`, `[192, 19.5]`))
-    == `"amplifiers.*.gain_db, line 17": must have one or more points, in rising order, from 100 to 300 THz`
+    == `"amplifiers.repeater.gain_db": must have one or more points, in rising order, from 100 to 300 THz`
   expect mistake_in(strait_with(`[194, 19.5]`, `[194, 195]`))
-    == `"amplifiers.*.gain_db, line 17": must be 0 to 50 dB`
+    == `"amplifiers.repeater.gain_db": must be 0 to 50 dB`
   expect mistake_in(strait_with(`[[193, 4.5]]`, `[]`))
-    == `"amplifiers.*.noise_figure_db, line 18": must have one or more points, in rising order, from 100 to 300 THz`
+    == `"amplifiers.repeater.noise_figure_db": must have one or more points, in rising order, from 100 to 300 THz`
 }
 
 test "nothing is guessed for a field that's missing, repeated or too precise" {
@@ -43,7 +43,7 @@ test "nothing is guessed for a field that's missing, repeated or too precise" {
   expect mistake_in(strait_with(`"km": 90`, `"km": null`)) == `"spans[0].km": is null`
   expect mistake_in(strait_with(`"life_years": 25,`, `"life_years": 25, "life_years": 1,`))
     == `"life_years": appears twice`
-  expect mistake_in(strait_with(`"deep": {`, `"shelf": {`)) == `"seabeds.*, line 27": appears twice`
+  expect mistake_in(strait_with(`"deep": {`, `"shelf": {`)) == `"seabeds.shelf": appears twice`
   expect mistake_in(strait_with(`"count": 6`, `"count": 6.5`))
     == `"channels.count": must be a whole number`
   expect mistake_in(strait_with(`"snr_db": 17`, `"snr_db": 17.001`))

@@ -104,6 +104,14 @@ test "a name can't send control characters to the terminal" {
   expect not text.bytes.has(27)
 }
 
+test "nor can a name in a message about a mistake" with scenarios {
+  with_cable(strait_with(`"deep": {`, `"\u001b[2J": {}, "deep": {`), () => {
+    refused = run_command("cable.json")
+    expect refused.exit_code == 1 and refused.stderr.contains("[2J")
+    expect not refused.stderr.bytes.has(27)
+  })
+}
+
 test "a mistake in the cable file ends the command with 1" with scenarios {
   with_cable(strait_with(`"km": 110`, `"km": -1`), () => {
     expect run_command("cable.json") == CommandResult {
