@@ -121,6 +121,7 @@ A wavelength's SNR in a history is the worse of the first day's and the last day
   the required share reached.
 - **The list.** Given what each span's repair would cost, the list is in order, ties keep the
   cable's order, no span is listed twice, and none that's left off costs more than one that's on it.
+- **`--plain`** runs the plain version and not the fast one, so comparing the two means something.
 - **The shortcuts, if their bounds hold.**
   - A history that an estimate settles is put on the right side of each need that's in question. If
     the lowest SNRs were counted exactly, the survey reports the true one or gives up.

@@ -8,6 +8,7 @@ import system
 import ./cable
 import ./fast
 import ./history { HistoryCount, Sample }
+import ./lanes
 import ./plain
 import ./report
 import ./studies { SpanCount }
@@ -24,6 +25,10 @@ data Options {
 Options is cli.Cli { file as "CABLE", histories as "-n --histories" }
 
 fn report_on(source: Str, sample: Sample, span_count: SpanCount, is_plain: Bool = false) -> Text {
+  // The two versions print the same report, so no test could tell if --plain ran the fast one.
+  claim if is_plain { fast.outcome never called and lanes.study never called }
+  claim if not is_plain { plain.outcome never called }
+
   described = cable.read(source)
   outcome = if is_plain {
     plain.outcome(described, sample, span_count)
@@ -35,6 +40,10 @@ fn report_on(source: Str, sample: Sample, span_count: SpanCount, is_plain: Bool 
 }
 
 fn main() -> u8 {
+  claim before report_on(_, _, _, is_plain) {
+    any cli.read<Options> returned options { options.plain == is_plain }
+  }
+
   options = cli.read<Options>("ampchain") catch e { return cli.report(e) }
   source = io.read_text(options.file.path()) catch e { return io.report(2, "ampchain: {e}") }
   sample = Sample { seed: options.seed, size: options.histories }
