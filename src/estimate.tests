@@ -3,6 +3,7 @@ import ./light { Light }
 import ./samples { chain_of, pacific, strait }
 import /test/cables { long_cable, random_cable, varied_cable }
 import ./chain
+import ./unlucky
 
 // Returns the trusted lanes, and the widest that any of their bounds were, as a share.
 fn check_bounds(source: Str, seed: Int) -> (Lanes, F32) {
@@ -71,6 +72,35 @@ fn share_of_drift_used(source: Str) -> F32 {
   }
 
   most
+}
+
+// Checks the first wavelength in one history. Returns false if its estimate isn't trusted.
+fn check_unlucky(source: Str, seed: Int) -> Bool {
+  built = chain_of(source)
+  tables = model.of(built) else return false
+  var estimate = Estimate(tables)
+  estimate.follow(tables, Block.draw(built, Sample { seed, size: 1 }, 0))
+  trust = estimate.trust(tables, 1.0)
+  if trust.lanes & 1 == 0 { return false }
+
+  bounds = estimate.impurity(tables, trust, 0)
+  impurity = unlucky.impurity(built, history.draw(built, seed, 0), 0, unlucky.each_luck())
+  expect F64(bounds.low[0]) <= impurity <= F64(bounds.high[0])
+  true
+}
+
+test "an SNR is within its bounds if every rounding goes the wrong way" {
+  expect check_unlucky(unlucky.worst_cable(), 1)
+}
+
+test "so it is on a long cable, or with any curves" (seed: Int, is_long: Bool, wavelengths: u8) {
+  source = if is_long {
+    long_cable(seed)
+  } else {
+    varied_cable(seed, 1 + Int(wavelengths) % 20, 12)
+  }
+
+  _ = check_unlucky(source, seed)
 }
 
 fn expect_repairs_covered(source: Str, seed: Int) {
