@@ -3,6 +3,7 @@ import ./light { LevelRow, Light }
 import ./samples { chain_of, pacific, strait }
 import /test/cables { long_cable, random_cable, varied_cable }
 import ./lanes
+import ./unlucky
 
 fn repaired_levels(built: Chain, block: Block, span: Int, when_new: [Level]) -> List<LevelRow> {
   var repaired = Light.launch(built)
@@ -102,8 +103,21 @@ fn expect_wakes_hold(source: Str, seed: Int, longest_wake: Size) {
   rows.for_each_lane(trusted & 0b111, k => {
     for span, stage in built.stages {
       expect_wake_holds(bounder, tables, span, stage.worst_repair, k)
+      expect_shares_hold(bounder, tables, setup, span, k)
     }
   })
+}
+
+// A wake needs to know what share of the power so far an amplifier's extra noise is, at any later
+// amplifier.
+fn expect_shares_hold(bounder: Bounder, tables: Model, setup: Setup, from: Int, k: Int) {
+  dimness = bounder.estimate.carriers[..from + 1].map(carrier => F64(carrier.dimness[k]))
+  ((least_mix, most_mix), shares) = (setup.mix_ranges[from], bounder.shares[from])
+  for at in from..tables.stage_count {
+    mixes = tables.mixes[at / run_size].map(mix => F64(mix[at % run_size]))
+    share = mixes[from] / (1.0 + List.filled_by(from + 1, i => mixes[i] * dimness[i]).sum())
+    expect F64(least_mix * shares.low[k]) <= share <= F64(most_mix * shares.high[k])
+  }
 }
 
 fn expect_wake_holds(bounder: Bounder, tables: Model, span: Int, repair: F32, k: Int) {
@@ -147,4 +161,33 @@ test "a wake allows for its rounding, on a long cable" (seed: Int) {
 
 test "and with any curves" (seed: Int, wavelengths: u8) {
   expect_wakes_hold(varied_cable(seed, 1 + Int(wavelengths), spans: 12), seed, longest_wake: 32)
+}
+
+// Checks the first wavelength in one history. Returns false if it's in doubt, or lost.
+fn check_unlucky_tangent(source: Str, seed: Int) -> Bool {
+  built = chain_of(source)
+  tables = model.of(built) else return false
+  dimming = Setup(built, tables, [], []).most_dimming
+  var estimate = Estimate(tables)
+  estimate.follow(tables, Block.draw(built, Sample { seed, size: 1 }, 0))
+  trust = estimate.trust(tables, dimming)
+  tangent = tangent_of(estimate, tables, trust, dimming, 0)
+  if trust.lanes & 1 == 0 or tangent.per_noise[0] == 0.0 { return false }
+
+  // A bound is rounded to the nearest level. Taking a repair's cost off it first rounds twice more.
+  highest = tangent.level[0].nextafter(1e5).nextafter(1e5)
+  impurity = unlucky.impurity(built, history.draw(built, seed, 0), 0, unlucky.each_luck())
+  expect F64(highest) + 0.5 <= -1000.0 * impurity.log10()
+  true
+}
+
+test "a tangent starts below the level, even if every rounding goes the wrong way" {
+  expect check_unlucky_tangent(unlucky.worst_cable(), 1)
+}
+
+test "so it does on a short cable, or a long one" (seed: Int, is_long: Bool) {
+  _ = check_unlucky_tangent(
+    if is_long { long_cable(seed) } else { random_cable(seed, false) },
+    seed,
+  )
 }
