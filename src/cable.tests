@@ -54,6 +54,15 @@ test "nothing is guessed for a field that's missing, repeated or too precise" {
     == `"required_percent": must have at most 4 digits after the point`
 }
 
+test "a decimal in quotes is read as that number, and as strictly" {
+  expect read(strait_with(`"snr_db": 17`, `"snr_db": "17"`)) == read(strait)
+  expect mistake_in(strait_with(`"snr_db": 17`, `"snr_db": "17.001"`))
+    == `"rates[1].snr_db": must have at most 2 digits after the point`
+  expect mistake_in(strait_with(`"snr_db": 17`, `"snr_db": "17,5"`))
+    == `"rates[1].snr_db": isn't valid`
+  expect mistake_in(strait_with(`"km": 90`, `"km": "90"`)) == `"spans[0].km": must be a number`
+}
+
 test "a mistake in an amplifier, a filter or a seabed names it" {
   expect mistake_in(samples.pacific.replace(`"medium": {`, `"short": {`))
     == `"amplifiers.short": appears twice`

@@ -13,7 +13,9 @@ pub data Luck {
 }
 
 // Returns each of the 16 kinds of luck in turn.
-pub fn each_luck() -> Luck { Luck { signal: off(), noise: off(), others: off(), total: off() } }
+pub fn each_luck() -> Luck {
+  Luck { signal: off(), noise: off(), others: off(), total: off() }
+}
 
 fn off() -> F64 { 1.0 + each(-1.0, 1.0) / F64(1 << 24) }
 
