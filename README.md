@@ -68,9 +68,10 @@ it:
   (src/shortlist.stet).
 
 So time usually grows with histories × wavelengths × spans. The bounds stop helping if the required
-share is well under 90%, many histories end with more noise than signal, or the cable has more than
-about 2,000 spans or 16,000 wavelengths. Then a repair is tried in every span, and time grows with
-spans²: about 9 s for the first study above.
+share is well under 90%, many histories end with more noise than signal, any seabed's worst repair
+is more dB than the SNR, or the cable has more than about 2,000 spans or 16,000 wavelengths.
+Then a repair is tried in every span, and time grows with spans²: about 9 s for the first study
+above. Memory then grows with wavelengths × spans, to 3 GB for 100,000 and 100.
 
 ## The cable file
 It's JSON. Start from [examples/strait.json](examples/strait.json), which uses every field.
@@ -100,8 +101,9 @@ repairs for each span. In each span the light passes through:
 3. The amplifier, which applies its gain and adds noise of noise figure × gain × hν × bandwidth. If
    all the signal and noise together would exceed its limit, every wavelength is scaled down alike.
 
-A wavelength's SNR in a history is the worse of the first day's and the last day's.
-[NOTES.md](NOTES.md) says what the model leaves out.
+A wavelength's SNR in a history is the worse of the first day's and the last day's. With much
+nonlinear noise a day between them can be worse still, so an offer can be too high.
+[NOTES.md](NOTES.md) has an example, and says what else the model leaves out.
 
 ## What's proved, and what's tested
 ### Proved
@@ -144,13 +146,15 @@ If one of these fails, the command prints no report and exits with 101. That wou
   to 40 rates. They only try the instructions that the machine has.
 - The bounds that let the fast version skip a history, or leave a span off the list without working
   out its cost. They were derived by hand, and the comments give the reasoning. Tests compare them
-  with exact runs, and some of their steps with 64-bit floats. No known cable comes near the worst
-  case, so a few of the allowances for rounding could be removed without failing those tests: the
-  drift's growth with noise in `Estimate.trust`, and in src/repair_bounds.stet `round_down`'s extra,
-  the padding of `mix_ranges` and the drifts in `tangent_of`.
+  with exact runs, some of their steps with 64-bit floats, and the bounds on an SNR with a run in
+  which every rounding goes the wrong way (src/unlucky.tests). A few of the allowances for rounding
+  could still be removed without failing those tests: the drift's growth with scrambling in
+  `Estimate.trust`, and in src/repair_bounds.stet `round_down`'s extra and the drifts in
+  `tangent_of`'s `factor` and `per_noise`.
 - Reading the file, drawing the histories, adding up the blocks' counts, working out a repair's
-  cost, and printing. Each number in a report's tables is compared with a separate 64-bit model,
-  which works from the cable file alone (src/textbook.tests), to within 0.001 dB on each SNR.
+  cost, and printing. On cables of up to 12 wavelengths and 16 spans, each number in a report's
+  tables is compared with a separate 64-bit model, which works from the cable file alone
+  (src/textbook.tests), to within 0.001 dB on each SNR.
 - The plain version meets a rule of thumb, and an amplifier holds back no more power than it has to.
 
 Nothing has been compared with measurements of a real cable.
