@@ -1,44 +1,39 @@
 # Notes
 
 ## Open questions
-SPEC.md is a brief, so these were decided here. Each one moves the answers.
-
-- **Does a rate have to hold on every day of the cable's life?** Here a history is judged on its
-  first day and its last, by whichever SNR is worse. **That can promise too much.** Where fading
-  power cuts nonlinear noise, the worst day can be just after an early repair.
-  - To see it, give examples/strait.json a `nonlinear_snr_db` of 27, and change the `snr_db` of 17
-    to 15.42. It's promised 3,600 Gb/s for 25 years, but only 3,400 for 5. Judged all through its
-    life it would get 3,200, and one of today's offers holds in 87% of histories, not 99%.
-  - Nonlinear noise doesn't have to dominate. In about 5% of the Ocean's histories a day between is
-    worse, by up to 0.05 dB, though that changed no offer on any of the examples.
-  - The alternative is also to judge each history at each of its repairs. That would move the counts
-    in today's reports, take one more run for each repair, and need new bounds for the shortcuts.
-- **Does a saturated amplifier tilt its gain?** Here it lowers its whole gain curve by one factor.
-  A real one also tilts as its input falls, and a real cable has adjustable equalizers that take the
-  tilt out again. SPEC.md supplies data for neither, so neither is modeled.
-- **Is the share required of each wavelength, or of all at once?** Of each by itself, as SPEC.md
-  words it. The share of histories in which *every* wavelength keeps its rate can be lower. On the
-  Ocean, which requires 99%, it's about 98.8%.
-- **Is the share one of the histories that were drawn?** Yes. Nothing is added for sampling error,
-  so a share such as 99.9% needs many thousands of histories to mean much. With 10,000, seeds 1 to
-  8 give the Strait from 4,000 to 4,600 Gb/s, and ten million give 4,400. The alternative is to
-  require enough extra histories to be confident of the share, which would offer less.
-- **What is "another repair", and what is "hurt"?** One more repair, of the highest loss that the
-  span's seabed allows, on top of every history. Hurt is the capacity that could no longer be
-  offered, and then the mean SNR lost. How likely the repair is plays no part.
+None. The owner has settled the earlier ones as they stood, and they're among the rules below.
 
 ## Rules that must always hold
-1. An amplifier never puts out more than its power limit, counting signal and noise together.
+1. An amplifier never puts out more than its power limit, counting signal and noise together, on any
+   judged day.
 2. A wavelength is offered a rate only if it qualifies in the required share of histories, and it's
    offered the highest such rate.
 3. The counts of histories that qualify are exactly those of the plain version, which follows one
    history at a time.
 4. Total capacity is exactly the sum of the offered rates.
 5. No span that's left off the list would be hurt more by another repair than one that's on it.
-6. The same cable, options and seed always give the same report, on any number of cores.
-7. A cable file with a mistake in it is refused, and nothing is guessed in its place.
+6. The same cable, log, options and seed always give the same report, on any number of cores, and
+   it's `--plain`'s.
+7. A cable file or a service log with a mistake in it is refused, and nothing is guessed in its
+   place.
+8. A contract is called safe, or a rate put up for sale, only if the required share of histories
+   keeps it on every judged day of the term.
+9. A longer term is never offered more than a shorter one.
+10. A wavelength under a running contract is never for sale.
+11. Each capacity by term is exactly the sum of its offers.
 
 ## Other rules that a user would notice
+- Without `--service`, a history is judged on its first day and its last, by whichever SNR is worse.
+  With it, the judged days are today, each later whole year and the last day.
+- A saturated amplifier lowers its whole gain curve by one factor. Neither gain tilt nor adjustable
+  equalizers are modeled.
+- The share is required of each wavelength, or each contract, by itself. The share of histories in
+  which they all hold can be lower: about 98.8% on the Ocean, which requires 99%.
+- The share is of the histories that were drawn, and nothing is added for sampling error. With
+  10,000, seeds 1 to 8 give the Strait from 4,000 to 4,600 Gb/s, and ten million give 4,400.
+- "Another repair" is one of the highest loss that the span's seabed allows, on top of every
+  history's last day. Its hurt is the capacity that could no longer be offered, and then the mean SNR
+  lost. How likely it is plays no part.
 - Each quantity in a cable file has a range, far wider than a real cable needs, which keeps the
   arithmetic finite. src/cable.stet has them. A study has at most a billion histories.
 - An unknown field, or two rates with the same `gbps`, is a mistake. Rates may come in any order.
@@ -60,3 +55,16 @@ SPEC.md is a brief, so these were decided here. Each one moves the answers.
   listed in the cable's order.
 - With the same seed, more histories only add to those of a smaller study, and an edit to one span's
   numbers leaves the other spans' histories alone.
+
+With `--service`:
+- A history is the new cable's for that seed, but the logged repairs, which add up, replace those
+  that it draws before `age_years`. Aging and fade are still drawn, and run from year 0.
+- A history keeps a rate to a day if it qualifies on every judged day up to and including that one.
+  The past doesn't count.
+- The tables of wavelengths and spans use each history's worst judged day, and ignore contracts.
+- A contract whose `to_year` is at most the age has ended. It's checked for mistakes, but plays no
+  part in the report. Two running contracts on one wavelength are a mistake.
+- A wavelength under a running contract isn't for sale or unsold even for the years after that ends.
+- A contract that's at risk doesn't change the exit code.
+- A logged repair may be outside its seabed's range, and a span's may add up to more than 100 dB.
+- A cable whose `life_years` is 0 can't have a log, since the age has to be below that.
