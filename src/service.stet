@@ -1,0 +1,101 @@
+// The service log: a cable's age, the repairs that it has had, and the rates that have been sold.
+import json { Json }
+import ./cable { Cable }
+
+// The file, which numbers spans and wavelengths from 1.
+data Log { age_years: F64, repairs: List<Repair> = [], sold: List<Sale> = [] }
+data Repair { span: Int, db: F64 where 0.0 <= it <= 100.0 }
+data Sale { wavelength: Int, gbps: Int, to_year: F64 }
+
+Log is Json
+
+// A log that has been checked against its cable.
+pub data Service {
+  age_years: F64,
+  repair_count: Size,
+  logged_db: List<F64>,        // the total of each span's repairs
+  days: List<F64>,             // the judged ones, in years from new
+  contracts: List<Contract?>,  // the one that's running on each wavelength
+}
+
+// These are places in the cable's rates, and in the judged days.
+pub data Contract { rate: Size, last_day: Size }
+
+// A mistake in a service log.
+pub data LogMistake { message: Text }
+
+pub fn read(source: Str, described: Cable) -> Service {
+  log = json.decode_strict<Log>(source, accepts_non_finite: false) catch e {
+    fail LogMistake { message: e.public_message() }
+  }
+
+  if not 0.0 <= log.age_years < described.life_years {
+    fail mistake("age_years", "must be at least 0, and below the life of {described.life_years}")
+  }
+
+  age_years = log.age_years.abs()  // JSON can say -0.
+  days = judged_days(age_years, described.life_years)
+  Service {
+    age_years,
+    repair_count: log.repairs.size,
+    logged_db: totals_by_span(log.repairs, described.spans.size),
+    days,
+    contracts: running_contracts(log.sold, described, days),
+  }
+}
+
+// Returns today, each later whole year, and the last day.
+fn judged_days(age_years: F64, life_years: F64) -> List<F64> {
+  var days: List<F64> = [age_years], year = age_years.floor() + 1.0
+  while year < life_years {
+    days.push(year)
+    year += 1.0
+  }
+
+  days.push(life_years)
+  days
+}
+
+fn totals_by_span(repairs: [Repair], span_count: Size) -> List<F64> {
+  var totals_db = List.filled(span_count, 0.0)
+  for i, repair in repairs {
+    if not 1 <= repair.span <= span_count {
+      fail mistake("repairs[{i}].span", "must be 1 to {span_count}")
+    }
+
+    totals_db[repair.span - 1] += repair.db
+  }
+
+  totals_db
+}
+
+fn running_contracts(sold: [Sale], described: Cable, days: [F64]) -> List<Contract?> {
+  var contracts = List<Contract?>.filled(described.channels.count, none)
+  for i, sale in sold {
+    if not 1 <= sale.wavelength <= contracts.size {
+      fail mistake("sold[{i}].wavelength", "must be 1 to {contracts.size}")
+    }
+
+    rate = described.rates.find_where(it => it.gbps == sale.gbps)
+      else fail mistake("sold[{i}].gbps", "the cable has no rate of {sale.gbps}")
+    (year, last_year) = (sale.to_year, described.life_years.floor())
+    if year != year.floor() or not 0.0 <= year <= last_year {
+      fail mistake("sold[{i}].to_year", "must be a whole number from 0 to {last_year}")
+    }
+
+    has_ended = year <= days[0]
+    if has_ended { continue }
+    if contracts[sale.wavelength - 1] is not none {
+      fail mistake("sold[{i}].wavelength", "{sale.wavelength} already has a running contract")
+    }
+
+    last_day = days.find(year) else panic("each later whole year is judged")
+    contracts[sale.wavelength - 1] = Contract { rate, last_day }
+  }
+
+  contracts
+}
+
+fn mistake(field: Str, problem: Str) -> LogMistake {
+  LogMistake { message: "\"{field}\": {problem}" }
+}

@@ -1,0 +1,96 @@
+import ./samples { strait, strait_with }
+
+const log = """
+  \{"age_years": 21.5,
+   "repairs": [\{"span": 3, "db": 2.5}, \{"span": 1, "db": 0.5}, \{"span": 3, "db": 100}],
+   "sold": [\{"wavelength": 2, "gbps": 800, "to_year": 23},
+            \{"wavelength": 2, "gbps": 400, "to_year": 21},
+            \{"wavelength": 6, "gbps": 600, "to_year": 25}]}
+  """
+
+fn read_with(from: Str, to: Str) -> Service {
+  expect log.contains(from)
+  read(log.replace(from, to), cable.read(strait))
+}
+
+fn mistake_with(from: Str, to: Str) -> Text {
+  _ = read_with(from, to) catch LogMistake(e) { return e.message }
+  "none"
+}
+
+test "a log is read" {
+  expect read(log, cable.read(strait)) == Service {
+    age_years: 21.5,
+    repair_count: 3,
+    logged_db: [0.5, 0.0, 102.5, 0.0],
+    days: [21.5, 22.0, 23.0, 24.0, 25.0],
+    contracts: [
+      none,
+      Contract { rate: 2, last_day: 2 },
+      none,
+      none,
+      none,
+      Contract { rate: 1, last_day: 4 },
+    ],
+  }
+}
+
+test "both lists are optional, and an age of -0 is 0" {
+  service = read(`{"age_years": -0.0}`, cable.read(strait))
+  expect "{service.age_years}" == "0" and service.days.size == 26
+  expect service.repair_count == 0 and service.contracts.all(contract => contract is none)
+}
+
+test "the judged days are today, each later whole year and the last day, each once" {
+  expect judged_days(2.0, 5.0) == [2.0, 3.0, 4.0, 5.0]
+  expect judged_days(2.5, 5.5) == [2.5, 3.0, 4.0, 5.0, 5.5]
+  expect judged_days(4.0, 5.0) == [4.0, 5.0]
+  expect judged_days(0.25, 0.5) == [0.25, 0.5]
+  expect judged_days(0.0, 100.0).size == 101
+}
+
+test "a contract ends on the day that the cable reaches its year" {
+  expect read_with("21.5", "22.999").contracts[1] == Contract { rate: 2, last_day: 1 }
+  expect read_with("21.5", "23").contracts[1] is none
+}
+
+test "an unknown or missing field is refused" {
+  expect mistake_with(`"sold"`, `"sales"`).starts_with(`"sales": `)
+  expect mistake_with(`"db": 0.5`, `"db": 0.5, "year": 1`).starts_with(`"repairs[1].year": `)
+  expect mistake_with(`"age_years": 21.5,`, "") == `"age_years": is needed`
+  expect mistake_with(`, "db": 0.5`, "") == `"repairs[1].db": is needed`
+  expect mistake_with(`, "to_year": 21`, "") == `"sold[1].to_year": is needed`
+}
+
+test "an age has to be within the cable's life" {
+  expect mistake_with("21.5", each("-0.01", "25", "1e300"))
+    == `"age_years": must be at least 0, and below the life of 25`
+}
+
+test "a repair has to be in one of the spans, and 0 to 100 dB" {
+  expect mistake_with(`"span": 1`, each(`"span": 0`, `"span": 5`))
+    == `"repairs[1].span": must be 1 to 4`
+  expect mistake_with(`"span": 1`, `"span": 4`) == "none"
+  expect mistake_with("0.5", each("-0.1", "100.1")) == `"repairs[1].db": must be 0.0 to 100.0`
+  expect mistake_with("0.5", "0") == "none"
+}
+
+test "even a contract that has ended has to fit the cable" {
+  expect mistake_with(`2, "gbps": 400`, each(`0, "gbps": 400`, `7, "gbps": 400`))
+    == `"sold[1].wavelength": must be 1 to 6`
+  expect mistake_with("400", "500") == `"sold[1].gbps": the cable has no rate of 500`
+  expect mistake_with("21}", each("-1}", "26}", "20.5}"))
+    == `"sold[1].to_year": must be a whole number from 0 to 25`
+  expect mistake_with("21}", each("0}", "21.0}")) == "none"
+}
+
+test "a contract can't run into the part year at the end of a life" {
+  described = cable.read(strait_with(`"life_years": 25`, `"life_years": 24.5`))
+  expect read(log, described) fails LogMistake {
+    message: `"sold[2].to_year": must be a whole number from 0 to 24`,
+  }
+}
+
+test "a wavelength can't have two running contracts" {
+  expect mistake_with("21}", "22}") == `"sold[1].wavelength": 2 already has a running contract`
+}
