@@ -105,7 +105,8 @@ pub simd fn Block.draw(chain: Chain, sample: Sample, number: Int) -> Block {
     var span_rng = Generators(span_seeds)
     fades = span_rng.floats()
     waits = span_rng.floats()
-    (loss, km) = (stage.loss_db * -doublings_per_db, stage.km * -doublings_per_db)
+    loss = (stage.loss_db + stage.logged_db) * -doublings_per_db
+    km = stage.km * -doublings_per_db
     transmission = powers_of_two(k => aging_db_per_km[k].mul_add(km, loss))
     fade = stage.fade_db_per_year
     highest = (stage.limit_dbm - fade.low * chain.life_years) * doublings_per_db
@@ -140,7 +141,8 @@ pub simd fn Block.draw(chain: Chain, sample: Sample, number: Int) -> Block {
 
 // The plain version adds up waits of -ln(1 - x), until they reach the number of repairs that's
 // expected. This multiplies the 1 - x instead, from e to the power of that number down to 1. For up
-// to `most_expected` repairs, the two agree unless the product comes this near to 1.
+// to `most_expected` repairs, the two agree unless the product comes this near to 1. A second
+// product says which repairs come before today.
 const close_call = 1e-6
 const most_expected = 50.0
 
@@ -157,12 +159,13 @@ simd fn add_repairs(
 
   simd512.enable()
   var seeds = [u64(0); width], expected = [0.0; width], fiber_db = [0.0; width]
-  var low_db = [0.0; width], high_db = [0.0; width]
+  var low_db = [0.0; width], high_db = [0.0; width], until_today = [0.0; width]
   for k, place in places {
     stage = chain.stages[place.span]
     seeds[k] = all_seeds[place.span][place.lane]
     expected[k] = stage.expected_repairs
-    fiber_db[k] = stage.loss_db + aging_db_per_km[place.lane] * stage.km
+    if stage.expected_by_today > 0.0 { until_today[k] = stage.expected_by_today.exp() }
+    fiber_db[k] = stage.loss_db + stage.logged_db + aging_db_per_km[place.lane] * stage.km
     (low_db[k], high_db[k]) = (stage.seabed.repair_db.low, stage.seabed.repair_db.high)
   }
 
@@ -175,14 +178,19 @@ simd fn add_repairs(
   _ = rng.next()  // That was the amplifier's fade.
   loop {
     waits = rng.floats()
-    for k in 0..width { left[k] *= 1.0 - waits[k] }
+    for k in 0..width {
+      left[k] *= 1.0 - waits[k]
+      until_today[k] *= 1.0 - waits[k]
+    }
+
     unsure |= lanes_where(k => (left[k] - 1.0).abs() < close_call)
+    unsure |= lanes_where(k => (until_today[k] - 1.0).abs() < close_call)
     if lanes_where(k => left[k] > 1.0) == 0 { break }
 
     sizes = rng.floats()
     for k in 0..width {
       repair_db = low_db[k] + (high_db[k] - low_db[k]) * sizes[k]
-      splices_db[k] += if left[k] > 1.0 { repair_db } else { 0.0 }
+      splices_db[k] += if (left[k] > 1.0) & (until_today[k] <= 1.0) { repair_db } else { 0.0 }
     }
   }
 

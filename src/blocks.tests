@@ -15,6 +15,12 @@ test "each lane draws the plain version's history" (seed: Int, is_wild: Bool, nu
   expect_plain_histories(chain_of(random_cable(seed, is_wild)), seed, Int(number) % 62_500_000)
 }
 
+test "so it does on each judged day of a cable in service" (seed: Int, is_wild: Bool) {
+  source = random_cable(seed, is_wild)
+  logged = samples.service_of(source, seed) else return
+  for day in chain_of(source).on_judged_days(logged) { expect_plain_histories(day, seed, 0) }
+}
+
 test "so does each lane of a real cable" {
   built = chain_of(pacific)
   for number in 0..20 { expect_plain_histories(built, 1, number) }
@@ -31,16 +37,28 @@ test "a factor that's almost halfway between two floats is rounded the right way
   })
 }
 
-test "a repair that comes on the cable's very last day is drawn as the plain version draws it" (
-  seed: Int,
-) {
+// Returns the wait for the first span's first repair, in the first history.
+fn first_wait(seed: Int) -> F64 {
   var rng = random.stream(seed, 0)
   _ = rng.next()
   var span_rng = random.new(rng.next())
   _ = span_rng.next()
-  wait = -(1.0 - span_rng.float()).ln()
+  -(1.0 - span_rng.float()).ln()
+}
 
+test "a repair that comes on the cable's very last day is drawn as the plain version draws it" (
+  seed: Int,
+) {
+  wait = first_wait(seed)
   var built = chain_of(samples.strait)
   built.stages[0].expected_repairs = wait.nextafter(each(0.0, wait, 99.0))
+  expect_plain_histories(built, seed, 0)
+}
+
+test "so is one that comes today" (seed: Int) {
+  wait = first_wait(seed)
+  var built = chain_of(samples.strait)
+  built.stages[0].expected_by_today = wait.nextafter(each(0.0, wait, 99.0))
+  built.stages[0].expected_repairs = wait + 1.0
   expect_plain_histories(built, seed, 0)
 }

@@ -1,6 +1,7 @@
 // A cable in the form that a simulation needs: names looked up, curves read at each wavelength, and
 // decibels turned into plain factors. All powers are in milliwatts.
 import ./cable { Amplifier, Cable, Curve, Mistake, Range, Seabed, Span, Thz }
+import ./service { Service }
 
 const planck_joule_seconds = 6.62607015e-34
 
@@ -28,7 +29,10 @@ pub data Stage {
   fade_db_per_year: Range where it.high <= 1.0,
   seabed: Seabed,
   expected_repairs: F64 where 0.0 <= it <= 10_000.0,  // in the cable's life
-  worst_repair: Share,  // of the light, that gets through the seabed's worst repair
+  // In service, the logged repairs replace those that are drawn before today.
+  expected_by_today: F64 where 0.0 <= it <= 10_000.0 = 0.0,
+  logged_db: F64 where 0.0 <= it = 0.0,
+  worst_repair: Share,        // of the light, that gets through the seabed's worst repair
   bands: Frozen<List<Band>>,  // shared by the stages that have the same amplifier and filter
   extremes: Extremes,
 } where bands.all(band => extremes.covers(band))
@@ -66,6 +70,28 @@ pub fn of(described: Cable) -> Chain {
   }
 }
 
+// Returns the chain in service, once for each judged day. Each has its life cut short at that day,
+// so its histories are the same ones, as far as they had got.
+pub fn Chain.on_judged_days(self, service: Service) -> List<Chain> {
+  service.days.map(year => {
+    stages = List.filled_by(@stages.size, span => {
+      stage = @stages[span]
+      Stage {
+        ..stage,
+        expected_repairs: repairs_expected(stage.seabed, stage.km, year),
+        expected_by_today: repairs_expected(stage.seabed, stage.km, service.age_years),
+        logged_db: service.logged_db[span],
+      }
+    })
+
+    Chain { ..self, life_years: year, stages }
+  })
+}
+
+fn repairs_expected(seabed: Seabed, km: F64, years: F64) -> F64 {
+  seabed.repairs_per_1000_km_year * km / 1000.0 * years
+}
+
 fn stage_of(described: Cable, span: Span, edit known: Map<Equipment, Frozen<List<Band>>>) -> Stage {
   seabed = described.seabeds.get(span.seabed) else fail unknown(span, "seabed", span.seabed)
   amplifier =
@@ -82,7 +108,7 @@ fn stage_of(described: Cable, span: Span, edit known: Map<Equipment, Frozen<List
     limit_dbm: amplifier.limit_dbm,
     fade_db_per_year: amplifier.fade_db_per_year,
     seabed,
-    expected_repairs: seabed.repairs_per_1000_km_year * span.km / 1000.0 * described.life_years,
+    expected_repairs: repairs_expected(seabed, span.km, described.life_years),
     worst_repair: F32(from_db(-seabed.repair_db.high)),
     bands: known[equipment],
     extremes: extremes_of(known[equipment]),

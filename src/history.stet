@@ -55,9 +55,11 @@ pub fn draw_span(stage: Stage, years: F64, aging_db_per_km: F64, seed: u64) -> W
 
 // Returns the total loss of a span's repairs, which come as a Poisson process.
 fn repairs_db(stage: Stage, edit rng: Rng) -> F64 {
-  var total_db = 0.0, elapsed = wait(edit rng)
+  var total_db = stage.logged_db, elapsed = wait(edit rng)
   while elapsed < stage.expected_repairs {
-    total_db += within(stage.seabed.repair_db, edit rng)
+    // One that the log replaces is still drawn, so that the later ones are the new cable's.
+    repair_db = within(stage.seabed.repair_db, edit rng)
+    if elapsed >= stage.expected_by_today { total_db += repair_db }
     elapsed += wait(edit rng)
   }
 

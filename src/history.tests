@@ -1,4 +1,4 @@
-import ./samples { chain_of, strait, strait_with }
+import ./samples { chain_of, days_of, strait, strait_with }
 
 const draws = 10_000
 
@@ -60,4 +60,28 @@ test "time never heals a span" (seed: Int, number: u32) {
 test "an edit to one span leaves the other spans' histories alone" (seed: Int, number: u32) {
   edited = draw(chain_of(strait_with(`"km": 90`, `"km": 900`)), seed, number)
   expect edited[1..] == draw(chain_of(strait), seed, number)[1..]
+}
+
+test "at age 0, each judged day is the last of a new cable with that life" (
+  seed: Int,
+  number: u32,
+) {
+  days = days_of(strait, `{"age_years": 0}`)
+  for year in [0, 1, 10, 25] {
+    new = chain_of(strait_with(`"life_years": 25`, "\"life_years\": {year}"))
+    expect draw(days[year], seed, number) == draw(new, seed, number)
+  }
+}
+
+test "logged repairs add up, and replace just those before today" (seed: Int, number: u32) {
+  // With no aging, all that a span loses is its repairs. The West shore expects 45 of those.
+  source = strait_with(`"high": 0.0002`, `"high": 0`).replace(`_year": 0.5`, `_year": 20`)
+  new = days_of(source, `{"age_years": 0}`).map(day => draw(day, seed, number)[0])
+  log = `{"age_years": 10, "repairs": [{"span": 1, "db": 2}, {"span": 1, "db": 0.5}]}`
+  for later, day in days_of(source, log) {
+    wear = draw(day, seed, number)[0]
+    since_db = to_db(new[10].transmission) - to_db(new[10 + later].transmission)
+    expect (15.0 + 2.5 + since_db + to_db(wear.transmission)).abs() < 0.0001
+    expect wear.limit_mw == new[10 + later].limit_mw
+  }
 }

@@ -1,5 +1,6 @@
-// Random cable files, for the tests and the scripts.
+// Random cable files and service logs, for the tests and the scripts.
 import random
+import /src/cable { Cable }
 
 // Returns the file of a small random cable. A wild one uses the whole range of every quantity,
 // and favors the ends. The others could be built, so their SNRs are near what their rates need.
@@ -160,6 +161,30 @@ pub fn varied_cable(seed: Int, wavelengths: Int, spans: Int) -> Text {
       "spans": [{span_list.join(", ")}]
     }
     """
+}
+
+// Returns a log for a cable whose life isn't 0. Some of its contracts have ended.
+pub fn random_log(seed: Int, described: Cable, most_years_left: F64 = 100.0) -> Text {
+  var dice = Dice { rng: random.stream(seed, 1), is_wild: false }
+  life_years = described.life_years
+  earliest = max(life_years - most_years_left, 0.0)
+  any_age = earliest + (life_years - earliest) * dice.rng.float()
+  age_years = dice.one_of([earliest, any_age, any_age.floor()])
+  repairs = List.filled_by(dice.rng.below(5), _ => {
+    span = dice.rng.between(1, described.spans.size)
+    "\{\"span\": {span}, \"db\": {dice.usual(0, dice.one_of([0.5, 1, 1, 3, 3, 3, 100]))}}"
+  })
+
+  var sold = List<Text>()
+  for wavelength in 1..=described.channels.count {
+    if dice.rng.chance(0.6) { continue }
+    gbps = described.rates[dice.rng.below(described.rates.size)].gbps
+    to_year = (earliest + (life_years - earliest) * dice.one_of([dice.rng.float(), 1])).floor()
+    sold.push("\{\"wavelength\": {wavelength}, \"gbps\": {gbps}, \"to_year\": {to_year}}")
+  }
+
+  dice.rng.shuffle(edit sold)
+  "\{\"age_years\": {age_years}, \"repairs\": [{repairs.join(", ")}], \"sold\": [{sold.join(", ")}]}"
 }
 
 fn in_thz(ghz: Int) -> Text { "{ghz / 1000}.{(ghz % 1000).zero_pad(3)}" }
