@@ -6,7 +6,7 @@ import ./blocks { Block }
 import ./chain { Chain }
 import ./crew
 import ./history { Sample }
-import ./light { LevelRow, Light, quick_levels_are_right }
+import ./light { LevelRow, Light, in_every_lane, quick_levels_are_right }
 import ./plain
 import ./rows { LaneCount, first_lanes, lanes_where, width }
 import ./snr { Level }
@@ -16,10 +16,10 @@ import ./tally { Findings, Spread, Tally }
 pub type Counter {
   spans: List<Int> where are_rising(it),  // where a repair is tried
   rate_count: Size,
-  needs: List<LevelRow>,  // with a rate in each lane
-  when_new: List<Level>,
-  runs: List<Run>,        // for each of the spans, and then one with no repair
-  ceilings: List<Level>,  // A spread counts any higher level as this. With none, it isn't kept.
+  needs: List<LevelRow>,    // with a rate in each lane
+  earlier: List<LevelRow>,  // each wavelength's worst level before the last day
+  runs: List<Run>,          // for each of the spans, and then one with no repair
+  ceilings: List<Level>,    // A spread counts any higher level as this. With none, it isn't kept.
   spreads: List<Spread>,
 }
 
@@ -95,7 +95,7 @@ pub fn Counter.new(chain: Chain, needs: [Level], spans: [Int], ceilings: [Level]
     spans,
     rate_count: needs.size,
     needs: need_rows,
-    when_new: first_day_levels(chain),
+    earlier: in_every_lane(first_day_levels(chain)),
     runs: List.filled(spans.size + 1, blank),
     ceilings,
     spreads: List.filled(ceilings.size, Spread()),
@@ -122,7 +122,7 @@ pub fn Counter.findings(take self) -> Findings {
 
 fn Counter.tally_of(self, run: Int) -> Tally {
   counted = @runs[run]
-  qualified = List.filled_by(@when_new.size, channel => {
+  qualified = List.filled_by(@earlier.size, channel => {
     first = channel * @needs.size
     List.filled_by(@rate_count, rate => Int(counted.qualified[first + rate / width][rate % width]))
   })
@@ -133,7 +133,12 @@ fn Counter.tally_of(self, run: Int) -> Tally {
 pub fn first_day_levels(chain: Chain) -> List<Level> {
   var light = Light.launch(chain)
   light.travel(chain, Block.of_one(history.first_day(chain)), 0, chain.stages.size)
-  light.levels(List.filled(chain.channel_count, snr.highest)).map(levels => levels[0])
+  light.levels(unjudged(chain)).map(levels => levels[0])
+}
+
+// Returns the worst levels so far, before any day has been judged.
+fn unjudged(chain: Chain) -> List<LevelRow> {
+  List.filled(chain.channel_count, [snr.highest; width])
 }
 
 // The plain version's level for one wavelength in one lane's history, with a repair in that span.
@@ -141,15 +146,15 @@ spec fn plain_level(
   chain: Chain,
   block: Block,
   repair: Int,
-  when_new: [Level],
+  earlier: [LevelRow],
   channel: Int,
   lane: Int,
 ) -> Int {
-  require block.wear.size == chain.stages.size, when_new.size == chain.channel_count
-  require 0 <= channel < when_new.size, 0 <= lane < width
+  require block.wear.size == chain.stages.size, earlier.size == chain.channel_count
+  require 0 <= channel < earlier.size, 0 <= lane < width
 
   wear = plain.with_repair(chain, block.history(lane), repair)
-  min(plain.level_at_end(chain, wear, channel), when_new[channel])
+  min(plain.level_at_end(chain, wear, channel), earlier[channel][lane])
 }
 
 // Each count has risen by the number of live histories that reach its need, and the sum by all
@@ -157,7 +162,7 @@ spec fn plain_level(
 spec fn Run.has_added(
   self,
   before: Run,
-  when_new: [Level],
+  earlier: [LevelRow],
   needs: [LevelRow],
   chain: Chain,
   block: Block,
@@ -165,20 +170,20 @@ spec fn Run.has_added(
 ) -> Bool {
   opaque
   block.wear.size == chain.stages.size
-    and when_new.size == chain.channel_count
-    and @qualified.size == when_new.size * needs.size
+    and earlier.size == chain.channel_count
+    and @qualified.size == earlier.size * needs.size
     and before.qualified.size == @qualified.size
     and @level_sum
       == before.level_sum + range_list(0, block.live).sum(
-        lane => range_list(0, when_new.size)
-          .sum(channel => plain_level(chain, block, repair, when_new, channel, lane))
+        lane => range_list(0, earlier.size)
+          .sum(channel => plain_level(chain, block, repair, earlier, channel, lane))
       )
     and every at in 0..@qualified.size {
       every k in 0..width {
         (channel, need) = (at / needs.size, needs[at % needs.size][k])
         @qualified[at][k]
           == before.qualified[at][k] + range_list(0, block.live)
-            .count(lane => plain_level(chain, block, repair, when_new, channel, lane) >= need)
+            .count(lane => plain_level(chain, block, repair, earlier, channel, lane) >= need)
       }
     }
 }
@@ -188,7 +193,7 @@ spec fn Counter.has_added(self, runs: [Run], count: Int, chain: Chain, block: Bl
   runs.size == @runs.size and every i in 0..runs.size {
     repair = @spans.get(i) else chain.stages.size
     if i < count {
-      runs[i].has_added(@runs[i], @when_new, @needs, chain, block, repair)
+      runs[i].has_added(@runs[i], @earlier, @needs, chain, block, repair)
     } else {
       identical(runs[i], @runs[i])
     }
@@ -196,7 +201,7 @@ spec fn Counter.has_added(self, runs: [Run], count: Int, chain: Chain, block: Bl
 }
 
 pub fn Counter.add(edit self, chain: Chain, block: Block) {
-  require block.wear.size == chain.stages.size, @when_new.size == chain.channel_count
+  require block.wear.size == chain.stages.size, @earlier.size == chain.channel_count
   require @runs.size == @spans.size + 1
   require @spans.is_empty() or (0 <= @spans[0] and @spans[@spans.size - 1] < chain.stages.size)
 
@@ -231,14 +236,14 @@ pub fn Counter.add(edit self, chain: Chain, block: Block) {
       second.cross_repaired(chain, block, reached)
       first.travel(chain, block, reached, reached + 1)
       first.travel_with(edit second, chain, block, reached + 1, end)
-      _ = @runs[i + 1].add(second, @when_new, @needs, chain, block, proof_only(reached))
+      _ = @runs[i + 1].add(second, @earlier, @needs, chain, block, proof_only(reached))
     }
 
-    _ = @runs[i].add(first, @when_new, @needs, chain, block, proof_only(@spans[i]))
+    _ = @runs[i].add(first, @earlier, @needs, chain, block, proof_only(@spans[i]))
   }
 
   light.travel(chain, block, reached, end)
-  levels = @runs[@spans.size].add(light, @when_new, @needs, chain, block, proof_only(end))
+  levels = @runs[@spans.size].add(light, @earlier, @needs, chain, block, proof_only(end))
   for channel, edit spread in @spreads {
     for level in levels[channel][..block.live] { spread.add(min(level, @ceilings[channel]), 1) }
   }
@@ -248,23 +253,23 @@ pub fn Counter.add(edit self, chain: Chain, block: Block) {
 fn Run.add(
   edit self,
   light: Light,
-  when_new: [Level],
+  earlier: [LevelRow],
   needs: [LevelRow],
   chain: Chain,
   block: Block,
   repair: ProofOnly<Int>,
 ) -> List<LevelRow> {
-  require when_new.size == chain.channel_count
+  require earlier.size == chain.channel_count
   proved require light.is_at(chain.stages.size, chain, block, repair)
 
-  claim if quick_levels_are_right() { @has_added(old self, when_new, needs, chain, block, repair) }
+  claim if quick_levels_are_right() { @has_added(old self, earlier, needs, chain, block, repair) }
 
-  levels = light.levels(when_new)
+  levels = light.levels(earlier)
   @count(levels, needs, block.live)
   prove if quick_levels_are_right() {
-    @has_added(old self, when_new, needs, chain, block, repair)
+    @has_added(old self, earlier, needs, chain, block, repair)
   } by {
-    levels_are_plain(old self, self, light, levels, when_new, needs, chain, block, repair)
+    levels_are_plain(old self, self, light, levels, earlier, needs, chain, block, repair)
   }
 
   levels

@@ -488,7 +488,7 @@ pub inline fn Light.ratios(self, channel: Int) -> Row {
 }
 
 // Returns the level of each wavelength's SNR, or its level in `earlier` if that was worse.
-pub simd fn Light.levels(self, earlier: [Level]) -> List<LevelRow> {
+pub simd fn Light.levels(self, earlier: [LevelRow]) -> List<LevelRow> {
   require earlier.size + lookahead == @beam.waves.size
 
   claim result.size == earlier.size
@@ -500,24 +500,26 @@ pub simd fn Light.levels(self, earlier: [Level]) -> List<LevelRow> {
   levels
 }
 
+pub fn in_every_lane(levels: [Level]) -> List<LevelRow> { levels.map(level => [level; width]) }
+
 // The first `count` rows have the levels that the plain version would give this light.
-pub spec fn Light.has_levels(self, levels: [LevelRow], earlier: [Level], count: Int) -> Bool {
+pub spec fn Light.has_levels(self, levels: [LevelRow], earlier: [LevelRow], count: Int) -> Bool {
   count <= levels.size and count <= earlier.size and every k in 0..width {
     count <= @output(k).size and every channel in 0..count {
       wave = @output(k)[channel]
-      levels[channel][k] == min(plain.level_of(wave.signal / wave.noise), earlier[channel])
+      levels[channel][k] == min(plain.level_of(wave.signal / wave.noise), earlier[channel][k])
     }
   }
 }
 
-inline fn capped_levels(ratios: Row, cap: Level) -> LevelRow {
+inline fn capped_levels(ratios: Row, cap: LevelRow) -> LevelRow {
   claim if quick_levels_are_right() {
-    every k in 0..width { result[k] == min(plain.level_of(ratios[k]), cap) }
+    every k in 0..width { result[k] == min(plain.level_of(ratios[k]), cap[k]) }
   }
 
   hundredths = floored_levels(ratios)
   var measured = [i32(0); width]
-  for k in 0..width { measured[k] = min(whole_level(hundredths[k]), cap) }
+  for k in 0..width { measured[k] = min(whole_level(hundredths[k]), cap[k]) }
   measured
 }
 

@@ -10,7 +10,7 @@ fn repaired_levels(built: Chain, block: Block, span: Int, when_new: [Level]) -> 
   repaired.travel(built, block, 0, span)
   repaired.cross_repaired(built, block, span)
   repaired.travel(built, block, span + 1, built.stages.size)
-  repaired.levels(when_new)
+  repaired.levels(light.in_every_lane(when_new))
 }
 
 // Compares one history's bounds with its exact levels, after a repair in each span. Returns the

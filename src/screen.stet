@@ -4,7 +4,7 @@
 import ./blocks { Block }
 import ./crew
 import ./history { Sample }
-import ./light { Light }
+import ./light { Light, in_every_lane }
 import ./model { Model }
 import ./repair_bounds { Bounder, Setup }
 import ./rows { for_each_lane, lanes_where, width }
@@ -156,7 +156,7 @@ fn Part.add(edit self, asked: Study, model: Model, setup: Setup, block: Block) {
 simd fn Part.follow_waiting(edit self, asked: Study, setup: Setup) {
   var light = Light.launch(asked.chain), sums = [0; width]
   light.travel(asked.chain, @waiting, 0, asked.chain.stages.size)
-  for channel, levels in light.levels(setup.when_new) {
+  for channel, levels in light.levels(in_every_lane(setup.when_new)) {
     for k in 0..width { sums[k] += levels[k] }
 
     offered = setup.needs[channel]

@@ -46,34 +46,34 @@ proof fn levels_are_plain(
   after: Run,
   light: Light,
   levels: [LevelRow],
-  when_new: [Level],
+  earlier: [LevelRow],
   needs: [LevelRow],
   chain: Chain,
   block: Block,
   repair: Int,
 ) {
-  require levels.size == when_new.size, when_new.size == chain.channel_count
+  require levels.size == earlier.size, earlier.size == chain.channel_count
   require light.is_at(chain.stages.size, chain, block, repair),
-    light.has_levels(levels, when_new, when_new.size)
+    light.has_levels(levels, earlier, earlier.size)
   require after.has_counted(before, levels, needs, block.live)
 
-  claim after.has_added(before, when_new, needs, chain, block, repair)
+  claim after.has_added(before, earlier, needs, chain, block, repair)
 
   prove every lane in 0..width {
     every channel in 0..levels.size {
-      levels[channel][lane] == plain_level(chain, block, repair, when_new, channel, lane)
+      levels[channel][lane] == plain_level(chain, block, repair, earlier, channel, lane)
     }
   }
 
   prove every lane in 0..width {
-    levels.sum(row => row[lane]) == range_list(0, when_new.size)
-      .sum(channel => plain_level(chain, block, repair, when_new, channel, lane))
+    levels.sum(row => row[lane]) == range_list(0, earlier.size)
+      .sum(channel => plain_level(chain, block, repair, earlier, channel, lane))
   }
 
   prove every channel in 0..levels.size {
     every need: i32 {
       passes(levels[channel], need, block.live) == range_list(0, block.live)
-        .count(lane => plain_level(chain, block, repair, when_new, channel, lane) >= need)
+        .count(lane => plain_level(chain, block, repair, earlier, channel, lane) >= need)
     }
   }
 }
