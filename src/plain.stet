@@ -3,9 +3,10 @@ import ./cable { Cable }
 import ./chain { Band, Chain, Stage }
 import ./history { Sample, Wear }
 import ./power_limit { Wave, hold_to_limit }
+import ./service { Service }
 import ./snr { Level }
 import ./studies { Outcome, SpanCount, Study }
-import ./tally { Findings, Tally }
+import ./tally { Findings, Kept, Tally }
 
 pub fn outcome(described: Cable, sample: Sample, span_count: SpanCount) -> Outcome {
   asked = Study(described, sample, span_count)
@@ -19,18 +20,54 @@ pub fn study(chain: Chain, sample: Sample, needs: [Level], tries_repairs: Bool) 
   var findings = Findings(chain.channel_count, needs.size, repair_count)
   when_new = follow(chain, history.first_day(chain))
   for number in 0..sample.size {
-    wear = history.draw(chain, sample.seed, number)
-    levels = worse_of(when_new, follow(chain, wear))
-    count(edit findings.as_is, levels, needs)
-    for channel, level in levels { findings.spreads[channel].add(level, 1) }
-
-    for span in 0..repair_count {
-      repaired = repair(chain, wear, span)
-      count(edit findings.repaired[span], worse_of(when_new, follow(chain, repaired)), needs)
-    }
+    count_last_day(edit findings, chain, history.draw(chain, sample.seed, number), when_new, needs)
   }
 
   findings
+}
+
+pub fn outcome_in_service(asked: Study, service: Service) -> Outcome {
+  (chain, sample, needs) = (asked.chain, asked.sample, asked.needs)
+  days = chain.on_judged_days(service)
+  repair_count = if asked.span_count > 0 { chain.stages.size } else { 0 }
+  var findings = Findings(chain.channel_count, needs.size, repair_count)
+  var kept = List.filled(days.size, Tally(chain.channel_count, needs.size)), every_contract = 0
+  for number in 0..sample.size {
+    var worst = List.filled(chain.channel_count, Level(snr.highest)), is_holding = true
+    for day, aged in days {
+      wear = history.draw(aged, sample.seed, number)
+      if day == days.size - 1 { count_last_day(edit findings, chain, wear, worst, needs) }
+
+      worst = worse_of(worst, follow(chain, wear))
+      count(edit kept[day], worst, needs)
+      for channel, sold in service.contracts {
+        contract = sold else continue
+        if day <= contract.last_day and worst[channel] < needs[contract.rate] { is_holding = false }
+      }
+    }
+
+    if is_holding { every_contract += 1 }
+  }
+
+  to_day = kept.map(counts => counts.qualified)
+  Outcome { ..asked.outcome(findings), kept: Kept { to_day, every_contract } }
+}
+
+// Counts a history that ends with this wear, and whose worst levels until then were `earlier`.
+fn count_last_day(
+  edit findings: Findings,
+  chain: Chain,
+  wear: [Wear],
+  earlier: [Level],
+  needs: [Level],
+) {
+  levels = worse_of(earlier, follow(chain, wear))
+  count(edit findings.as_is, levels, needs)
+  for channel, level in levels { findings.spreads[channel].add(level, 1) }
+
+  for span, edit counts in findings.repaired {
+    count(edit counts, worse_of(earlier, follow(chain, repair(chain, wear, span))), needs)
+  }
 }
 
 fn repair(chain: Chain, wear: [Wear], span: Int) -> List<Wear> {
@@ -43,10 +80,10 @@ fn repair(chain: Chain, wear: [Wear], span: Int) -> List<Wear> {
   repaired
 }
 
-// A rate has to work on the first day as well as the last. The first is the worse one where
-// nonlinear noise dominates, since fading amplifiers then help.
-fn worse_of(when_new: [Level], when_old: [Level]) -> List<Level> {
-  List.filled_by(when_new.size, channel => min(when_new[channel], when_old[channel]))
+// A rate has to work on every judged day. An earlier one can be the worse where nonlinear noise
+// dominates, since fading amplifiers then help.
+fn worse_of(earlier: [Level], later: [Level]) -> List<Level> {
+  List.filled_by(earlier.size, channel => min(earlier[channel], later[channel]))
 }
 
 fn count(edit counts: Tally, levels: [Level], needs: [Level]) {

@@ -68,3 +68,37 @@ test "one more repair is the same as a span with that much more loss" {
   // The two losses are rounded differently, which can tip a few of the 1,200 levels.
   expect (repaired[span].level_sum - expected.level_sum).abs() <= 3
 }
+
+fn in_service(source: Str, log: Str, sample: Sample, span_count: SpanCount = 0) -> Outcome {
+  described = cable.read(source)
+  outcome_in_service(Study(described, sample, span_count), service.read(log, described))
+}
+
+test "with only two days to judge, a log of age 0 changes nothing" (seed: Int) {
+  source = strait_with(`"life_years": 25`, `"life_years": 1`)
+    .replace(`_year": 0.`, `_year": 9.`)
+    .replace(`"nonlinear_snr_db": 39`, each(`"nonlinear_snr_db": 39`, `"nonlinear_snr_db": 27`))
+    .replace(`"low": 0, "high": 0.02`, `"low": 0, "high": 0.5`)
+  sample = Sample { seed, size: 10 }
+  found = in_service(source, `{"age_years": 0}`, sample, span_count: 4)
+  expect Outcome { ..found, kept: none } == outcome(cable.read(source), sample, 4)
+  expect found.kept?.to_day[1] == found.qualified
+}
+
+// This cable is driven so hard that it gains 0.1 dB or so a year, and it's never repaired.
+fn improving_cable() -> Text {
+  strait_with(`"nonlinear_snr_db": 39`, `"nonlinear_snr_db": 24`)
+    .replace(`"low": 0, "high": 0.02`, `"low": 0.1, "high": 0.12`)
+    .replace(`"snr_db": 17`, `"snr_db": 14`)
+    .replace(`_year": 0.5`, `_year": 0`)
+    .replace(`_year": 0.05`, `_year": 0`)
+}
+
+test "a rate that fails today is never kept, but one that only failed in the past can be" {
+  (age, keepers) = each((0, 0), (24, 5))
+  log = "\{\"age_years\": {age}, \"sold\": [\{\"wavelength\": 1, \"gbps\": 600, \"to_year\": 25}]}"
+  found = in_service(improving_cable(), log, Sample { seed: 1, size: 5 })
+  kept = found.kept else panic("it's in service")
+  expect kept.to_day.map(counts => counts[0][1]) == List.filled(26 - age, keepers)
+  expect kept.every_contract == keepers
+}

@@ -5,7 +5,7 @@ import ./history { Sample }
 import ./plan { Terms }
 import ./risk { Hurt }
 import ./snr { Level }
-import ./tally { Findings }
+import ./tally { Findings, Kept }
 
 pub type SpanCount = Int where 0 <= it
 
@@ -21,6 +21,7 @@ pub data Outcome {
   qualified: List<List<Int>>,  // the number of histories, by wavelength and then by rate
   assured: List<Int>,  // the level that each wavelength reached in the required share of them
   worst: List<Hurt>,  // the spans where another repair would hurt most, in order
+  kept: Kept? = none,  // for a cable in service
 }
 
 pub fn Study.new(described: Cable, sample: Sample, span_count: SpanCount) -> Study {

@@ -14,6 +14,13 @@ pub data Tally {
   level_sum: Int = 0,  // of every wavelength in every history
 }
 
+// The histories of a cable in service that keep a rate, by qualifying for it on every judged day so
+// far.
+pub data Kept {
+  to_day: List<List<List<Int>>>,  // by judged day, then by wavelength and then by rate
+  every_contract: Int,
+}
+
 // How many histories ended at each level, for one wavelength. It covers just the levels from the
 // lowest that was seen to the highest, which are seldom more than a few hundred.
 pub type Spread { first: Int = 0, counts: List<u32> = [] }
@@ -26,8 +33,12 @@ pub fn needs_of(described: Cable) -> List<Level> {
   described.rates.map(rate => i32((rate.snr_db + described.margin_db).units))
 }
 
+pub fn Tally.new(channel_count: Size, rate_count: Size) -> Tally {
+  Tally { qualified: List.filled(channel_count, List.filled(rate_count, 0)) }
+}
+
 pub fn Findings.new(channel_count: Size, rate_count: Size, repair_count: Size) -> Findings {
-  blank = Tally { qualified: List.filled(channel_count, List.filled(rate_count, 0)) }
+  blank = Tally(channel_count, rate_count)
   Findings {
     as_is: blank,
     spreads: List.filled(channel_count, Spread {}),
