@@ -1,5 +1,5 @@
 // Follows histories exactly, with one in each SIMD lane, and counts them.
-part proofs/lanes
+part judged_days, proofs/lanes
 
 import cpu/simd512
 import ./blocks { Block }
@@ -9,8 +9,10 @@ import ./history { Sample }
 import ./light { LevelRow, Light, in_every_lane, quick_levels_are_right }
 import ./plain
 import ./rows { LaneCount, first_lanes, lanes_where, width }
+import ./service { Service }
 import ./snr { Level }
-import ./tally { Findings, Spread, Tally }
+import ./studies { Outcome, Study }
+import ./tally { Findings, Kept, Spread, Tally }
 
 // What one core has counted. It's Findings in half the memory.
 pub type Counter {
@@ -45,14 +47,7 @@ pub fn study(
 
   tested claim same as plain.study
 
-  repair_count = if tries_repairs { chain.stages.size } else { 0 }
-  ceilings = List.filled(chain.channel_count, Level(snr.highest))
-  count_all(
-    Counter(chain, needs, List.filled_by(repair_count, span => span), ceilings),
-    chain,
-    sample,
-    parts,
-  )
+  count_all(Counter.of_all(chain, needs, tries_repairs), chain, sample, parts)
 }
 
 // Tries a repair in just these spans, which are in rising order. The findings have no spreads.
@@ -102,6 +97,13 @@ pub fn Counter.new(chain: Chain, needs: [Level], spans: [Int], ceilings: [Level]
   }
 }
 
+// Returns a counter that keeps whole spreads, and tries a repair in every span or in none.
+fn Counter.of_all(chain: Chain, needs: [Level], tries_repairs: Bool) -> Counter {
+  repair_count = if tries_repairs { chain.stages.size } else { 0 }
+  ceilings = List.filled(chain.channel_count, Level(snr.highest))
+  Counter(chain, needs, List.filled_by(repair_count, span => span), ceilings)
+}
+
 fn Counter.merge(edit self, other: Counter) {
   for i, run in other.runs { @runs[i].merge(run) }
   for channel, spread in other.spreads { @spreads[channel].merge(spread) }
@@ -115,13 +117,12 @@ fn Run.merge(edit self, other: Run) {
 }
 
 pub fn Counter.findings(take self) -> Findings {
-  as_is = @tally_of(@spans.size)
-  repaired = List.filled_by(@spans.size, run => @tally_of(run))
+  as_is = @tally_of(@runs[@spans.size])
+  repaired = List.filled_by(@spans.size, run => @tally_of(@runs[run]))
   Findings { as_is, repaired, spreads: take @spreads }
 }
 
-fn Counter.tally_of(self, run: Int) -> Tally {
-  counted = @runs[run]
+fn Counter.tally_of(self, counted: Run) -> Tally {
   qualified = List.filled_by(@earlier.size, channel => {
     first = channel * @needs.size
     List.filled_by(@rate_count, rate => Int(counted.qualified[first + rate / width][rate % width]))

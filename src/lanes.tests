@@ -42,3 +42,36 @@ test "a level that's exactly a rate's need qualifies" {
   needs: List<Level> = List.filled_by(400, i => i32(1900 + i))
   expect study(built, sample, needs, false, parts: 1) == plain.study(built, sample, needs, false)
 }
+
+fn expect_agreement_in_service(source: Str, sample: Sample, span_count: Size, parts: Int = 2) {
+  logged = samples.service_of(source, sample.seed) else return
+  asked = Study(cable.read(source), sample, span_count)
+  expect outcome_in_service(asked, logged, parts) == plain.outcome_in_service(asked, logged)
+}
+
+test "the outcome in service is the plain version's" (
+  seed: Int,
+  is_wild: Bool,
+  more: u8,
+  spans: u8,
+) {
+  sample = Sample { seed, size: 1 + Int(more) % 40 }
+  expect_agreement_in_service(random_cable(seed, is_wild), sample, Int(spans) % 3)
+}
+
+test "so it is in service with any curves and rates" (seed: Int, wavelengths: u8, spans: u8) {
+  source = varied_cable(seed, 1 + Int(wavelengths) % 8, 1 + Int(spans) % 4)
+  expect_agreement_in_service(source, Sample { seed, size: 18 }, 4)
+}
+
+test "so it is in service on any number of cores, where earlier days are often the worst" {
+  source = samples.strait_with(`"nonlinear_snr_db": 39`, `"nonlinear_snr_db": 27`)
+    .replace(`"snr_db": 17`, `"snr_db": 16.1`)
+  log = `{"age_years": 17.5, "repairs": [{"span": 3, "db": 1}], "sold": [`
+    + `{"wavelength": 2, "gbps": 600, "to_year": 25}, {"wavelength": 3, "gbps": 600, "to_year": 20}]}`
+  asked = Study(cable.read(source), Sample { seed: 2, size: 203 }, 4)
+  logged = service.read(log, cable.read(source))
+  found = outcome_in_service(asked, logged, parts: each(1, 3, 100))
+  expect found == plain.outcome_in_service(asked, logged)
+  expect found.kept is some(kept) and 0 < kept.every_contract < 203
+}
