@@ -19,6 +19,16 @@ pub data Tally {
 pub data Kept {
   to_day: List<List<List<Int>>>,  // by judged day, then by wavelength and then by rate
   every_contract: Int,
+} where never_rise(to_day)
+
+fn never_rise(to_day: [List<List<Int>>]) -> Bool {
+  every day in 1..to_day.size {
+    (earlier, later) = (to_day[day - 1], to_day[day])
+    later.size == earlier.size and every channel in 0..later.size {
+      later[channel].size == earlier[channel].size
+        and every rate in 0..later[channel].size { later[channel][rate] <= earlier[channel][rate] }
+    }
+  }
 }
 
 // How many histories ended at each level, for one wavelength. It covers just the levels from the

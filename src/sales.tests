@@ -1,0 +1,52 @@
+import ./cable { Rate }
+
+// The rates are out of order, and 300 needs more SNR than 400 does.
+const terms = Terms {
+  rates: [
+    Rate { gbps: 400, snr_db: 12 },
+    Rate { gbps: 600, snr_db: 17 },
+    Rate { gbps: 300, snr_db: 13 },
+  ],
+  required_percent: 99,
+  histories: 100,
+}
+
+// Four days of three wavelengths: one that declines, one that holds, and one that never works.
+const kept = Kept {
+  to_day: [
+    [[100, 99, 100], [100, 0, 100], [98, 0, 0]],
+    [[100, 98, 100], [100, 0, 100], [98, 0, 0]],
+    [[99, 50, 98], [100, 0, 99], [0, 0, 0]],
+    [[98, 0, 0], [99, 0, 99], [0, 0, 0]],
+  ],
+  every_contract: 0,
+}
+
+test "a contract is safe with just the required share, and may be safe beyond its term" {
+  expect standing(terms, kept, 0, Contract { rate: 0, last_day: 1 })
+    == Standing { qualified: 100, is_safe: true, safe_to: 2 }
+  expect standing(terms, kept, 0, Contract { rate: 0, last_day: 2 })
+    == Standing { qualified: 99, is_safe: true, safe_to: 2 }
+}
+
+test "with one history fewer it's at risk, and may not even be safe today" {
+  expect standing(terms, kept, 0, Contract { rate: 1, last_day: 1 })
+    == Standing { qualified: 98, is_safe: false, safe_to: 0 }
+  expect standing(terms, kept, 2, Contract { rate: 0, last_day: 1 })
+    == Standing { qualified: 98, is_safe: false, safe_to: none }
+}
+
+test "each offer is for sale to its last day, and a rate that's never the offer isn't" {
+  market = Market(terms, kept, [none, none, none])
+  expect market.for_sale(0)
+    == [Listing { gbps: 600, last_day: 0 }, Listing { gbps: 400, last_day: 2 }]
+  expect market.for_sale(1) == [Listing { gbps: 400, last_day: 3 }]
+  expect market.for_sale(2).is_empty()
+}
+
+test "a wavelength under contract adds its offers to the capacity, but is never for sale" {
+  market = Market(terms, kept, [Contract { rate: 2, last_day: 1 }, none, none])
+  expect market.for_sale(0).is_empty()
+  expect List.filled_by(4, day => market.capacity(day).gbps) == [1000, 800, 800, 400]
+  expect market.capacity(each(0..4)).unsold_gbps == 400
+}
