@@ -5,17 +5,25 @@ import ./lanes
 import ./model
 import ./plain
 import ./plan { Plan }
+import ./service { Service }
 import ./shortlist
 import ./studies { Outcome, SpanCount, Study }
 import ./survey
 
 // The work is split into `parts`, which run at the same time.
-pub fn outcome(described: Cable, sample: Sample, span_count: SpanCount, parts: Int) -> Outcome {
+pub fn outcome(
+  described: Cable,
+  sample: Sample,
+  span_count: SpanCount,
+  service: Service?,
+  parts: Int,
+) -> Outcome {
   proved require parts > 0
 
   tested claim same as plain.outcome
 
   asked = Study(described, sample, span_count)
+  if service is some(logged) { return lanes.outcome_in_service(asked, logged, parts) }
   by_estimates(asked, parts) else follow_all(asked, tries_repairs: span_count > 0, parts: parts)
 }
 

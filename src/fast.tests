@@ -3,8 +3,8 @@ import /test/cables { long_cable, random_cable, varied_cable }
 
 fn expect_agreement(source: Str, sample: Sample, span_count: SpanCount, parts: Int = 2) {
   described = cable.read(source)
-  expect outcome(described, sample, span_count, parts)
-    == plain.outcome(described, sample, span_count)
+  expect outcome(described, sample, span_count, none, parts)
+    == plain.outcome(described, sample, span_count, none)
 }
 
 test "the outcome is the plain version's" (seed: Int, is_wild: Bool, more: u8, spans: u8) {
@@ -53,4 +53,13 @@ test "there's no model of a cable that's too long for its rounding to be bounded
     "[[192, 19]]",
   )
   expect (model.of(samples.chain_of(source)) is not none) == has_model
+}
+
+test "so it is for a cable in service" (seed: Int, spans: u8) {
+  source = random_cable(seed, is_wild: false)
+  (described, logged) = (cable.read(source), samples.service_of(source, seed))
+  sample = Sample { seed, size: 17 }
+  found = outcome(described, sample, Int(spans) % 3, logged, parts: 2)
+  expect found == plain.outcome(described, sample, Int(spans) % 3, logged)
+  expect found.kept is not none
 }

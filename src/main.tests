@@ -4,6 +4,8 @@ import ./samples { strait, strait_with }
 import /test/cables { random_cable }
 
 const strait_report: Str = embed "../examples/strait.txt"
+const strait_log: Str = embed "../examples/strait-log.json"
+const strait_in_service: Str = embed "../examples/strait-in-service.txt"
 
 fn with_cable(source: Str, scene: fn()) {
   scenarios.run(main, autostart: false, files: [("cable.json", source)], scene)
@@ -127,5 +129,289 @@ test "a wrong command line or a missing file ends the command with 2" with scena
       == CommandResult { exit_code: 2, stderr: "ampchain: \"x\": no such file or folder\n" }
     expect run_command("").exit_code == 2
     expect run_command("cable.json -n 0").exit_code == 2
+  })
+}
+
+fn with_log(source: Str, log: Str, scene: fn()) {
+  scenarios.run(main, autostart: false, files: [("cable.json", source), ("log.json", log)], scene)
+}
+
+// Both versions have to print this report, and a newline.
+fn expect_in_service(source: Str, log: Str, options: Str, report: Str) {
+  with_log(source, log, () => {
+    for version in ["", " --plain"] {
+      expect run_command("cable.json --service log.json {options}{version}")
+        == CommandResult { stdout: "{report}\n" }
+    }
+  })
+}
+
+test "the report on the Strait in service" with scenarios {
+  expect_in_service(strait, strait_log, "-n 300 --seed 2 --spans 4", strait_in_service.trim_end())
+}
+
+test "a life can end in mid-year, and a contract can outlast its wavelength" with scenarios {
+  source = """
+    \{
+      "name": "Still", "life_years": 5.5, "required_percent": 100, "margin_db": 0,
+      "rates": [\{"gbps": 100, "snr_db": 24}, \{"gbps": 200, "snr_db": 26}],
+      "channels": \{
+        "count": 3, "first_thz": 193, "spacing_ghz": 100, "symbol_rate_gbd": 47, "launch_dbm": 0
+      },
+      "fiber": \{"aging_db_per_km_year": \{"low": 0.01, "high": 0.01}, "nonlinear_snr_db": 200},
+      "amplifiers": \{"a": \{
+        "gain_db": [[193, 20]], "noise_figure_db": [[193, 4], [193.2, 8]], "limit_dbm": 20,
+        "fade_db_per_year": \{"low": 0, "high": 0}
+      }},
+      "seabeds": \{"sand": \{"repairs_per_1000_km_year": 0, "repair_db": \{"low": 1, "high": 1}}},
+      "spans": [\{"name": "Only", "km": 100, "loss_db": 16, "seabed": "sand", "amplifier": "a"}]
+    }
+    """
+  log = """
+    \{"age_years": 2, "repairs": [\{"span": 1, "db": 1}], "sold": [
+      \{"wavelength": 3, "gbps": 200, "to_year": 4},
+      \{"wavelength": 2, "gbps": 100, "to_year": 3},
+      \{"wavelength": 1, "gbps": 200, "to_year": 2}
+    ]}
+    """
+  expect_in_service(
+    source,
+    log,
+    "-n 3 --seed 1 --spans 1",
+    """
+      Still: 1 span, 100 km, 3 wavelengths
+      3 histories to year 5.5, from seed 1
+      A rate needs its SNR plus 0.00 dB in 100% of them, which is 3.
+      In service at year 2, with 1 repair made.
+
+      #       THz       nm  Gb/s  Qualified  Spare dB  Next  Qualified  SNR dB
+      1  193.0000  1553.33   100          3      1.71   200          0   25.71  █████████████████████████▋
+      2  193.1000  1552.52     -          -         -   100          0   23.70  ███████████████████████▋
+      3  193.2000  1551.72     -          -         -   100          0   21.70  █████████████████████▋
+
+      Total capacity: 100 Gb/s, on 1 of 3 wavelengths
+
+      Where another repair would hurt most:
+      #  Span  From km  Seabed  Repair dB  Gb/s lost  Mean dB lost
+      1  Only        0  sand         1.00          0         1.000
+
+      Contracts:
+      #  Gb/s  To year  Qualified  Safe to  Verdict
+      2   100        3          3        5     safe
+      3   200        4          0        -  AT RISK
+      All contracts hold together in 0 histories.
+
+      For sale:
+      #  Gb/s  To year
+      1   200        5
+      1   100      5.5
+
+      Capacity by term:
+      To year  Gb/s  Unsold
+            2   500     200
+            3   500     200
+            4   300     200
+            5   300     200
+          5.5   100     100
+      """,
+  )
+}
+
+fn nonlinear_strait() -> Text {
+  strait_with(`"nonlinear_snr_db": 39`, `"nonlinear_snr_db": 27`)
+    .replace(`"snr_db": 17`, `"snr_db": 15.42`)
+}
+
+test "a log of age 0 finds the bad days between the first and the last" with scenarios {
+  expect_in_service(
+    nonlinear_strait(),
+    `{"age_years": 0}`,
+    "-n 500 --seed 2 --spans 0",
+    """
+      Strait: 4 spans, 395 km, 6 wavelengths
+      500 histories to year 25, from seed 2
+      A rate needs its SNR plus 0.50 dB in 99% of them, which is 495.
+      In service at year 0, with 0 repairs made.
+
+      #       THz       nm  Gb/s  Qualified  Spare dB  Next  Qualified  SNR dB
+      1  192.0000  1561.42   600        498      0.37   800          0   16.29  ████████████████▎
+      2  192.6000  1556.55   600        498      0.33   800          0   16.25  ████████████████▎
+      3  193.2000  1551.72   600        498      0.25   800          0   16.17  ████████████████▏
+      4  193.8000  1546.92   400        500      2.84   600        450   15.84  ███████████████▊
+      5  194.4000  1542.14   400        500      2.89   600        494   15.89  ███████████████▉
+      6  195.0000  1537.40   600        498      0.21   800          0   16.13  ████████████████▏
+
+      Total capacity: 3,200 Gb/s, on 6 of 6 wavelengths
+
+      For sale:
+      #  Gb/s  To year
+      1   600       25
+      2   600       25
+      3   600       25
+      4   600        0
+      4   400       25
+      5   600       22
+      5   400       25
+      6   600       25
+
+      Capacity by term:
+      To year  Gb/s  Unsold
+            0  3600    3600
+            1  3400    3400
+            2  3400    3400
+            3  3400    3400
+            4  3400    3400
+            5  3400    3400
+            6  3400    3400
+            7  3400    3400
+            8  3400    3400
+            9  3400    3400
+           10  3400    3400
+           11  3400    3400
+           12  3400    3400
+           13  3400    3400
+           14  3400    3400
+           15  3400    3400
+           16  3400    3400
+           17  3400    3400
+           18  3400    3400
+           19  3400    3400
+           20  3400    3400
+           21  3400    3400
+           22  3400    3400
+           23  3200    3200
+           24  3200    3200
+           25  3200    3200
+      """,
+  )
+}
+
+test "the past doesn't count, and another repair only comes on the last day" with scenarios {
+  log = `{"age_years": 22, "repairs": [], "sold": []}`
+  expect_in_service(
+    nonlinear_strait(),
+    log,
+    "-n 200 --seed 1 --spans 2",
+    """
+      Strait: 4 spans, 395 km, 6 wavelengths
+      200 histories to year 25, from seed 1
+      A rate needs its SNR plus 0.50 dB in 99% of them, which is 198.
+      In service at year 22, with 0 repairs made.
+
+      #       THz       nm  Gb/s  Qualified  Spare dB  Next  Qualified  SNR dB
+      1  192.0000  1561.42   600        200      0.98   800          0   16.90  ████████████████▉
+      2  192.6000  1556.55   600        200      0.72   800          0   16.64  ████████████████▋
+      3  193.2000  1551.72   600        200      0.41   800          0   16.33  ████████████████▎
+      4  193.8000  1546.92   600        200      0.07   800          0   15.99  ███████████████▉
+      5  194.4000  1542.14   600        200      0.13   800          0   16.05  ████████████████
+      6  195.0000  1537.40   600        200      0.37   800          0   16.29  ████████████████▎
+
+      Total capacity: 3,600 Gb/s, on 6 of 6 wavelengths
+
+      Where another repair would hurt most:
+      #  Span        From km  Seabed  Repair dB  Gb/s lost  Mean dB lost
+      3  Trench          190  deep         3.00          0         0.085
+      4  East shore      300  shelf        0.80          0         0.020
+
+      For sale:
+      #  Gb/s  To year
+      1   600       25
+      2   600       25
+      3   600       25
+      4   600       25
+      5   600       25
+      6   600       25
+
+      Capacity by term:
+      To year  Gb/s  Unsold
+           22  3600    3600
+           23  3600    3600
+           24  3600    3600
+           25  3600    3600
+      """,
+  )
+}
+
+test "with every wavelength sold, nothing is for sale" with scenarios {
+  source = strait_with(`"required_percent": 99`, `"required_percent": 90`)
+  log = """
+    \{"age_years": 23, "repairs": [\{"span": 2, "db": 2.2}], "sold": [
+      \{"wavelength": 1, "gbps": 800, "to_year": 25},
+      \{"wavelength": 2, "gbps": 800, "to_year": 24},
+      \{"wavelength": 3, "gbps": 800, "to_year": 25},
+      \{"wavelength": 4, "gbps": 800, "to_year": 24},
+      \{"wavelength": 5, "gbps": 800, "to_year": 25},
+      \{"wavelength": 6, "gbps": 800, "to_year": 24}
+    ]}
+    """
+  expect_in_service(
+    source,
+    log,
+    "-n 1000 --seed 1 --spans 0",
+    """
+      Strait: 4 spans, 395 km, 6 wavelengths
+      1,000 histories to year 25, from seed 1
+      A rate needs its SNR plus 0.50 dB in 90% of them, which is 900.
+      In service at year 23, with 1 repair made.
+
+      #       THz       nm  Gb/s  Qualified  Spare dB  Next  Qualified  SNR dB
+      1  192.0000  1561.42   800        998      1.62     -          -   21.32  █████████████████████▎
+      2  192.6000  1556.55   800        998      1.78     -          -   21.48  █████████████████████▍
+      3  193.2000  1551.72   800        999      1.91     -          -   21.61  █████████████████████▌
+      4  193.8000  1546.92   800        999      2.03     -          -   21.73  █████████████████████▋
+      5  194.4000  1542.14   800        999      2.01     -          -   21.71  █████████████████████▋
+      6  195.0000  1537.40   800        999      1.92     -          -   21.62  █████████████████████▌
+
+      Total capacity: 4,800 Gb/s, on 6 of 6 wavelengths
+
+      Contracts:
+      #  Gb/s  To year  Qualified  Safe to  Verdict
+      1   800       25        998       25     safe
+      2   800       24        999       25     safe
+      3   800       25        999       25     safe
+      4   800       24       1000       25     safe
+      5   800       25        999       25     safe
+      6   800       24       1000       25     safe
+      All contracts hold together in 998 histories.
+
+      Capacity by term:
+      To year  Gb/s  Unsold
+           23  4800       0
+           24  4800       0
+           25  4800       0
+      """,
+  )
+}
+
+test "a mistake in the log ends the command with 1, and names the log" with scenarios {
+  (log, mistake) = each(
+    (`{"age_years": 25}`, `"age_years": must be at least 0, and below the life of 25`),
+    (`{"age_years": 10, "repairs": [{"span": 5, "db": 1}]}`, `"repairs[0].span": must be 1 to 4`),
+    (
+      `{"age_years": 10, "sold": [{"wavelength": 2, "gbps": 400, "to_year": 12}, `
+        + `{"wavelength": 2, "gbps": 600, "to_year": 20}]}`,
+      `"sold[1].wavelength": 2 already has a running contract`,
+    ),
+    (`{}`, `"age_years": is needed`),
+  )
+  with_log(strait, log, () => {
+    expect run_command("cable.json --service log.json")
+      == CommandResult { exit_code: 1, stderr: "ampchain: log.json: {mistake}\n" }
+  })
+}
+
+test "with a log, a mistake in the cable file still names that" with scenarios {
+  with_log(strait_with(`"seabed": "deep"`, `"seabed": "mud"`), strait_log, () => {
+    expect run_command("cable.json --service log.json") == CommandResult {
+      exit_code: 1,
+      stderr: "ampchain: cable.json: span \"Slope\": no seabed is named \"mud\"\n",
+    }
+  })
+}
+
+test "a log that can't be read ends the command with 2" with scenarios {
+  with_cable(strait, () => {
+    expect run_command("cable.json --service x")
+      == CommandResult { exit_code: 2, stderr: "ampchain: \"x\": no such file or folder\n" }
   })
 }

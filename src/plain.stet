@@ -8,8 +8,14 @@ import ./snr { Level }
 import ./studies { Outcome, SpanCount, Study }
 import ./tally { Findings, Kept, Tally }
 
-pub fn outcome(described: Cable, sample: Sample, span_count: SpanCount) -> Outcome {
+pub fn outcome(
+  described: Cable,
+  sample: Sample,
+  span_count: SpanCount,
+  service: Service?,
+) -> Outcome {
   asked = Study(described, sample, span_count)
+  if service is some(logged) { return outcome_in_service(asked, logged) }
   asked.outcome(study(asked.chain, sample, asked.needs, tries_repairs: span_count > 0))
 }
 

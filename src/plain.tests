@@ -81,7 +81,7 @@ test "with only two days to judge, a log of age 0 changes nothing" (seed: Int) {
     .replace(`"low": 0, "high": 0.02`, `"low": 0, "high": 0.5`)
   sample = Sample { seed, size: 10 }
   found = in_service(source, `{"age_years": 0}`, sample, span_count: 4)
-  expect Outcome { ..found, kept: none } == outcome(cable.read(source), sample, 4)
+  expect Outcome { ..found, kept: none } == outcome(cable.read(source), sample, 4, none)
   expect found.kept?.to_day[1] == found.qualified
 }
 

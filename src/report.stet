@@ -4,12 +4,15 @@ import ./cable { Cable, Db, Thz }
 import ./history { Sample }
 import ./plan { Plan, Score, Terms }
 import ./risk { Hurt }
+import ./sales { Market }
+import ./service { Service }
 import ./snr
 import ./studies { Outcome }
+import ./tally { Kept }
 
 const light_nm_thz = 299_792.458
 
-pub fn write(described: Cable, sample: Sample, outcome: Outcome) -> Text {
+pub fn write(described: Cable, sample: Sample, outcome: Outcome, service: Service?) -> Text {
   terms = Terms(described, sample.size)
   promised = Plan(terms, outcome.qualified)
 
@@ -19,6 +22,11 @@ pub fn write(described: Cable, sample: Sample, outcome: Outcome) -> Text {
     capacity(promised),
   ]
   if not outcome.worst.is_empty() { parts.push(span_table(described, sample, outcome.worst)) }
+  if service is some(logged) {
+    kept = outcome.kept else panic("a study in service counts what's kept")
+    parts[0].add(service_line(logged))
+    parts.append(service_parts(terms, logged, kept))
+  }
 
   parts.join("\n")
 }
@@ -62,6 +70,10 @@ fn wavelength_table(described: Cable, terms: Terms, promised: Plan, outcome: Out
     rows.push(row)
   }
 
+  right_aligned(rows)
+}
+
+fn right_aligned(rows: [List<Text>]) -> Text {
   unicode.format_table(rows, List.filled(rows[0].size, unicode.Align.right))
 }
 
@@ -116,4 +128,61 @@ fn span_table(described: Cable, sample: Sample, worst: [Hurt]) -> Text {
 
   "Where another repair would hurt most:\n"
     + unicode.format_table(rows, [:right, :left, :right, :left, :right, :right, :right])
+}
+
+fn service_line(service: Service) -> Text {
+  repairs = service.repair_count.with_noun("repair", "repairs")
+  "In service at year {service.age_years}, with {repairs} made.\n"
+}
+
+// A part with no rows is left out.
+fn service_parts(terms: Terms, service: Service, kept: Kept) -> List<Text> {
+  market = Market(terms, kept, service.contracts)
+  var parts = List<Text>()
+  if contract_table(terms, service, kept) is some(text) { parts.push(text) }
+  if sale_table(service, market) is some(text) { parts.push(text) }
+  parts.push(term_table(service, market))
+  parts
+}
+
+fn contract_table(terms: Terms, service: Service, kept: Kept) -> Text? {
+  var rows: List<List<Text>> = [["#", "Gb/s", "To year", "Qualified", "Safe to", "Verdict"]]
+  for channel, sold in service.contracts {
+    contract = sold else continue
+    standing = sales.standing(terms, kept, channel, contract)
+    rows.push([
+      "{channel + 1}",
+      "{terms.rates[contract.rate].gbps}",
+      "{service.days[contract.last_day]}",
+      "{standing.qualified}",
+      if standing.safe_to is some(day) { "{service.days[day]}" } else { "-" },
+      if standing.is_safe { "safe" } else { "AT RISK" },
+    ])
+  }
+
+  if rows.size == 1 { return none }
+  together = kept.every_contract.with_noun("history", "histories")
+  "Contracts:\n{right_aligned(rows)}All contracts hold together in {together}.\n"
+}
+
+fn sale_table(service: Service, market: Market) -> Text? {
+  var rows: List<List<Text>> = [["#", "Gb/s", "To year"]]
+  for channel in 0..service.contracts.size {
+    for listing in market.for_sale(channel) {
+      rows.push(["{channel + 1}", "{listing.gbps}", "{service.days[listing.last_day]}"])
+    }
+  }
+
+  if rows.size == 1 { return none }
+  "For sale:\n{right_aligned(rows)}"
+}
+
+fn term_table(service: Service, market: Market) -> Text {
+  var rows: List<List<Text>> = [["To year", "Gb/s", "Unsold"]]
+  for day, year in service.days {
+    total = market.capacity(day)
+    rows.push(["{year}", "{total.gbps}", "{total.unsold_gbps}"])
+  }
+
+  "Capacity by term:\n{right_aligned(rows)}"
 }

@@ -86,7 +86,7 @@ fn cells_of(lines: [Str]) -> List<List<Text>> {
 
 fn expect_textbook_report(source: Str, sample: Sample, span_count: Size) {
   described = cable.read(source)
-  text = write(described, sample, fast.outcome(described, sample, span_count, parts: 2))
+  text = write(described, sample, fast.outcome(described, sample, span_count, none, parts: 2), none)
   parts = text.split_text("\n\n").map(part => part.lines())
   histories = List.filled_by(sample.size, n => textbook.when_old(described, sample.seed, n))
   (low, high) = accounts(described, histories)
