@@ -105,8 +105,7 @@ pub simd fn Block.draw(chain: Chain, sample: Sample, number: Int) -> Block {
     var span_rng = Generators(span_seeds)
     fades = span_rng.floats()
     waits = span_rng.floats()
-    loss = (stage.loss_db + stage.logged_db) * -doublings_per_db
-    km = stage.km * -doublings_per_db
+    (loss, km) = (stage.loss_db * -doublings_per_db, stage.km * -doublings_per_db)
     transmission = powers_of_two(k => aging_db_per_km[k].mul_add(km, loss))
     fade = stage.fade_db_per_year
     highest = (stage.limit_dbm - fade.low * chain.life_years) * doublings_per_db
@@ -127,12 +126,7 @@ pub simd fn Block.draw(chain: Chain, sample: Sample, number: Int) -> Block {
   }
 
   for Place { span, lane } in unsure.list() {
-    one = history.draw_span(
-      chain.stages[span],
-      chain.life_years,
-      aging_db_per_km[lane],
-      seeds[span][lane],
-    )
+    one = history.draw_span(chain, chain.stages[span], aging_db_per_km[lane], seeds[span][lane])
     (wear[span].transmission[lane], wear[span].limit_mw[lane]) = (one.transmission, one.limit_mw)
   }
 
@@ -141,8 +135,7 @@ pub simd fn Block.draw(chain: Chain, sample: Sample, number: Int) -> Block {
 
 // The plain version adds up waits of -ln(1 - x), until they reach the number of repairs that's
 // expected. This multiplies the 1 - x instead, from e to the power of that number down to 1. For up
-// to `most_expected` repairs, the two agree unless the product comes this near to 1. A second
-// product says which repairs come before today.
+// to `most_expected` repairs, the two agree unless the product comes this near to 1.
 const close_call = 1e-6
 const most_expected = 50.0
 
@@ -159,13 +152,12 @@ simd fn add_repairs(
 
   simd512.enable()
   var seeds = [u64(0); width], expected = [0.0; width], fiber_db = [0.0; width]
-  var low_db = [0.0; width], high_db = [0.0; width], until_today = [0.0; width]
+  var low_db = [0.0; width], high_db = [0.0; width]
   for k, place in places {
     stage = chain.stages[place.span]
     seeds[k] = all_seeds[place.span][place.lane]
     expected[k] = stage.expected_repairs
-    if stage.expected_by_today > 0.0 { until_today[k] = stage.expected_by_today.exp() }
-    fiber_db[k] = stage.loss_db + stage.logged_db + aging_db_per_km[place.lane] * stage.km
+    fiber_db[k] = stage.loss_db + aging_db_per_km[place.lane] * stage.km
     (low_db[k], high_db[k]) = (stage.seabed.repair_db.low, stage.seabed.repair_db.high)
   }
 
@@ -174,23 +166,36 @@ simd fn add_repairs(
     left[k] = if expected[k] > most_expected { 0.0 } else { expected[k].exp() }
   }
 
+  // A second product says which repairs come before today. A new cable doesn't pay for it.
+  has_past = chain.age_years > 0.0
+  var until_today = [0.0; width]
+  if has_past {
+    for k, place in places {
+      until_today[k] = chain.stages[place.span].expected_by(chain.age_years).exp()
+    }
+  }
+
   var rng = Generators(seeds), splices_db = [0.0; width]
   _ = rng.next()  // That was the amplifier's fade.
   loop {
     waits = rng.floats()
-    for k in 0..width {
-      left[k] *= 1.0 - waits[k]
-      until_today[k] *= 1.0 - waits[k]
-    }
-
+    for k in 0..width { left[k] *= 1.0 - waits[k] }
     unsure |= lanes_where(k => (left[k] - 1.0).abs() < close_call)
-    unsure |= lanes_where(k => (until_today[k] - 1.0).abs() < close_call)
     if lanes_where(k => left[k] > 1.0) == 0 { break }
 
     sizes = rng.floats()
     for k in 0..width {
       repair_db = low_db[k] + (high_db[k] - low_db[k]) * sizes[k]
-      splices_db[k] += if (left[k] > 1.0) & (until_today[k] <= 1.0) { repair_db } else { 0.0 }
+      splices_db[k] += if left[k] > 1.0 { repair_db } else { 0.0 }
+    }
+
+    if has_past {
+      for k in 0..width {
+        until_today[k] *= 1.0 - waits[k]
+        splices_db[k] = if until_today[k] > 1.0 { 0.0 } else { splices_db[k] }
+      }
+
+      unsure |= lanes_where(k => (until_today[k] - 1.0).abs() < close_call)
     }
   }
 

@@ -56,9 +56,8 @@ test "a repair that comes on the cable's very last day is drawn as the plain ver
 }
 
 test "so is one that comes today" (seed: Int) {
-  wait = first_wait(seed)
-  var built = chain_of(samples.strait)
-  built.stages[0].expected_by_today = wait.nextafter(each(0.0, wait, 99.0))
-  built.stages[0].expected_repairs = wait + 1.0
+  var built = chain_of(samples.strait_with(`_year": 0.5`, `_year": 20`))
+  year = first_wait(seed) / built.stages[0].expected_by(1.0)
+  built.age_years = year.nextafter(each(0.0, year, 99.0))
   expect_plain_histories(built, seed, 0)
 }

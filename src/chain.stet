@@ -19,20 +19,19 @@ pub data Chain {
   aging_db_per_km_year: Range where it.high <= 1.0,
   life_years: F64 where 0.0 <= it <= 100.0,
   stages: List<Stage>,
+  // The repairs that are drawn before this are left out.
+  age_years: F64 where 0.0 <= it <= 100.0 = 0.0,
 } where stages.all(stage => stage.bands.size == channel_count)
 
 // A span and the amplifier at its far end.
 pub data Stage {
   km: F64 where 0.0 <= it <= 1000.0,
-  loss_db: F64 where 0.0 <= it <= 100.0,
+  loss_db: F64 where 0.0 <= it,  // with any repairs that a service log has
   limit_dbm: F64 where -10.0 <= it <= 40.0,
   fade_db_per_year: Range where it.high <= 1.0,
   seabed: Seabed,
   expected_repairs: F64 where 0.0 <= it <= 10_000.0,  // in the cable's life
-  // In service, the logged repairs replace those that are drawn before today.
-  expected_by_today: F64 where 0.0 <= it <= 10_000.0 = 0.0,
-  logged_db: F64 where 0.0 <= it = 0.0,
-  worst_repair: Share,        // of the light, that gets through the seabed's worst repair
+  worst_repair: Share,  // of the light, that gets through the seabed's worst repair
   bands: Frozen<List<Band>>,  // shared by the stages that have the same amplifier and filter
   extremes: Extremes,
 } where bands.all(band => extremes.covers(band))
@@ -78,15 +77,17 @@ pub fn Chain.on_judged_days(self, service: Service) -> List<Chain> {
       stage = @stages[span]
       Stage {
         ..stage,
-        expected_repairs: repairs_expected(stage.seabed, stage.km, year),
-        expected_by_today: repairs_expected(stage.seabed, stage.km, service.age_years),
-        logged_db: service.logged_db[span],
+        expected_repairs: stage.expected_by(year),
+        loss_db: stage.loss_db + service.logged_db[span],
       }
     })
 
-    Chain { ..self, life_years: year, stages }
+    Chain { ..self, life_years: year, stages, age_years: service.age_years }
   })
 }
+
+// Returns the number of repairs that's expected from new until this year.
+pub fn Stage.expected_by(self, year: F64) -> F64 { repairs_expected(@seabed, @km, year) }
 
 fn repairs_expected(seabed: Seabed, km: F64, years: F64) -> F64 {
   seabed.repairs_per_1000_km_year * km / 1000.0 * years

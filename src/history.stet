@@ -37,16 +37,16 @@ pub fn draw(chain: Chain, seed: Int, number: Int) -> List<Wear> {
   for stage in chain.stages {
     // With a generator for each span, an edit to one span leaves the others' histories alone, and a
     // longer life only adds to the repairs of a shorter one.
-    history.push(draw_span(stage, chain.life_years, aging_db_per_km, rng.next()))
+    history.push(draw_span(chain, stage, aging_db_per_km, rng.next()))
   }
 
   history
 }
 
-pub fn draw_span(stage: Stage, years: F64, aging_db_per_km: F64, seed: u64) -> Wear {
+pub fn draw_span(chain: Chain, stage: Stage, aging_db_per_km: F64, seed: u64) -> Wear {
   var rng = random.new(seed)
-  fade_db = within(stage.fade_db_per_year, edit rng) * years
-  splices_db = repairs_db(stage, edit rng)
+  fade_db = within(stage.fade_db_per_year, edit rng) * chain.life_years
+  splices_db = repairs_db(stage, chain.age_years, edit rng)
   Wear {
     transmission: F32(from_db(-(stage.loss_db + aging_db_per_km * stage.km + splices_db))),
     limit_mw: F32(from_db(stage.limit_dbm - fade_db)),
@@ -54,12 +54,13 @@ pub fn draw_span(stage: Stage, years: F64, aging_db_per_km: F64, seed: u64) -> W
 }
 
 // Returns the total loss of a span's repairs, which come as a Poisson process.
-fn repairs_db(stage: Stage, edit rng: Rng) -> F64 {
-  var total_db = stage.logged_db, elapsed = wait(edit rng)
+fn repairs_db(stage: Stage, age_years: F64, edit rng: Rng) -> F64 {
+  today = stage.expected_by(age_years)
+  var total_db = 0.0, elapsed = wait(edit rng)
   while elapsed < stage.expected_repairs {
     // One that the log replaces is still drawn, so that the later ones are the new cable's.
     repair_db = within(stage.seabed.repair_db, edit rng)
-    if elapsed >= stage.expected_by_today { total_db += repair_db }
+    if elapsed >= today { total_db += repair_db }
     elapsed += wait(edit rng)
   }
 
