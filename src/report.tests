@@ -1,9 +1,11 @@
 // Checks every number in a printed report against the textbook's.
+import json
 import ./samples { strait }
-import ./textbook { State, Textbook }
-import /test/cables { random_cable, varied_cable }
+import ./textbook { Logbook, State, Textbook }
+import /test/cables { random_cable, random_log, varied_cable }
 import ./cable
 import ./fast
+import ./service
 
 // The program works in 32-bit floats, so its SNRs may be this far from the textbook's.
 const error_db = 0.001
@@ -40,27 +42,29 @@ fn quorum_of(described: Cable, histories: Int) -> Int {
   quorum
 }
 
-// Returns the accounts for the least error and the most.
-fn accounts(described: Cable, histories: [List<State>]) -> (Account, Account) {
-  book = Textbook(described)
-  first_day = book.snrs(textbook.when_new(described))
-  last_days = histories.map(states => book.snrs(states))
-  (
-    account(described, first_day, last_days, -error_db),
-    account(described, first_day, last_days, error_db),
-  )
+// A history's last day, and each wavelength's worst SNR on the judged days before that.
+data Ending { earlier_db: List<F64>, states: List<State> }
+
+fn worse_of(a: [F64], b: [F64]) -> List<F64> {
+  List.filled_by(a.size, channel => if b[channel] < a[channel] { b[channel] } else { a[channel] })
 }
 
-fn account(described: Cable, first_day: [F64], last_days: [List<F64>], error: F64) -> Account {
-  quorum = quorum_of(described, last_days.size)
+fn level_of(db: F64) -> Int { (db * 100.0).floor().to_int_clamped(-2000, 5000) }
+
+// Returns the accounts for the least error and the most.
+fn accounts(described: Cable, histories: [Ending]) -> (Account, Account) {
+  book = Textbook(described)
+  worst = histories.map(ending => worse_of(ending.earlier_db, book.snrs(ending.states)))
+  (account(described, worst, -error_db), account(described, worst, error_db))
+}
+
+// `worst` has each history's worst SNRs.
+fn account(described: Cable, worst: [List<F64>], error: F64) -> Account {
+  quorum = quorum_of(described, worst.size)
   needs = List.filled_by(described.rates.size, rate => need_of(described, rate))
   var found = Account { assured: [], qualified: [], offers: [], level_sum: 0 }
-  for channel, new_db in first_day {
-    levels = last_days.map(snrs => {
-      db = if snrs[channel] < new_db { snrs[channel] } else { new_db }
-      ((db + error) * 100.0).floor().to_int_clamped(-2000, 5000)
-    })
-
+  for channel in 0..described.channels.count {
+    levels = worst.map(snrs => level_of(snrs[channel] + error))
     assured = levels.sorted()[levels.size - quorum]
     offers = List.filled_by(needs.size, rate => if needs[rate] <= assured {
       Int(described.rates[rate].gbps)
@@ -87,11 +91,20 @@ fn cells_of(lines: [Str]) -> List<List<Text>> {
 fn expect_textbook_report(source: Str, sample: Sample, span_count: Size) {
   described = cable.read(source)
   text = write(described, sample, fast.outcome(described, sample, span_count, none, parts: 2), none)
+  earlier_db = Textbook(described).snrs(textbook.when_new(described))
+  histories = List.filled_by(sample.size, n => {
+    Ending { earlier_db, states: textbook.when_old(described, sample.seed, n) }
+  })
+
+  expect_tables(described, text, histories, span_count)
+}
+
+// Checks the parts that every report has.
+fn expect_tables(described: Cable, text: Str, histories: [Ending], span_count: Size) {
   parts = text.split_text("\n\n").map(part => part.lines())
-  histories = List.filled_by(sample.size, n => textbook.when_old(described, sample.seed, n))
   (low, high) = accounts(described, histories)
 
-  expect parts[0][2].ends_with("which is {quorum_of(described, sample.size).with_commas()}.")
+  expect parts[0][2].ends_with("which is {quorum_of(described, histories.size).with_commas()}.")
   rows = cells_of(parts[1][1..])
   expect rows.size == described.channels.count
   for channel, row in rows { expect_wavelength(described, channel, row, low, high) }
@@ -140,7 +153,7 @@ fn expect_wavelength(described: Cable, channel: Int, row: [Text], low: Account, 
 
 fn expect_spans(
   described: Cable,
-  histories: [List<State>],
+  histories: [Ending],
   rows: [List<Text>],
   span_count: Size,
   low: Account,
@@ -148,9 +161,9 @@ fn expect_spans(
 ) {
   // The least and the most that each repair could cost, in Gb/s and then in levels.
   costs = List.filled_by(described.spans.size, at => {
-    (repaired_low, repaired_high) = accounts(described, histories.map(states => {
-      var repaired = copy states
-      repaired[at].loss_db += described.seabeds[described.spans[at].seabed].repair_db.high
+    (repaired_low, repaired_high) = accounts(described, histories.map(ending => {
+      var repaired = copy ending
+      repaired.states[at].loss_db += described.seabeds[described.spans[at].seabed].repair_db.high
       repaired
     }))
 
@@ -203,4 +216,141 @@ test "so is one whose counts and list come from estimates" {
     Sample { seed: 1, size: 320 },
     span_count: 3,
   )
+}
+
+fn expect_textbook_service(source: Str, log_source: Str, sample: Sample) {
+  described = cable.read(source)
+  logged = service.read(log_source, described)
+  text = write(described, sample, fast.outcome(described, sample, 3, logged, parts: 2), logged)
+
+  (book, log) = (Textbook(described), json.decode<Logbook>(log_source))
+  years = textbook.judged_years(described, log)
+  var worst = List.filled(sample.size, List.filled(described.channels.count, F64.infinity()))
+  var worst_to = List<List<List<F64>>>(), endings = List<Ending>()
+  for year in years {
+    endings = List.filled_by(sample.size, n => {
+      Ending {
+        earlier_db: worst[n],
+        states: textbook.in_year(described, log, year, sample.seed, n),
+      }
+    })
+
+    worst = endings.map(ending => worse_of(ending.earlier_db, book.snrs(ending.states)))
+    worst_to.push(worst)
+  }
+
+  expect_tables(described, text, endings, span_count: 3)
+
+  // The rest is compared word for word, unless an SNR is too near a need to say which side it's on.
+  expected =
+    [-error_db, error_db].map(error => service_rows(described, log, years, worst_to, error))
+  if expected[0] != expected[1] { return }
+  printed = text.split_text("\n\n").list()[4..].flat_map(part => cells_of(part.lines()))
+  expect printed == expected[0]
+}
+
+// Returns the cells of the parts on service. `worst_to` has each history's worst SNRs to each year.
+fn service_rows(
+  described: Cable,
+  log: Logbook,
+  years: [F64],
+  worst_to: [List<List<F64>>],
+  error: F64,
+) -> List<List<Text>> {
+  by_year = worst_to.map(worst => account(described, worst, error))
+  running = log.sold.filter(deal => F64(deal.to_year) > log.age_years)
+  unsold = List
+    .filled_by(described.channels.count, channel => channel)
+    .filter(channel => not running.any(deal => deal.wavelength == channel + 1))
+
+  var rows = contract_rows(described, running, years, worst_to, error)
+  var sale_rows = List<List<Text>>()
+  for channel in unsold {
+    for gbps in described.rates.map(rate => Int(rate.gbps)).sorted().reversed() {
+      last = by_year.find_last_where(found => found.offers[channel] == gbps) else continue
+      sale_rows.push(["{channel + 1}", "{gbps}", "{years[last]}"])
+    }
+  }
+
+  if not sale_rows.is_empty() {
+    rows.push(["For sale:"])
+    rows.push(["#", "Gb/s", "To year"])
+    rows.append(sale_rows)
+  }
+
+  rows.push(["Capacity by term:"])
+  rows.push(["To year", "Gb/s", "Unsold"])
+  for day, found in by_year {
+    unsold_gbps = unsold.sum(channel => found.offers[channel])
+    rows.push(["{years[day]}", "{found.offers.sum()}", "{unsold_gbps}"])
+  }
+
+  rows
+}
+
+fn contract_rows(
+  described: Cable,
+  running: [textbook.Deal],
+  years: [F64],
+  worst_to: [List<List<F64>>],
+  error: F64,
+) -> List<List<Text>> {
+  if running.is_empty() { return [] }
+  quorum = quorum_of(described, worst_to[0].size)
+  var rows: List<List<Text>> = [
+    ["Contracts:"],
+    ["#", "Gb/s", "To year", "Qualified", "Safe to", "Verdict"],
+  ]
+  var broken = Set<Int>()
+  for deal in running.sorted_by(deal => deal.wavelength) {
+    rate = described.rates.find_where(it => it.gbps == deal.gbps) else panic("it has that rate")
+    keeps = worst_to.map(worst => {
+      worst.map(snrs => level_of(snrs[deal.wavelength - 1] + error) >= need_of(described, rate))
+    })
+
+    term = keeps[years.find(F64(deal.to_year)) else panic("that year is judged")]
+    for number, is_kept in term {
+      if not is_kept { broken.add(number) }
+    }
+
+    qualified = term.count(is_kept => is_kept)
+    safe_days = keeps.count(day => day.count(is_kept => is_kept) >= quorum)
+    rows.push([
+      "{deal.wavelength}",
+      "{deal.gbps}",
+      "{deal.to_year}",
+      "{qualified}",
+      if safe_days == 0 { "-" } else { "{years[safe_days - 1]}" },
+      if qualified >= quorum { "safe" } else { "AT RISK" },
+    ])
+  }
+
+  together = worst_to[0].size - broken.size
+  noun = if together == 1 { "history" } else { "histories" }
+  rows.push(["All contracts hold together in {together} {noun}."])
+  rows
+}
+
+test "a short cable's report in service is the textbook's" (seed: Int, is_wild: Bool, more: u8) {
+  source = random_cable(seed, is_wild)
+  if cable.read(source).life_years == 0.0 { return }
+  log = random_log(seed, cable.read(source), most_years_left: 8.0)
+  expect_textbook_service(source, log, Sample { seed, size: 1 + Int(more) % 20 })
+}
+
+test "so is the Strait's, with any log and more or less nonlinear noise" (seed: Int, pick: u8) {
+  source = samples.strait_with(`: 39`, ": {27 + Int(pick) % 13}")
+    .replace(`"required_percent": 99`, `"required_percent": 80`)
+  expect_textbook_service(source, random_log(seed, cable.read(source)), Sample { seed, size: 20 })
+}
+
+test "so is one in service with any grid, curves and rates" (
+  seed: Int,
+  wavelengths: u8,
+  spans: u8,
+) {
+  source = varied_cable(seed, 1 + Int(wavelengths) % 8, 1 + Int(spans) % 6)
+  if cable.read(source).life_years == 0.0 { return }
+  log = random_log(seed, cable.read(source), most_years_left: 8.0)
+  expect_textbook_service(source, log, Sample { seed, size: 10 })
 }

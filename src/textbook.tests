@@ -1,10 +1,18 @@
 // A textbook account of a cable, in 64-bit floats and straight from its file. It shares no
 // arithmetic with the program, so it can catch a slip that the fast and plain versions both have.
+import json { Json }
 import random
 import ./cable { Cable, Curve, Range }
 
 // A span at some time in a history.
 pub data State { loss_db: F64, limit_dbm: F64 }
+
+// A service log, just as it's written.
+pub data Logbook { age_years: F64, repairs: List<Splice> = [], sold: List<Deal> = [] }
+pub data Splice { span: Int, db: F64 }
+pub data Deal { wavelength: Int, gbps: Int, to_year: Int }
+
+pub Logbook is Json
 
 fn linear(db: F64) -> F64 { (db * (10.0).ln() / 10.0).exp() }
 
@@ -34,25 +42,38 @@ pub fn when_new(described: Cable) -> List<State> {
   })
 }
 
+pub fn when_old(described: Cable, seed: Int, number: Int) -> List<State> {
+  in_year(described, Logbook { age_years: 0.0 }, described.life_years, seed, number)
+}
+
+pub fn judged_years(described: Cable, log: Logbook) -> List<F64> {
+  whole_years = List.filled_by(101, year => F64(year))
+  between = whole_years.filter(year => log.age_years < year < described.life_years)
+  [log.age_years] + between + [described.life_years]
+}
+
 // A history takes its random numbers in a fixed order, since a seed has to keep giving the same
 // report.
-pub fn when_old(described: Cable, seed: Int, number: Int) -> List<State> {
+pub fn in_year(described: Cable, log: Logbook, now: F64, seed: Int, number: Int) -> List<State> {
   var rng = random.stream(seed, number), states = when_new(described)
   aging = pick(described.fiber.aging_db_per_km_year, rng.float())
   for at, span in described.spans {
     var own = random.new(rng.next())
     fade = pick(described.amplifiers[span.amplifier].fade_db_per_year, own.float())
-    states[at].limit_dbm -= fade * described.life_years
-    states[at].loss_db += aging * span.km * described.life_years
+    states[at].limit_dbm -= fade * now
+    states[at].loss_db += aging * span.km * now
 
     seabed = described.seabeds[span.seabed]
     repairs_per_year = seabed.repairs_per_1000_km_year * span.km / 1000.0
     var year = -(1.0 - own.float()).ln() / repairs_per_year
-    while year < described.life_years {
-      states[at].loss_db += pick(seabed.repair_db, own.float())
+    while year < now {
+      repair_db = pick(seabed.repair_db, own.float())
+      if year >= log.age_years { states[at].loss_db += repair_db }
       year += -(1.0 - own.float()).ln() / repairs_per_year
     }
   }
+
+  for splice in log.repairs { states[splice.span - 1].loss_db += splice.db }
 
   states
 }
