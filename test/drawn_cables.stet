@@ -1,11 +1,13 @@
 // The tests run vector code a lane at a time, and on one core. This compares the built program's
-// real vector instructions and threads with --plain, on cables of many shapes.
+// real vector instructions and threads with --plain, on cables of many shapes, both new and in
+// service.
 import error
 import exec { any_argument }
 import io
 import random
 import system
-import ./cables { long_cable, random_cable, varied_cable }
+import /src/cable
+import ./cables { long_cable, random_cable, random_log, varied_cable }
 
 data Case { source: Text, histories: Int, spans: Int }
 
@@ -58,6 +60,22 @@ fn main() -> u8 {
     )
     if fast != plain or not fast.contains("Total capacity") {
       return io.report(1, "the reports on cable {seed} differ")
+    }
+
+    described = cable.read(drawn.source)
+    if described.life_years == 0.0 { continue }
+    io.save("log.json", random_log(seed, described), durable: false)
+    histories = min(drawn.histories, 150)
+    fast_in_service = exec.output(
+      "{program} cable.json --service log.json -n {histories} --spans {drawn.spans} --seed {seed}",
+      timeout: 5m,
+    )
+    plain_in_service = exec.output(
+      "{program} cable.json --service log.json -n {histories} --spans {drawn.spans} --seed {seed} --plain",
+      timeout: 5m,
+    )
+    if fast_in_service != plain_in_service or not fast_in_service.contains("Capacity by term") {
+      return io.report(1, "the reports on cable {seed} in service differ")
     }
   }
 

@@ -28,3 +28,31 @@ sed -e 's/"count": 6, .*/"count": 100000, "first_thz": 150, "spacing_ghz": 1, "s
   -e 's/\[\[192, 0.5\].*\]\]/[[193, 1]]/' "$examples/strait.json" > wide.json
 "$PROGRAM" wide.json -n 20 > report
 check_report 100000 20
+
+# Takes the number of judged days, for a report with no contracts. Each capacity has to be the sum of
+# what's for sale to that day, and no more than the one before. The last is the total.
+check_terms() {
+  awk -v days="$1" '
+    /^Total capacity/ { gsub(",", "", $3); total = $3 + 0 }
+    /^For sale:|^Capacity by term:/ { part = $1; getline; next }
+    /^$/ { part = "" }
+    part == "For" { ending[$3] += $2; if ($1 == last) starting[last_year] += $2; else sum += $2 }
+    part == "For" { last = $1; last_year = $3 }
+    part == "Capacity" {
+      if ($2 != sum || $3 != sum || (rows > 0 && $2 > gbps)) wrong += 1
+      rows += 1; gbps = $2; sum += starting[$1] - ending[$1]
+    }
+    END { exit !(rows == days && gbps == total && wrong == 0) }
+  ' report
+}
+
+echo '{"age_years": 0}' > log.json
+"$PROGRAM" "$examples/pacific.json" --service log.json > report
+check_report 120 9990
+check_terms 26
+
+# The most judged days, with the most wavelengths, and a rate that lasts that long.
+sed -e 's/"life_years": 25/"life_years": 100/' -e 's/"snr_db": 12.5/"snr_db": 5/' wide.json > old.json
+"$PROGRAM" old.json --service log.json -n 16 > report
+check_report 100000 16
+check_terms 101

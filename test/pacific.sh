@@ -21,3 +21,16 @@ for cores in 1 3; do
   STET_CORES=$cores "$PROGRAM" "$cable" -n 10000 > fast
   diff usual fast
 done
+
+# In service, with a contract that's safe and one that's at risk.
+cat > log.json <<'END'
+{"age_years": 0.5, "repairs": [{"span": 90, "db": 2.4}],
+ "sold": [{"wavelength": 1, "gbps": 200, "to_year": 25}, {"wavelength": 120, "gbps": 250, "to_year": 20}]}
+END
+"$PROGRAM" "$cable" --service log.json -n 67 --plain > plain
+grep -q ' safe$' plain
+grep -q ' AT RISK$' plain
+for cores in 1 3 4; do
+  STET_CORES=$cores "$PROGRAM" "$cable" --service log.json -n 67 > fast
+  diff plain fast
+done

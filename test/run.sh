@@ -6,6 +6,9 @@ examples=$(dirname "$0")/../examples
 "$PROGRAM" "$examples/strait.json" -n 1000 > out
 diff "$examples/strait.txt" out
 
+"$PROGRAM" "$examples/strait.json" --service "$examples/strait-log.json" -n 300 --seed 2 --spans 4 > out
+diff "$examples/strait-in-service.txt" out
+
 code=0
 "$PROGRAM" missing.json 2> err || code=$?
 test "$code" = 2
