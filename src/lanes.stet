@@ -8,7 +8,7 @@ import ./crew
 import ./history { Sample }
 import ./light { LevelRow, Light, in_every_lane, quick_levels_are_right }
 import ./plain
-import ./rows { LaneCount, first_lanes, lanes_where, width }
+import ./rows { LaneCount, Lanes, first_lanes, has_lane, lanes_where, width }
 import ./service { Service }
 import ./snr { Level }
 import ./studies { Outcome, Study }
@@ -264,6 +264,14 @@ fn Run.add(
   proved require light.is_at(chain.stages.size, chain, block, repair)
 
   claim if quick_levels_are_right() { @has_added(old self, earlier, needs, chain, block, repair) }
+  claim result.size == earlier.size
+  claim if quick_levels_are_right() {
+    every channel in 0..result.size {
+      every lane in 0..width {
+        result[channel][lane] == plain_level(chain, block, repair, earlier, channel, lane)
+      }
+    }
+  }
 
   levels = light.levels(earlier)
   @count(levels, needs, block.live)

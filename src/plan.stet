@@ -24,7 +24,7 @@ pub fn gbps_of(offer: Score?) -> Int {
 
 // SPEC.md's rule, with nothing rounded: count / histories is at least required_percent / 100. A
 // Percent has four places.
-spec fn is_required_share(terms: Terms, count: Int) -> Bool {
+pub spec fn is_required_share(terms: Terms, count: Int) -> Bool {
   count * 100 * 10_000 >= terms.required_percent.units * terms.histories
 }
 
@@ -71,6 +71,9 @@ pub fn Plan.new(terms: Terms, qualified: [List<Int>]) -> Plan {
   offers = qualified.map(counts => best_offer(terms, counts))
   Plan { offers, capacity_gbps: offers.sum(offer => gbps_of(offer)) }
 }
+
+// Returns the rate that a wavelength with these counts is offered, or 0.
+pub fn offered_gbps(terms: Terms, counts: [Int]) -> Int { gbps_of(best_offer(terms, counts)) }
 
 fn best_offer(terms: Terms, counts: [Int]) -> Score? {
   require counts.size == terms.rates.size

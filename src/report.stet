@@ -4,7 +4,7 @@ import ./cable { Cable, Db, Thz }
 import ./history { Sample }
 import ./plan { Plan, Score, Terms }
 import ./risk { Hurt }
-import ./sales { Market }
+import ./sales
 import ./service { Service }
 import ./snr
 import ./studies { Outcome }
@@ -137,11 +137,10 @@ fn service_line(service: Service) -> Text {
 
 // A part with no rows is left out.
 fn service_parts(terms: Terms, service: Service, kept: Kept) -> List<Text> {
-  market = Market(terms, kept, service.contracts)
   var parts = List<Text>()
   if contract_table(terms, service, kept) is some(text) { parts.push(text) }
-  if sale_table(service, market) is some(text) { parts.push(text) }
-  parts.push(term_table(service, market))
+  if sale_table(terms, service, kept) is some(text) { parts.push(text) }
+  parts.push(term_table(terms, service, kept))
   parts
 }
 
@@ -165,10 +164,10 @@ fn contract_table(terms: Terms, service: Service, kept: Kept) -> Text? {
   "Contracts:\n{right_aligned(rows)}All contracts hold together in {together}.\n"
 }
 
-fn sale_table(service: Service, market: Market) -> Text? {
+fn sale_table(terms: Terms, service: Service, kept: Kept) -> Text? {
   var rows: List<List<Text>> = [["#", "Gb/s", "To year"]]
   for channel in 0..service.contracts.size {
-    for listing in market.for_sale(channel) {
+    for listing in sales.for_sale(terms, kept, service.contracts, channel) {
       rows.push(["{channel + 1}", "{listing.gbps}", "{service.days[listing.last_day]}"])
     }
   }
@@ -177,10 +176,10 @@ fn sale_table(service: Service, market: Market) -> Text? {
   "For sale:\n{right_aligned(rows)}"
 }
 
-fn term_table(service: Service, market: Market) -> Text {
+fn term_table(terms: Terms, service: Service, kept: Kept) -> Text {
   var rows: List<List<Text>> = [["To year", "Gb/s", "Unsold"]]
   for day, year in service.days {
-    total = market.capacity(day)
+    total = sales.capacity(terms, kept.to_day[day], service.contracts)
     rows.push(["{year}", "{total.gbps}", "{total.unsold_gbps}"])
   }
 

@@ -21,6 +21,8 @@ pub inline fn row(value: fn(Lane) -> F32) -> Row {
 
 pub inline fn lanes_where(test: fn(Lane) -> Bool) -> Lanes { masks.bitmask_x16(test) }
 
+pub spec fn has_lane(set: Lanes, k: Lane) -> Bool { (u64(set) >> k) & 1 == 1 }
+
 pub inline fn first_lanes(count: LaneCount) -> Lanes { u16((1 << count) - 1) }
 
 pub inline fn for_each_lane(lanes: Lanes, visit: fn(Lane)) {

@@ -1,6 +1,6 @@
 // Decides whether what has been sold is safe, what can still be sold, and for how long. A day here
 // is a place in the judged days.
-import ./plan { Plan, Terms, gbps_of }
+import ./plan { Terms, is_required_share, offered_gbps }
 import ./service { Contract }
 import ./tally { Kept }
 
@@ -17,10 +17,27 @@ pub data Listing { gbps: Int, last_day: Int }
 // The sum of the offers to one day.
 pub data Capacity { gbps: Int, unsold_gbps: Int }
 
-// The offers on every wavelength, for a term that ends on each judged day.
-pub type Market { plans: List<Plan>, contracts: List<Contract?> }
+// The required share of histories keeps the rate on every day of a term.
+spec fn is_kept(terms: Terms, kept: Kept, channel: Int, rate: Int, last_day: Int) -> Bool {
+  0 <= last_day < kept.to_day.size and every day in 0..=last_day {
+    kept.to_day[day].get(channel)?.get(rate) is some(count) and is_required_share(terms, count)
+  }
+}
+
+spec fn is_earned(terms: Terms, kept: Kept, channel: Int, gbps: Int, last_day: Int) -> Bool {
+  any rate in 0..terms.rates.size {
+    terms.rates[rate].gbps == gbps and is_kept(terms, kept, channel, rate, last_day)
+  }
+}
 
 pub fn standing(terms: Terms, kept: Kept, channel: Size, contract: Contract) -> Standing {
+  claim result.qualified == kept.to_day[contract.last_day][channel][contract.rate]
+  claim result.is_safe == is_kept(terms, kept, channel, contract.rate, contract.last_day)
+  claim every day in 0..kept.to_day.size {
+    is_kept(terms, kept, channel, contract.rate, day)
+      == (result.safe_to is some(last) and day <= last)
+  }
+
   counts = kept.to_day.map(qualified => qualified[channel][contract.rate])
   quorum = terms.quorum()
   Standing {
@@ -30,17 +47,74 @@ pub fn standing(terms: Terms, kept: Kept, channel: Size, contract: Contract) -> 
   }
 }
 
-pub fn Market.new(terms: Terms, kept: Kept, take contracts: List<Contract?>) -> Market {
-  Market { plans: kept.to_day.map(qualified => Plan(terms, qualified)), contracts }
+pub fn for_sale(terms: Terms, kept: Kept, contracts: [Contract?], channel: Size) -> List<Listing> {
+  claim if contracts[channel] is not none { result.is_empty() }
+
+  // Nobody is sold a rate that too few histories keep on some day of its term.
+  claim every listing in result {
+    is_earned(terms, kept, channel, listing.gbps, listing.last_day)
+  }
+
+  // The highest rate is first, and a longer term never has more.
+  claim every i in 1..result.size {
+    result[i - 1].gbps > result[i].gbps and result[i - 1].last_day < result[i].last_day
+  }
+
+  // Only offers are listed, and each is listed to its last day.
+  claim every listing in result {
+    listing.gbps == offered_gbps(terms, kept.to_day[listing.last_day][channel])
+  }
+
+  claim if contracts[channel] is none {
+    every day in 0..kept.to_day.size {
+      gbps = offered_gbps(terms, kept.to_day[day][channel])
+      gbps == 0 or any listing in result { listing.gbps == gbps and listing.last_day >= day }
+    }
+  }
+
+  if contracts[channel] is not none { return [] }
+
+  listings_of(offers_by_day(terms, kept, channel))
 }
 
-// Returns the highest rate first, which has the shortest term.
-pub fn Market.for_sale(self, channel: Size) -> List<Listing> {
-  if @contracts[channel] is not none { return [] }
+fn offers_by_day(terms: Terms, kept: Kept, channel: Size) -> List<Int> {
+  claim result.size == kept.to_day.size and are_falling(result)
+  claim every day, gbps in result { gbps == offered_gbps(terms, kept.to_day[day][channel]) }
+  claim every day, gbps in result { gbps == 0 or is_earned(terms, kept, channel, gbps, day) }
 
-  offers = @plans.map(promised => gbps_of(promised.offers[channel]))
+  kept.to_day.map(qualified => offered_gbps(terms, qualified[channel]))
+}
+
+spec fn are_falling(offers: [Int]) -> Bool {
+  every day, gbps in offers {
+    gbps >= 0 and every earlier in 0..day { offers[earlier] >= gbps }
+  }
+}
+
+fn listings_of(offers: [Int]) -> List<Listing> {
+  proved require are_falling(offers)
+
+  claim every listing in result {
+    listing.gbps > 0 and offers.get(listing.last_day) == listing.gbps
+  }
+
+  claim every i in 1..result.size {
+    result[i - 1].gbps > result[i].gbps and result[i - 1].last_day < result[i].last_day
+  }
+
+  claim every day, gbps in offers {
+    gbps == 0 or any listing in result { listing.gbps == gbps and listing.last_day >= day }
+  }
+
   var listings = List<Listing>()
   for day, gbps in offers {
+    // Each earlier offer has been listed, unless it still stands.
+    invariant every earlier in 0..day {
+      offers[earlier] == (offers.get(day) else 0) or any listing in listings {
+        listing.gbps == offers[earlier] and listing.last_day >= earlier
+      }
+    }
+
     next_gbps = if day + 1 < offers.size { offers[day + 1] } else { 0 }
     if gbps > next_gbps { listings.push(Listing { gbps, last_day: day }) }
   }
@@ -48,12 +122,35 @@ pub fn Market.for_sale(self, channel: Size) -> List<Listing> {
   listings
 }
 
-pub fn Market.capacity(self, day: Size) -> Capacity {
-  promised = @plans[day]
-  var unsold_gbps = 0
-  for channel, offer in promised.offers {
-    if @contracts[channel] is none { unsold_gbps += gbps_of(offer) }
+// `qualified` has the counts to one day, by wavelength and rate.
+pub fn capacity(terms: Terms, qualified: [List<Int>], contracts: [Contract?]) -> Capacity {
+  claim result.gbps == qualified.sum(counts => offered_gbps(terms, counts))
+  claim result.unsold_gbps == range_list(0, qualified.size).sum(channel => {
+    if contracts[channel] is none { offered_gbps(terms, qualified[channel]) } else { 0 }
+  })
+
+  var total = Capacity { gbps: 0, unsold_gbps: 0 }
+  for channel, counts in qualified {
+    gbps = offered_gbps(terms, counts)
+    total.gbps += gbps
+    if contracts[channel] is none { total.unsold_gbps += gbps }
   }
 
-  Capacity { gbps: promised.capacity_gbps, unsold_gbps }
+  total
+}
+
+pub proof fn a_longer_term_is_offered_no_more(
+  terms: Terms,
+  kept: Kept,
+  channel: Size,
+  shorter: Size,
+  longer: Size,
+) {
+  require shorter <= longer < kept.to_day.size
+  require every qualified in kept.to_day {
+    channel < qualified.size and plan.are_counts(terms, qualified)
+  }
+
+  claim offered_gbps(terms, kept.to_day[longer][channel])
+    <= offered_gbps(terms, kept.to_day[shorter][channel])
 }

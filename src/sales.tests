@@ -37,16 +37,17 @@ test "with one history fewer it's at risk, and may not even be safe today" {
 }
 
 test "each offer is for sale to its last day, and a rate that's never the offer isn't" {
-  market = Market(terms, kept, [none, none, none])
-  expect market.for_sale(0)
+  contracts: List<Contract?> = [none, none, none]
+  expect for_sale(terms, kept, contracts, 0)
     == [Listing { gbps: 600, last_day: 0 }, Listing { gbps: 400, last_day: 2 }]
-  expect market.for_sale(1) == [Listing { gbps: 400, last_day: 3 }]
-  expect market.for_sale(2).is_empty()
+  expect for_sale(terms, kept, contracts, 1) == [Listing { gbps: 400, last_day: 3 }]
+  expect for_sale(terms, kept, contracts, 2).is_empty()
 }
 
 test "a wavelength under contract adds its offers to the capacity, but is never for sale" {
-  market = Market(terms, kept, [Contract { rate: 2, last_day: 1 }, none, none])
-  expect market.for_sale(0).is_empty()
-  expect List.filled_by(4, day => market.capacity(day).gbps) == [1000, 800, 800, 400]
-  expect market.capacity(each(0..4)).unsold_gbps == 400
+  contracts: List<Contract?> = [Contract { rate: 2, last_day: 1 }, none, none]
+  expect for_sale(terms, kept, contracts, 0).is_empty()
+  totals = kept.to_day.map(qualified => capacity(terms, qualified, contracts))
+  expect totals.map(total => total.gbps) == [1000, 800, 800, 400]
+  expect totals.all(total => total.unsold_gbps == 400)
 }

@@ -69,7 +69,32 @@ fn totals_by_span(repairs: [Repair], span_count: Size) -> List<F64> {
   totals_db
 }
 
+spec fn Contract.is_for(self, sale: Sale, described: Cable, days: [F64]) -> Bool {
+  described.rates.get(@rate) is some(rate)
+    and rate.gbps == sale.gbps
+    and days.get(@last_day) is some(year)
+    and year == sale.to_year
+}
+
 fn running_contracts(sold: [Sale], described: Cable, days: [F64]) -> List<Contract?> {
+  // No running contract is lost or changed, and there are no others.
+  claim if succeeds {
+    every sale in sold {
+      if sale.to_year > days[0] {
+        result.get(sale.wavelength - 1) is some(some(contract))
+          and contract.is_for(sale, described, days)
+      }
+    }
+  }
+
+  claim if succeeds {
+    every channel in 0..result.size {
+      if result[channel] is not none {
+        any sale in sold { sale.wavelength == channel + 1 and sale.to_year > days[0] }
+      }
+    }
+  }
+
   var contracts = List<Contract?>.filled(described.channels.count, none)
   for i, sale in sold {
     if not 1 <= sale.wavelength <= contracts.size {
@@ -83,8 +108,8 @@ fn running_contracts(sold: [Sale], described: Cable, days: [F64]) -> List<Contra
       fail mistake("sold[{i}].to_year", "must be a whole number from 0 to {last_year}")
     }
 
-    has_ended = year <= days[0]
-    if has_ended { continue }
+    is_running = year > days[0]
+    if not is_running { continue }
     if contracts[sale.wavelength - 1] is not none {
       fail mistake("sold[{i}].wavelength", "{sale.wavelength} already has a running contract")
     }

@@ -8,7 +8,7 @@ import ./estimate { Bounds, Estimate, impurity_at }
 import ./history { Sample }
 import ./lanes { Counter }
 import ./model { Model }
-import ./rows { Lane, Lanes, Row, for_each_lane, lanes_where, width }
+import ./rows { Lane, Lanes, Row, for_each_lane, has_lane, lanes_where, width }
 import ./snr { Level }
 import ./studies { Outcome, Study }
 import ./tally { Findings, Spread }
@@ -212,8 +212,6 @@ inline fn lanes_above(values: Row, limit: F32) -> Lanes {
 
   lanes_where(k => values[k] > limit)
 }
-
-spec fn has_lane(set: Lanes, k: Lane) -> Bool { (u64(set) >> k) & 1 == 1 }
 
 fn Part.new(asked: Study, model: Model, questions: [Question]) -> Part {
   answer_count = questions.sum(question => 1 + question.contests.size)
