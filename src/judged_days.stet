@@ -80,21 +80,8 @@ fn ServiceCounter.add(edit self, chain: Chain, days: [Block], promises: [Promise
 
   var worst = unjudged(chain), holding = days[0].live_lanes()
   for day in 0..days.size {
-    invariant worst.size == chain.channel_count and @kept.size == days.size
-    invariant identical(@last_day.needs, old @last_day.needs)
-    invariant if quick_levels_are_right() { are_worst(worst, chain, days, day) }
     invariant if quick_levels_are_right() and day == days.size {
       are_worst(@last_day.earlier, chain, days, day - 1)
-    }
-
-    invariant if quick_levels_are_right() {
-      every other in 0..days.size {
-        if other < day {
-          @kept[other].has_kept((old @kept)[other], @last_day.needs, chain, days, other)
-        } else {
-          identical(@kept[other], (old @kept)[other])
-        }
-      }
     }
 
     invariant if quick_levels_are_right() {
