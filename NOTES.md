@@ -32,8 +32,8 @@ None. The owner has settled the earlier ones as they stood, and they're among th
 - The share is of the histories that were drawn, and nothing is added for sampling error. With
   10,000, seeds 1 to 8 give the Strait from 4,000 to 4,600 Gb/s, and ten million give 4,400.
 - "Another repair" is one of the highest loss that the span's seabed allows, on top of every
-  history's last day. Its hurt is the capacity that could no longer be offered, and then the mean SNR
-  lost. How likely it is plays no part.
+  history's last day. Its hurt is the capacity that could no longer be offered, and then the mean
+  SNR lost. How likely it is plays no part.
 - Each quantity in a cable file has a range, far wider than a real cable needs, which keeps the
   arithmetic finite. src/cable.stet has them. A study has at most a billion histories.
 - An unknown field, or two rates with the same `gbps`, is a mistake. Rates may come in any order.
@@ -67,4 +67,5 @@ With `--service`:
 - A wavelength under a running contract isn't for sale or unsold even for the years after that ends.
 - A contract that's at risk doesn't change the exit code.
 - A logged repair may be outside its seabed's range, and a span's may add up to more than 100 dB.
+- A `to_year` may be written as `15.0`, but a span, wavelength or rate can't have a point.
 - A cable whose `life_years` is 0 can't have a log, since the age has to be below that.

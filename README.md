@@ -2,7 +2,8 @@
 
 Plans the capacity of an undersea cable. It follows every wavelength down the chain of amplifiers
 in thousands of random histories of aging and repairs, one history in each SIMD lane. It reports the
-rate that each wavelength can be promised, and the spans where another repair would hurt most.
+rate that each wavelength can be promised, and the spans where another repair would hurt most. For
+a cable that's in service, it also says whether what's sold is safe, and what can still be sold.
 
     stet build -o tmp/ampchain
     tmp/ampchain examples/strait.json -n 1000
@@ -43,10 +44,47 @@ Where another repair would hurt most:
 | `-n N`, `--histories N` | how many histories to draw (10,000) |
 | `--seed N` | the same seed draws the same histories (1) |
 | `--spans N` | how many spans to list (10). With 0 no repairs are tried, which is much faster |
+| `--service FILE` | plan from today, by a [service log](#a-cable-in-service) |
 | `--plain` | use the slow, plain version, which gives the same report |
 
-It exits with 1 for a mistake in the cable file, 2 for a wrong option or a file that can't be read,
-and 3 if the report couldn't be written.
+It exits with 1 for a mistake in the cable file or the log, 2 for a wrong option or a file that
+can't be read, and 3 if the report couldn't be written.
+
+**If your cable has strong nonlinear noise, check it with a log of age 0,** which is
+`{"age_years": 0}`. Without a log only the first day and the last are judged, and a day between them
+can be worse. Give the Strait a `nonlinear_snr_db` of 27 and change its `snr_db` of 17 to 15.42, and
+it's promised 3,600 Gb/s without a log, but 3,200 with one. Even with a log, **the days between
+judged ones aren't checked.**
+
+## A cable in service
+    tmp/ampchain examples/strait.json --service examples/strait-log.json -n 300 --seed 2 --spans 4
+
+The log is JSON. Both lists are optional, spans and wavelengths are numbered as in the report, and
+years count from new.
+
+    {"age_years": 10.5,
+     "repairs": [{"span": 3, "db": 2.4}],
+     "sold": [{"wavelength": 2, "gbps": 800, "to_year": 15}]}
+
+| Field | |
+|-|-|
+| `age_years` | at least 0, and below `life_years` |
+| `repairs` | each adds 0 to 100 `db` to its `span`. They replace those that a history draws before today |
+| `sold` | contracts for one of the cable's rates, to a whole year from 0 to `life_years`. One whose `to_year` is at most the age has ended. A wavelength can only have one that's running |
+
+The judged days are today, each later whole year and the last day. A history *keeps* a rate to a day
+if it qualifies on every judged day up to and including that one. The usual tables use each
+history's worst judged day and ignore contracts, and the list's extra repair comes on the last day
+alone. Three parts follow them, as in
+[examples/strait-in-service.txt](examples/strait-in-service.txt), and one with no rows is left out:
+- **Contracts** has the running ones. **Qualified** counts the histories that keep the rate to the
+  contract's year. It's `safe` if that's the required share, and otherwise `AT RISK`, which still
+  exits with 0. **Safe to** is the last judged day to which that share keeps the rate. The last line
+  counts the histories that keep every contract, which can be too few even if each is safe.
+- **For sale** has each rate that a wavelength with no running contract is offered, and the last
+  judged day to which that's its offer.
+- **Capacity by term** adds up the offers to each judged day, on all wavelengths, and under
+  **Unsold** on those with no running contract.
 
 ## Speed
 [examples/pacific.json](examples/pacific.json) has 180 spans and 120 wavelengths, and
@@ -72,6 +110,11 @@ share is well under 90%, many histories end with more noise than signal, any sea
 is more dB than the SNR, or the cable has more than about 2,000 spans or 16,000 wavelengths.
 Then a repair is tried in every span, and time grows with spans²: about 9 s for the first study
 above. Memory then grows with wavelengths × spans, to 3 GB for 100,000 and 100.
+
+With `--service` there are no estimates. Every history is followed on every judged day, and with a
+repair in every span, so time grows with histories × wavelengths × spans × (days + spans / 2). The
+Pacific's default study from age 0 takes 1.4 s and 13 MB with AVX-512, or 0.4 s with `--spans 0`.
+Memory grows with wavelengths × days too: judging 100,000 wavelengths on 101 days adds about 3 GB.
 
 ## The cable file
 It's JSON. Start from [examples/strait.json](examples/strait.json), which uses every field.
@@ -101,26 +144,35 @@ repairs for each span. In each span the light passes through:
 3. The amplifier, which applies its gain and adds noise of noise figure × gain × hν × bandwidth. If
    all the signal and noise together would exceed its limit, every wavelength is scaled down alike.
 
-A wavelength's SNR in a history is the worse of the first day's and the last day's. With much
-nonlinear noise a day between them can be worse still, so an offer can be too high.
-[NOTES.md](NOTES.md) has an example, and says what else the model leaves out.
+A wavelength's SNR in a history is the worst of its judged days'. [NOTES.md](NOTES.md) says what the
+model leaves out.
 
 ## What's proved, and what's tested
 ### Proved
 - **The power limit.** In the fast version and the plain one, an amplifier never puts out more than
-  the limit that its history gives it. That's for any number of wavelengths and spans, rounding
-  included, as measured in 64-bit floats. Working out that limit from the file is only tested. An
-  estimate isn't covered, since it only bounds what following the light would give.
+  the limit that its history gives it on the day. That's for any number of wavelengths and spans,
+  rounding included, as measured in 64-bit floats. Working out that limit from the file is only
+  tested. An estimate isn't covered, since it only bounds what following the light would give.
 - **The light.** Given a history, each SIMD lane carries exactly the plain version's light, to the
   last bit, from the launch to the far end, with or without one more repair.
-- **A block's counts.** Given up to 16 histories and the first day's SNRs, a full run adds to each
-  count just those histories whose SNR in the plain version meets the need. That holds for each
-  repair that's tried, and for the sum behind Mean dB lost. It supposes one fact about `ln`, which
-  test/quick_levels.stet tries on every float from -30 to 60 dB, and slow/every_ratio.sh on all.
+- **A block's counts.** Given up to 16 histories and their worst earlier SNRs, a full run adds to
+  each count just those histories whose SNR in the plain version meets the need. That holds for each
+  repair that's tried, and for the sum behind Mean dB lost. In service, each day's count gains just
+  those that meet the need on that day and every earlier one. And given each contract's need and
+  term, the count for all contracts gains just those that keep them all. It supposes one fact about
+  `ln`, which test/quick_levels.stet tries on every float from -30 to 60 dB, and slow/every_ratio.sh
+  on all.
 - **The offers.** Given the counts, a wavelength is offered a rate only if its count is at least the
   required share, and it's offered the highest such rate. Total capacity is exactly the sum of the
   offers. Given how many histories ended at each SNR, the one that's reported is the highest that
   the required share reached.
+- **Contracts and sales.** Given each day's counts, a contract is called safe just if the required
+  share keeps its rate on every judged day of its term, and Safe to is the last day for which that's
+  so. A rate is only for sale if that share keeps it for the whole term, and never on a wavelength
+  under a running contract. On the others, each offer is listed to its last day. A longer term is
+  never offered more than a shorter one, and each capacity is exactly the sum of its offers.
+- **The log's contracts.** Given the log's fields and the judged days, each running contract is kept
+  with its wavelength, rate and year, and no other wavelength gets one.
 - **The list.** Given what each span's repair would cost, the list is in order, ties keep the
   cable's order, no span is listed twice, and none that's left off costs more than one that's on it.
 - **`--plain`** runs the plain version and not the fast one, so comparing the two means something.
@@ -138,12 +190,14 @@ nonlinear noise a day between them can be worse still, so an offer can be too hi
 If one of these fails, the command prints no report and exits with 101. That would be a bug.
 - Gains, losses, noise and limits are within the ranges that the proofs need.
 - Each span whose cost is worked out for the shortlist costs no more than its bound.
+- No more histories keep a rate to a later day than to an earlier one. The proofs about sales rely
+  on that.
 
 ### Only tested
 - That the whole outcome is the plain version's, on any number of cores. `fast.outcome` and
   `lanes.study` each have a tested claim. Scripts compare the built program's real vector code with
   `--plain` on the examples and on 120 drawn cables, with up to 300 wavelengths, bent curves and up
-  to 40 rates. They only try the instructions that the machine has.
+  to 40 rates, both new and in service. They only try the instructions that the machine has.
 - The bounds that let the fast version skip a history, or leave a span off the list without working
   out its cost. They were derived by hand, and the comments give the reasoning. Tests compare them
   with exact runs, some of their steps with 64-bit floats, and the bounds on an SNR with a run in
@@ -151,10 +205,11 @@ If one of these fails, the command prints no report and exits with 101. That wou
   could still be removed without failing those tests: the drift's growth with scrambling in
   `Estimate.trust`, and in src/repair_bounds.stet `round_down`'s extra and the drifts in
   `tangent_of`'s `factor` and `per_noise`.
-- Reading the file, drawing the histories, adding up the blocks' counts, working out a repair's
-  cost, and printing. On cables of up to 12 wavelengths and 16 spans, each number in a report's
-  tables is compared with a separate 64-bit model, which works from the cable file alone
-  (src/textbook.tests), to within 0.001 dB on each SNR.
+- Reading the files, choosing the judged days, drawing the histories, adding up the blocks' counts,
+  working out a repair's cost, and printing. On cables of up to 12 wavelengths and 16 spans, each
+  number in a report's tables is compared with a separate 64-bit model, which works from the cable
+  file and the log alone (src/textbook.tests), to within 0.001 dB on each SNR. The three parts on
+  service are compared exactly, except where that much would change one of their numbers.
 - The plain version meets a rule of thumb, and an amplifier holds back no more power than it has to.
 
 Nothing has been compared with measurements of a real cable.
