@@ -5,7 +5,7 @@ None. The owner has settled the earlier ones as they stood, and they're among th
 
 ## Rules that must always hold
 1. An amplifier never puts out more than its power limit, counting signal and noise together, on any
-   judged day.
+   judged day and however far it's been turned up.
 2. A wavelength is offered a rate only if it qualifies in the required share of histories, and it's
    offered the highest such rate.
 3. The counts of histories that qualify are exactly those of the plain version, which follows one
@@ -37,8 +37,8 @@ None. The owner has settled the earlier ones as they stood, and they're among th
 - Each quantity in a cable file has a range, far wider than a real cable needs, which keeps the
   arithmetic finite. src/cable.stet has them. A study has at most a billion histories.
 - An unknown field, or two rates with the same `gbps`, is a mistake. Rates may come in any order.
-- `snr_db` and `margin_db` have at most two decimal places, `required_percent` four, a number of THz
-  six, and one of GHz or GBd three. These numbers may be in quotes, and no others may.
+- `snr_db`, `margin_db` and `boost_db` have at most two decimal places, `required_percent` four, a
+  number of THz six, and one of GHz or GBd three. These numbers may be in quotes, and no others may.
 - A curve that no span uses doesn't have to reach every wavelength.
 - An SNR is rounded down to 0.01 dB, and one that then equals a rate's need qualifies.
 - A share that isn't a whole number of histories is rounded up.
@@ -67,5 +67,10 @@ With `--service`:
 - A wavelength under a running contract isn't for sale or unsold even for the years after that ends.
 - A contract that's at risk doesn't change the exit code.
 - A logged repair may be outside its seabed's range, and a span's may add up to more than 100 dB.
+- A repair's `boost_db` raises the gain of its span's amplifier alone, at every wavelength, in every
+  history and on every judged day. Its noise figure and its power limit stay as they were, so a
+  saturated amplifier gains nothing. Drawn repairs and the list's extra one bring no boost.
+- A span's boosts add up exactly, to at most 6 dB, and may take its gain past a cable file's 50 dB.
+- The heading counts the amplifiers whose boosts add up to more than 0, if there are any.
 - A `to_year` may be written as `15.0`, but a span, wavelength or rate can't have a point.
 - A cable whose `life_years` is 0 can't have a log, since the age has to be below that.
