@@ -1,14 +1,14 @@
 // A cable in the form that a simulation needs: names looked up, curves read at each wavelength, and
 // decibels turned into plain factors. All powers are in milliwatts.
 import ./cable { Amplifier, Cable, Curve, Mistake, Range, Seabed, Span, Thz }
-import ./service { Service }
+import ./service { BoostDb, Service }
 
 const planck_joule_seconds = 6.62607015e-34
 
-// The ranges here follow from those of a cable file. They're checked as the chain is made, so that
-// proofs about the light can rely on them.
+// The ranges here follow from those of a cable file and a log. They're checked as the chain is
+// made, so that proofs about the light can rely on them.
 pub type Share = F32 where 0.0 <= it <= 1.0
-pub type Gain = F32 where 0.0 <= it <= 2e5
+pub type Gain = F32 where 0.0 <= it <= 4e5
 pub type NoiseMw = F32 where 1e-8 <= it <= 1e6
 pub type Nonlinearity = F32 where 1e-21 <= it <= 1.0
 
@@ -32,7 +32,7 @@ pub data Stage {
   seabed: Seabed,
   expected_repairs: F64 where 0.0 <= it <= 10_000.0,  // in the cable's life
   worst_repair: Share,  // of the light, that gets through the seabed's worst repair
-  bands: Frozen<List<Band>>,  // shared by the stages that have the same amplifier and filter
+  bands: Frozen<List<Band>>,  // shared by the stages that have the same equipment
   extremes: Extremes,
 } where bands.all(band => extremes.covers(band))
 
@@ -52,12 +52,13 @@ pub fn Extremes.covers(self, band: Band) -> Bool {
     and band.noise_mw <= @most_noise_mw
 }
 
-// The names of a span's amplifier and filter.
-type Equipment = (Text, Text?)
+// The names of a span's amplifier and filter, and how far that amplifier is turned up.
+type Equipment = (Text, Text?, BoostDb)
 
 pub fn from_db(db: F64) -> F64 { (10.0).pow(db / 10.0) }
 
-pub fn of(described: Cable) -> Chain {
+// `boosts_db` says how far each span's amplifier has been turned up.
+pub fn of(described: Cable, boosts_db: [BoostDb]? = none) -> Chain {
   var known = Map<Equipment, Frozen<List<Band>>>()
   Chain {
     channel_count: described.channels.count,
@@ -65,7 +66,10 @@ pub fn of(described: Cable) -> Chain {
     nonlinearity: F32(from_db(-described.fiber.nonlinear_snr_db)),
     aging_db_per_km_year: described.fiber.aging_db_per_km_year,
     life_years: described.life_years,
-    stages: described.spans.map(span => stage_of(described, span, edit known)),
+    stages: List.filled_by(described.spans.size, at => {
+      boost_db: BoostDb = if boosts_db is some(each_db) { each_db[at] } else { 0 }
+      stage_of(described, described.spans[at], boost_db, edit known)
+    }),
   }
 }
 
@@ -93,13 +97,18 @@ fn repairs_expected(seabed: Seabed, km: F64, years: F64) -> F64 {
   seabed.repairs_per_1000_km_year * km / 1000.0 * years
 }
 
-fn stage_of(described: Cable, span: Span, edit known: Map<Equipment, Frozen<List<Band>>>) -> Stage {
+fn stage_of(
+  described: Cable,
+  span: Span,
+  boost_db: BoostDb,
+  edit known: Map<Equipment, Frozen<List<Band>>>,
+) -> Stage {
   seabed = described.seabeds.get(span.seabed) else fail unknown(span, "seabed", span.seabed)
   amplifier =
     described.amplifiers.get(span.amplifier) else fail unknown(span, "amplifier", span.amplifier)
-  equipment: Equipment = (span.amplifier, span.filter)
+  equipment: Equipment = (span.amplifier, span.filter, boost_db)
   if not known.has(equipment) {
-    known[equipment] = Frozen.of(bands_of(described, span, amplifier))
+    known[equipment] = Frozen.of(bands_of(described, span, amplifier, boost_db))
   }
 
   // allow(slow-guard): it looks at each band once, as every history does.
@@ -116,10 +125,11 @@ fn stage_of(described: Cable, span: Span, edit known: Map<Equipment, Frozen<List
   }
 }
 
-fn bands_of(described: Cable, span: Span, amplifier: Amplifier) -> List<Band> {
+fn bands_of(described: Cable, span: Span, amplifier: Amplifier, boost_db: BoostDb) -> List<Band> {
   bandwidth_hz = F64(described.channels.symbol_rate_gbd.units) * 1e6
   described.channels.frequencies().map(thz => {
-    gain = from_db(db_at(amplifier.gain_db, thz, "gain_db", span.amplifier))
+    gain_db = db_at(amplifier.gain_db, thz, "gain_db", span.amplifier)
+    gain = from_db(gain_db + F64(boost_db.units) / 100.0)
     noise_figure = from_db(db_at(amplifier.noise_figure_db, thz, "noise_figure_db", span.amplifier))
     photon_millijoules = planck_joule_seconds * F64(thz.units) * 1e6 * 1e3
     Band {

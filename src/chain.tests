@@ -21,6 +21,32 @@ test "decibels become factors at each wavelength" {
   expect is_near(band.noise_mw, 1.21615e-5 * 229.087)
 }
 
+test "a boost raises one amplifier's gain and noise alike, and changes nothing else" {
+  // All four spans have the same kind of amplifier, and only the third has a filter.
+  at = each(0..4)
+  var boosts_db = List<BoostDb>.filled(4, 0)
+  boosts_db[at] = 1.8
+  before = of(cable.read(strait))
+  for span, stage in of(cable.read(strait), boosts_db).stages {
+    was = before.stages[span]
+    if span != at {
+      expect stage == was
+      continue
+    }
+
+    expect Stage { ..stage, bands: was.bands, extremes: was.extremes } == was
+    for channel, band in stage.bands {
+      expect band.filter == was.bands[channel].filter
+      expect is_near(band.gain / was.bands[channel].gain, 1.51356)
+      expect is_near(band.noise_mw / was.bands[channel].noise_mw, 1.51356)
+    }
+  }
+}
+
+test "boosts of 0 change nothing" {
+  expect of(cable.read(strait), List<BoostDb>.filled(4, 0)) == of(cable.read(strait))
+}
+
 test "a name that isn't defined is refused" {
   expect mistake_in(strait_with(`"deep":`, `"abyss":`)) == `span "Slope": no seabed is named "deep"`
   expect mistake_in(strait_with(`"repeater":`, `"booster":`))
@@ -36,7 +62,7 @@ test "a curve has to reach every wavelength" {
     == `loss_db of "equalizer" doesn't reach 192 THz`
 }
 
-test "a cable at the ends of its file's ranges is within the chain's" {
+test "a cable at the ends of its file's ranges is within the chain's, even turned up" {
   (thz, gbd, launch, nonlinear, limit, gain, noise_figure) =
     each((150, 1, -30, 200, -10, 0, 0), (250, 100_000, 30, 0, 40, 50, 20))
   source = """
@@ -62,4 +88,7 @@ test "a cable at the ends of its file's ranges is within the chain's" {
     }
     """
   expect mistake_in(source) == "none"
+
+  boosts_db: List<BoostDb> = [6]
+  expect is_near(of(cable.read(source), boosts_db).stages[0].bands[0].gain, from_db(F64(gain + 6)))
 }

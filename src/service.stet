@@ -1,6 +1,9 @@
 // The service log: a cable's age, the repairs that it has had, and the rates that have been sold.
 import json { Json }
-import ./cable { Cable }
+import ./cable { Cable, Db }
+
+// How far an amplifier is turned up.
+pub type BoostDb = Db where 0 <= it <= 6
 
 // The file, which numbers spans and wavelengths from 1.
 data Log { age_years: F64, repairs: List<Repair> = [], sold: List<Sale> = [] }
