@@ -74,7 +74,7 @@ pub fn of(described: Cable, boosts_db: [BoostDb]? = none) -> Chain {
 }
 
 // Returns the chain in service, once for each judged day. Each has its life cut short at that day,
-// so its histories are the same ones, as far as they had got.
+// so its histories are the same ones, as far as they had got. `self` already has the log's boosts.
 pub fn Chain.on_judged_days(self, service: Service) -> List<Chain> {
   service.days.map(year => {
     stages = List.filled_by(@stages.size, span => {

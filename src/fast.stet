@@ -22,7 +22,7 @@ pub fn outcome(
 
   tested claim same as plain.outcome
 
-  asked = Study(described, sample, span_count)
+  asked = Study(described, sample, span_count, service)
   if service is some(logged) { return lanes.outcome_in_service(asked, logged, parts) }
   by_estimates(asked, parts) else follow_all(asked, tries_repairs: span_count > 0, parts: parts)
 }

@@ -14,7 +14,7 @@ pub fn outcome(
   span_count: SpanCount,
   service: Service?,
 ) -> Outcome {
-  asked = Study(described, sample, span_count)
+  asked = Study(described, sample, span_count, service)
   if service is some(logged) { return outcome_in_service(asked, logged) }
   asked.outcome(study(asked.chain, sample, asked.needs, tries_repairs: span_count > 0))
 }

@@ -71,7 +71,7 @@ test "one more repair is the same as a span with that much more loss" {
 
 fn in_service(source: Str, log: Str, sample: Sample, span_count: SpanCount = 0) -> Outcome {
   described = cable.read(source)
-  outcome_in_service(Study(described, sample, span_count), service.read(log, described))
+  outcome(described, sample, span_count, service.read(log, described))
 }
 
 test "with only two days to judge, a log of age 0 changes nothing" (seed: Int) {

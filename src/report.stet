@@ -132,7 +132,10 @@ fn span_table(described: Cable, sample: Sample, worst: [Hurt]) -> Text {
 
 fn service_line(service: Service) -> Text {
   repairs = service.repair_count.with_noun("repair", "repairs")
-  "In service at year {service.age_years}, with {repairs} made.\n"
+  turned_up = service.boosts_db.count(boost_db => boost_db > 0)
+  amplifiers = turned_up.with_noun("amplifier", "amplifiers")
+  boosts = if turned_up > 0 { " and {amplifiers} turned up" } else { "" }
+  "In service at year {service.age_years}, with {repairs} made{boosts}.\n"
 }
 
 // A part with no rows is left out.

@@ -24,5 +24,6 @@ pub fn service_of(source: Str, seed: Int) -> Service? {
 
 // Returns the chain on each of a log's judged days.
 pub fn days_of(source: Str, log: Str) -> List<Chain> {
-  chain_of(source).on_judged_days(service.read(log, cable.read(source)))
+  logged = service.read(log, cable.read(source))
+  chain.of(cable.read(source), logged.boosts_db).on_judged_days(logged)
 }

@@ -7,7 +7,7 @@ pub type BoostDb = Db where 0 <= it <= 6
 
 // The file, which numbers spans and wavelengths from 1.
 data Log { age_years: F64, repairs: List<Repair> = [], sold: List<Sale> = [] }
-data Repair { span: Int, db: F64 where 0.0 <= it <= 100.0 }
+data Repair { span: Int, db: F64 where 0.0 <= it <= 100.0, boost_db: BoostDb = 0 }
 data Sale { wavelength: Int, gbps: Int, to_year: F64 }
 
 Log is Json
@@ -17,6 +17,7 @@ pub data Service {
   age_years: F64,
   repair_count: Size,
   logged_db: List<F64>,        // the total of each span's repairs
+  boosts_db: List<BoostDb>,    // and of their boosts
   days: List<F64>,             // the judged ones, in years from new
   contracts: List<Contract?>,  // the one that's running on each wavelength
 }
@@ -38,10 +39,12 @@ pub fn read(source: Str, described: Cable) -> Service {
 
   age_years = log.age_years.abs()  // JSON can say -0.
   days = judged_days(age_years, described.life_years)
+  (logged_db, boosts_db) = totals_by_span(log.repairs, described.spans.size)
   Service {
     age_years,
     repair_count: log.repairs.size,
-    logged_db: totals_by_span(log.repairs, described.spans.size),
+    logged_db,
+    boosts_db,
     days,
     contracts: running_contracts(log.sold, described, days),
   }
@@ -59,17 +62,23 @@ fn judged_days(age_years: F64, life_years: F64) -> List<F64> {
   days
 }
 
-fn totals_by_span(repairs: [Repair], span_count: Size) -> List<F64> {
-  var totals_db = List.filled(span_count, 0.0)
+// Returns the total of each span's repairs, and of their boosts.
+fn totals_by_span(repairs: [Repair], span_count: Size) -> (List<F64>, List<BoostDb>) {
+  var losses_db = List.filled(span_count, 0.0), boosts_db = List<BoostDb>.filled(span_count, 0)
   for i, repair in repairs {
     if not 1 <= repair.span <= span_count {
       fail mistake("repairs[{i}].span", "must be 1 to {span_count}")
     }
 
-    totals_db[repair.span - 1] += repair.db
+    at = repair.span - 1
+    losses_db[at] += repair.db
+    boosts_db[at] = BoostDb.of(boosts_db[at] + repair.boost_db) else fail mistake(
+      "repairs[{i}].boost_db",
+      "span {repair.span}'s boosts add up to more than 6",
+    )
   }
 
-  totals_db
+  (losses_db, boosts_db)
 }
 
 spec fn Contract.is_for(self, sale: Sale, described: Cable, days: [F64]) -> Bool {

@@ -23,6 +23,7 @@ test "a log is read" {
     age_years: 21.5,
     repair_count: 3,
     logged_db: [0.5, 0.0, 102.5, 0.0],
+    boosts_db: [0, 0, 0, 0],
     days: [21.5, 22.0, 23.0, 24.0, 25.0],
     contracts: [
       none,
@@ -73,6 +74,47 @@ test "a repair has to be in one of the spans, and 0 to 100 dB" {
   expect mistake_with(`"span": 1`, `"span": 4`) == "none"
   expect mistake_with("0.5", each("-0.1", "100.1")) == `"repairs[1].db": must be 0.0 to 100.0`
   expect mistake_with("0.5", "0") == "none"
+}
+
+// Returns a log with these boosts, as spans and dB, on repairs that lose nothing.
+fn log_of_boosts(boosts: [(Int, Str)]) -> Text {
+  repairs = boosts.map(((span, db)) => "\{\"span\": {span}, \"db\": 0, \"boost_db\": {db}}")
+  "\{\"age_years\": 1, \"repairs\": [{repairs.join(", ")}]}"
+}
+
+fn read_boosts(boosts: [(Int, Str)]) -> List<BoostDb> {
+  read(log_of_boosts(boosts), cable.read(strait)).boosts_db
+}
+
+test "a span's boosts add up exactly, and each span may have 6 dB" {
+  // In floats, the second span's would come to just over 6.
+  expect read_boosts([(2, "2.1"), (4, "6"), (2, "2.2"), (1, "0.01"), (2, "1.7"), (4, "0")])
+    == [0.01, 6, 0, 6]
+  expect read_boosts(List.filled(600, (1, "0.01"))) == [6, 0, 0, 0]
+  expect read_boosts([(3, "3"), (2, "1"), (3, "3.01")]) fails LogMistake {
+    message: `"repairs[2].boost_db": span 3's boosts add up to more than 6`,
+  }
+}
+
+test "a boost is read as the cable file's decimals are" {
+  expect read_boosts([(1, each("1.8", "1.80", "1.800", "18e-1", `"1.8"`))]) == [1.8, 0, 0, 0]
+  expect read_boosts([(1, each("0", "-0", "-0.0"))]) == [0, 0, 0, 0]
+}
+
+test "a boost has to be 0 to 6 dB, with at most two decimal places" {
+  (db, problem) = each(
+    ("-0.01", "must be 0 to 6"),
+    ("6.01", "must be 0 to 6"),
+    ("1.805", "must have at most 2 digits after the point"),
+    ("0.001", "must have at most 2 digits after the point"),
+    ("1e300", "is out of range"),
+    ("null", "is null"),
+    ("true", "must be a number"),
+    (`"much"`, "must be a number"),
+  )
+  expect read_boosts([(1, "1"), (2, db)]) fails LogMistake {
+    message: "\"repairs[1].boost_db\": {problem}",
+  }
 }
 
 test "even a contract that has ended has to fit the cable" {

@@ -4,6 +4,7 @@ import ./chain { Chain }
 import ./history { Sample }
 import ./plan { Terms }
 import ./risk { Hurt }
+import ./service { Service }
 import ./snr { Level }
 import ./tally { Findings, Kept }
 
@@ -24,9 +25,15 @@ pub data Outcome {
   kept: Kept? = none,  // for a cable in service
 }
 
-pub fn Study.new(described: Cable, sample: Sample, span_count: SpanCount) -> Study {
+pub fn Study.new(
+  described: Cable,
+  sample: Sample,
+  span_count: SpanCount,
+  service: Service? = none,
+) -> Study {
   terms = Terms(described, sample.size)
-  Study { chain: chain.of(described), sample, terms, needs: tally.needs_of(described), span_count }
+  built = chain.of(described, service?.boosts_db)
+  Study { chain: built, sample, terms, needs: tally.needs_of(described), span_count }
 }
 
 pub fn Study.outcome(self, findings: Findings) -> Outcome {
