@@ -1,11 +1,12 @@
 import ./cable
 import ./history { Sample }
 import ./samples { chain_of }
+import ./service { BoostDb }
 import /test/cables { random_cable, varied_cable }
 
-fn expect_limits_kept(source: Str, seed: Int) {
+fn expect_limits_kept(source: Str, seed: Int, boost_db: BoostDb = 0) {
   described = cable.read(source)
-  built = chain_of(source)
+  built = chain.of(described, List.filled(described.spans.size, boost_db))
   block = Block.draw(built, Sample { seed, size: width }, 0)
   var light = Light.launch(built)
   for at, span in described.spans {
@@ -26,6 +27,10 @@ test "no amplifier in any lane puts out more than its limit" (seed: Int, is_wild
 
 test "nor does one with many wavelengths" (seed: Int, more: u8) {
   expect_limits_kept(varied_cable(seed, wavelengths: 50 + Int(more), spans: 4), seed)
+}
+
+test "nor does one that's turned up all the way" (seed: Int, is_wild: Bool) {
+  expect_limits_kept(random_cable(seed, is_wild), seed, boost_db: 6)
 }
 
 test "no wave is outside the bounds that let a stage skip its tests" (seed: Int, is_wild: Bool) {

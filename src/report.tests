@@ -241,6 +241,13 @@ fn expect_textbook_service(source: Str, log_source: Str, sample: Sample) {
 
   expect_tables(described, text, endings, span_count: 3)
 
+  turned_up = Set.of(log.repairs.filter(splice => splice.boost_db > 0.0).map(splice => splice.span))
+  expect text.lines()[3].ends_with(match turned_up.size {
+    0 => " made."
+    1 => " made and 1 amplifier turned up."
+    else => " made and {turned_up.size} amplifiers turned up."
+  })
+
   // The rest is compared word for word, unless an SNR is too near a need to say which side it's on.
   expected =
     [-error_db, error_db].map(error => service_rows(described, log, years, worst_to, error))
@@ -353,4 +360,17 @@ test "so is one in service with any grid, curves and rates" (
   if cable.read(source).life_years == 0.0 { return }
   log = random_log(seed, cable.read(source), most_years_left: 8.0)
   expect_textbook_service(source, log, Sample { seed, size: 10 })
+}
+
+test "so is one whose amplifiers have the most gain, and are turned up all the way" {
+  // Some spans leave an amplifier saturated, and some leave it power to spare.
+  source = samples.strait_with("[[192, 18.5], [194, 19.5], [195, 19]]", "[[193, 50]]")
+    .replace(`"limit_dbm": 10`, `"limit_dbm": 40`)
+    .replace(`"launch_dbm": 2`, `"launch_dbm": 30`)
+    .replace(`"nonlinear_snr_db": 39`, each(`"nonlinear_snr_db": 200`, `"nonlinear_snr_db": 0`))
+  losses_db = [0, 45, 42, 0]
+  entries =
+    List.filled_by(4, at => "\{\"span\": {at + 1}, \"db\": {losses_db[at]}, \"boost_db\": 6}")
+  log = "\{\"age_years\": 23, \"repairs\": [{entries.join(", ")}]}"
+  expect_textbook_service(source, log, Sample { seed: 1, size: 20 })
 }

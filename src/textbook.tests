@@ -5,11 +5,11 @@ import random
 import ./cable { Cable, Curve, Range }
 
 // A span at some time in a history.
-pub data State { loss_db: F64, limit_dbm: F64 }
+pub data State { loss_db: F64, limit_dbm: F64, boost_db: F64 = 0.0 }
 
 // A service log, just as it's written.
 pub data Logbook { age_years: F64, repairs: List<Splice> = [], sold: List<Deal> = [] }
-pub data Splice { span: Int, db: F64 }
+pub data Splice { span: Int, db: F64, boost_db: F64 = 0.0 }
 pub data Deal { wavelength: Int, gbps: Int, to_year: Int }
 
 pub Logbook is Json
@@ -73,7 +73,10 @@ pub fn in_year(described: Cable, log: Logbook, now: F64, seed: Int, number: Int)
     }
   }
 
-  for splice in log.repairs { states[splice.span - 1].loss_db += splice.db }
+  for splice in log.repairs {
+    states[splice.span - 1].loss_db += splice.db
+    states[splice.span - 1].boost_db += splice.boost_db
+  }
 
   states
 }
@@ -111,13 +114,13 @@ pub fn Textbook.snrs(self, states: [State]) -> List<F64> {
   count = @effects[0].size
   var power = List.filled(count, @launch_mw), purity = List.filled(count, 1.0)
   for at, state in states {
-    loss = linear(state.loss_db)
+    (loss, boost) = (linear(state.loss_db), linear(state.boost_db))
     for c, effect in @effects[at] {
       sent = power[c] / effect.filter_loss
       purity[c] *= 1.0 - (sent * sent / @nonlinear_snr).clamp(0.0, 1.0)
       with_noise = sent / loss + effect.noise_mw
       purity[c] *= sent / loss / with_noise
-      power[c] = with_noise * effect.gain
+      power[c] = with_noise * effect.gain * boost
     }
 
     excess = power.sum() / linear(state.limit_dbm)

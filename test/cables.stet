@@ -1,6 +1,6 @@
 // Random cable files and service logs, for the tests and the scripts.
 import random
-import /src/cable { Cable }
+import /src/cable { Cable, Db }
 
 // Returns the file of a small random cable. A wild one uses the whole range of every quantity,
 // and favors the ends. The others could be built, so their SNRs are near what their rates need.
@@ -163,16 +163,19 @@ pub fn varied_cable(seed: Int, wavelengths: Int, spans: Int) -> Text {
     """
 }
 
-// Returns a log for a cable whose life isn't 0. Some of its contracts have ended.
+// Returns a log for a cable whose life isn't 0. Some of its contracts have ended, and some of its
+// repairs have a boost.
 pub fn random_log(seed: Int, described: Cable, most_years_left: F64 = 100.0) -> Text {
   var dice = Dice { rng: random.stream(seed, 1), is_wild: false }
   life_years = described.life_years
   earliest = max(life_years - most_years_left, 0.0)
   any_age = earliest + (life_years - earliest) * dice.rng.float()
   age_years = dice.one_of([earliest, any_age, any_age.floor()])
+  var boost_rng = random.stream(seed, 2), room = List.filled(described.spans.size, 600)
   repairs = List.filled_by(dice.rng.below(5), _ => {
     span = dice.rng.between(1, described.spans.size)
-    "\{\"span\": {span}, \"db\": {dice.usual(0, dice.one_of([0.5, 1, 1, 3, 3, 3, 100]))}}"
+    db = dice.usual(0, dice.one_of([0.5, 1, 1, 3, 3, 3, 100]))
+    "\{\"span\": {span}, \"db\": {db}{random_boost(edit boost_rng, edit room[span - 1])}}"
   })
 
   var sold = List<Text>()
@@ -185,6 +188,15 @@ pub fn random_log(seed: Int, described: Cable, most_years_left: F64 = 100.0) -> 
 
   dice.rng.shuffle(edit sold)
   "\{\"age_years\": {age_years}, \"repairs\": [{repairs.join(", ")}], \"sold\": [{sold.join(", ")}]}"
+}
+
+// Returns a repair's last field, or nothing. `room` is how much further its amplifier may be turned
+// up, in hundredths of a decibel.
+fn random_boost(edit rng: random.Rng, edit room: Int) -> Text {
+  if rng.chance(0.5) { return "" }
+  hundredths = if rng.chance(0.2) { room } else { rng.between(0, room) }
+  room -= hundredths
+  ", \"boost_db\": {Db.units(hundredths)}"
 }
 
 fn in_thz(ghz: Int) -> Text { "{ghz / 1000}.{(ghz % 1000).zero_pad(3)}" }
