@@ -56,3 +56,12 @@ sed -e 's/"life_years": 25/"life_years": 100/' -e 's/"snr_db": 12.5/"snr_db": 5/
 "$PROGRAM" old.json --service log.json -n 16 > report
 check_report 100000 16
 check_terms 101
+
+# The most gain that an amplifier can have, turned up all the way, at the most wavelengths.
+sed -e 's/\[\[193, 18\]\]/[[193, 50]]/' wide.json > loud.json
+repairs=$(seq 4 | awk '{ printf "%s{\"span\": %d, \"db\": 0, \"boost_db\": 6}", comma, $1; comma = ", " }')
+echo "{\"age_years\": 20, \"repairs\": [$repairs]}" > log.json
+"$PROGRAM" loud.json --service log.json -n 16 > report
+grep -q '4 amplifiers turned up' report
+check_report 100000 16
+check_terms 6
