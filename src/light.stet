@@ -285,7 +285,7 @@ inline fn Beam.measured_reach(self) -> Reach {
 
   var weakest = [F32.infinity(); width], strongest = zeros
   for channel, waves in @waves[..@waves.size - lookahead] {
-    invariant every k in 0..width { 0.0 <= weakest[k] and 0.0 <= strongest[k] <= 1e16 }
+    invariant every k in 0..width { 0.0 <= weakest[k] and 0.0 <= strongest[k] <= 2e16 }
     invariant every c in 0..channel {
       every k in 0..width { is_between(@waves[c].lane(k), weakest[k], strongest[k]) }
     }

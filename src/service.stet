@@ -62,10 +62,30 @@ fn judged_days(age_years: F64, life_years: F64) -> List<F64> {
   days
 }
 
+// The sum of one span's boosts, in hundredths of a decibel.
+spec fn hundredths_logged(repairs: [Repair], span: Int) -> Int {
+  repairs.sum(repair => if repair.span == span { repair.boost_db.units } else { 0 })
+}
+
 // Returns the total of each span's repairs, and of their boosts.
 fn totals_by_span(repairs: [Repair], span_count: Size) -> (List<F64>, List<BoostDb>) {
+  // Each amplifier is turned up by exactly the boosts that were logged for its own span.
+  claim if succeeds {
+    result.1.size == span_count
+      and every at in 0..span_count { result.1[at].units == hundredths_logged(repairs, at + 1) }
+  }
+
+  // Repairs are refused just if one is in no span, or a span's boosts add up to more than 6 dB.
+  claim succeeds == every repair in repairs {
+    1 <= repair.span <= span_count and hundredths_logged(repairs, repair.span) <= 600
+  }
+
   var losses_db = List.filled(span_count, 0.0), boosts_db = List<BoostDb>.filled(span_count, 0)
   for i, repair in repairs {
+    invariant boosts_db.size == span_count and every at in 0..span_count {
+      boosts_db[at].units == hundredths_logged(repairs[..i], at + 1)
+    }
+
     if not 1 <= repair.span <= span_count {
       fail mistake("repairs[{i}].span", "must be 1 to {span_count}")
     }

@@ -33,7 +33,7 @@ spec fn Beam.is_sound(self) -> Bool {
 }
 
 spec fn Beam.is_within(self, reach: Reach) -> Bool {
-  (every k in 0..width { 0.0 <= reach.weakest[k] and reach.strongest[k] <= 1e16 })
+  (every k in 0..width { 0.0 <= reach.weakest[k] and reach.strongest[k] <= 2e16 })
     and every channel in 0..@waves.size - lookahead {
       every k in 0..width {
         is_between(@waves[channel].lane(k), reach.weakest[k], reach.strongest[k])
@@ -307,7 +307,7 @@ spec fn is_sound_in(k: Int, beam: Beam, reach: Reach, steps: Steps) -> Bool {
   require 0 <= k < width
 
   0.0 <= beam.squeeze[k] <= 1.0
-    and (steps.may_vanish or (0.0 <= reach.weakest[k] and reach.strongest[k] <= 1e16))
+    and (steps.may_vanish or (0.0 <= reach.weakest[k] and reach.strongest[k] <= 2e16))
     and every channel in 0..beam.waves.size - lookahead {
       wave = beam.waves[channel].lane(k)
       wave.is_in_range()
@@ -343,7 +343,7 @@ proof fn lane_is_plain(
       and full[channel].is_in_range()
       and (steps.may_vanish
         or (is_between(swept[channel], next.weakest[k], next.strongest[k])
-          and next.strongest[k] <= 1e16))
+          and next.strongest[k] <= 2e16))
   } by {
     wave_is_plain(
       before.waves[channel].lane(k),

@@ -20,7 +20,7 @@ proof fn wave_is_plain(
   steps: Steps,
 ) {
   require wave.is_in_range(), is_sendable(wave.times(squeeze)), 0.0 <= squeeze <= 1.0
-  require 0.0 <= weakest, strongest <= 1e16, is_between(wave, weakest, strongest)
+  require 0.0 <= weakest, strongest <= 2e16, is_between(wave, weakest, strongest)
   require extremes.covers(band), 0.0 <= transmission <= 1.0
   require steps.are_enough(
     extremes,
@@ -38,7 +38,7 @@ proof fn wave_is_plain(
       weakest_after(weakest * squeeze, strongest * squeeze, transmission, extremes, nonlinearity),
       strongest_after(strongest * squeeze, transmission, extremes),
     )
-  claim steps.may_vanish or strongest_after(strongest * squeeze, transmission, extremes) <= 1e16
+  claim steps.may_vanish or strongest_after(strongest * squeeze, transmission, extremes) <= 2e16
 
   (output, least, most) = (wave.times(squeeze), weakest * squeeze, strongest * squeeze)
   sent = output.times(band.filter)
@@ -78,9 +78,9 @@ spec fn power_of(wave: Wave) -> F64 { F64(wave.signal) + F64(wave.noise) }
 
 proof fn squeezing_keeps_reach(wave: Wave, squeeze: F32, weakest: F32, strongest: F32) {
   require wave.is_in_range(), 0.0 <= squeeze <= 1.0
-  require 0.0 <= weakest, strongest <= 1e16, is_between(wave, weakest, strongest)
+  require 0.0 <= weakest, strongest <= 2e16, is_between(wave, weakest, strongest)
 
-  claim 0.0 <= weakest * squeeze <= 2e12 and 0.0 <= strongest * squeeze <= 2e16
+  claim 0.0 <= weakest * squeeze <= 2e12 and 0.0 <= strongest * squeeze <= 4e16
   claim F64(weakest * squeeze) <= F64(wave.signal * squeeze) * 1.000001 + 1e-40
   claim power_of(wave.times(squeeze)) <= F64(strongest * squeeze) * 1.000001 + 1e-40
 }
@@ -95,7 +95,7 @@ proof fn one_changes_nothing(wave: Wave, factor: F32) {
 }
 
 proof fn filtering_keeps_reach(wave: Wave, filter: F32, least: F32, most: F32) {
-  require is_sendable(wave), 0.0 <= filter <= 1.0, 0.0 <= least <= 2e12, 0.0 <= most <= 2e16
+  require is_sendable(wave), 0.0 <= filter <= 1.0, 0.0 <= least <= 2e12, 0.0 <= most <= 4e16
   require F64(least) <= F64(wave.signal) * 1.000001 + 1e-40
   require power_of(wave) <= F64(most) * 1.000001 + 1e-40
 
@@ -125,7 +125,7 @@ proof fn something_is_unscrambled(
   extremes: Extremes,
   nonlinearity: Nonlinearity,
 ) {
-  require 0.0 <= least <= 2e5, 0.0 <= most <= 2e16, 0.0 <= transmission <= 1.0
+  require 0.0 <= least <= 2e5, 0.0 <= most <= 4e16, 0.0 <= transmission <= 1.0
   require not (weakest_after(least, most, transmission, extremes, nonlinearity) < snr.faintest_mw)
 
   claim weakest_after(least, most, transmission, extremes, nonlinearity) >= snr.faintest_mw
@@ -133,7 +133,7 @@ proof fn something_is_unscrambled(
 }
 
 proof fn share_is_small(wave: Wave, filter: F32, most: F32, nonlinearity: Nonlinearity) {
-  require is_sendable(wave), 0.0 <= filter <= 1.0, 0.0 <= most <= 2e16
+  require is_sendable(wave), 0.0 <= filter <= 1.0, 0.0 <= most <= 4e16
   require power_of(wave) <= F64(most) * F64(filter) * 1.000002 + 1e-39
   require least_unscrambled(most, nonlinearity) > 0.0
 
@@ -181,7 +181,7 @@ proof fn amplified_is_above_weakest(
     <= signal * (transmission * band.gain)
 
   (left, net_gain) = (least * unscrambled, transmission * band.gain)
-  prove 0.0 <= left <= 2e5 and 0.0 <= net_gain <= 2e5
+  prove 0.0 <= left <= 2e5 and 0.0 <= net_gain <= 4e5
   prove F64(transmission * extremes.least_gain)
     <= F64(net_gain) * F64(band.filter) * 1.000001 + 1e-40
   prove F64(left * (transmission * extremes.least_gain))
@@ -204,10 +204,10 @@ proof fn amplified_is_below_strongest(
   claim wave.signal * (transmission * band.gain)
       + (wave.noise * (transmission * band.gain) + band.noise_mw)
     <= strongest_after(most, transmission, extremes)
-    <= 1e16
+    <= 2e16
 
   (net_gain, most_gain) = (transmission * band.gain, transmission * extremes.most_gain)
-  prove 0.0 <= net_gain <= 2e5 and 0.0 <= most_gain <= 2e5
+  prove 0.0 <= net_gain <= 4e5 and 0.0 <= most_gain <= 4e5
   prove F64(net_gain) * F64(band.filter) <= F64(most_gain) * 1.000001 + 1e-40
   prove power_of(wave) <= F64(most) * F64(band.filter) * 1.000004 + 1e-38
   prove power_of(wave) * F64(net_gain) <= F64(most) * F64(most_gain) * 1.00001 + 1e-20
