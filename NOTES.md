@@ -1,7 +1,8 @@
 # Notes
 
 ## Open questions
-None. The owner has settled the earlier ones as they stood, and they're among the rules below.
+- May a `boost_db` be in quotes, as `"1.8"`? The ticket doesn't say. It may for now, like every other
+  number that has a limit on its decimal places.
 
 ## Rules that must always hold
 1. An amplifier never puts out more than its power limit, counting signal and noise together, on any
@@ -68,8 +69,8 @@ With `--service`:
 - A contract that's at risk doesn't change the exit code.
 - A logged repair may be outside its seabed's range, and a span's may add up to more than 100 dB.
 - A repair's `boost_db` raises the gain of its span's amplifier alone, at every wavelength, in every
-  history and on every judged day. Its noise figure and its power limit stay as they were, so a
-  saturated amplifier gains nothing. Drawn repairs and the list's extra one bring no boost.
+  history and on every judged day. Its noise figure and its power limit stay as they were, so it
+  does nothing while that amplifier is saturated. Drawn repairs and the list's extra one bring none.
 - A span's boosts add up exactly, to at most 6 dB, and may take its gain past a cable file's 50 dB.
 - The heading counts the amplifiers whose boosts add up to more than 0, if there are any.
 - A `to_year` may be written as `15.0`, but a span, wavelength or rate can't have a point.

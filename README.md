@@ -63,14 +63,21 @@ The log is JSON. Both lists are optional, spans and wavelengths are numbered as 
 years count from new.
 
     {"age_years": 10.5,
-     "repairs": [{"span": 3, "db": 2.4}],
+     "repairs": [{"span": 3, "db": 2.4, "boost_db": 1.8}],
      "sold": [{"wavelength": 2, "gbps": 800, "to_year": 15}]}
 
 | Field | |
 |-|-|
 | `age_years` | at least 0, and below `life_years` |
 | `repairs` | each adds 0 to 100 `db` to its `span`. They replace those that a history draws before today |
+| `boost_db` | optional, in a repair: how far the amplifier at that span's far end was turned up. It's 0 to 6, with at most two decimal places, and one span's add up to at most 6 |
 | `sold` | contracts for one of the cable's rates, to a whole year from 0 to `life_years`. One whose `to_year` is at most the age has ended. A wavelength can only have one that's running |
+
+A boost raises that one amplifier's gain at every wavelength, so the signal, the noise that came
+with it and the noise that it adds all rise alike. It may be more than the repair's `db`, it applies
+in every history and to the span list, and it doesn't fade. The heading counts the amplifiers that
+were turned up. **A boost doesn't raise the power limit,** so it does nothing while the amplifier is
+saturated. It can also lower an SNR, since more light in the next span makes more nonlinear noise.
 
 The judged days are today, each later whole year and the last day. A history *keeps* a rate to a day
 if it qualifies on every judged day up to and including that one. The usual tables use each
@@ -141,8 +148,9 @@ repairs for each span. In each span the light passes through:
 1. The filter, if there is one.
 2. The fiber, which turns a share of the signal into noise, by the square of that wavelength's
    power, and then applies its loss with aging and repairs.
-3. The amplifier, which applies its gain and adds noise of noise figure × gain × hν × bandwidth. If
-   all the signal and noise together would exceed its limit, every wavelength is scaled down alike.
+3. The amplifier, which applies its gain, with any boost, and adds noise of noise figure × gain ×
+   hν × bandwidth. If all the signal and noise together would exceed its limit, every wavelength is
+   scaled down alike.
 
 A wavelength's SNR in a history is the worst of its judged days'. [NOTES.md](NOTES.md) says what the
 model leaves out.
@@ -151,8 +159,9 @@ model leaves out.
 ### Proved
 - **The power limit.** In the fast version and the plain one, an amplifier never puts out more than
   the limit that its history gives it on the day. That's for any number of wavelengths and spans,
-  rounding included, as measured in 64-bit floats. Working out that limit from the file is only
-  tested. An estimate isn't covered, since it only bounds what following the light would give.
+  with any boosts, rounding included, as measured in 64-bit floats. Working out that limit from the
+  file is only tested. An estimate isn't covered, since it only bounds what following the light
+  would give.
 - **The light.** Given a history, each SIMD lane carries exactly the plain version's light, to the
   last bit, from the launch to the far end, with or without one more repair.
 - **A block's counts.** Given up to 16 histories and their worst earlier SNRs, a full run adds to
@@ -173,6 +182,9 @@ model leaves out.
   never offered more than a shorter one, and each capacity is exactly the sum of its offers.
 - **The log's contracts.** Given the log's fields and the judged days, each running contract is kept
   with its wavelength, rate and year, and no other wavelength gets one.
+- **The log's boosts.** Given the log's repairs, each span's boost is exactly the sum of those
+  logged for it. The repairs are refused just if one names no span of the cable, or such a sum is
+  over 6 dB. Turning that sum into a gain, and counting it in the heading, are only tested.
 - **The list.** Given what each span's repair would cost, the list is in order, ties keep the
   cable's order, no span is listed twice, and none that's left off costs more than one that's on it.
 - **`--plain`** runs the plain version and not the fast one, so comparing the two means something.
