@@ -156,47 +156,50 @@ A wavelength's SNR in a history is the worst of its judged days'. [NOTES.md](NOT
 model leaves out.
 
 ## What's proved, and what's tested
+Each proof covers one step, and supposes that the step is given the right numbers. **That the steps
+add up to the right report is only tested.** So is the model: the proofs take the plain version's
+light and SNRs as correct.
+
 ### Proved
-- **The power limit.** In the fast version and the plain one, an amplifier never puts out more than
-  the limit that its history gives it on the day. That's for any number of wavelengths and spans,
-  with any boosts, rounding included, as measured in 64-bit floats. Working out that limit from the
-  file is only tested. An estimate isn't covered, since it only bounds what following the light
-  would give.
+- **The power limit.** An amplifier never puts out more than the limit that its history gives it on
+  the day. That's in the fast version and the plain one, with any boosts, and with rounding
+  included. It's about light that's followed exactly, and not about the [estimates](#speed).
 - **The light.** Given a history, each SIMD lane carries exactly the plain version's light, to the
   last bit, from the launch to the far end, with or without one more repair.
-- **A block's counts.** Given up to 16 histories and their worst earlier SNRs, a full run adds to
-  each count just those histories whose SNR in the plain version meets the need. That holds for each
-  repair that's tried, and for the sum behind Mean dB lost. In service, each day's count gains just
-  those that meet the need on that day and every earlier one. And given each contract's need and
-  term, the count for all contracts gains just those that keep them all. It supposes one fact about
-  `ln`, which test/quick_levels.stet tries on every float from -30 to 60 dB, and slow/every_ratio.sh
-  on all.
-- **The offers.** Given the counts, a wavelength is offered a rate only if its count is at least the
-  required share, and it's offered the highest such rate. Total capacity is exactly the sum of the
-  offers. Given how many histories ended at each SNR, the one that's reported is the highest that
-  the required share reached.
-- **Contracts and sales.** Given each day's counts, a contract is called safe just if the required
-  share keeps its rate on every judged day of its term, and Safe to is the last day for which that's
-  so. A rate is only for sale if that share keeps it for the whole term, and never on a wavelength
-  under a running contract. On the others, each offer is listed to its last day. A longer term is
-  never offered more than a shorter one, and each capacity is exactly the sum of its offers.
-- **The log's contracts.** Given the log's fields and the judged days, each running contract is kept
-  with its wavelength, rate and year, and no other wavelength gets one.
-- **The log's boosts.** Given the log's repairs, each span's boost is exactly the sum of those
-  logged for it. The repairs are refused just if one names no span of the cable, or such a sum is
-  over 6 dB. Turning that sum into a gain, and counting it in the heading, are only tested.
+- **The counts, for up to 16 histories at a time that are followed exactly.** A history is counted
+  just if its SNR in the plain version meets the need. That also holds with each repair that's
+  tried, and the sum behind Mean dB lost is the plain version's too. In service, a history is
+  counted to a day just if it meets the need on every judged day so far, and for all contracts just
+  if it keeps them all. These proofs suppose one fact about `ln`, which test/quick_levels.stet tries
+  on every float from -30 to 60 dB, and slow/every_ratio.sh on all.
+- **The offers.** Given the counts, each wavelength in the first table is offered the highest rate
+  that qualified in the required share, or none if no rate did. Total capacity is exactly the sum of
+  the offers. Given how many histories ended at each SNR, the one that's reported is the highest
+  that the required share reached.
+- **Contracts.** Given each day's counts, a contract is called safe just if the required share keeps
+  its rate on every judged day of its term. Safe to is the last day for which that's so.
+- **Sales.** Given each day's counts, a rate is only for sale if the required share keeps it on
+  every judged day of the term, and never on a wavelength under a running contract. Every other
+  wavelength has each of its offers listed, to that offer's last day. A longer term is never offered
+  more than a shorter one, and each capacity by term is exactly the sum of its offers. That these
+  offers are the highest that could be made is only tested.
+- **The log.** If a log is accepted, each running contract is taken with its wavelength, rate and
+  year, and no other wavelength gets one. Each span's boost is exactly the sum of those logged for
+  it. Once each repair has been read, the repairs are refused just if one names no span of the
+  cable, or a span's boosts add up to more than 6 dB.
 - **The list.** Given what each span's repair would cost, the list is in order, ties keep the
   cable's order, no span is listed twice, and none that's left off costs more than one that's on it.
-- **`--plain`** runs the plain version and not the fast one, so comparing the two means something.
-- **The shortcuts, if their bounds hold.**
-  - A history that an estimate settles is put on the right side of each need that's in question. If
-    the lowest SNRs were counted exactly, the survey reports the true one or gives up.
-  - A repair that the screen follows is counted as missing just the rates that it misses, up to the
-    offer's need. Counts that are too low can only overstate what a repair costs.
-  - If no span's cost is understated, the ranking gives the same list as working them all out would.
-
-  Each of these is about one step. That the steps are given the right numbers, and that their
-  results are added up properly, is only tested.
+- **`--plain`** runs the plain version and not the fast one. The two share the code that reads the
+  files, works out gains and needs, chooses offers and prints, so comparing them can't check that.
+- **Parts of the [shortcuts](#speed), if their bounds hold.** Without `--service`, most histories
+  are usually just estimated, so the counts and the list rest on those bounds, which aren't proved.
+  - A history that's just estimated is put on the right side of each need that's in question.
+  - If the lowest SNRs were counted exactly, the reported SNR is the true one. Each run checks that
+    enough of them were, and if not, follows every history.
+  - When a repair that's in doubt is followed exactly, it's counted as missing just the rates that
+    it misses, among those that need no more than the offer does. A count of qualifying histories
+    that's too low can only overstate what a repair costs.
+  - If no span's cost is understated, the list is the same as if every cost had been worked out.
 
 ### Checked as it runs
 If one of these fails, the command prints no report and exits with 101. That would be a bug.
@@ -217,11 +220,17 @@ If one of these fails, the command prints no report and exits with 101. That wou
   could still be removed without failing those tests: the drift's growth with scrambling in
   `Estimate.trust`, and in src/repair_bounds.stet `round_down`'s extra and the drifts in
   `tangent_of`'s `factor` and `per_noise`.
-- Reading the files, choosing the judged days, drawing the histories, adding up the blocks' counts,
-  working out a repair's cost, and printing. On cables of up to 12 wavelengths and 16 spans, each
-  number in a report's tables is compared with a separate 64-bit model, which works from the cable
-  file and the log alone (src/textbook.tests), to within 0.001 dB on each SNR. The three parts on
-  service are compared exactly, except where that much would change one of their numbers.
+- The steps around the proved ones:
+  - reading the files, and refusing their other mistakes
+  - working out gains, noise and power limits, and turning an amplifier up by its boost
+  - adding up the logged repairs' losses, choosing the judged days and drawing the histories
+  - working out the SNR that each rate and contract needs, with the margin
+  - adding up the counts of all the histories, working out a repair's cost, and printing.
+
+  On cables of up to 12 wavelengths and 16 spans, each number in a report's tables is compared with
+  a separate 64-bit model, which works from the cable file and the log alone (src/textbook.tests),
+  to within 0.001 dB on each SNR. The three parts on service are compared exactly, except where that
+  much would change one of their numbers.
 - The plain version meets a rule of thumb, and an amplifier holds back no more power than it has to.
 
 Nothing has been compared with measurements of a real cable.
