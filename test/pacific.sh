@@ -22,6 +22,12 @@ for cores in 1 3; do
   diff usual fast
 done
 
+# A share that's finer than 10,000 histories can show puts every wavelength in doubt.
+sed 's/"required_percent": 99.9,/"required_percent": 99.999,/' "$cable" > fine.json
+"$PROGRAM" fine.json --seed 5 --spans 0 > fast
+grep -q '^Total capacity: 29,450 ' fast
+grep -qx "Too close to call without more histories: #$(seq -s ', #' 120)" fast
+
 # In service, with a contract that's safe and one that's at risk.
 cat > log.json <<'END'
 {"age_years": 0.5, "repairs": [{"span": 90, "db": 2.4}],
