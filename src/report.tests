@@ -35,11 +35,28 @@ fn need_of(described: Cable, rate: Int) -> Int {
   hundredths("{described.rates[rate].snr_db}") + hundredths("{described.margin_db}")
 }
 
+fn millionths_required(described: Cable) -> Int {
+  whole("{described.required_percent}".replace(".", ""))
+}
+
 fn quorum_of(described: Cable, histories: Int) -> Int {
-  millionths = whole("{described.required_percent}".replace(".", ""))
+  millionths = millionths_required(described)
   var quorum = 0
   while quorum * 1_000_000 < millionths * histories { quorum += 1 }
   quorum
+}
+
+// The rule as README.md has it, square root and all. At these sizes, a count that isn't exactly at
+// the limit is much further from it than rounding could hide.
+fn is_near_share(described: Cable, histories: Int, count: Int) -> Bool {
+  (n, p) = (F64(histories), F64(millionths_required(described)) / 1e6)
+  (F64(count) - n * p).abs() < 2.0 * (n * p * (1.0 - p)).sqrt() - 1e-10
+}
+
+// Returns the line that names these wavelengths, or no line if there are none.
+fn too_close_lines(numbers: [Int]) -> List<Text> {
+  if numbers.is_empty() { return [] }
+  ["Too close to call without more histories: #" + numbers.map(it => "{it}").join(", #")]
 }
 
 // A history's last day, and each wavelength's worst SNR on the judged days before that.
@@ -113,6 +130,13 @@ fn expect_tables(described: Cable, text: Str, histories: [Ending], span_count: S
   expect parts[2][0].starts_with(
     "Total capacity: {offers.sum().with_commas()} Gb/s, on {offers.size} of"
   )
+
+  close = rows.filter(row => [row[4], row[7]].any(count => {
+    count != "-" and is_near_share(described, histories.size, whole(count))
+  }))
+
+  expect parts[2][1..].map(line => "{line}") == too_close_lines(close.map(row => whole(row[0])))
+
   expect_spans(described, histories, cells_of(parts[3][2..]), span_count, low, high)
 }
 
@@ -308,7 +332,7 @@ fn contract_rows(
     ["Contracts:"],
     ["#", "Gb/s", "To year", "Qualified", "Safe to", "Verdict"],
   ]
-  var broken = Set<Int>()
+  var broken = Set<Int>(), close = List<Int>()
   for deal in running.sorted_by(deal => deal.wavelength) {
     rate = described.rates.find_where(it => it.gbps == deal.gbps) else panic("it has that rate")
     keeps = worst_to.map(worst => {
@@ -321,6 +345,7 @@ fn contract_rows(
     }
 
     qualified = term.count(is_kept => is_kept)
+    if is_near_share(described, term.size, qualified) { close.push(deal.wavelength) }
     safe_days = keeps.count(day => day.count(is_kept => is_kept) >= quorum)
     rows.push([
       "{deal.wavelength}",
@@ -335,7 +360,7 @@ fn contract_rows(
   together = worst_to[0].size - broken.size
   noun = if together == 1 { "history" } else { "histories" }
   rows.push(["All contracts hold together in {together} {noun}."])
-  rows
+  rows + too_close_lines(close).map(line => [line])
 }
 
 test "a short cable's report in service is the textbook's" (seed: Int, is_wild: Bool, more: u8) {
