@@ -22,6 +22,7 @@
 9. A longer term is never offered more than a shorter one.
 10. A wavelength under a running contract is never for sale.
 11. Each capacity by term is exactly the sum of its offers.
+12. A wavelength or a contract is named as too close to call just if its count is close.
 
 ## Other rules that a user would notice
 - Without `--service`, a history is judged on its first day and its last, by whichever SNR is worse.
@@ -30,8 +31,11 @@
   equalizers are modeled.
 - The share is required of each wavelength, or each contract, by itself. The share of histories in
   which they all hold can be lower: about 98.8% on the Ocean, which requires 99%.
-- The share is of the histories that were drawn, and nothing is added for sampling error. With
-  10,000, seeds 1 to 8 give the Strait from 4,000 to 4,600 Gb/s, and ten million give 4,400.
+- The share is of the histories that were drawn, and nothing is added for sampling error: a
+  close count is only named. With 10,000, seeds 1 to 8 give the Strait from 4,000 to 4,600 Gb/s, and
+  ten million give 4,400.
+- A wavelength that's offered no rate is too close to call if its count for Next, which is the
+  slowest rate, is close. The line names every such wavelength, however long that makes it.
 - "Another repair" is one of the highest loss that the span's seabed allows, on top of every
   history's last day. Its hurt is the capacity that could no longer be offered, and then the mean
   SNR lost. How likely it is plays no part.

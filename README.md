@@ -22,6 +22,7 @@ A rate needs its SNR plus 0.50 dB in 99% of them, which is 990.
 6  195.0000  1537.40   800        992      0.35     -          -   20.05  ████████████████████
 
 Total capacity: 4,600 Gb/s, on 6 of 6 wavelengths
+Too close to call without more histories: #1, #2, #3, #4, #5, #6
 
 Where another repair would hurt most:
 #  Span        From km  Seabed  Repair dB  Gb/s lost  Mean dB lost
@@ -38,6 +39,7 @@ Where another repair would hurt most:
 - **Gb/s lost** is the capacity that could no longer be offered after one more repair in that span,
   found by running every history again with it. **Mean dB lost** is over all wavelengths and
   histories.
+- **Too close to call** names the wavelengths whose offer [may be luck](#too-close-to-call).
 
 | Option | |
 |-|-|
@@ -55,6 +57,21 @@ can't be read, and 3 if the report couldn't be written.
 can be worse. Give the Strait a `nonlinear_snr_db` of 27 and change its `snr_db` of 17 to 15.42, and
 it's promised 3,600 Gb/s without a log, but 3,200 with one. Even with a log, **the days between
 judged ones aren't checked.**
+
+## Too close to call
+The histories are a sample, so a count near the required share could have fallen on either side of
+it. With n histories and a required share p (0.99 for 99%), a count is *close* if it differs from
+n × p by less than 2 × √(n × p × (1 − p)), either way. For 99% of 10,000, that's 9,881 to 9,919.
+Exactly that far isn't close, so at 100% nothing is.
+
+The line after Total capacity names each wavelength whose Qualified count is close, for its offer or
+for Next. In service, the line after "All contracts hold together" names the wavelength of each
+contract whose Qualified count is close. A line that would name none is left out. It changes no
+offer, verdict, count or exit code. To settle one, draw more histories with `-n`.
+
+It's a simple rule, and **one that isn't named can still be luck,** most of all at 100%. Safe to,
+For sale, the capacities by term and the span list aren't marked, and nor is the count of all
+contracts together.
 
 ## A cable in service
     tmp/ampchain examples/strait.json --service examples/strait-log.json -n 300 --seed 2 --spans 4
@@ -86,8 +103,8 @@ alone. Three parts follow them, as in
 [examples/strait-in-service.txt](examples/strait-in-service.txt), and one with no rows is left out:
 - **Contracts** has the running ones. **Qualified** counts the histories that keep the rate to the
   contract's year. It's `safe` if that's the required share, and otherwise `AT RISK`, which still
-  exits with 0. **Safe to** is the last judged day to which that share keeps the rate. The last line
-  counts the histories that keep every contract, which can be too few even if each is safe.
+  exits with 0. **Safe to** is the last judged day to which that share keeps the rate. The line
+  below counts the histories that keep every contract, which can be too few even if each is safe.
 - **For sale** has each rate that a wavelength with no running contract is offered, and the last
   judged day to which that's its offer.
 - **Capacity by term** adds up the offers to each judged day, on all wavelengths, and under

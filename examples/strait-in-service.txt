@@ -12,6 +12,7 @@ In service at year 17.5, with 3 repairs made.
 6  195.0000  1537.40   600        300      1.55   800        293   19.05  ███████████████████
 
 Total capacity: 3,600 Gb/s, on 6 of 6 wavelengths
+Too close to call without more histories: #1, #2, #3, #4, #5, #6
 
 Where another repair would hurt most:
 #  Span        From km  Seabed  Repair dB  Gb/s lost  Mean dB lost
@@ -27,6 +28,7 @@ Contracts:
 5   800       25        294       22  AT RISK
 6   600       20        300       25     safe
 All contracts hold together in 291 histories.
+Too close to call without more histories: #1, #4, #5, #6
 
 For sale:
 #  Gb/s  To year

@@ -11,6 +11,7 @@ A rate needs its SNR plus 0.50 dB in 99% of them, which is 990.
 6  195.0000  1537.40   800        992      0.35     -          -   20.05  ████████████████████
 
 Total capacity: 4,600 Gb/s, on 6 of 6 wavelengths
+Too close to call without more histories: #1, #2, #3, #4, #5, #6
 
 Where another repair would hurt most:
 #  Span        From km  Seabed  Repair dB  Gb/s lost  Mean dB lost

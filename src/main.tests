@@ -251,6 +251,7 @@ test "a log of age 0 finds the bad days between the first and the last" with sce
       6  195.0000  1537.40   600        498      0.21   800          0   16.13  ████████████████▏
 
       Total capacity: 3,200 Gb/s, on 6 of 6 wavelengths
+      Too close to call without more histories: #1, #2, #3, #5, #6
 
       For sale:
       #  Gb/s  To year
@@ -316,6 +317,7 @@ test "the past doesn't count, and another repair only comes on the last day" wit
       6  195.0000  1537.40   600        200      0.37   800          0   16.29  ████████████████▎
 
       Total capacity: 3,600 Gb/s, on 6 of 6 wavelengths
+      Too close to call without more histories: #1, #2, #3, #4, #5, #6
 
       Where another repair would hurt most:
       #  Span        From km  Seabed  Repair dB  Gb/s lost  Mean dB lost
@@ -417,6 +419,7 @@ test "an amplifier that was turned up leaves more to sell" with scenarios {
       6  195.0000  1537.40   800        299      0.48     -          -   20.18  ████████████████████▏
 
       Total capacity: 4,800 Gb/s, on 6 of 6 wavelengths
+      Too close to call without more histories: #1, #2, #3, #4, #5, #6
 
       Where another repair would hurt most:
       #  Span        From km  Seabed  Repair dB  Gb/s lost  Mean dB lost
@@ -429,6 +432,7 @@ test "an amplifier that was turned up leaves more to sell" with scenarios {
       #  Gb/s  To year  Qualified  Safe to  Verdict
       3   800       25        298       25     safe
       All contracts hold together in 298 histories.
+      Too close to call without more histories: #3
 
       For sale:
       #  Gb/s  To year
@@ -582,6 +586,7 @@ test "a boost of 0 is the same as none" with scenarios {
       6  195.0000  1537.40   800        100      1.42     -          -   21.12  █████████████████████
 
       Total capacity: 4,800 Gb/s, on 6 of 6 wavelengths
+      Too close to call without more histories: #1, #2, #3, #4, #5, #6
 
       For sale:
       #  Gb/s  To year

@@ -91,6 +91,24 @@ fn best_offer(terms: Terms, counts: [Int]) -> Score? {
   best
 }
 
+// Returns the slowest rate that's faster than the offer, which shows how near a miss it was.
+pub fn next_up(terms: Terms, counts: [Int], offer: Score?) -> Score? {
+  claim if result is some(next) {
+    next.rate.gbps > gbps_of(offer)
+      and any i in 0..counts.size { next.rate == terms.rates[i] and next.qualified == counts[i] }
+  }
+
+  claim every i in 0..counts.size {
+    if terms.rates[i].gbps > gbps_of(offer) {
+      result is some(next) and next.rate.gbps <= terms.rates[i].gbps
+    }
+  }
+
+  scores = List.filled_by(counts.size, i => Score { rate: terms.rates[i], qualified: counts[i] })
+  faster = scores.filter(score => score.rate.gbps > gbps_of(offer))
+  faster.min_by(score => score.rate.gbps)
+}
+
 pub spec fn are_counts(terms: Terms, qualified: [List<Int>]) -> Bool {
   every counts in qualified { counts.size == terms.rates.size }
 }

@@ -1,8 +1,9 @@
 // The text of the report.
 import unicode
 import ./cable { Cable, Db, Thz }
+import ./close_calls
 import ./history { Sample }
-import ./plan { Plan, Score, Terms }
+import ./plan { Plan, Score, Terms, next_up }
 import ./risk { Hurt }
 import ./sales
 import ./service { Service }
@@ -19,7 +20,7 @@ pub fn write(described: Cable, sample: Sample, outcome: Outcome, service: Servic
   var parts: List<Text> = [
     heading(described, sample, terms),
     wavelength_table(described, terms, promised, outcome),
-    capacity(promised),
+    capacity(promised) + too_close(close_calls.of_offers(terms, promised, outcome.qualified)),
   ]
   if not outcome.worst.is_empty() { parts.push(span_table(described, sample, outcome.worst)) }
   if service is some(logged) {
@@ -83,13 +84,6 @@ fn score_cells(score: Score?) -> List<Text> {
   if score is some(known) { ["{known.rate.gbps}", "{known.qualified}"] } else { ["-", "-"] }
 }
 
-// Returns the slowest rate that's faster than the offer, which shows how near a miss it was.
-fn next_up(terms: Terms, counts: [Int], offer: Score?) -> Score? {
-  scores = List.filled_by(counts.size, i => Score { rate: terms.rates[i], qualified: counts[i] })
-  faster = scores.filter(score => score.rate.gbps > plan.gbps_of(offer))
-  faster.min_by(score => score.rate.gbps)
-}
-
 fn level_text(level: Int) -> Text {
   if level == snr.lowest { return "lost" }
   "{Db.units(level)}{if level == snr.highest { "+" } else { "" }}"
@@ -106,6 +100,13 @@ fn capacity(promised: Plan) -> Text {
   lit = promised.offers.count(offer => offer is not none)
   wavelengths = promised.offers.size.with_noun("wavelength", "wavelengths")
   "Total capacity: {promised.capacity_gbps.with_commas()} Gb/s, on {lit.with_commas()} of {wavelengths}\n"
+}
+
+// A line that would name no wavelength is left out.
+fn too_close(channels: [Int]) -> Text {
+  if channels.is_empty() { return "" }
+  names = channels.map(channel => "#{channel + 1}")
+  "Too close to call without more histories: {names.join(", ")}\n"
 }
 
 fn span_table(described: Cable, sample: Sample, worst: [Hurt]) -> Text {
@@ -165,6 +166,7 @@ fn contract_table(terms: Terms, service: Service, kept: Kept) -> Text? {
   if rows.size == 1 { return none }
   together = kept.every_contract.with_noun("history", "histories")
   "Contracts:\n{right_aligned(rows)}All contracts hold together in {together}.\n"
+    + too_close(close_calls.of_contracts(terms, kept, service.contracts))
 }
 
 fn sale_table(terms: Terms, service: Service, kept: Kept) -> Text? {

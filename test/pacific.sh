@@ -11,9 +11,10 @@ for options in "-n 200" "-n 10000 --spans 0"; do
 done
 
 # The plain version is too slow for the full studies. These are the checksums of their reports from
-# before there were estimates, when every history was followed with every repair.
-test "$("$PROGRAM" "$cable" -n 100000 | cksum)" = "663722726 14263"
-test "$("$PROGRAM" "$cable" -n 1000000 --spans 0 | cksum)" = "2752194439 13435"
+# before there were estimates, when every history was followed with every repair, and before
+# close counts were named.
+test "$("$PROGRAM" "$cable" -n 100000 | grep -v '^Too close' | cksum)" = "663722726 14263"
+test "$("$PROGRAM" "$cable" -n 1000000 --spans 0 | grep -v '^Too close' | cksum)" = "2752194439 13435"
 
 # Cores take whichever block is next, so this is where they could disagree about the estimates.
 "$PROGRAM" "$cable" -n 10000 > usual
