@@ -766,3 +766,92 @@ test "a count is close on either side, but not at exactly the limit" with scenar
       """,
   )
 }
+
+test "a contract that ends in mid-year keeps its wavelength off sale until then" {
+  log = `{"age_years": 18.2, "sold": [{"wavelength": 4, "gbps": 800, "to_year": 18.5}]}`
+  text = report_on(strait, Sample { seed: 1, size: 1000 }, span_count: 0, log: log)
+  contract = rows_under("Verdict", text)[0]
+  expect contract[..3] == ["4", "800", "18.5"] and contract[5] == "safe"
+  expect rows_under("For sale:\n", text).all(row => row[0] != "4")
+}
+
+test "a contract is judged to the first judged day that isn't before its end" with scenarios {
+  log = """
+    \{"age_years": 18.2, "repairs": [\{"span": 3, "db": 2.4, "boost_db": "0.01"}], "sold": [
+      \{"wavelength": 4, "gbps": 800, "to_year": 18.5},
+      \{"wavelength": 6, "gbps": 600, "to_year": 25.5},
+      \{"wavelength": 3, "gbps": 800, "to_year": 21.25},
+      \{"wavelength": 2, "gbps": 800, "to_year": 18.2}
+    ]}
+    """
+  expect_in_service(
+    strait_with(`"life_years": 25`, `"life_years": 25.5`),
+    log,
+    "-n 600 --seed 9 --spans 0",
+    """
+      Strait: 4 spans, 395 km, 6 wavelengths
+      600 histories to year 25.5, from seed 9
+      A rate needs its SNR plus 0.50 dB in 99% of them, which is 594.
+      In service at year 18.2, with 1 repair made and 1 amplifier turned up.
+
+      #       THz       nm  Gb/s  Qualified  Spare dB  Next  Qualified  SNR dB
+      1  192.0000  1561.42   600        600      1.14   800        579   18.64  ██████████████████▋
+      2  192.6000  1556.55   600        600      1.35   800        579   18.85  ██████████████████▊
+      3  193.2000  1551.72   600        600      1.55   800        580   19.05  ███████████████████
+      4  193.8000  1546.92   600        600      1.74   800        583   19.24  ███████████████████▏
+      5  194.4000  1542.14   600        600      1.73   800        583   19.23  ███████████████████▏
+      6  195.0000  1537.40   600        600      1.61   800        581   19.11  ███████████████████
+
+      Total capacity: 3,600 Gb/s, on 6 of 6 wavelengths
+
+      Contracts:
+      #  Gb/s  To year  Qualified  Safe to  Verdict
+      3   800    21.25        591       21  AT RISK
+      4   800     18.5        600       22     safe
+      6   600     25.5        600     25.5     safe
+      All contracts hold together in 591 histories.
+      Too close to call without more histories: #3
+
+      For sale:
+      #  Gb/s  To year
+      1   800       20
+      1   600     25.5
+      2   800       20
+      2   600     25.5
+      5   800       22
+      5   600     25.5
+
+      Capacity by term:
+      To year  Gb/s  Unsold
+         18.2  4800    2400
+           19  4800    2400
+           20  4800    2400
+           21  4400    2000
+           22  4000    2000
+           23  3600    1800
+           24  3600    1800
+           25  3600    1800
+         25.5  3600    1800
+      """,
+  )
+}
+
+test "one can't outlast the cable, or run beside another on its wavelength" with scenarios {
+  (life, sold, mistake) = each(
+    (
+      25.5,
+      `{"wavelength": 4, "gbps": 800, "to_year": 25.51}`,
+      `"sold[0].to_year": must be 0 to 25.5`,
+    ),
+    (
+      25.0,
+      `{"wavelength": 4, "gbps": 800, "to_year": 18.5}, {"wavelength": 4, "gbps": 600, "to_year": 25}`,
+      `"sold[1].wavelength": 4 already has a running contract`,
+    ),
+  )
+  source = strait_with(`"life_years": 25`, "\"life_years\": {life}")
+  with_log(source, "\{\"age_years\": 18.2, \"sold\": [{sold}]}", () => {
+    expect run_command("cable.json --service log.json")
+      == CommandResult { exit_code: 1, stderr: "ampchain: log.json: {mistake}\n" }
+  })
+}
