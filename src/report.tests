@@ -289,7 +289,7 @@ fn service_rows(
   error: F64,
 ) -> List<List<Text>> {
   by_year = worst_to.map(worst => account(described, worst, error))
-  running = log.sold.filter(deal => F64(deal.to_year) > log.age_years)
+  running = log.sold.filter(deal => deal.to_year > log.age_years)
   unsold = List
     .filled_by(described.channels.count, channel => channel)
     .filter(channel => not running.any(deal => deal.wavelength == channel + 1))
@@ -339,7 +339,7 @@ fn contract_rows(
       worst.map(snrs => level_of(snrs[deal.wavelength - 1] + error) >= need_of(described, rate))
     })
 
-    term = keeps[years.find(F64(deal.to_year)) else panic("that year is judged")]
+    term = keeps[years.count(year => year < deal.to_year)]
     for number, is_kept in term {
       if not is_kept { broken.add(number) }
     }

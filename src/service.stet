@@ -101,11 +101,23 @@ fn totals_by_span(repairs: [Repair], span_count: Size) -> (List<F64>, List<Boost
   (losses_db, boosts_db)
 }
 
+// It's judged up to and including the first day that isn't before the sale's end.
 spec fn Contract.is_for(self, sale: Sale, described: Cable, days: [F64]) -> Bool {
   described.rates.get(@rate) is some(rate)
     and rate.gbps == sale.gbps
     and days.get(@last_day) is some(year)
-    and year == sale.to_year
+    and year >= sale.to_year
+    and every earlier in days[..@last_day] { earlier < sale.to_year }
+}
+
+spec fn Sale.fits(self, described: Cable) -> Bool {
+  1 <= @wavelength <= described.channels.count
+    and 0.0 <= @to_year <= described.life_years
+    and any rate in described.rates { rate.gbps == @gbps }
+}
+
+spec fn Sale.clashes_with(self, other: Sale, today: F64) -> Bool {
+  @wavelength == other.wavelength and @to_year > today and other.to_year > today
 }
 
 fn running_contracts(sold: [Sale], described: Cable, days: [F64]) -> List<Contract?> {
@@ -125,6 +137,11 @@ fn running_contracts(sold: [Sale], described: Cable, days: [F64]) -> List<Contra
         any sale in sold { sale.wavelength == channel + 1 and sale.to_year > days[0] }
       }
     }
+  }
+
+  // Whatever the cable could be sold for can be logged, to any day of its life, and nothing else can.
+  claim succeeds == every i, sale in sold {
+    sale.fits(described) and every earlier in sold[..i] { not sale.clashes_with(earlier, days[0]) }
   }
 
   var contracts = List<Contract?>.filled(described.channels.count, none)

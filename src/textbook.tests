@@ -10,7 +10,7 @@ pub data State { loss_db: F64, limit_dbm: F64, boost_db: F64 = 0.0 }
 // A service log, just as it's written.
 pub data Logbook { age_years: F64, repairs: List<Splice> = [], sold: List<Deal> = [] }
 pub data Splice { span: Int, db: F64, boost_db: F64 = 0.0 }
-pub data Deal { wavelength: Int, gbps: Int, to_year: Int }
+pub data Deal { wavelength: Int, gbps: Int, to_year: F64 }
 
 pub Logbook is Json
 

@@ -163,8 +163,8 @@ pub fn varied_cable(seed: Int, wavelengths: Int, spans: Int) -> Text {
     """
 }
 
-// Returns a log for a cable whose life isn't 0. Some of its contracts have ended, and some of its
-// repairs have a boost.
+// Returns a log for a cable whose life isn't 0. Some of its contracts have ended, some end in
+// mid-year, and some of its repairs have a boost.
 pub fn random_log(seed: Int, described: Cable, most_years_left: F64 = 100.0) -> Text {
   var dice = Dice { rng: random.stream(seed, 1), is_wild: false }
   life_years = described.life_years
@@ -182,7 +182,11 @@ pub fn random_log(seed: Int, described: Cable, most_years_left: F64 = 100.0) -> 
   for wavelength in 1..=described.channels.count {
     if dice.rng.chance(0.6) { continue }
     gbps = described.rates[dice.rng.below(described.rates.size)].gbps
-    to_year = (earliest + (life_years - earliest) * dice.one_of([dice.rng.float(), 1])).floor()
+    any_year = earliest + (life_years - earliest) * dice.rng.float()
+    this_year = age_years + (min(age_years.floor() + 1.0, life_years) - age_years) / 2.0
+    to_year = dice.one_of([
+      any_year, any_year.floor(), life_years, life_years.floor(), this_year, age_years,
+    ])
     sold.push("\{\"wavelength\": {wavelength}, \"gbps\": {gbps}, \"to_year\": {to_year}}")
   }
 
