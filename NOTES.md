@@ -23,6 +23,7 @@
 10. A wavelength under a running contract is never for sale.
 11. Each capacity by term is exactly the sum of its offers.
 12. A wavelength or a contract is named as too close to call just if its count is close.
+13. A contract is never judged to a day before its end.
 
 ## Other rules that a user would notice
 - Without `--service`, a history is judged on its first day and its last, by whichever SNR is worse.
@@ -77,5 +78,7 @@ With `--service`:
   does nothing while that amplifier is saturated. Drawn repairs and the list's extra one bring none.
 - A span's boosts add up exactly, to at most 6 dB, and may take its gain past a cable file's 50 dB.
 - The heading counts the amplifiers whose boosts add up to more than 0, if there are any.
-- A `to_year` may be written as `15.0`, but a span, wavelength or rate can't have a point.
+- A contract that ends between judged days is `AT RISK` if too few histories keep its rate to the
+  later one, even if they only lose it after the contract's end.
+- A `to_year` of `15.0` prints as 15. A span, wavelength or rate can't have a point.
 - A cable whose `life_years` is 0 can't have a log, since the age has to be below that.

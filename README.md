@@ -88,7 +88,7 @@ years count from new.
 | `age_years` | at least 0, and below `life_years` |
 | `repairs` | each adds 0 to 100 `db` to its `span`. They replace those that a history draws before today |
 | `boost_db` | optional, in a repair: how far the amplifier at that span's far end was turned up. It's 0 to 6, with at most two decimal places, and one span's add up to at most 6 |
-| `sold` | contracts for one of the cable's rates, to a whole year from 0 to `life_years`. One whose `to_year` is at most the age has ended. A wavelength can only have one that's running |
+| `sold` | contracts for one of the cable's rates, each to a `to_year` that's any number from 0 to `life_years`. One whose `to_year` is at most the age has ended. A wavelength can only have one that's running |
 
 A boost raises that one amplifier's gain at every wavelength, so the signal, the noise that came
 with it and the noise that it adds all rise alike. It may be more than the repair's `db`, it applies
@@ -101,10 +101,12 @@ if it qualifies on every judged day up to and including that one. The usual tabl
 history's worst judged day and ignore contracts, and the list's extra repair comes on the last day
 alone. Three parts follow them, as in
 [examples/strait-in-service.txt](examples/strait-in-service.txt), and one with no rows is left out:
-- **Contracts** has the running ones. **Qualified** counts the histories that keep the rate to the
-  contract's year. It's `safe` if that's the required share, and otherwise `AT RISK`, which still
-  exits with 0. **Safe to** is the last judged day to which that share keeps the rate. The line
-  below counts the histories that keep every contract, which can be too few even if each is safe.
+- **Contracts** has the running ones. A contract adds no judged day: it's judged up to and including
+  the first one that isn't before its end, so 18.5 is judged to 19. **Qualified** counts the
+  histories that keep the rate to that day. It's `safe` if that's the required share, and otherwise
+  `AT RISK`, which still exits with 0. **Safe to** is the last judged day to which that share keeps
+  the rate. The line below counts the histories that keep every contract, each to that same day of
+  its own, which can be too few even if each is safe.
 - **For sale** has each rate that a wavelength with no running contract is offered, and the last
   judged day to which that's its offer.
 - **Capacity by term** adds up the offers to each judged day, on all wavelengths, and under

@@ -156,7 +156,7 @@ fn contract_table(terms: Terms, service: Service, kept: Kept) -> Text? {
     rows.push([
       "{channel + 1}",
       "{terms.rates[contract.rate].gbps}",
-      "{service.days[contract.last_day]}",
+      "{contract.to_year}",
       "{standing.qualified}",
       if standing.safe_to is some(day) { "{service.days[day]}" } else { "-" },
       if standing.is_safe { "safe" } else { "AT RISK" },

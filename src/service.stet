@@ -22,8 +22,11 @@ pub data Service {
   contracts: List<Contract?>,  // the one that's running on each wavelength
 }
 
-// These are places in the cable's rates, and in the judged days.
-pub data Contract { rate: Size, last_day: Size }
+pub data Contract {
+  rate: Size,  // a place in the cable's rates
+  to_year: F64,
+  last_day: Size,  // the place of the first judged day that isn't before `to_year`
+}
 
 // A mistake in a service log.
 pub data LogMistake { message: Text }
@@ -105,9 +108,10 @@ fn totals_by_span(repairs: [Repair], span_count: Size) -> (List<F64>, List<Boost
 spec fn Contract.is_for(self, sale: Sale, described: Cable, days: [F64]) -> Bool {
   described.rates.get(@rate) is some(rate)
     and rate.gbps == sale.gbps
+    and @to_year == sale.to_year
     and days.get(@last_day) is some(year)
     and year >= sale.to_year
-    and every earlier in days[..@last_day] { earlier < sale.to_year }
+    and every earlier in days[..@last_day] { not (earlier >= sale.to_year) }
 }
 
 spec fn Sale.fits(self, described: Cable) -> Bool {
@@ -121,6 +125,8 @@ spec fn Sale.clashes_with(self, other: Sale, today: F64) -> Bool {
 }
 
 fn running_contracts(sold: [Sale], described: Cable, days: [F64]) -> List<Contract?> {
+  require days.size > 0
+
   // No running contract is lost or changed, and there are no others.
   claim if succeeds {
     every sale in sold {
@@ -139,7 +145,7 @@ fn running_contracts(sold: [Sale], described: Cable, days: [F64]) -> List<Contra
     }
   }
 
-  // Whatever the cable could be sold for can be logged, to any day of its life, and nothing else can.
+  // Sales are refused just if one doesn't fit the cable, or two are running on one wavelength.
   claim succeeds == every i, sale in sold {
     sale.fits(described) and every earlier in sold[..i] { not sale.clashes_with(earlier, days[0]) }
   }
@@ -152,19 +158,19 @@ fn running_contracts(sold: [Sale], described: Cable, days: [F64]) -> List<Contra
 
     rate = described.rates.find_where(it => it.gbps == sale.gbps)
       else fail mistake("sold[{i}].gbps", "the cable has no rate of {sale.gbps}")
-    (year, last_year) = (sale.to_year, described.life_years.floor())
-    if year != year.floor() or not 0.0 <= year <= last_year {
-      fail mistake("sold[{i}].to_year", "must be a whole number from 0 to {last_year}")
+    to_year = sale.to_year
+    if not 0.0 <= to_year <= described.life_years {
+      fail mistake("sold[{i}].to_year", "must be 0 to {described.life_years}")
     }
 
-    is_running = year > days[0]
+    is_running = to_year > days[0]
     if not is_running { continue }
     if contracts[sale.wavelength - 1] is not none {
       fail mistake("sold[{i}].wavelength", "{sale.wavelength} already has a running contract")
     }
 
-    last_day = days.find(year) else panic("each later whole year is judged")
-    contracts[sale.wavelength - 1] = Contract { rate, last_day }
+    last_day = days.find_where(day => day >= to_year) else panic("the last day is judged")
+    contracts[sale.wavelength - 1] = Contract { rate, to_year, last_day }
   }
 
   contracts

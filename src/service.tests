@@ -27,11 +27,11 @@ test "a log is read" {
     days: [21.5, 22.0, 23.0, 24.0, 25.0],
     contracts: [
       none,
-      Contract { rate: 2, last_day: 2 },
+      Contract { rate: 2, to_year: 23.0, last_day: 2 },
       none,
       none,
       none,
-      Contract { rate: 1, last_day: 4 },
+      Contract { rate: 1, to_year: 25.0, last_day: 4 },
     ],
   }
 }
@@ -51,7 +51,8 @@ test "the judged days are today, each later whole year and the last day, each on
 }
 
 test "a contract ends on the day that the cable reaches its year" {
-  expect read_with("21.5", "22.999").contracts[1] == Contract { rate: 2, last_day: 1 }
+  expect read_with("21.5", "22.999").contracts[1]
+    == Contract { rate: 2, to_year: 23.0, last_day: 1 }
   expect read_with("21.5", "23").contracts[1] is none
 }
 
@@ -121,16 +122,25 @@ test "even a contract that has ended has to fit the cable" {
   expect mistake_with(`2, "gbps": 400`, each(`0, "gbps": 400`, `7, "gbps": 400`))
     == `"sold[1].wavelength": must be 1 to 6`
   expect mistake_with("400", "500") == `"sold[1].gbps": the cable has no rate of 500`
-  expect mistake_with("21}", each("-1}", "26}", "20.5}"))
-    == `"sold[1].to_year": must be a whole number from 0 to 25`
-  expect mistake_with("21}", each("0}", "21.0}")) == "none"
+  expect mistake_with("21}", each("-1}", "-0.01}", "25.01}", "26}", "1e300}"))
+    == `"sold[1].to_year": must be 0 to 25`
+  expect mistake_with("21}", each("0}", "-0.0}", "20.5}", "21.0}", "21.5}")) == "none"
 }
 
-test "a contract can't run into the part year at the end of a life" {
+test "a contract adds no judged day, and is judged to the first that isn't before its end" {
+  (to_year, last_day) = each((21.500001, 1), (22.0, 1), (22.000001, 2), (24.999999, 4))
+  service = read_with("23}", "{to_year}}")
+  expect service.days == [21.5, 22.0, 23.0, 24.0, 25.0]
+  expect service.contracts[1] == Contract { rate: 2, to_year, last_day }
+}
+
+test "a contract can run into the part year at the end of a life, but not past it" {
   described = cable.read(strait_with(`"life_years": 25`, `"life_years": 24.5`))
-  expect read(log, described) fails LogMistake {
-    message: `"sold[2].to_year": must be a whole number from 0 to 24`,
-  }
+  expect read(log, described) fails LogMistake { message: `"sold[2].to_year": must be 0 to 24.5` }
+
+  to_year = each(24.1, 24.5)
+  expect read(log.replace("25}", "{to_year}}"), described).contracts[5]
+    == Contract { rate: 1, to_year, last_day: 4 }
 }
 
 test "a wavelength can't have two running contracts" {

@@ -185,7 +185,12 @@ pub fn random_log(seed: Int, described: Cable, most_years_left: F64 = 100.0) -> 
     any_year = earliest + (life_years - earliest) * dice.rng.float()
     this_year = age_years + (min(age_years.floor() + 1.0, life_years) - age_years) / 2.0
     to_year = dice.one_of([
-      any_year, any_year.floor(), life_years, life_years.floor(), this_year, age_years,
+      any_year,
+      any_year.floor(),
+      life_years,
+      life_years.floor(),
+      this_year,
+      age_years,
     ])
     sold.push("\{\"wavelength\": {wavelength}, \"gbps\": {gbps}, \"to_year\": {to_year}}")
   }
