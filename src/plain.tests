@@ -21,6 +21,16 @@ test "so they are with any grid and curves" (seed: Int, wavelengths: u8, spans: 
   expect_textbook_snrs(varied_cable(seed, 1 + Int(wavelengths) % 40, 1 + Int(spans) % 10), seed)
 }
 
+test "where there's no fiber, its nonlinearity doesn't matter" (seed: Int, is_wild: Bool) {
+  var described = cable.read(random_cable(seed, is_wild))
+  for edit span in described.spans { span.km = 0.0 }
+
+  sample = Sample { seed, size: 2 }
+  before = outcome(described, sample, 3, none)
+  described.fiber.nonlinear_snr_db = each(0.0, 200.0)
+  expect outcome(described, sample, 3, none) == before
+}
+
 test "a chain with power to spare meets the engineers' rule of thumb" {
   // OSNR in 12.5 GHz is 58 dB + launch - span loss - noise figure - 10 log(spans). The 58 is 57.96
   // at this wavelength, so that's 57.96 - 2 - 20 - 5 - 10.

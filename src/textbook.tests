@@ -86,7 +86,12 @@ fn pick(range: Range, part: F64) -> F64 { range.low * (1.0 - part) + range.high 
 // What a span's equipment does to one wavelength, as plain factors.
 data Effect { filter_loss: F64, noise_mw: F64, gain: F64 }
 
-pub type Textbook { launch_mw: F64, nonlinear_snr: F64, effects: List<List<Effect>> }
+pub type Textbook {
+  launch_mw: F64,
+  nonlinear_snr: F64,
+  kms: List<F64>,
+  effects: List<List<Effect>>,
+}
 
 pub fn Textbook.new(described: Cable) -> Textbook {
   hertz = value_of("{described.channels.symbol_rate_gbd}") * 1e9
@@ -104,6 +109,7 @@ pub fn Textbook.new(described: Cable) -> Textbook {
   Textbook {
     launch_mw: linear(described.channels.launch_dbm),
     nonlinear_snr: linear(described.fiber.nonlinear_snr_db),
+    kms: described.spans.map(span => span.km),
     effects,
   }
 }
@@ -115,9 +121,10 @@ pub fn Textbook.snrs(self, states: [State]) -> List<F64> {
   var power = List.filled(count, @launch_mw), purity = List.filled(count, 1.0)
   for at, state in states {
     (loss, boost) = (linear(state.loss_db), linear(state.boost_db))
+    of_full_span = if @kms[at] < 50.0 { @kms[at] / 50.0 } else { 1.0 }
     for c, effect in @effects[at] {
       sent = power[c] / effect.filter_loss
-      purity[c] *= 1.0 - (sent * sent / @nonlinear_snr).clamp(0.0, 1.0)
+      purity[c] *= 1.0 - (of_full_span * sent * sent / @nonlinear_snr).clamp(0.0, 1.0)
       with_noise = sent / loss + effect.noise_mw
       purity[c] *= sent / loss / with_noise
       power[c] = with_noise * effect.gain * boost

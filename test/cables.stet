@@ -17,7 +17,8 @@ pub fn random_cable(seed: Int, is_wild: Bool) -> Text {
   spans = List.filled_by(dice.rng.between(1, 7), i => """
     \{
       "name": "span {i}", "seabed": "bed", "amplifier": "{if dice.rng.chance(0.5) { "a" } else { "b" }}",
-      "km": {dice.number((40, 90), (0, 1000))}, "loss_db": {dice.number((9, 15), (0, 100))},
+      "km": {span_km(seed, i, dice.number((40, 90), (0, 1000)))},
+      "loss_db": {dice.number((9, 15), (0, 100))},
       "filter": {if dice.rng.chance(0.3) { `"f"` } else { "null" }}
     }
     """)
@@ -65,7 +66,7 @@ pub fn long_cable(seed: Int) -> Text {
   spans = List.filled_by(dice.rng.between(10, 40), i => """
     \{
       "name": "span {i}", "seabed": "{if dice.rng.chance(0.7) { "deep" } else { "shelf" }}",
-      "amplifier": "{if dice.rng.chance(0.5) { "a" } else { "b" }}", "km": 70,
+      "amplifier": "{if dice.rng.chance(0.5) { "a" } else { "b" }}", "km": {span_km(seed, i, 70)},
       "loss_db": {dice.number((11.5 - spread_db, 11.5 + spread_db), (0, 100))},
       "filter": {if i % 7 == 6 { `"f"` } else { "null" }}
     }
@@ -121,7 +122,7 @@ pub fn varied_cable(seed: Int, wavelengths: Int, spans: Int) -> Text {
   span_list = List.filled_by(spans, i => """
     \{
       "name": "s{i}", "seabed": "{if dice.rng.chance(0.7) { "deep" } else { "shelf" }}",
-      "amplifier": "a{dice.rng.below(amplifiers.size)}", "km": {dice.usual(40, 110)},
+      "amplifier": "a{dice.rng.below(amplifiers.size)}", "km": {span_km(seed, i, dice.usual(40, 110))},
       "loss_db": {dice.usual(loss_db - spread_db, loss_db + spread_db)},
       "filter": {if dice.rng.chance(0.2) { "\"f{dice.rng.below(2)}\"" } else { "null" }}
     }
@@ -161,6 +162,16 @@ pub fn varied_cable(seed: Int, wavelengths: Int, spans: Int) -> Text {
       "spans": [{span_list.join(", ")}]
     }
     """
+}
+
+// Returns a span's usual length or a short one. A cable may have no short ones, some, or only
+// those.
+fn span_km(seed: Int, span: Int, usual_km: F64) -> F64 {
+  var dice = Dice { rng: random.stream(seed, 3), is_wild: false }
+  short_share = dice.one_of([0, 0, 0, 0.1, 0.5, 0.9, 1])
+  dice.rng = random.stream(seed, 4 + span)
+  if not dice.rng.chance(short_share) { return usual_km }
+  dice.one_of([0, 0, 1e-30, 0.01, dice.usual(0, 50), dice.usual(0, 50), 49.99])
 }
 
 // Returns a log for a cable whose life isn't 0. Some of its contracts have ended, some end in
