@@ -166,7 +166,9 @@ A history draws one aging rate for all the fiber, a fade for each amplifier, and
 repairs for each span. In each span the light passes through:
 1. The filter, if there is one.
 2. The fiber, which turns a share of the signal into noise, by the square of that wavelength's
-   power, and then applies its loss with aging and repairs.
+   power, and then applies its loss with aging and repairs. A span under 50 km has that share
+   multiplied by its `km` ÷ 50, so one of 0 km has none. **That's a rule of thumb,** for boosters
+   and shore ends.
 3. The amplifier, which applies its gain, with any boost, and adds noise of noise figure × gain ×
    hν × bandwidth. If all the signal and noise together would exceed its limit, every wavelength is
    scaled down alike.

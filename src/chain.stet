@@ -5,17 +5,19 @@ import ./service { BoostDb, Service }
 
 const planck_joule_seconds = 6.62607015e-34
 
+// As a rule of thumb, a shorter span than this has its nonlinearity scaled down by its length.
+const full_span_km = 50.0
+
 // The ranges here follow from those of a cable file and a log. They're checked as the chain is
 // made, so that proofs about the light can rely on them.
 pub type Share = F32 where 0.0 <= it <= 1.0
 pub type Gain = F32 where 0.0 <= it <= 4e5
 pub type NoiseMw = F32 where 1e-8 <= it <= 1e6
-pub type Nonlinearity = F32 where 1e-21 <= it <= 1.0
+pub type Nonlinearity = F32 where 0.0 <= it <= 1.0
 
 pub data Chain {
   channel_count: Int where 1 <= it <= 100_000,
   launch_mw: F32 where 1e-4 <= it <= 1e4,
-  nonlinearity: Nonlinearity,  // A span turns this × power² of a wavelength's signal into noise.
   aging_db_per_km_year: Range where it.high <= 1.0,
   life_years: F64 where 0.0 <= it <= 100.0,
   stages: List<Stage>,
@@ -27,6 +29,7 @@ pub data Chain {
 pub data Stage {
   km: F64 where 0.0 <= it <= 1000.0,
   loss_db: F64 where 0.0 <= it,  // with any repairs that a service log has
+  nonlinearity: Nonlinearity,  // The span turns this × power² of a wavelength's signal into noise.
   limit_dbm: F64 where -10.0 <= it <= 40.0,
   fade_db_per_year: Range where it.high <= 1.0,
   seabed: Seabed,
@@ -63,7 +66,6 @@ pub fn of(described: Cable, boosts_db: [BoostDb]? = none) -> Chain {
   Chain {
     channel_count: described.channels.count,
     launch_mw: F32(from_db(described.channels.launch_dbm)),
-    nonlinearity: F32(from_db(-described.fiber.nonlinear_snr_db)),
     aging_db_per_km_year: described.fiber.aging_db_per_km_year,
     life_years: described.life_years,
     stages: List.filled_by(described.spans.size, at => {
@@ -115,6 +117,9 @@ fn stage_of(
   Stage {
     km: span.km,
     loss_db: span.loss_db,
+    nonlinearity: F32(
+      from_db(-described.fiber.nonlinear_snr_db) * min(span.km / full_span_km, 1.0)
+    ),
     limit_dbm: amplifier.limit_dbm,
     fade_db_per_year: amplifier.fade_db_per_year,
     seabed,

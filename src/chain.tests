@@ -10,7 +10,7 @@ fn mistake_in(source: Str) -> Text {
 test "decibels become factors at each wavelength" {
   chain = of(cable.read(strait))
   expect is_near(chain.launch_mw, 1.5849)
-  expect is_near(chain.nonlinearity, 1.2589e-4)
+  expect is_near(chain.stages[0].nonlinearity, 1.2589e-4)
   expect chain.stages[0].bands.all(band => band.filter == 1.0)
 
   // At 193.2 THz the gain is 19.1 dB and the filter takes 1.4 dB. One photon per second per hertz
@@ -19,6 +19,13 @@ test "decibels become factors at each wavelength" {
   expect is_near(band.filter, 0.72444)
   expect is_near(band.gain, 81.283)
   expect is_near(band.noise_mw, 1.21615e-5 * 229.087)
+}
+
+test "a span under 50 km has its share of the nonlinearity, and a longer one has it all" {
+  full = of(cable.read(strait)).stages[0].nonlinearity
+  (km, share): (F64, F32) = each((0.0, 0.0), (12.5, 0.25), (25.0, 0.5), (50.0, 1.0), (1000.0, 1.0))
+  stages = of(cable.read(strait_with(`"km": 100`, "\"km\": {km}"))).stages
+  expect stages.map(stage => stage.nonlinearity) == [full, full * share, full, full]
 }
 
 test "a boost raises one amplifier's gain and noise alike, and changes nothing else" {

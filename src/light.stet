@@ -48,6 +48,10 @@ const careful = Steps { is_filtered: true, may_vanish: true }
 // Far more than the rounding in one stage.
 const slack = F32(1e-4)
 
+// A reach allows for this much nonlinearity even in a span that has less. So one that has grown too
+// loose is always measured again before it can overflow.
+const least_nonlinearity = F32(1e-21)
+
 // What the amplifier puts out in one lane's history.
 pub spec fn Light.output(self, k: Int) -> [Wave] {
   require 0 <= k < width
@@ -57,11 +61,11 @@ pub spec fn Light.output(self, k: Int) -> [Wave] {
 
 // In every lane, the light is what the plain version makes of `before` in this stage, and is within
 // the amplifier's limit.
-spec fn Light.is_after(self, before: Light, stage: Stage, wear: Wears, nonlinearity: F32) -> Bool {
+spec fn Light.is_after(self, before: Light, stage: Stage, wear: Wears) -> Bool {
   @beam.waves.size == before.beam.waves.size
     and before.beam.waves.size == stage.bands.size + lookahead
     and every k in 0..width {
-      identical(@output(k), plain.after_stage(before.output(k), stage, wear.lane(k), nonlinearity))
+      identical(@output(k), plain.after_stage(before.output(k), stage, wear.lane(k)))
         and power_limit.total_mw(@output(k), stage.bands.size) <= F64(wear.limit_mw[k])
     }
 }
@@ -124,7 +128,7 @@ pub fn Light.travel(edit self, chain: Chain, block: Block, from: Int, to: Int) {
   for at in from..to {
     invariant @has_traveled(old self, from, at, chain, block)
 
-    @cross(chain.stages[at], block.wear[at], chain.nonlinearity)
+    @cross(chain.stages[at], block.wear[at])
   }
 }
 
@@ -146,7 +150,7 @@ pub fn Light.travel_with(
       and other.has_traveled(old other, from, at, chain, block)
 
     spec (last, other_last) = (self, other)
-    @cross_with(edit other, chain.stages[at], block.wear[at], chain.nonlinearity)
+    @cross_with(edit other, chain.stages[at], block.wear[at])
     proof one_more_crossed(old self, last, self, from, at, chain, block)
     proof one_more_crossed(old other, other_last, other, from, at, chain, block)
   }
@@ -160,23 +164,21 @@ pub fn Light.cross_repaired(edit self, chain: Chain, block: Block, span: Int) {
 
   (stage, wear) = (chain.stages[span], block.wear[span])
   repaired = Wears { ..wear, transmission: row(k => wear.transmission[k] * stage.worst_repair) }
-  @cross(stage, repaired, chain.nonlinearity)
+  @cross(stage, repaired)
   proof repair_is_crossed(old self, self, repaired, span, chain, block)
 }
 
-simd fn Light.cross(edit self, stage: Stage, wear: Wears, nonlinearity: Nonlinearity) {
+simd fn Light.cross(edit self, stage: Stage, wear: Wears) {
   require @beam.waves.size == stage.bands.size + lookahead
 
-  claim @is_after(old self, stage, wear, nonlinearity)
+  claim @is_after(old self, stage, wear)
 
   wear.check_ranges()
   spec before = self
-  reach = @reach_after(stage, wear, nonlinearity)
+  reach = @reach_after(stage, wear)
   if reach.may_vanish() {
-    @beam.sweep(stage.bands, wear, nonlinearity, careful)
-    proof sweep_is_plain(
-      before.beam, before.reach, @beam, reach, stage, wear, nonlinearity, careful,
-    )
+    @beam.sweep(stage.bands, wear, stage.nonlinearity, careful)
+    proof sweep_is_plain(before.beam, before.reach, @beam, reach, stage, wear, careful)
 
     // The bounds loosen at every stage, until they're of no use and have to be measured again.
     @reach = @beam.measured_reach()
@@ -185,56 +187,47 @@ simd fn Light.cross(edit self, stage: Stage, wear: Wears, nonlinearity: Nonlinea
 
   @reach = reach
   if stage.extremes.is_filtered {
-    @beam.sweep(stage.bands, wear, nonlinearity, filtered)
-    proof sweep_is_plain(
-      before.beam, before.reach, @beam, reach, stage, wear, nonlinearity, filtered,
-    )
+    @beam.sweep(stage.bands, wear, stage.nonlinearity, filtered)
+    proof sweep_is_plain(before.beam, before.reach, @beam, reach, stage, wear, filtered)
   } else {
-    @beam.sweep(stage.bands, wear, nonlinearity, bare)
-    proof sweep_is_plain(before.beam, before.reach, @beam, reach, stage, wear, nonlinearity, bare)
+    @beam.sweep(stage.bands, wear, stage.nonlinearity, bare)
+    proof sweep_is_plain(before.beam, before.reach, @beam, reach, stage, wear, bare)
   }
 }
 
-simd fn Light.cross_with(
-  edit self,
-  edit other: Light,
-  stage: Stage,
-  wear: Wears,
-  nonlinearity: Nonlinearity,
-) {
+simd fn Light.cross_with(edit self, edit other: Light, stage: Stage, wear: Wears) {
   require @beam.waves.size == stage.bands.size + lookahead
   require other.beam.waves.size == @beam.waves.size
 
-  claim @is_after(old self, stage, wear, nonlinearity)
-  claim other.is_after(old other, stage, wear, nonlinearity)
+  claim @is_after(old self, stage, wear)
+  claim other.is_after(old other, stage, wear)
 
   wear.check_ranges()
   spec (before, other_before) = (self, other)
-  reach = @reach_after(stage, wear, nonlinearity)
-  other_reach = other.reach_after(stage, wear, nonlinearity)
+  reach = @reach_after(stage, wear)
+  other_reach = other.reach_after(stage, wear)
   if reach.may_vanish() or other_reach.may_vanish() {
-    @cross(stage, wear, nonlinearity)
-    other.cross(stage, wear, nonlinearity)
+    @cross(stage, wear)
+    other.cross(stage, wear)
     return
   }
 
   (@reach, other.reach) = (reach, other_reach)
   if stage.extremes.is_filtered {
-    @beam.sweep_with(edit other.beam, stage.bands, wear, nonlinearity, filtered)
+    @beam.sweep_with(edit other.beam, stage.bands, wear, stage.nonlinearity, filtered)
   } else {
-    @beam.sweep_with(edit other.beam, stage.bands, wear, nonlinearity, bare)
+    @beam.sweep_with(edit other.beam, stage.bands, wear, stage.nonlinearity, bare)
   }
 
   spec steps = if stage.extremes.is_filtered { filtered } else { bare }
-  proof sweep_is_plain(before.beam, before.reach, @beam, reach, stage, wear, nonlinearity, steps)
+  proof sweep_is_plain(before.beam, before.reach, @beam, reach, stage, wear, steps)
   proof sweep_is_plain(
-    other_before.beam, other_before.reach, other.beam, other_reach, stage, wear, nonlinearity,
-    steps,
+    other_before.beam, other_before.reach, other.beam, other_reach, stage, wear, steps,
   )
 }
 
-inline fn Light.reach_after(self, stage: Stage, wear: Wears, nonlinearity: F32) -> Reach {
-  claim result.is_after(@reach, @beam.squeeze, stage.extremes, wear, nonlinearity)
+inline fn Light.reach_after(self, stage: Stage, wear: Wears) -> Reach {
+  claim result.is_after(@reach, @beam.squeeze, stage.extremes, wear, stage.nonlinearity)
 
   weakest = row(k => @reach.weakest[k] * @beam.squeeze[k])
   strongest = row(k => @reach.strongest[k] * @beam.squeeze[k])
@@ -245,7 +238,7 @@ inline fn Light.reach_after(self, stage: Stage, wear: Wears, nonlinearity: F32) 
         strongest[k],
         wear.transmission[k],
         stage.extremes,
-        nonlinearity,
+        stage.nonlinearity,
       )
     ),
     strongest: row(k => strongest_after(strongest[k], wear.transmission[k], stage.extremes)),
@@ -263,7 +256,7 @@ inline fn weakest_after(
 }
 
 inline fn least_unscrambled(strongest: F32, nonlinearity: F32) -> F32 {
-  greater(1.0 - slack - nonlinearity * strongest * strongest, 0.0)
+  greater(1.0 - slack - greater(nonlinearity, least_nonlinearity) * strongest * strongest, 0.0)
 }
 
 inline fn strongest_after(strongest: F32, transmission: F32, extremes: Extremes) -> F32 {

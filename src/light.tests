@@ -10,7 +10,7 @@ fn expect_limits_kept(source: Str, seed: Int, boost_db: BoostDb = 0) {
   block = Block.draw(built, Sample { seed, size: width }, 0)
   var light = Light.launch(built)
   for at, span in described.spans {
-    light.cross(built.stages[at], block.wear[at], built.nonlinearity)
+    light.cross(built.stages[at], block.wear[at])
     for k in 0..width {
       squeeze = light.beam.squeeze[k]
       output_mw =

@@ -8,7 +8,7 @@
 //
 //   noise[c]     = Σ noise_mw[i][c] / shape[i][c] × dimness[i]     (per unit of carrier)
 //   total power  = (1 + Σ shape[c] × noise[c]) / dimness
-//   scrambled[i] = nonlinearity × (shape[i - 1][c] × filter × (1 + noise[c]) / dimness[i - 1])²
+//   scrambled[i] = nonlinearity[i] × (shape[i - 1][c] × filter × (1 + noise[c]) / dimness[i - 1])²
 //   1 + 1 / SNR  = (1 + noise[c]) / Π (1 - scrambled[i])
 //
 // These tables have every factor of those that doesn't depend on the history.
@@ -35,7 +35,7 @@ pub data Model {
   stage_count: Size,
   channel_count: Size,
   launch_dimness: F32,
-  nonlinearity: F32,
+  nonlinearity: F32,        // the most that any stage has
   headroom: F32,            // the share of its limit that a saturated amplifier aims for
   dimming: List<F32>,       // the inverse of each stage's gain for the whole carrier
   cells: List<List<Cell>>,  // by group and then by stage. The last wavelength fills its group.
@@ -48,8 +48,10 @@ pub data Model {
 
 // One stage, for a group of wavelengths.
 pub data Cell {
-  noise: [F32; group_size],   // the amplifier's noise over the carrier's shape
-  square: [F32; group_size],  // the square of the shape that enters the fiber
+  noise: [F32; group_size],  // the amplifier's noise over the carrier's shape
+  // The square of the shape that enters the fiber, times the stage's share of the model's
+  // nonlinearity. If that underflows, what's lost is far less than the rounding in any noise.
+  square: [F32; group_size],
 }
 
 // Returns none for a chain that's too long, wide or lopsided for its rounding to be bounded.
@@ -64,6 +66,8 @@ pub fn of(chain: Chain) -> Model? {
     List.filled(min((run + 1) * run_size, stage_count), [F32(0); run_size])
   })
 
+  nonlinearity =
+    chain.stages.map(stage => stage.nonlinearity).max() else panic("a cable has a span")
   var shape = List.filled(channel_count, 1.0 / F64(channel_count))
   var dimming = List<F32>(), noises = List<List<F64>>()
   for at, stage in chain.stages {
@@ -79,11 +83,12 @@ pub fn of(chain: Chain) -> Model? {
       mixes[at / run_size][from][at % run_size] = F32(math.dot(shape, noise))
     }
 
+    weight = if nonlinearity > 0.0 { F64(stage.nonlinearity) / F64(nonlinearity) } else { 0.0 }
     for group, edit column in cells {
       for member in 0..group_size {
         channel = min(group * group_size + member, channel_count - 1)
         column[at].noise[member] = F32(noises[at][channel])
-        column[at].square[member] = F32(sent[channel] * sent[channel])
+        column[at].square[member] = F32(sent[channel] * sent[channel] * weight)
       }
     }
   }
@@ -97,7 +102,7 @@ pub fn of(chain: Chain) -> Model? {
     stage_count,
     channel_count,
     launch_dimness: F32(1.0 / (F64(chain.launch_mw) * F64(channel_count))),
-    nonlinearity: chain.nonlinearity,
+    nonlinearity,
     headroom: light.headroom(channel_count),
     dimming,
     cells,

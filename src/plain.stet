@@ -126,7 +126,7 @@ fn light_at_end(chain: Chain, wear: [Wear]) -> List<Wave> {
     invariant identical(light, light_at(chain, wear, at))
 
     amplified = List.filled_by(light.size, channel => {
-      cross(light[channel], stage.bands[channel], wear[at].transmission, chain.nonlinearity)
+      cross(light[channel], stage.bands[channel], wear[at].transmission, stage.nonlinearity)
     })
 
     light = hold_to_limit(amplified, wear[at].limit_mw)
@@ -164,29 +164,24 @@ pub spec fn light_at(chain: Chain, wear: [Wear], at: Int) -> [Wave] {
   claim result.size == chain.channel_count
 
   if at == 0 { return launched(chain) }
-  after_stage(light_at(chain, wear, at - 1), chain.stages[at - 1], wear[at - 1], chain.nonlinearity)
+  after_stage(light_at(chain, wear, at - 1), chain.stages[at - 1], wear[at - 1])
 }
 
 pub spec fn launched(chain: Chain) -> [Wave] {
   range_list(0, chain.channel_count).map(_ => Wave { signal: chain.launch_mw, noise: 0.0 })
 }
 
-pub spec fn after_stage(light: [Wave], stage: Stage, wear: Wear, nonlinearity: F32) -> [Wave] {
+pub spec fn after_stage(light: [Wave], stage: Stage, wear: Wear) -> [Wave] {
   require light.size == stage.bands.size <= 100_000
 
-  power_limit.held(at_full_gain(light, stage, wear.transmission, nonlinearity), wear.limit_mw)
+  power_limit.held(at_full_gain(light, stage, wear.transmission), wear.limit_mw)
 }
 
-pub spec fn at_full_gain(
-  light: [Wave],
-  stage: Stage,
-  transmission: F32,
-  nonlinearity: F32,
-) -> [Wave] {
+pub spec fn at_full_gain(light: [Wave], stage: Stage, transmission: F32) -> [Wave] {
   require light.size == stage.bands.size
 
   range_list(0, light.size)
-    .map(channel => cross(light[channel], stage.bands[channel], transmission, nonlinearity))
+    .map(channel => cross(light[channel], stage.bands[channel], transmission, stage.nonlinearity))
 }
 
 // Takes a wave through a stage's filter, its fiber and its amplifier at full gain.

@@ -38,7 +38,7 @@ pub fn impurity(built: Chain, wear: [Wear], channel: Int, luck: Luck) -> F64 {
       }
 
       power = (signals[c] + noises[c]) * n
-      share = F64(built.nonlinearity) * power * n * power * n
+      share = F64(stage.nonlinearity) * power * n * power * n
       scrambled = if share < 1.0 { signals[c] * share * n } else { signals[c] }
       net_gain = F64(wear[at].transmission) * F64(band.gain) * s
       signals[c] = (signals[c] - scrambled) * s * net_gain * s

@@ -23,6 +23,15 @@ for cores in 1 3; do
   diff usual fast
 done
 
+# The estimates and the bounds allow for short spans. Every fifth span is cut to 0 to 40 km.
+awk '/"km":/ && ++spans % 5 == 0 { sub(/"km": [0-9.]+/, "\"km\": " spans % 45) } 1' "$cable" > short.json
+for options in "-n 200" "-n 10000 --spans 0"; do
+  "$PROGRAM" short.json $options > fast
+  "$PROGRAM" short.json $options --plain > plain
+  grep -q '^Pacific: 180 spans, 10322 km' fast
+  diff plain fast
+done
+
 # A share that's finer than 10,000 histories can show puts every wavelength in doubt.
 sed 's/"required_percent": 99.9,/"required_percent": 99.999,/' "$cable" > fine.json
 "$PROGRAM" fine.json --seed 5 --spans 0 > fast

@@ -269,37 +269,29 @@ proof fn sweep_is_plain(
   next: Reach,
   stage: Stage,
   wear: Wears,
-  nonlinearity: Nonlinearity,
   steps: Steps,
 ) {
   require before.is_sound(), before.is_within(reach), wear.has_ranges()
-  require next.is_after(reach, before.squeeze, stage.extremes, wear, nonlinearity)
+  require next.is_after(reach, before.squeeze, stage.extremes, wear, stage.nonlinearity)
   require every k in 0..width { steps.are_enough(stage.extremes, next.weakest[k]) }
-  require after.is_swept(before, stage.bands, wear, nonlinearity, steps)
+  require after.is_swept(before, stage.bands, wear, stage.nonlinearity, steps)
 
   claim after.is_sound()
   claim steps.may_vanish or after.is_within(next)
-  claim every k in 0..width { is_plain_in(k, before, after, stage, wear, nonlinearity) }
+  claim every k in 0..width { is_plain_in(k, before, after, stage, wear) }
 
   prove every k in 0..width {
-    is_plain_in(k, before, after, stage, wear, nonlinearity) and is_sound_in(k, after, next, steps)
+    is_plain_in(k, before, after, stage, wear) and is_sound_in(k, after, next, steps)
   } by {
-    lane_is_plain(k, before, reach, after, next, stage, wear, nonlinearity, steps)
+    lane_is_plain(k, before, reach, after, next, stage, wear, steps)
   }
 }
 
-spec fn is_plain_in(
-  k: Int,
-  before: Beam,
-  after: Beam,
-  stage: Stage,
-  wear: Wears,
-  nonlinearity: F32,
-) -> Bool {
+spec fn is_plain_in(k: Int, before: Beam, after: Beam, stage: Stage, wear: Wears) -> Bool {
   require 0 <= k < width, stage.bands.size <= 100_000
   require before.waves.size == stage.bands.size + lookahead, after.waves.size == before.waves.size
 
-  identical(after.output(k), plain.after_stage(before.output(k), stage, wear.lane(k), nonlinearity))
+  identical(after.output(k), plain.after_stage(before.output(k), stage, wear.lane(k)))
     and power_limit.total_mw(after.output(k), stage.bands.size) <= F64(wear.limit_mw[k])
 }
 
@@ -324,20 +316,19 @@ proof fn lane_is_plain(
   next: Reach,
   stage: Stage,
   wear: Wears,
-  nonlinearity: Nonlinearity,
   steps: Steps,
 ) {
   require 0 <= k < width, before.is_sound(), before.is_within(reach), wear.has_ranges()
-  require next.is_after(reach, before.squeeze, stage.extremes, wear, nonlinearity)
+  require next.is_after(reach, before.squeeze, stage.extremes, wear, stage.nonlinearity)
   require steps.are_enough(stage.extremes, next.weakest[k])
-  require after.is_swept(before, stage.bands, wear, nonlinearity, steps)
+  require after.is_swept(before, stage.bands, wear, stage.nonlinearity, steps)
 
-  claim is_plain_in(k, before, after, stage, wear, nonlinearity)
+  claim is_plain_in(k, before, after, stage, wear)
   claim is_sound_in(k, after, next, steps)
 
   count = stage.bands.size
-  swept = swept_lane(before, k, stage.bands, wear.transmission, nonlinearity, steps)
-  full = plain.at_full_gain(before.output(k), stage, wear.transmission[k], nonlinearity)
+  swept = swept_lane(before, k, stage.bands, wear.transmission, stage.nonlinearity, steps)
+  full = plain.at_full_gain(before.output(k), stage, wear.transmission[k])
   prove every channel in 0..count {
     identical(swept[channel], full[channel])
       and full[channel].is_in_range()
@@ -353,7 +344,7 @@ proof fn lane_is_plain(
       stage.bands[channel],
       stage.extremes,
       wear.transmission[k],
-      nonlinearity,
+      stage.nonlinearity,
       steps,
     )
   }
@@ -382,7 +373,7 @@ proof fn one_more_crossed(
 ) {
   require from <= at, 0 <= at < chain.stages.size, at < block.wear.size
   require last.has_traveled(start, from, at, chain, block)
-  require light.is_after(last, chain.stages[at], block.wear[at], chain.nonlinearity)
+  require light.is_after(last, chain.stages[at], block.wear[at])
 
   claim light.has_traveled(start, from, at + 1, chain, block)
 }
@@ -404,7 +395,7 @@ proof fn repair_is_crossed(
     )
   }
 
-  require light.is_after(last, chain.stages[span], repaired, chain.nonlinearity)
+  require light.is_after(last, chain.stages[span], repaired)
 
   claim if last.is_at(span, chain, block, chain.stages.size) {
     light.is_at(span + 1, chain, block, span)

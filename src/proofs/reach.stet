@@ -140,10 +140,11 @@ proof fn share_is_small(wave: Wave, filter: F32, most: F32, nonlinearity: Nonlin
   claim most <= 4e10
   claim F64(share_of(wave, nonlinearity)) + F64(least_unscrambled(most, nonlinearity)) <= 0.99995
 
-  prove nonlinearity * most * most <= 1.0
+  allowed = greater(nonlinearity, least_nonlinearity)
+  prove allowed * most * most <= 1.0
   prove most <= 4e10
   prove F64(wave.signal + wave.noise) <= F64(most) * 1.000003 + 1e-38
-  prove F64(share_of(wave, nonlinearity)) <= F64(nonlinearity * most * most) * 1.00001 + 1e-20
+  prove F64(share_of(wave, nonlinearity)) <= F64(allowed * most * most) * 1.00001 + 1e-20
 }
 
 proof fn scrambling_leaves_enough(
