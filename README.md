@@ -151,7 +151,7 @@ It's JSON. Start from [examples/strait.json](examples/strait.json), which uses e
 | `required_percent` | the share of histories in which a wavelength must qualify for its rate |
 | `rates`, `margin_db` | each rate's `gbps` and `snr_db`. Qualifying takes that SNR plus the margin |
 | `channels` | `count` wavelengths, from `first_thz` and `spacing_ghz` apart, each launched at `launch_dbm`. Noise is measured in a bandwidth of `symbol_rate_gbd` |
-| `fiber` | the range of `aging_db_per_km_year`, and `nonlinear_snr_db`, the SNR that one span's nonlinearity alone would leave at 0 dBm per wavelength (200 for next to none) |
+| `fiber` | the range of `aging_db_per_km_year`, and `nonlinear_snr_db`: at 0 dBm per wavelength, how far the noise that a span of 50 km or more makes is below the signal that enters it (200 for next to none) |
 | `amplifiers` | by name: the curves `gain_db` and `noise_figure_db`, the total output `limit_dbm`, and the range of `fade_db_per_year` by which that limit falls |
 | `filters` | optional, by name: the curve `loss_db` |
 | `seabeds` | by name: `repairs_per_1000_km_year`, and the range of `repair_db` that each repair adds |
@@ -160,6 +160,10 @@ It's JSON. Start from [examples/strait.json](examples/strait.json), which uses e
 A curve is a list of `[THz, dB]` points with straight lines between them. It has to reach every
 wavelength, unless it has just one point and so is flat. A range is `{"low": …, "high": …}`, and is
 drawn from evenly.
+
+Nonlinear noise is taken out of the signal, so the SNR that one span leaves is a little less than
+`nonlinear_snr_db`. A value of 10 turns a tenth of the signal into noise and leaves nine tenths,
+which is 9.54 dB. In general, v leaves 10 × log₁₀(10^(v/10) − 1) dB: 19.95 for 20, and 26.99 for 27.
 
 ## The model
 A history draws one aging rate for all the fiber, a fade for each amplifier, and a Poisson number of

@@ -44,7 +44,8 @@ pub data Grid {
 
 pub data Fiber {
   aging_db_per_km_year: Range where it.high <= 1.0, "must be at most 1",
-  // The SNR that one span's nonlinearity alone would leave, at 0 dBm in each wavelength.
+  // At 0 dBm in each wavelength, how far the noise that a span of 50 km or more makes is below the
+  // signal that enters it.
   nonlinear_snr_db: F64 where 0.0 <= it <= 200.0,
 }
 

@@ -54,6 +54,29 @@ test "a chain with power to spare meets the engineers' rule of thumb" {
   expect follow(built, history.draw(built, 1, 0)) == [2096]
 }
 
+test "one span at 0 dBm leaves the SNR that README.md gives for its nonlinear_snr_db" {
+  (nonlinear_snr_db, level): (Int, Level) = each((10, 954), (20, 1995), (27, 2699))
+  built = chain_of("""
+    \{
+      "name": "One", "life_years": 0, "required_percent": 100, "margin_db": 0,
+      "rates": [\{"gbps": 100, "snr_db": 10}],
+      "channels": \{
+        "count": 1, "first_thz": 193, "spacing_ghz": 1, "symbol_rate_gbd": 1, "launch_dbm": 0
+      },
+      "fiber": \{
+        "aging_db_per_km_year": \{"low": 0, "high": 0}, "nonlinear_snr_db": {nonlinear_snr_db}
+      },
+      "amplifiers": \{"a": \{
+        "gain_db": [[193, 0]], "noise_figure_db": [[193, 0]], "limit_dbm": 20,
+        "fade_db_per_year": \{"low": 0, "high": 0}
+      }},
+      "seabeds": \{"calm": \{"repairs_per_1000_km_year": 0, "repair_db": \{"low": 0, "high": 0}}},
+      "spans": [\{"name": "s", "km": 50, "loss_db": 0, "seabed": "calm", "amplifier": "a"}]
+    }
+    """)
+  expect follow(built, history.draw(built, 1, 0)) == [level]
+}
+
 test "a level that's exactly a rate's need qualifies" {
   built = chain_of(strait_with(`"life_years": 25`, `"life_years": 0`))
   level = follow(built, history.draw(built, 1, 0))[0]
