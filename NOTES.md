@@ -1,8 +1,7 @@
 # Notes
 
 ## Open questions
-- May a `boost_db` be in quotes, as `"1.8"`? The ticket doesn't say. It may for now, like every other
-  number that has a limit on its decimal places.
+None.
 
 ## Rules that must always hold
 1. An amplifier never puts out more than its power limit, counting signal and noise together, on any

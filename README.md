@@ -202,16 +202,23 @@ light and SNRs as correct.
   the offers. Given how many histories ended at each SNR, the one that's reported is the highest
   that the required share reached.
 - **Contracts.** Given each day's counts, a contract is called safe just if the required share keeps
-  its rate on every judged day of its term. Safe to is the last day for which that's so.
+  its rate on every judged day, up to the one that it's judged to. Safe to is the last day for which
+  that's so.
+- **Too close to call.** Given the counts and the offers, a wavelength is named just if the program
+  finds its count close, for the offer or for the slowest rate above that, and a contract just if it
+  finds its count so. Each is named once, in order. It finds just 9,881 to 9,919 close for 99% of
+  10,000, and nothing at 100%. That it follows the rule for other shares and sizes is only tested.
 - **Sales.** Given each day's counts, a rate is only for sale if the required share keeps it on
   every judged day of the term, and never on a wavelength under a running contract. Every other
   wavelength has each of its offers listed, to that offer's last day. A longer term is never offered
   more than a shorter one, and each capacity by term is exactly the sum of its offers. That these
   offers are the highest that could be made is only tested.
 - **The log.** If a log is accepted, each running contract is taken with its wavelength, rate and
-  year, and no other wavelength gets one. Each span's boost is exactly the sum of those logged for
-  it. Once each repair has been read, the repairs are refused just if one names no span of the
-  cable, or a span's boosts add up to more than 6 dB.
+  end, and no other wavelength gets one. Given the judged days, it's judged to the first that isn't
+  before its end. Each span's boost is exactly the sum of those logged for it. Once each entry has
+  been read, the repairs are refused just if one names no span of the cable, or a span's boosts add
+  up to more than 6 dB. The contracts are refused just if one has a wavelength or a rate that the
+  cable lacks, or ends outside its life, or two are running on one wavelength.
 - **The list.** Given what each span's repair would cost, the list is in order, ties keep the
   cable's order, no span is listed twice, and none that's left off costs more than one that's on it.
 - **`--plain`** runs the plain version and not the fast one. The two share the code that reads the
@@ -236,8 +243,9 @@ If one of these fails, the command prints no report and exits with 101. That wou
 ### Only tested
 - That the whole outcome is the plain version's, on any number of cores. `fast.outcome` and
   `lanes.study` each have a tested claim. Scripts compare the built program's real vector code with
-  `--plain` on the examples and on 120 drawn cables, with up to 300 wavelengths, bent curves and up
-  to 40 rates, both new and in service. They only try the instructions that the machine has.
+  `--plain` on the examples and on 120 drawn cables, with up to 300 wavelengths, bent curves, short
+  spans and up to 40 rates, both new and in service. They only try the instructions that the machine
+  has.
 - The bounds that let the fast version skip a history, or leave a span off the list without working
   out its cost. They were derived by hand, and the comments give the reasoning. Tests compare them
   with exact runs, some of their steps with 64-bit floats, and the bounds on an SNR with a run in
@@ -247,7 +255,8 @@ If one of these fails, the command prints no report and exits with 101. That wou
   `tangent_of`'s `factor` and `per_noise`.
 - The steps around the proved ones:
   - reading the files, and refusing their other mistakes
-  - working out gains, noise and power limits, and turning an amplifier up by its boost
+  - working out gains, noise, power limits and each span's nonlinearity, and turning an amplifier up
+    by its boost
   - adding up the logged repairs' losses, choosing the judged days and drawing the histories
   - working out the SNR that each rate and contract needs, with the margin
   - adding up the counts of all the histories, working out a repair's cost, and printing.

@@ -85,3 +85,8 @@ These follow from README.md or NOTES.md, so they aren't counted as bugs. The fiv
 
 One of README.md's definitions is only approximate. One span alone, at 0 dBm, leaves an SNR of 26.99
 dB for a `nonlinear_snr_db` of 27, but 19.95 for 20 and 9.54 for 10. The examples use 34 or more.
+
+## The owner's decisions
+None of the questions above is still open. Close counts are now named (1 and 7), a contract may end
+in mid-year (6), a short span has less nonlinearity (9), and README.md's `nonlinear_snr_db` is
+corrected. The others are settled as they stand.
