@@ -54,8 +54,8 @@ None.
 - Only noise within a wavelength's symbol rate counts toward an amplifier's limit.
 - A saturated amplifier runs just under its limit, by about 0.0001 dB for each 200 wavelengths, to
   leave room for rounding.
-- A span's loss, its aging and its repairs are the same at every wavelength. Its nonlinearity goes by
-  its `km` alone, whatever its `loss_db`, and every span of 50 km or more has the same.
+- A span's loss, its aging and its repairs are the same at every wavelength. Its nonlinearity goes
+  by its `km` alone, whatever its `loss_db`, and every span of 50 km or more has the same.
 - A span of 0 km still has its `loss_db` and its amplifier's noise, and can be on the list.
 - A repair's cost can be negative, where less power means less nonlinear noise. Spans that tie are
   listed in the cable's order.
