@@ -21,6 +21,9 @@ pub data Service {
   days: List<F64>,             // the judged ones, in years from new
   contracts: List<Contract?>,  // the one that's running on each wavelength
 }
+  where days.size >= 2, "today and the last day are judged",
+    contracts.all(sold => (sold?.last_day else 0) < days.size),
+    "a contract is judged to one of the days"
 
 pub data Contract {
   rate: Size,  // a place in the cable's rates
