@@ -90,8 +90,7 @@ pub simd fn Block.draw(chain: Chain, sample: Sample, number: Int) -> Block {
   aging = chain.aging_db_per_km_year
   var aging_db_per_km = rng.floats()
   for k in 0..width {
-    aging_db_per_km[k] =
-      (aging.low + (aging.high - aging.low) * aging_db_per_km[k]) * chain.life_years
+    aging_db_per_km[k] = (aging.low + (aging.high - aging.low) * aging_db_per_km[k]) * chain.to_year
   }
 
   // Few spans are ever repaired, so this draws each as if it weren't, and notes those that may be.
@@ -108,8 +107,8 @@ pub simd fn Block.draw(chain: Chain, sample: Sample, number: Int) -> Block {
     (loss, km) = (stage.loss_db * -doublings_per_db, stage.km * -doublings_per_db)
     transmission = powers_of_two(k => aging_db_per_km[k].mul_add(km, loss))
     fade = stage.fade_db_per_year
-    highest = (stage.limit_dbm - fade.low * chain.life_years) * doublings_per_db
-    range = (fade.low - fade.high) * chain.life_years * doublings_per_db
+    highest = (stage.limit_dbm - fade.low * chain.to_year) * doublings_per_db
+    range = (fade.low - fade.high) * chain.to_year * doublings_per_db
     limit_mw = powers_of_two(k => fades[k].mul_add(range, highest))
     wear[span] = Wears { transmission: transmission.values, limit_mw: limit_mw.values }
     seeds[span] = span_seeds
@@ -167,11 +166,11 @@ simd fn add_repairs(
   }
 
   // A second product says which repairs come before today. A new cable doesn't pay for it.
-  has_past = chain.age_years > 0.0
+  has_past = chain.logged_to_year > 0.0
   var until_today = [0.0; width]
   if has_past {
     for k, place in places {
-      until_today[k] = chain.stages[place.span].expected_by(chain.age_years).exp()
+      until_today[k] = chain.stages[place.span].expected_by(chain.logged_to_year).exp()
     }
   }
 

@@ -1,4 +1,5 @@
 import random
+import ./cable
 import ./samples { chain_of, pacific }
 import /test/cables { random_cable }
 
@@ -18,7 +19,9 @@ test "each lane draws the plain version's history" (seed: Int, is_wild: Bool, nu
 test "so it does on each judged day of a cable in service" (seed: Int, is_wild: Bool) {
   source = random_cable(seed, is_wild)
   logged = samples.service_of(source, seed) else return
-  for day in chain_of(source).on_judged_days(logged) { expect_plain_histories(day, seed, 0) }
+  for day in chain.on_judged_days(cable.read(source), logged) {
+    expect_plain_histories(day, seed, 0)
+  }
 }
 
 test "so does each lane of a real cable" {
@@ -58,6 +61,6 @@ test "a repair that comes on the cable's very last day is drawn as the plain ver
 test "so is one that comes today" (seed: Int) {
   var built = chain_of(samples.strait_with(`_year": 0.5`, `_year": 20`))
   year = first_wait(seed) / built.stages[0].expected_by(1.0)
-  built.age_years = year.nextafter(each(0.0, year, 99.0))
+  built.logged_to_year = year.nextafter(each(0.0, year, 99.0))
   expect_plain_histories(built, seed, 0)
 }

@@ -15,14 +15,15 @@ pub type Gain = F32 where 0.0 <= it <= 4e5
 pub type NoiseMw = F32 where 1e-8 <= it <= 1e6
 pub type Nonlinearity = F32 where 0.0 <= it <= 1.0
 
+// A cable, to be followed from new until one day. `of` and `on_judged_days` each make a whole one.
 pub data Chain {
   channel_count: Int where 1 <= it <= 100_000,
   launch_mw: F32 where 1e-4 <= it <= 1e4,
   aging_db_per_km_year: Range where it.high <= 1.0,
-  life_years: F64 where 0.0 <= it <= 100.0,
+  to_year: F64 where 0.0 <= it <= 100.0,  // the day on which its histories end
   stages: List<Stage>,
-  // The repairs that are drawn before this are left out.
-  age_years: F64 where 0.0 <= it <= 100.0 = 0.0,
+  // The log has the repairs until this year, so those that are drawn before it are left out.
+  logged_to_year: F64 where 0.0 <= it <= 100.0 = 0.0,
 } where stages.all(stage => stage.bands.size == channel_count)
 
 // A span and the amplifier at its far end.
@@ -33,7 +34,7 @@ pub data Stage {
   limit_dbm: F64 where -10.0 <= it <= 40.0,
   fade_db_per_year: Range where it.high <= 1.0,
   seabed: Seabed,
-  expected_repairs: F64 where 0.0 <= it <= 10_000.0,  // in the cable's life
+  expected_repairs: F64 where 0.0 <= it <= 10_000.0,  // from new until the chain's `to_year`
   worst_repair: Share,  // of the light, that gets through the seabed's worst repair
   bands: Frozen<List<Band>>,  // shared by the stages that have the same equipment
   extremes: Extremes,
@@ -44,8 +45,8 @@ pub data Extremes { is_filtered: Bool, least_gain: Gain, most_gain: Gain, most_n
 
 // What a stage does to one wavelength.
 pub data Band {
-  filter: Share,  // of the light, that the filter passes
-  gain: Gain,
+  filter: Share,      // of the light, that the filter passes
+  gain: Gain,         // with any boost that a service log has
   noise_mw: NoiseMw,  // what the amplifier adds to its output at that gain
 }
 
@@ -60,27 +61,18 @@ type Equipment = (Text, Text?, BoostDb)
 
 pub fn from_db(db: F64) -> F64 { (10.0).pow(db / 10.0) }
 
-// `boosts_db` says how far each span's amplifier has been turned up.
-pub fn of(described: Cable, boosts_db: [BoostDb]? = none) -> Chain {
-  var known = Map<Equipment, Frozen<List<Band>>>()
-  Chain {
-    channel_count: described.channels.count,
-    launch_mw: F32(from_db(described.channels.launch_dbm)),
-    aging_db_per_km_year: described.fiber.aging_db_per_km_year,
-    life_years: described.life_years,
-    stages: List.filled_by(described.spans.size, at => {
-      boost_db: BoostDb = if boosts_db is some(each_db) { each_db[at] } else { 0 }
-      stage_of(described, described.spans[at], boost_db, edit known)
-    }),
-  }
+// Returns a cable that has no log, to its last day.
+pub fn of(described: Cable) -> Chain {
+  turned_up(described, List<BoostDb>.filled(described.spans.size, 0))
 }
 
-// Returns the chain in service, once for each judged day. Each has its life cut short at that day,
-// so its histories are the same ones, as far as they had got. `self` already has the log's boosts.
-pub fn Chain.on_judged_days(self, service: Service) -> List<Chain> {
+// Returns a cable with all that its log says, to each judged day. The days have the same histories,
+// as far as they had got.
+pub fn on_judged_days(described: Cable, service: Service) -> List<Chain> {
+  boosted = turned_up(described, service.boosts_db)
   service.days.map(year => {
-    stages = List.filled_by(@stages.size, span => {
-      stage = @stages[span]
+    stages = List.filled_by(boosted.stages.size, span => {
+      stage = boosted.stages[span]
       Stage {
         ..stage,
         expected_repairs: stage.expected_by(year),
@@ -88,8 +80,22 @@ pub fn Chain.on_judged_days(self, service: Service) -> List<Chain> {
       }
     })
 
-    Chain { ..self, life_years: year, stages, age_years: service.age_years }
+    Chain { ..boosted, to_year: year, stages, logged_to_year: service.age_years }
   })
+}
+
+// `boosts_db` says how far each span's amplifier has been turned up.
+fn turned_up(described: Cable, boosts_db: [BoostDb]) -> Chain {
+  var known = Map<Equipment, Frozen<List<Band>>>()
+  Chain {
+    channel_count: described.channels.count,
+    launch_mw: F32(from_db(described.channels.launch_dbm)),
+    aging_db_per_km_year: described.fiber.aging_db_per_km_year,
+    to_year: described.life_years,
+    stages: List.filled_by(described.spans.size, at => {
+      stage_of(described, described.spans[at], boosts_db[at], edit known)
+    }),
+  }
 }
 
 // Returns the number of repairs that's expected from new until this year.

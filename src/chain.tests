@@ -1,4 +1,4 @@
-import ./samples { strait, strait_with }
+import ./samples { strait, strait_with, with_boosts }
 
 fn is_near(actual: F32, expected: F64) -> Bool { (F64(actual) / expected - 1.0).abs() < 1e-4 }
 
@@ -34,7 +34,7 @@ test "a boost raises one amplifier's gain and noise alike, and changes nothing e
   var boosts_db = List<BoostDb>.filled(4, 0)
   boosts_db[at] = 1.8
   before = of(cable.read(strait))
-  for span, stage in of(cable.read(strait), boosts_db).stages {
+  for span, stage in with_boosts(cable.read(strait), boosts_db).stages {
     was = before.stages[span]
     if span != at {
       expect stage == was
@@ -51,7 +51,19 @@ test "a boost raises one amplifier's gain and noise alike, and changes nothing e
 }
 
 test "boosts of 0 change nothing" {
-  expect of(cable.read(strait), List<BoostDb>.filled(4, 0)) == of(cable.read(strait))
+  expect with_boosts(cable.read(strait), List<BoostDb>.filled(4, 0)) == of(cable.read(strait))
+}
+
+test "each judged day has the log's losses, boosts and age, and ends its histories that day" {
+  log = `{"age_years": 23.5, "repairs": [{"span": 2, "db": 2.5, "boost_db": 1.8}]}`
+  (new, days) = (of(cable.read(strait)), samples.days_of(strait, log))
+  expect days.map(day => day.to_year) == [23.5, 24.0, 25.0]
+  for day in days {
+    expect day.logged_to_year == 23.5
+    expect day.stages.map(stage => stage.loss_db) == [15.0, 19.0, 18.0, 16.0]
+    expect is_near(day.stages[1].bands[0].gain / new.stages[1].bands[0].gain, 1.51356)
+    expect is_near(F32(day.stages[1].expected_repairs), 0.005 * day.to_year)
+  }
 }
 
 test "a name that isn't defined is refused" {
@@ -97,5 +109,6 @@ test "a cable at the ends of its file's ranges is within the chain's, even turne
   expect mistake_in(source) == "none"
 
   boosts_db: List<BoostDb> = [6]
-  expect is_near(of(cable.read(source), boosts_db).stages[0].bands[0].gain, from_db(F64(gain + 6)))
+  band = with_boosts(cable.read(source), boosts_db).stages[0].bands[0]
+  expect is_near(band.gain, from_db(F64(gain + 6)))
 }

@@ -7,7 +7,7 @@ import ./plain
 import ./plan { Plan }
 import ./service { Service }
 import ./shortlist
-import ./studies { Outcome, SpanCount, Study }
+import ./studies { Outcome, ServiceStudy, SpanCount, Study }
 import ./survey
 
 // The work is split into `parts`, which run at the same time.
@@ -22,8 +22,11 @@ pub fn outcome(
 
   tested claim same as plain.outcome
 
-  asked = Study(described, sample, span_count, service)
-  if service is some(logged) { return lanes.outcome_in_service(asked, logged, parts) }
+  if service is some(logged) {
+    return lanes.outcome_in_service(ServiceStudy(described, sample, span_count, logged), parts)
+  }
+
+  asked = Study(described, sample, span_count)
   by_estimates(asked, parts) else follow_all(asked, tries_repairs: span_count > 0, parts: parts)
 }
 

@@ -1,4 +1,4 @@
-// Random histories: what age and repairs have done to each span by the end of the cable's life.
+// Random histories: what age and repairs have done to each span by a chain's `to_year`.
 import random { Rng }
 import ./cable { Range }
 import ./chain { Chain, Stage, from_db }
@@ -15,7 +15,7 @@ pub data Wear {
   limit_mw: F32,      // the most that the faded amplifier can put out
 }
 
-// Returns each span's state when the cable is new, which is where every history starts.
+// Returns each span's state before any wear. Without a log, that's where every history starts.
 pub fn first_day(chain: Chain) -> List<Wear> {
   chain.stages.map(stage => Wear {
     transmission: F32(from_db(-stage.loss_db)),
@@ -31,12 +31,12 @@ pub fn draw(chain: Chain, seed: Int, number: Int) -> List<Wear> {
 
   // The whole cable is one kind of fiber, so it all ages alike. A rate for each span would average
   // out over a long chain, and hide the risk.
-  aging_db_per_km = within(chain.aging_db_per_km_year, edit rng) * chain.life_years
+  aging_db_per_km = within(chain.aging_db_per_km_year, edit rng) * chain.to_year
 
   var history = List<Wear>()
   for stage in chain.stages {
     // With a generator for each span, an edit to one span leaves the others' histories alone, and a
-    // longer life only adds to the repairs of a shorter one.
+    // later day only adds to the repairs of an earlier one.
     history.push(draw_span(chain, stage, aging_db_per_km, rng.next()))
   }
 
@@ -45,8 +45,8 @@ pub fn draw(chain: Chain, seed: Int, number: Int) -> List<Wear> {
 
 pub fn draw_span(chain: Chain, stage: Stage, aging_db_per_km: F64, seed: u64) -> Wear {
   var rng = random.new(seed)
-  fade_db = within(stage.fade_db_per_year, edit rng) * chain.life_years
-  splices_db = repairs_db(stage, chain.age_years, edit rng)
+  fade_db = within(stage.fade_db_per_year, edit rng) * chain.to_year
+  splices_db = repairs_db(stage, chain.logged_to_year, edit rng)
   Wear {
     transmission: F32(from_db(-(stage.loss_db + aging_db_per_km * stage.km + splices_db))),
     limit_mw: F32(from_db(stage.limit_dbm - fade_db)),
@@ -54,8 +54,8 @@ pub fn draw_span(chain: Chain, stage: Stage, aging_db_per_km: F64, seed: u64) ->
 }
 
 // Returns the total loss of a span's repairs, which come as a Poisson process.
-fn repairs_db(stage: Stage, age_years: F64, edit rng: Rng) -> F64 {
-  today = stage.expected_by(age_years)
+fn repairs_db(stage: Stage, logged_to_year: F64, edit rng: Rng) -> F64 {
+  today = stage.expected_by(logged_to_year)
   var total_db = 0.0, elapsed = wait(edit rng)
   while elapsed < stage.expected_repairs {
     // One that the log replaces is still drawn, so that the later ones are the new cable's.

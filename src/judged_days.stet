@@ -15,10 +15,10 @@ type ServiceCounter {
 data Promise { channel: Size, need: Level, last_day: Size }
 
 // The histories are split into `parts`, as in `study`.
-pub fn outcome_in_service(asked: Study, service: Service, parts: Int) -> Outcome {
+pub fn outcome_in_service(in_service: ServiceStudy, parts: Int) -> Outcome {
   proved require parts > 0
 
-  days = asked.chain.on_judged_days(service)
+  ServiceStudy { service, days, study: asked } = in_service
   promises = promises_of(service, asked.needs)
   block_count = blocks.count_in(asked.sample)
   idle = List.filled_by(min(parts, block_count), _ => ServiceCounter(asked, days.size))
@@ -45,7 +45,9 @@ fn promises_of(service: Service, needs: [Level]) -> List<Promise> {
 }
 
 fn ServiceCounter.new(asked: Study, day_count: Size) -> ServiceCounter {
-  last_day = Counter.of_all(asked.chain, asked.needs, tries_repairs: asked.span_count > 0)
+  // Each history has its own earlier levels, which `add` finds.
+  earlier = List.filled(asked.chain.channel_count, Level(snr.highest))
+  last_day = Counter.of_all(asked.chain, earlier, asked.needs, tries_repairs: asked.span_count > 0)
   kept = List.filled(day_count, last_day.runs[0])
   ServiceCounter { last_day, kept }
 }

@@ -11,7 +11,7 @@ import ./plain
 import ./rows { LaneCount, Lanes, first_lanes, has_lane, lanes_where, width }
 import ./service { Service }
 import ./snr { Level }
-import ./studies { Outcome, Study }
+import ./studies { Outcome, ServiceStudy, Study }
 import ./tally { Findings, Kept, Spread, Tally }
 
 // What one core has counted. It's Findings in half the memory.
@@ -47,7 +47,8 @@ pub fn study(
 
   tested claim same as plain.study
 
-  count_all(Counter.of_all(chain, needs, tries_repairs), chain, sample, parts)
+  blank = Counter.of_all(chain, first_day_levels(chain), needs, tries_repairs)
+  count_all(blank, chain, sample, parts)
 }
 
 // Tries a repair in just these spans, which are in rising order. The findings have no spreads.
@@ -60,7 +61,7 @@ pub fn study_spans(
 ) -> Findings {
   proved require parts > 0
 
-  count_all(Counter(chain, needs, spans, ceilings: []), chain, sample, parts)
+  count_all(Counter(first_day_levels(chain), needs, spans, ceilings: []), chain, sample, parts)
 }
 
 fn count_all(take blank: Counter, chain: Chain, sample: Sample, parts: Int) -> Findings {
@@ -78,19 +79,19 @@ fn count_all(take blank: Counter, chain: Chain, sample: Sample, parts: Int) -> F
   all.findings()
 }
 
-pub fn Counter.new(chain: Chain, needs: [Level], spans: [Int], ceilings: [Level]) -> Counter {
+pub fn Counter.new(earlier: [Level], needs: [Level], spans: [Int], ceilings: [Level]) -> Counter {
   need_rows = needs.chunks(width).map(some_needs => {
     var padded = [i32(0); width]
     for k, need in some_needs { padded[k] = need }
     padded
   })
 
-  blank = Run { qualified: List.filled(chain.channel_count * need_rows.size, [0; width]) }
+  blank = Run { qualified: List.filled(earlier.size * need_rows.size, [0; width]) }
   Counter {
     spans,
     rate_count: needs.size,
     needs: need_rows,
-    earlier: in_every_lane(first_day_levels(chain)),
+    earlier: in_every_lane(earlier),
     runs: List.filled(spans.size + 1, blank),
     ceilings,
     spreads: List.filled(ceilings.size, Spread()),
@@ -98,10 +99,10 @@ pub fn Counter.new(chain: Chain, needs: [Level], spans: [Int], ceilings: [Level]
 }
 
 // Returns a counter that keeps whole spreads, and tries a repair in every span or in none.
-fn Counter.of_all(chain: Chain, needs: [Level], tries_repairs: Bool) -> Counter {
+fn Counter.of_all(chain: Chain, earlier: [Level], needs: [Level], tries_repairs: Bool) -> Counter {
   repair_count = if tries_repairs { chain.stages.size } else { 0 }
   ceilings = List.filled(chain.channel_count, Level(snr.highest))
-  Counter(chain, needs, List.filled_by(repair_count, span => span), ceilings)
+  Counter(earlier, needs, List.filled_by(repair_count, span => span), ceilings)
 }
 
 fn Counter.merge(edit self, other: Counter) {
@@ -131,6 +132,7 @@ fn Counter.tally_of(self, counted: Run) -> Tally {
   Tally { qualified, level_sum: counted.level_sum }
 }
 
+// Returns each wavelength's level when a cable with no log is new.
 pub fn first_day_levels(chain: Chain) -> List<Level> {
   var light = Light.launch(chain)
   light.travel(chain, Block.of_one(history.first_day(chain)), 0, chain.stages.size)

@@ -45,8 +45,8 @@ test "a level that's exactly a rate's need qualifies" {
 
 fn expect_agreement_in_service(source: Str, sample: Sample, span_count: Size, parts: Int = 2) {
   logged = samples.service_of(source, sample.seed) else return
-  asked = Study(cable.read(source), sample, span_count, logged)
-  expect outcome_in_service(asked, logged, parts) == plain.outcome_in_service(asked, logged)
+  asked = ServiceStudy(cable.read(source), sample, span_count, logged)
+  expect outcome_in_service(asked, parts) == plain.outcome_in_service(asked)
 }
 
 test "the outcome in service is the plain version's" (
@@ -70,8 +70,8 @@ test "so it is in service on any number of cores, where earlier days are often t
   log = `{"age_years": 17.5, "repairs": [{"span": 3, "db": 1}], "sold": [`
     + `{"wavelength": 2, "gbps": 600, "to_year": 25}, {"wavelength": 3, "gbps": 600, "to_year": 20}]}`
   logged = service.read(log, cable.read(source))
-  asked = Study(cable.read(source), Sample { seed: 2, size: 203 }, 4, logged)
-  found = outcome_in_service(asked, logged, parts: each(1, 3, 100))
-  expect found == plain.outcome_in_service(asked, logged)
+  asked = ServiceStudy(cable.read(source), Sample { seed: 2, size: 203 }, 4, logged)
+  found = outcome_in_service(asked, parts: each(1, 3, 100))
+  expect found == plain.outcome_in_service(asked)
   expect found.kept is some(kept) and 0 < kept.every_contract < 203
 }

@@ -6,7 +6,7 @@ import /test/cables { random_cable, varied_cable }
 
 fn expect_limits_kept(source: Str, seed: Int, boost_db: BoostDb = 0) {
   described = cable.read(source)
-  built = chain.of(described, List.filled(described.spans.size, boost_db))
+  built = samples.with_boosts(described, List.filled(described.spans.size, boost_db))
   block = Block.draw(built, Sample { seed, size: width }, 0)
   var light = Light.launch(built)
   for at, span in described.spans {

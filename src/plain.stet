@@ -5,7 +5,7 @@ import ./history { Sample, Wear }
 import ./power_limit { Wave, hold_to_limit }
 import ./service { Service }
 import ./snr { Level }
-import ./studies { Outcome, SpanCount, Study }
+import ./studies { Outcome, ServiceStudy, SpanCount, Study }
 import ./tally { Findings, Kept, Tally }
 
 pub fn outcome(
@@ -14,8 +14,11 @@ pub fn outcome(
   span_count: SpanCount,
   service: Service?,
 ) -> Outcome {
-  asked = Study(described, sample, span_count, service)
-  if service is some(logged) { return outcome_in_service(asked, logged) }
+  if service is some(logged) {
+    return outcome_in_service(ServiceStudy(described, sample, span_count, logged))
+  }
+
+  asked = Study(described, sample, span_count)
   asked.outcome(study(asked.chain, sample, asked.needs, tries_repairs: span_count > 0))
 }
 
@@ -32,9 +35,9 @@ pub fn study(chain: Chain, sample: Sample, needs: [Level], tries_repairs: Bool) 
   findings
 }
 
-pub fn outcome_in_service(asked: Study, service: Service) -> Outcome {
+pub fn outcome_in_service(in_service: ServiceStudy) -> Outcome {
+  ServiceStudy { service, days, study: asked } = in_service
   (chain, sample, needs) = (asked.chain, asked.sample, asked.needs)
-  days = chain.on_judged_days(service)
   repair_count = if asked.span_count > 0 { chain.stages.size } else { 0 }
   var findings = Findings(chain.channel_count, needs.size, repair_count)
   var kept = List.filled(days.size, Tally(chain.channel_count, needs.size)), every_contract = 0

@@ -1,7 +1,7 @@
 // Cable files that several modules' tests share.
-import ./cable
+import ./cable { Cable }
 import ./chain { Chain }
-import ./service { Service }
+import ./service { BoostDb, Service }
 import /test/cables { random_log }
 
 pub const strait: Str = embed "../examples/strait.json"
@@ -24,6 +24,20 @@ pub fn service_of(source: Str, seed: Int) -> Service? {
 
 // Returns the chain on each of a log's judged days.
 pub fn days_of(source: Str, log: Str) -> List<Chain> {
-  logged = service.read(log, cable.read(source))
-  chain.of(cable.read(source), logged.boosts_db).on_judged_days(logged)
+  described = cable.read(source)
+  chain.on_judged_days(described, service.read(log, described))
+}
+
+// Returns the chain to its last day, with a log that has these boosts and nothing else.
+pub fn with_boosts(described: Cable, boosts_db: [BoostDb]) -> Chain {
+  logged = Service {
+    age_years: 0.0,
+    repair_count: boosts_db.size,
+    logged_db: List.filled(boosts_db.size, 0.0),
+    boosts_db,
+    days: [0.0, described.life_years],
+    contracts: [],
+  }
+
+  chain.on_judged_days(described, logged)[1]
 }

@@ -11,11 +11,18 @@ import ./tally { Findings, Kept }
 pub type SpanCount = Int where 0 <= it
 
 pub data Study {
-  chain: Chain,
+  chain: Chain,  // to the cable's last day
   sample: Sample,
   terms: Terms,
   needs: List<Level>,     // for each rate
   span_count: SpanCount,  // how many spans to list
+}
+
+// A study of a cable in service, whose histories are judged on more days.
+pub data ServiceStudy {
+  service: Service,
+  days: List<Chain>,  // to each judged day
+  study: Study,       // of the last of those
 }
 
 pub data Outcome {
@@ -25,14 +32,23 @@ pub data Outcome {
   kept: Kept? = none,  // for a cable in service
 }
 
-pub fn Study.new(
+pub fn Study.new(described: Cable, sample: Sample, span_count: SpanCount) -> Study {
+  study_of(chain.of(described), described, sample, span_count)
+}
+
+pub fn ServiceStudy.new(
   described: Cable,
   sample: Sample,
   span_count: SpanCount,
-  service: Service? = none,
-) -> Study {
+  service: Service,
+) -> ServiceStudy {
+  days = chain.on_judged_days(described, service)
+  study = study_of(days[days.size - 1], described, sample, span_count)
+  ServiceStudy { service, days, study }
+}
+
+fn study_of(take built: Chain, described: Cable, sample: Sample, span_count: SpanCount) -> Study {
   terms = Terms(described, sample.size)
-  built = chain.of(described, service?.boosts_db)
   Study { chain: built, sample, terms, needs: tally.needs_of(described), span_count }
 }
 

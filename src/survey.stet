@@ -217,7 +217,7 @@ fn Part.new(asked: Study, model: Model, questions: [Question]) -> Part {
   answer_count = questions.sum(question => 1 + question.contests.size)
   Part {
     exact: Counter(
-      asked.chain,
+      questions.map(question => question.when_new),
       asked.needs,
       spans: [],
       ceilings: questions.map(question => question.ceiling),
