@@ -1,12 +1,6 @@
-import ./cable { Rate, RequiredShare }
+import ./cable { RequiredShare }
 import ./history { HistoryCount }
-
-// The rates are out of order, and 300 needs more SNR than 400 does.
-const rates: List<Rate> = [
-  Rate { gbps: 400, snr_db: 12 },
-  Rate { gbps: 600, snr_db: 17 },
-  Rate { gbps: 300, snr_db: 13 },
-]
+import ./samples { rates }
 
 test "a count is close up to the limit but not at it, with any share and number of histories" {
   (required_percent, histories, least, most): (RequiredShare, HistoryCount, Int, Int) = each(

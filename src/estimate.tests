@@ -1,6 +1,6 @@
 import ./history { Sample }
 import ./light { Light }
-import ./samples { chain_of, pacific, strait }
+import ./samples { chain_of, pacific, strait_with_spans }
 import /test/cables { long_cable, random_cable, varied_cable }
 import ./chain
 import ./unlucky
@@ -45,8 +45,7 @@ test "an SNR is within its bounds when rounding builds up" {
   span = """
     \{"name": "s", "km": 0, "loss_db": 19, "seabed": "deep", "amplifier": "repeater"}
     """
-  (start, _) = strait.cut_text(`"spans"`)
-  source = "{start}\"spans\": [{List.filled(900, span).join(", ")}]}"
+  source = strait_with_spans(List.filled(900, span))
     .replace("[[192, 18.5], [194, 19.5], [195, 19]]", "[[192, {each(18.999, 19.0, 19.001)}]]")
     .replace(`"nonlinear_snr_db": 39`, `"nonlinear_snr_db": 200`)
     .replace(`"symbol_rate_gbd": 95`, `"symbol_rate_gbd": 5`)

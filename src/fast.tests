@@ -1,4 +1,4 @@
-import ./samples { strait_with }
+import ./samples { never_repaired, strait_with, strait_with_spans }
 import /test/cables { long_cable, random_cable, varied_cable }
 
 fn expect_agreement(source: Str, sample: Sample, span_count: SpanCount, parts: Int = 2) {
@@ -25,10 +25,8 @@ test "so it is where there are enough histories for a shortlist, but too few for
 test "so it is where the survey gives no outcome" {
   // Every history is the same, and ends so near the next level that no estimate can tell which it's
   // at. So the survey counts them above its floor.
-  source = strait_with(`"low": 0, "high": 0.0002`, `"low": 0.0002, "high": 0.0002`)
+  source = never_repaired(strait_with(`"low": 0, "high": 0.0002`, `"low": 0.0002, "high": 0.0002`))
     .replace(`"low": 0, "high": 0.02`, `"low": 0, "high": 0`)
-    .replace(`_year": 0.5`, `_year": 0`)
-    .replace(`_year": 0.05`, `_year": 0`)
     .replace(`"required_percent": 99`, `"required_percent": 50`)
   sample = Sample { seed: 1, size: 500 }
   asked = Study(cable.read(source), sample, 0)
@@ -45,13 +43,10 @@ test "so it is where filters leave too little of a wavelength for a model" {
 }
 
 test "there's no model of a cable that's too long for its rounding to be bounded" {
-  (start, _) = samples.strait.cut_text(`"spans"`)
   span = `{"name": "s", "km": 70, "loss_db": 18, "seabed": "deep", "amplifier": "repeater"}`
   (count, has_model) = each((2000, true), (2100, false))
-  source = "{start}\"spans\": [{List.filled(count, span).join(", ")}]}".replace(
-    "[[192, 18.5], [194, 19.5], [195, 19]]",
-    "[[192, 19]]",
-  )
+  source = strait_with_spans(List.filled(count, span))
+    .replace("[[192, 18.5], [194, 19.5], [195, 19]]", "[[192, 19]]")
   expect (model.of(samples.chain_of(source)) is not none) == has_model
 }
 

@@ -1,4 +1,4 @@
-import ./samples { chain_of, days_of, strait, strait_with }
+import ./samples { chain_of, days_of, never_repaired, strait, strait_with }
 
 const draws = 10_000
 
@@ -33,7 +33,7 @@ test "repairs come at the seabed's rate, with the seabed's loss" {
 }
 
 test "fiber ages by its length, at one rate along the whole cable" {
-  source = strait_with(`_year": 0.5`, `_year": 0`).replace(`_year": 0.05`, `_year": 0`)
+  source = never_repaired(strait)
   slope = added_losses_db(source, 1)
   trench = added_losses_db(source, 2)
   expect slope.all(db => -0.0001 < db < 0.5001)

@@ -65,8 +65,7 @@ test "so it is in service with any curves and rates" (seed: Int, wavelengths: u8
 }
 
 test "so it is in service on any number of cores, where earlier days are often the worst" {
-  source = samples.strait_with(`"nonlinear_snr_db": 39`, `"nonlinear_snr_db": 27`)
-    .replace(`"snr_db": 17`, `"snr_db": 16.1`)
+  source = samples.nonlinear_strait(snr_db: 16.1)
   log = `{"age_years": 17.5, "repairs": [{"span": 3, "db": 1}], "sold": [`
     + `{"wavelength": 2, "gbps": 600, "to_year": 25}, {"wavelength": 3, "gbps": 600, "to_year": 20}]}`
   logged = service.read(log, cable.read(source))

@@ -1,6 +1,7 @@
 // These tests run the real main on a simulated machine.
 import server/scenarios { CommandResult, run_command }
-import ./samples { strait, strait_with }
+import ./printed { number, rows_under }
+import ./samples { SmallCable, SmallSpan, improving_strait, nonlinear_strait, strait, strait_with }
 import /test/cables { random_cable }
 
 const strait_report: Str = embed "../examples/strait.txt"
@@ -25,17 +26,6 @@ test "the report on the Strait" with scenarios {
     expect run_command("cable.json -n 1000") == CommandResult { stdout: strait_report }
     expect run_command("cable.json -n 1000 --plain") == CommandResult { stdout: strait_report }
   })
-}
-
-// Returns the cells in each row of the table whose heading has this text.
-fn rows_under(heading: Str, text: Str) -> List<List<Text>> {
-  (_, some(rest)) = text.cut_text(heading) else panic("the report has that table")
-  (table_text, _) = rest.cut_text("\n\n")
-  table_text.lines()[1..].map(line => line.words().map(word => "{word}"))
-}
-
-fn number(cell: Str) -> F64 {
-  cell.replace(",", "").to_float() else panic("that's a number")
 }
 
 test "the printed report keeps its promises" (seed: Int, is_wild: Bool, more: u8) {
@@ -84,10 +74,7 @@ test "--spans sets how many spans are listed" with scenarios {
 }
 
 test "a rate that only works once the amplifiers have faded isn't offered" {
-  // This cable is driven so hard that it gains a decibel or more as it ages.
-  source = strait_with(`"nonlinear_snr_db": 39`, `"nonlinear_snr_db": 24`)
-    .replace(`"low": 0, "high": 0.02`, `"low": 0.1, "high": 0.12`)
-    .replace(`"snr_db": 17`, `"snr_db": 14`)
+  source = improving_strait()
   sample = Sample { seed: 1, size: 50 }
   aged = rows_under("Spare dB", report_on(source, sample, span_count: 0))
   new_source = source.replace(`"life_years": 25`, `"life_years": 0`)
@@ -160,22 +147,16 @@ test "the report on the Strait in service" with scenarios {
 }
 
 test "a life can end in mid-year, and a contract can outlast its wavelength" with scenarios {
-  source = """
-    \{
-      "name": "Still", "life_years": 5.5, "required_percent": 100, "margin_db": 0,
-      "rates": [\{"gbps": 100, "snr_db": 24}, \{"gbps": 200, "snr_db": 26}],
-      "channels": \{
-        "count": 3, "first_thz": 193, "spacing_ghz": 100, "symbol_rate_gbd": 47, "launch_dbm": 0
-      },
-      "fiber": \{"aging_db_per_km_year": \{"low": 0.01, "high": 0.01}, "nonlinear_snr_db": 200},
-      "amplifiers": \{"a": \{
-        "gain_db": [[193, 20]], "noise_figure_db": [[193, 4], [193.2, 8]], "limit_dbm": 20,
-        "fade_db_per_year": \{"low": 0, "high": 0}
-      }},
-      "seabeds": \{"sand": \{"repairs_per_1000_km_year": 0, "repair_db": \{"low": 1, "high": 1}}},
-      "spans": [\{"name": "Only", "km": 100, "loss_db": 16, "seabed": "sand", "amplifier": "a"}]
-    }
-    """
+  source = SmallCable {
+    name: "Still",
+    life_years: 5.5,
+    rates: [(100, 24.0), (200, 26.0)],
+    wavelengths: 3,
+    aging_db_per_km_year: 0.01,
+    noise_figure_db: "[[193, 4], [193.2, 8]]",
+    spans: [SmallSpan { name: "Only", km: 100.0, loss_db: 16.0 }],
+  }.file()
+
   log = """
     \{"age_years": 2, "repairs": [\{"span": 1, "db": 1}], "sold": [
       \{"wavelength": 3, "gbps": 200, "to_year": 4},
@@ -224,11 +205,6 @@ test "a life can end in mid-year, and a contract can outlast its wavelength" wit
           5.5   100     100
       """,
   )
-}
-
-fn nonlinear_strait() -> Text {
-  strait_with(`"nonlinear_snr_db": 39`, `"nonlinear_snr_db": 27`)
-    .replace(`"snr_db": 17`, `"snr_db": 15.42`)
 }
 
 test "a log of age 0 finds the bad days between the first and the last" with scenarios {
@@ -455,28 +431,15 @@ test "an amplifier that was turned up leaves more to sell" with scenarios {
 }
 
 // Returns a cable of three spans that never age, and whose amplifiers have power to spare.
-fn still_cable(name: Str, nonlinear_snr_db: Int) -> Text {
-  spans = ["First", "Second", "Third"].map(span => """
-    \{"name": "{span}", "km": 100, "loss_db": 20, "seabed": "sand", "amplifier": "a"}
-    """)
-  """
-    \{
-      "name": "{name}", "life_years": 5, "required_percent": 100, "margin_db": 0,
-      "rates": [\{"gbps": 100, "snr_db": 16}, \{"gbps": 200, "snr_db": 19}],
-      "channels": \{
-        "count": 2, "first_thz": 193, "spacing_ghz": 100, "symbol_rate_gbd": 47, "launch_dbm": 0
-      },
-      "fiber": \{
-        "aging_db_per_km_year": \{"low": 0, "high": 0}, "nonlinear_snr_db": {nonlinear_snr_db}
-      },
-      "amplifiers": \{"a": \{
-        "gain_db": [[193, 20]], "noise_figure_db": [[193, 4], [193.1, 5.815]], "limit_dbm": 20,
-        "fade_db_per_year": \{"low": 0, "high": 0}
-      }},
-      "seabeds": \{"sand": \{"repairs_per_1000_km_year": 0, "repair_db": \{"low": 1, "high": 1}}},
-      "spans": [{spans.join(", ")}]
-    }
-    """
+fn still_cable(name: Str, nonlinear_snr_db: F64) -> Text {
+  SmallCable {
+    name,
+    rates: [(100, 16.0), (200, 19.0)],
+    wavelengths: 2,
+    nonlinear_snr_db,
+    noise_figure_db: "[[193, 4], [193.1, 5.815]]",
+    spans: ["First", "Second", "Third"].map(it => SmallSpan { name: it, km: 100.0, loss_db: 20.0 }),
+  }.file()
 }
 
 test "a span's boosts add up, and its amplifier is counted once" with scenarios {
@@ -883,25 +846,17 @@ test "a span with no fiber costs no capacity" with scenarios {
 }
 
 test "a span under 50 km makes less nonlinear noise, by its length" with scenarios {
-  spans = [0.0, 10.0, 80.0, 37.2, 50.0].map(km => """
-    \{"name": "Of {km}", "km": {km}, "loss_db": 23, "seabed": "sand", "amplifier": "a"}
-    """)
-  source = """
-    \{
-      "name": "Short", "life_years": 5, "required_percent": 100, "margin_db": 0,
-      "rates": [\{"gbps": 100, "snr_db": 15}, \{"gbps": 200, "snr_db": 16.2}],
-      "channels": \{
-        "count": 2, "first_thz": 193, "spacing_ghz": 100, "symbol_rate_gbd": 47, "launch_dbm": 0
-      },
-      "fiber": \{"aging_db_per_km_year": \{"low": 0, "high": 0}, "nonlinear_snr_db": 29},
-      "amplifiers": \{"a": \{
-        "gain_db": [[193, 23], [193.1, 23.2]], "noise_figure_db": [[193, 5.01]], "limit_dbm": 20,
-        "fade_db_per_year": \{"low": 0, "high": 0}
-      }},
-      "seabeds": \{"sand": \{"repairs_per_1000_km_year": 0, "repair_db": \{"low": 1, "high": 1}}},
-      "spans": [{spans.join(", ")}]
-    }
-    """
+  kms = [0.0, 10.0, 80.0, 37.2, 50.0]
+  source = SmallCable {
+    name: "Short",
+    rates: [(100, 15.0), (200, 16.2)],
+    wavelengths: 2,
+    nonlinear_snr_db: 29.0,
+    gain_db: "[[193, 23], [193.1, 23.2]]",
+    noise_figure_db: "[[193, 5.01]]",
+    spans: kms.map(km => SmallSpan { name: "Of {km}", km, loss_db: 23.0 }),
+  }.file()
+
   expect_report(
     source,
     "-n 3 --seed 1 --spans 5",

@@ -1,6 +1,6 @@
 import ./cable
 import ./textbook { Textbook }
-import ./samples { chain_of, strait_with }
+import ./samples { SmallCable, SmallSpan, chain_of, improving_strait, never_repaired, strait_with }
 import /test/cables { random_cable, varied_cable }
 
 fn expect_textbook_snrs(source: Str, seed: Int) {
@@ -34,46 +34,32 @@ test "where there's no fiber, its nonlinearity doesn't matter" (seed: Int, is_wi
 test "a chain with power to spare meets the engineers' rule of thumb" {
   // OSNR in 12.5 GHz is 58 dB + launch - span loss - noise figure - 10 log(spans). The 58 is 57.96
   // at this wavelength, so that's 57.96 - 2 - 20 - 5 - 10.
-  span = `{"name": "s", "km": 100, "loss_db": 20, "seabed": "calm", "amplifier": "a"}`
-  built = chain_of("""
-    \{
-      "name": "Thumb", "life_years": 0, "required_percent": 100, "margin_db": 0,
-      "rates": [\{"gbps": 100, "snr_db": 10}],
-      "channels": \{
-        "count": 1, "first_thz": 193, "spacing_ghz": 50, "symbol_rate_gbd": 12.5, "launch_dbm": -2
-      },
-      "fiber": \{"aging_db_per_km_year": \{"low": 0, "high": 0}, "nonlinear_snr_db": 200},
-      "amplifiers": \{"a": \{
-        "gain_db": [[193, 20]], "noise_figure_db": [[193, 5]], "limit_dbm": 20,
-        "fade_db_per_year": \{"low": 0, "high": 0}
-      }},
-      "seabeds": \{"calm": \{"repairs_per_1000_km_year": 0, "repair_db": \{"low": 0, "high": 0}}},
-      "spans": [{List.filled(10, span).join(", ")}]
-    }
-    """)
+  small = SmallCable {
+    life_years: 0.0,
+    spacing_ghz: 50.0,
+    symbol_rate_gbd: 12.5,
+    launch_dbm: -2.0,
+    noise_figure_db: "[[193, 5]]",
+    spans: List.filled(10, SmallSpan { km: 100.0, loss_db: 20.0 }),
+  }
+
+  built = chain_of(small.file())
   expect follow(built, history.draw(built, 1, 0)) == [2096]
 }
 
 test "one span at 0 dBm leaves the SNR that README.md gives for its nonlinear_snr_db" {
-  (nonlinear_snr_db, level): (Int, Level) = each((10, 954), (20, 1995), (27, 2699))
-  built = chain_of("""
-    \{
-      "name": "One", "life_years": 0, "required_percent": 100, "margin_db": 0,
-      "rates": [\{"gbps": 100, "snr_db": 10}],
-      "channels": \{
-        "count": 1, "first_thz": 193, "spacing_ghz": 1, "symbol_rate_gbd": 1, "launch_dbm": 0
-      },
-      "fiber": \{
-        "aging_db_per_km_year": \{"low": 0, "high": 0}, "nonlinear_snr_db": {nonlinear_snr_db}
-      },
-      "amplifiers": \{"a": \{
-        "gain_db": [[193, 0]], "noise_figure_db": [[193, 0]], "limit_dbm": 20,
-        "fade_db_per_year": \{"low": 0, "high": 0}
-      }},
-      "seabeds": \{"calm": \{"repairs_per_1000_km_year": 0, "repair_db": \{"low": 0, "high": 0}}},
-      "spans": [\{"name": "s", "km": 50, "loss_db": 0, "seabed": "calm", "amplifier": "a"}]
-    }
-    """)
+  (nonlinear_snr_db, level): (F64, Level) = each((10.0, 954), (20.0, 1995), (27.0, 2699))
+  small = SmallCable {
+    life_years: 0.0,
+    spacing_ghz: 1.0,
+    symbol_rate_gbd: 1.0,
+    nonlinear_snr_db,
+    gain_db: "[[193, 0]]",
+    noise_figure_db: "[[193, 0]]",
+    spans: [SmallSpan { km: 50.0, loss_db: 0.0 }],
+  }
+
+  built = chain_of(small.file())
   expect follow(built, history.draw(built, 1, 0)) == [level]
 }
 
@@ -118,19 +104,10 @@ test "with only two days to judge, a log of age 0 changes nothing" (seed: Int) {
   expect found.kept?.to_day[1] == found.qualified
 }
 
-// This cable is driven so hard that it gains 0.1 dB or so a year, and it's never repaired.
-fn improving_cable() -> Text {
-  strait_with(`"nonlinear_snr_db": 39`, `"nonlinear_snr_db": 24`)
-    .replace(`"low": 0, "high": 0.02`, `"low": 0.1, "high": 0.12`)
-    .replace(`"snr_db": 17`, `"snr_db": 14`)
-    .replace(`_year": 0.5`, `_year": 0`)
-    .replace(`_year": 0.05`, `_year": 0`)
-}
-
 test "a rate that fails today is never kept, but one that only failed in the past can be" {
   (age, keepers) = each((0, 0), (24, 5))
   log = "\{\"age_years\": {age}, \"sold\": [\{\"wavelength\": 1, \"gbps\": 600, \"to_year\": 25}]}"
-  found = in_service(improving_cable(), log, Sample { seed: 1, size: 5 })
+  found = in_service(never_repaired(improving_strait()), log, Sample { seed: 1, size: 5 })
   kept = found.kept else panic("it's in service")
   expect kept.to_day.map(counts => counts[0][1]) == List.filled(26 - age, keepers)
   expect kept.every_contract == keepers

@@ -1,9 +1,4 @@
-// The rates are out of order, and 300 needs more SNR than 400 does.
-const rates: List<Rate> = [
-  Rate { gbps: 400, snr_db: 12 },
-  Rate { gbps: 600, snr_db: 17 },
-  Rate { gbps: 300, snr_db: 13 },
-]
+import ./samples { rates }
 
 fn terms_of(required_percent: RequiredShare, histories: HistoryCount) -> Terms {
   Terms { rates, required_percent, histories }

@@ -1,5 +1,6 @@
 // Checks every number in a printed report against the textbook's.
 import json
+import ./printed { number }
 import ./samples { strait }
 import ./textbook { Logbook, State, Textbook }
 import /test/cables { random_cable, random_log, varied_cable }
@@ -21,10 +22,6 @@ data Account {
 
 fn hundredths(db: Str) -> Int {
   (number(db) * 100.0).round().to_int() else panic("that's finite")
-}
-
-fn number(cell: Str) -> F64 {
-  cell.replace(",", "").to_float() else panic("that's a number")
 }
 
 fn whole(cell: Str) -> Int {

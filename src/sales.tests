@@ -1,15 +1,6 @@
-import ./cable { Rate }
+import ./samples { rates }
 
-// The rates are out of order, and 300 needs more SNR than 400 does.
-const terms = Terms {
-  rates: [
-    Rate { gbps: 400, snr_db: 12 },
-    Rate { gbps: 600, snr_db: 17 },
-    Rate { gbps: 300, snr_db: 13 },
-  ],
-  required_percent: 99,
-  histories: 100,
-}
+const terms = Terms { rates, required_percent: 99, histories: 100 }
 
 // Four days of three wavelengths: one that declines, one that holds, and one that never works.
 const kept = Kept {
