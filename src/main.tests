@@ -8,24 +8,37 @@ const strait_report: Str = embed "../examples/strait.txt"
 const strait_log: Str = embed "../examples/strait-log.json"
 const strait_in_service: Str = embed "../examples/strait-in-service.txt"
 
-fn with_cable(source: Str, scene: fn()) {
-  scenarios.run(main, autostart: false, files: [("cable.json", source)], scene)
+// Puts the cable in cable.json, and any log in log.json.
+fn with_files(source: Str, log: Str?, scene: fn()) {
+  var files: List<(Str, [u8])> = [("cable.json", source.bytes)]
+  if log is some(text) { files.push(("log.json", text.bytes)) }
+  scenarios.run(main, autostart: false, files: files, scene)
+}
+
+fn operands(log: Str?) -> Str {
+  if log is none { "cable.json" } else { "cable.json --service log.json" }
 }
 
 // Both versions have to print this report, and a newline.
-fn expect_report(source: Str, options: Str, report: Str) {
-  with_cable(source, () => {
+fn expect_report(source: Str, log: Str?, options: Str, report: Str) {
+  with_files(source, log, () => {
     for version in ["", " --plain"] {
-      expect run_command("cable.json {options}{version}") == CommandResult { stdout: "{report}\n" }
+      expect run_command("{operands(log)} {options}{version}")
+        == CommandResult { stdout: "{report}\n" }
     }
   })
 }
 
-test "the report on the Strait" with scenarios {
-  with_cable(strait, () => {
-    expect run_command("cable.json -n 1000") == CommandResult { stdout: strait_report }
-    expect run_command("cable.json -n 1000 --plain") == CommandResult { stdout: strait_report }
+// The command has to print just this mistake, and end with 1.
+fn expect_refusal(source: Str, log: Str?, mistake: Str) {
+  with_files(source, log, () => {
+    expect run_command(operands(log))
+      == CommandResult { exit_code: 1, stderr: "ampchain: {mistake}\n" }
   })
+}
+
+test "the report on the Strait" with scenarios {
+  expect_report(strait, log: none, "-n 1000", strait_report.trim_suffix("\n"))
 }
 
 test "the printed report keeps its promises" (seed: Int, is_wild: Bool, more: u8) {
@@ -50,7 +63,7 @@ test "the printed report keeps its promises" (seed: Int, is_wild: Bool, more: u8
 }
 
 test "--seed chooses the histories" with scenarios {
-  with_cable(strait, () => {
+  with_files(strait, log: none, () => {
     seeded = run_command("cable.json -n 50 --seed 7").stdout
     expect seeded == report_on(strait, Sample { seed: 7, size: 50 }, span_count: 10)
     expect rows_under("Spare dB", seeded)
@@ -66,7 +79,7 @@ test "spans that tie are listed in the cable's order" {
 }
 
 test "--spans sets how many spans are listed" with scenarios {
-  with_cable(strait, () => {
+  with_files(strait, log: none, () => {
     listed = rows_under("Gb/s lost", run_command("cable.json -n 20 --spans 2").stdout)
     expect listed.map(row => row[1]) == ["Trench", "Slope"]
     expect not run_command("cable.json -n 20 --spans 0").stdout.contains("repair")
@@ -103,7 +116,7 @@ test "a name can't send control characters to the terminal" {
 }
 
 test "nor can a name in a message about a mistake" with scenarios {
-  with_cable(strait_with(`"deep": {`, `"\u001b[2J": {}, "deep": {`), () => {
+  with_files(strait_with(`"deep": {`, `"\u001b[2J": {}, "deep": {`), log: none, () => {
     refused = run_command("cable.json")
     expect refused.exit_code == 1 and refused.stderr.contains("[2J")
     expect not refused.stderr.bytes.has(27)
@@ -111,16 +124,12 @@ test "nor can a name in a message about a mistake" with scenarios {
 }
 
 test "a mistake in the cable file ends the command with 1" with scenarios {
-  with_cable(strait_with(`"km": 110`, `"km": -1`), () => {
-    expect run_command("cable.json") == CommandResult {
-      exit_code: 1,
-      stderr: "ampchain: cable.json: \"spans[2].km\": must be 0.0 to 1000.0\n",
-    }
-  })
+  source = strait_with(`"km": 110`, `"km": -1`)
+  expect_refusal(source, log: none, `cable.json: "spans[2].km": must be 0.0 to 1000.0`)
 }
 
 test "a wrong command line or a missing file ends the command with 2" with scenarios {
-  with_cable(strait, () => {
+  with_files(strait, log: none, () => {
     expect run_command("x")
       == CommandResult { exit_code: 2, stderr: "ampchain: \"x\": no such file or folder\n" }
     expect run_command("").exit_code == 2
@@ -128,22 +137,8 @@ test "a wrong command line or a missing file ends the command with 2" with scena
   })
 }
 
-fn with_log(source: Str, log: Str, scene: fn()) {
-  scenarios.run(main, autostart: false, files: [("cable.json", source), ("log.json", log)], scene)
-}
-
-// Both versions have to print this report, and a newline.
-fn expect_in_service(source: Str, log: Str, options: Str, report: Str) {
-  with_log(source, log, () => {
-    for version in ["", " --plain"] {
-      expect run_command("cable.json --service log.json {options}{version}")
-        == CommandResult { stdout: "{report}\n" }
-    }
-  })
-}
-
 test "the report on the Strait in service" with scenarios {
-  expect_in_service(strait, strait_log, "-n 300 --seed 2 --spans 4", strait_in_service.trim_end())
+  expect_report(strait, strait_log, "-n 300 --seed 2 --spans 4", strait_in_service.trim_end())
 }
 
 test "a life can end in mid-year, and a contract can outlast its wavelength" with scenarios {
@@ -164,7 +159,7 @@ test "a life can end in mid-year, and a contract can outlast its wavelength" wit
       \{"wavelength": 1, "gbps": 200, "to_year": 2}
     ]}
     """
-  expect_in_service(
+  expect_report(
     source,
     log,
     "-n 3 --seed 1 --spans 1",
@@ -208,7 +203,7 @@ test "a life can end in mid-year, and a contract can outlast its wavelength" wit
 }
 
 test "a log of age 0 finds the bad days between the first and the last" with scenarios {
-  expect_in_service(
+  expect_report(
     nonlinear_strait(),
     `{"age_years": 0}`,
     "-n 500 --seed 2 --spans 0",
@@ -274,7 +269,7 @@ test "a log of age 0 finds the bad days between the first and the last" with sce
 
 test "the past doesn't count, and another repair only comes on the last day" with scenarios {
   log = `{"age_years": 22, "repairs": [], "sold": []}`
-  expect_in_service(
+  expect_report(
     nonlinear_strait(),
     log,
     "-n 200 --seed 1 --spans 2",
@@ -331,7 +326,7 @@ test "with every wavelength sold, nothing is for sale" with scenarios {
       \{"wavelength": 6, "gbps": 800, "to_year": 24}
     ]}
     """
-  expect_in_service(
+  expect_report(
     source,
     log,
     "-n 1000 --seed 1 --spans 0",
@@ -376,7 +371,7 @@ test "an amplifier that was turned up leaves more to sell" with scenarios {
      "repairs": [\{"span": 3, "db": 2.4, "boost_db": 1.8}, \{"span": 1, "db": 0.4}],
      "sold": [\{"wavelength": 3, "gbps": 800, "to_year": 25}]}
     """
-  expect_in_service(
+  expect_report(
     strait,
     log,
     "-n 300 --seed 4 --spans 4",
@@ -452,7 +447,7 @@ test "a span's boosts add up, and its amplifier is counted once" with scenarios 
       \{"span": 3, "db": 1, "boost_db": 1}
     ]}
     """
-  expect_in_service(
+  expect_report(
     still_cable("Still", nonlinear_snr_db: 200),
     log,
     "-n 3 --seed 1 --spans 3",
@@ -493,7 +488,7 @@ test "too much boost adds nonlinear noise, and can put a contract at risk" with 
     \{"age_years": 4, "repairs": [\{"span": 1, "db": 0, "boost_db": 4}],
      "sold": [\{"wavelength": 2, "gbps": 200, "to_year": 5}]}
     """
-  expect_in_service(
+  expect_report(
     still_cable("Hot", nonlinear_snr_db: 28),
     log,
     "-n 3 --seed 1 --spans 0",
@@ -530,7 +525,7 @@ test "a boost of 0 is the same as none" with scenarios {
   log = `{"age_years": 23, "repairs": [{"span": 2, "db": 1.5`
     + each(`, "boost_db": 0`, "")
     + `}, {"span": 4, "db": 0.3}]}`
-  expect_in_service(
+  expect_report(
     strait,
     log,
     "-n 100 --seed 1 --spans 0",
@@ -589,30 +584,23 @@ test "a mistake in the log ends the command with 1, and names the log" with scen
     ),
     (`{}`, `"age_years": is needed`),
   )
-  with_log(strait, log, () => {
-    expect run_command("cable.json --service log.json")
-      == CommandResult { exit_code: 1, stderr: "ampchain: log.json: {mistake}\n" }
-  })
+  expect_refusal(strait, log, "log.json: {mistake}")
 }
 
 test "with a log, a mistake in the cable file still names that" with scenarios {
-  with_log(strait_with(`"seabed": "deep"`, `"seabed": "mud"`), strait_log, () => {
-    expect run_command("cable.json --service log.json") == CommandResult {
-      exit_code: 1,
-      stderr: "ampchain: cable.json: span \"Slope\": no seabed is named \"mud\"\n",
-    }
-  })
+  source = strait_with(`"seabed": "deep"`, `"seabed": "mud"`)
+  expect_refusal(source, strait_log, `cable.json: span "Slope": no seabed is named "mud"`)
 }
 
 test "a log that can't be read ends the command with 2" with scenarios {
-  with_cable(strait, () => {
+  with_files(strait, log: none, () => {
     expect run_command("cable.json --service x")
       == CommandResult { exit_code: 2, stderr: "ampchain: \"x\": no such file or folder\n" }
   })
 }
 
 test "a contract that's only safe by luck is too close to call" with scenarios {
-  expect_in_service(
+  expect_report(
     strait,
     `{"age_years": 0, "sold": [{"wavelength": 2, "gbps": 800, "to_year": 25}]}`,
     "-n 10000 --seed 3 --spans 0",
@@ -683,6 +671,7 @@ test "a contract that's only safe by luck is too close to call" with scenarios {
 test "a share that's finer than the sample can show puts every offer in doubt" with scenarios {
   expect_report(
     strait_with(`"required_percent": 99`, `"required_percent": 99.999`),
+    log: none,
     "-n 2000 --seed 1 --spans 0",
     """
       Strait: 4 spans, 395 km, 6 wavelengths
@@ -710,6 +699,7 @@ test "a count is close on either side, but not at exactly the limit" with scenar
     .replace(`"snr_db": 19.2`, `"snr_db": 20.3`)
   expect_report(
     source,
+    log: none,
     "-n 100 --seed 171 --spans 0",
     """
       Strait: 4 spans, 395 km, 6 wavelengths
@@ -747,7 +737,7 @@ test "a contract is judged to the first judged day that isn't before its end" wi
       \{"wavelength": 2, "gbps": 800, "to_year": 18.2}
     ]}
     """
-  expect_in_service(
+  expect_report(
     strait_with(`"life_years": 25`, `"life_years": 25.5`),
     log,
     "-n 600 --seed 9 --spans 0",
@@ -813,10 +803,7 @@ test "one can't outlast the cable, or run beside another on its wavelength" with
     ),
   )
   source = strait_with(`"life_years": 25`, "\"life_years\": {life}")
-  with_log(source, "\{\"age_years\": 18.2, \"sold\": [{sold}]}", () => {
-    expect run_command("cable.json --service log.json")
-      == CommandResult { exit_code: 1, stderr: "ampchain: log.json: {mistake}\n" }
-  })
+  expect_refusal(source, "\{\"age_years\": 18.2, \"sold\": [{sold}]}", "log.json: {mistake}")
 }
 
 test "a span with no fiber costs no capacity" with scenarios {
@@ -825,6 +812,7 @@ test "a span with no fiber costs no capacity" with scenarios {
   span = `{"name": "Patch", "km": 0, "loss_db": 0, "seabed": "shelf", "amplifier": "patch"}`
   expect_report(
     strait_with(`"amplifiers": {`, `"amplifiers": {` + patch).replace("}\n  ]\n}", "}, {span}]}"),
+    log: none,
     "-n 10000 --seed 1 --spans 0",
     """
       Strait: 5 spans, 395 km, 6 wavelengths
@@ -859,6 +847,7 @@ test "a span under 50 km makes less nonlinear noise, by its length" with scenari
 
   expect_report(
     source,
+    log: none,
     "-n 3 --seed 1 --spans 5",
     """
       Short: 5 spans, 177 km, 2 wavelengths
