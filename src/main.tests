@@ -1,15 +1,16 @@
-// These tests run the real main on a simulated machine.
+// Tests of the command line, which run the real main on a simulated machine. Those of what the
+// command prints are in end_to_end/, by subject, and use the helpers here.
 import server/scenarios { CommandResult, run_command }
 import ./printed { number, rows_under }
-import ./samples { SmallCable, SmallSpan, improving_strait, nonlinear_strait, strait, strait_with }
-import /test/cables { random_cable }
+import ./samples {
+  SmallCable, SmallSpan, improving_strait, nonlinear_strait, strait, strait_log, strait_with,
+}
 
 const strait_report: Str = embed "../examples/strait.txt"
-const strait_log: Str = embed "../examples/strait-log.json"
 const strait_in_service: Str = embed "../examples/strait-in-service.txt"
 
 // Puts the cable in cable.json, and any log in log.json.
-fn with_files(source: Str, log: Str?, scene: fn()) {
+pub fn with_files(source: Str, log: Str?, scene: fn()) {
   var files: List<(Str, [u8])> = [("cable.json", source.bytes)]
   if log is some(text) { files.push(("log.json", text.bytes)) }
   scenarios.run(main, autostart: false, files: files, scene)
@@ -20,7 +21,7 @@ fn operands(log: Str?) -> Str {
 }
 
 // Both versions have to print this report, and a newline.
-fn expect_report(source: Str, log: Str?, options: Str, report: Str) {
+pub fn expect_report(source: Str, log: Str?, options: Str, report: Str) {
   with_files(source, log, () => {
     for version in ["", " --plain"] {
       expect run_command("{operands(log)} {options}{version}")
@@ -30,52 +31,35 @@ fn expect_report(source: Str, log: Str?, options: Str, report: Str) {
 }
 
 // The command has to print just this mistake, and end with 1.
-fn expect_refusal(source: Str, log: Str?, mistake: Str) {
+pub fn expect_refusal(source: Str, log: Str?, mistake: Str) {
   with_files(source, log, () => {
     expect run_command(operands(log))
       == CommandResult { exit_code: 1, stderr: "ampchain: {mistake}\n" }
   })
 }
 
-test "the report on the Strait" with scenarios {
-  expect_report(strait, log: none, "-n 1000", strait_report.trim_suffix("\n"))
+// Returns the report without starting a machine.
+pub fn report_of(
+  source: Str,
+  sample: Sample,
+  span_count: SpanCount,
+  is_plain: Bool = false,
+  log: Str? = none,
+) -> Text {
+  report_on(source, sample, span_count, is_plain, log)
 }
 
-test "the printed report keeps its promises" (seed: Int, is_wild: Bool, more: u8) {
-  source = random_cable(seed, is_wild)
-  described = cable.read(source)
-  histories = 1 + Int(more) % 50
-  text = report_on(source, Sample { seed, size: histories }, span_count: 3)
-  enough = F64(described.required_percent.to_int(:down) * histories) / 100.0
-
-  var total = 0
-  for row in rows_under("Spare dB", text) {
-    [_, _, _, gbps, qualified, spare, next, next_qualified, ..] = row else panic("a short row")
-    if gbps != "-" {
-      total += gbps.to_int() else panic("a rate is a number")
-      expect number(qualified) >= enough and number(spare) >= 0.0
-    }
-
-    if next == "-" { expect gbps == "600" } else { expect number(next_qualified) < enough }
-  }
-
-  expect text.contains("Total capacity: {total.with_commas()} Gb/s")
+test "the report on the Strait" with scenarios {
+  expect_report(strait, log: none, "-n 1000", strait_report.trim_suffix("\n"))
 }
 
 test "--seed chooses the histories" with scenarios {
   with_files(strait, log: none, () => {
     seeded = run_command("cable.json -n 50 --seed 7").stdout
-    expect seeded == report_on(strait, Sample { seed: 7, size: 50 }, span_count: 10)
+    expect seeded == report_of(strait, Sample { seed: 7, size: 50 }, span_count: 10)
     expect rows_under("Spare dB", seeded)
       != rows_under("Spare dB", run_command("cable.json -n 50").stdout)
   })
-}
-
-test "spans that tie are listed in the cable's order" {
-  source = strait_with(`"low": 0.2, "high": 0.8`, `"low": 0, "high": 0`)
-    .replace(`"low": 1.5, "high": 3`, `"low": 0, "high": 0`)
-  text = report_on(source, Sample { seed: 1, size: 20 }, span_count: 3, is_plain: each(false, true))
-  expect rows_under("Gb/s lost", text).map(row => row[0]) == ["1", "2", "3"]
 }
 
 test "--spans sets how many spans are listed" with scenarios {
@@ -84,48 +68,6 @@ test "--spans sets how many spans are listed" with scenarios {
     expect listed.map(row => row[1]) == ["Trench", "Slope"]
     expect not run_command("cable.json -n 20 --spans 0").stdout.contains("repair")
   })
-}
-
-test "a rate that only works once the amplifiers have faded isn't offered" {
-  source = improving_strait()
-  sample = Sample { seed: 1, size: 50 }
-  aged = rows_under("Spare dB", report_on(source, sample, span_count: 0))
-  new_source = source.replace(`"life_years": 25`, `"life_years": 0`)
-  expect aged == rows_under("Spare dB", report_on(new_source, sample, span_count: 0))
-  expect aged.all(row => row[3] != "600")
-}
-
-test "a cable that carries nothing is reported as such" {
-  text = report_on(
-    strait_with(`"loss_db": 18`, `"loss_db": 100`),
-    Sample { seed: 1, size: 5 },
-    span_count: 3,
-  )
-  expect rows_under("Spare dB", text)[0]
-    == ["1", "192.0000", "1561.42", "-", "-", "-", "400", "0", "lost"]
-  expect text.contains("Total capacity: 0 Gb/s, on 0 of 6 wavelengths")
-}
-
-test "a name can't send control characters to the terminal" {
-  text = report_on(
-    strait_with(`"name": "`, `"name": "\u001b[2J`),
-    Sample { seed: 1, size: 5 },
-    span_count: 3,
-  )
-  expect not text.bytes.has(27)
-}
-
-test "nor can a name in a message about a mistake" with scenarios {
-  with_files(strait_with(`"deep": {`, `"\u001b[2J": {}, "deep": {`), log: none, () => {
-    refused = run_command("cable.json")
-    expect refused.exit_code == 1 and refused.stderr.contains("[2J")
-    expect not refused.stderr.bytes.has(27)
-  })
-}
-
-test "a mistake in the cable file ends the command with 1" with scenarios {
-  source = strait_with(`"km": 110`, `"km": -1`)
-  expect_refusal(source, log: none, `cable.json: "spans[2].km": must be 0.0 to 1000.0`)
 }
 
 test "a wrong command line or a missing file ends the command with 2" with scenarios {
@@ -564,34 +506,6 @@ test "a boost of 0 is the same as none" with scenarios {
   )
 }
 
-test "a mistake in the log ends the command with 1, and names the log" with scenarios {
-  (log, mistake) = each(
-    (`{"age_years": 25}`, `"age_years": must be at least 0, and below the life of 25`),
-    (`{"age_years": 10, "repairs": [{"span": 5, "db": 1}]}`, `"repairs[0].span": must be 1 to 4`),
-    (
-      `{"age_years": 10, "sold": [{"wavelength": 2, "gbps": 400, "to_year": 12}, `
-        + `{"wavelength": 2, "gbps": 600, "to_year": 20}]}`,
-      `"sold[1].wavelength": 2 already has a running contract`,
-    ),
-    (
-      `{"age_years": 10, "repairs": [{"span": 3, "db": 2, "boost_db": -0.5}]}`,
-      `"repairs[0].boost_db": must be 0 to 6`,
-    ),
-    (
-      `{"age_years": 10, "repairs": [{"span": 3, "db": 3, "boost_db": 3}, `
-        + `{"span": 2, "db": 1, "boost_db": 1}, {"span": 3, "db": 4, "boost_db": 3.01}]}`,
-      `"repairs[2].boost_db": span 3's boosts add up to more than 6`,
-    ),
-    (`{}`, `"age_years": is needed`),
-  )
-  expect_refusal(strait, log, "log.json: {mistake}")
-}
-
-test "with a log, a mistake in the cable file still names that" with scenarios {
-  source = strait_with(`"seabed": "deep"`, `"seabed": "mud"`)
-  expect_refusal(source, strait_log, `cable.json: span "Slope": no seabed is named "mud"`)
-}
-
 test "a log that can't be read ends the command with 2" with scenarios {
   with_files(strait, log: none, () => {
     expect run_command("cable.json --service x")
@@ -785,88 +699,6 @@ test "a contract is judged to the first judged day that isn't before its end" wi
            24  3600    1800
            25  3600    1800
          25.5  3600    1800
-      """,
-  )
-}
-
-test "one can't outlast the cable, or run beside another on its wavelength" with scenarios {
-  (life, sold, mistake) = each(
-    (
-      25.5,
-      `{"wavelength": 4, "gbps": 800, "to_year": 25.51}`,
-      `"sold[0].to_year": must be 0 to 25.5`,
-    ),
-    (
-      25.0,
-      `{"wavelength": 4, "gbps": 800, "to_year": 18.5}, {"wavelength": 4, "gbps": 600, "to_year": 25}`,
-      `"sold[1].wavelength": 4 already has a running contract`,
-    ),
-  )
-  source = strait_with(`"life_years": 25`, "\"life_years\": {life}")
-  expect_refusal(source, "\{\"age_years\": 18.2, \"sold\": [{sold}]}", "log.json: {mistake}")
-}
-
-test "a span with no fiber costs no capacity" with scenarios {
-  patch = `"patch": {"gain_db": [[193, 0]], "noise_figure_db": [[193, 0]], "limit_dbm": 40, `
-    + `"fade_db_per_year": {"low": 0, "high": 0}}, `
-  span = `{"name": "Patch", "km": 0, "loss_db": 0, "seabed": "shelf", "amplifier": "patch"}`
-  expect_report(
-    strait_with(`"amplifiers": {`, `"amplifiers": {` + patch).replace("}\n  ]\n}", "}, {span}]}"),
-    log: none,
-    "-n 10000 --seed 1 --spans 0",
-    """
-      Strait: 5 spans, 395 km, 6 wavelengths
-      10,000 histories to year 25, from seed 1
-      A rate needs its SNR plus 0.50 dB in 99% of them, which is 9,900.
-
-      #       THz       nm  Gb/s  Qualified  Spare dB  Next  Qualified  SNR dB
-      1  192.0000  1561.42   600       9997      1.84   800       9841   19.34  ███████████████████▎
-      2  192.6000  1556.55   600       9997      2.04   800       9883   19.54  ███████████████████▌
-      3  193.2000  1551.72   800       9906      0.04     -          -   19.74  ███████████████████▋
-      4  193.8000  1546.92   800       9929      0.23     -          -   19.93  ███████████████████▉
-      5  194.4000  1542.14   800       9925      0.21     -          -   19.91  ███████████████████▉
-      6  195.0000  1537.40   800       9909      0.09     -          -   19.79  ███████████████████▊
-
-      Total capacity: 4,400 Gb/s, on 6 of 6 wavelengths
-      Too close to call without more histories: #2, #3, #6
-      """,
-  )
-}
-
-test "a span under 50 km makes less nonlinear noise, by its length" with scenarios {
-  kms = [0.0, 10.0, 80.0, 37.2, 50.0]
-  source = SmallCable {
-    name: "Short",
-    rates: [(100, 15.0), (200, 16.2)],
-    wavelengths: 2,
-    nonlinear_snr_db: 29.0,
-    gain_db: "[[193, 23], [193.1, 23.2]]",
-    noise_figure_db: "[[193, 5.01]]",
-    spans: kms.map(km => SmallSpan { name: "Of {km}", km, loss_db: 23.0 }),
-  }.file()
-
-  expect_report(
-    source,
-    log: none,
-    "-n 3 --seed 1 --spans 5",
-    """
-      Short: 5 spans, 177 km, 2 wavelengths
-      3 histories to year 5, from seed 1
-      A rate needs its SNR plus 0.00 dB in 100% of them, which is 3.
-
-      #       THz       nm  Gb/s  Qualified  Spare dB  Next  Qualified  SNR dB
-      1  193.0000  1553.33   200          3      0.20     -          -   16.40  ████████████████▍
-      2  193.1000  1552.52   200          3      0.29     -          -   16.49  ████████████████▍
-
-      Total capacity: 400 Gb/s, on 2 of 2 wavelengths
-
-      Where another repair would hurt most:
-      #  Span     From km  Seabed  Repair dB  Gb/s lost  Mean dB lost
-      1  Of 0           0  sand         1.00        200         0.555
-      2  Of 10          0  sand         1.00        200         0.400
-      3  Of 80         10  sand         1.00        100         0.325
-      4  Of 37.2       90  sand         1.00        100         0.230
-      5  Of 50        127  sand         1.00          0         0.170
       """,
   )
 }

@@ -5,6 +5,7 @@ import ./service { BoostDb, Service }
 import /test/cables { random_log }
 
 pub const strait: Str = embed "../examples/strait.json"
+pub const strait_log: Str = embed "../examples/strait-log.json"
 pub const pacific: Str = embed "../examples/pacific.json"
 
 // These are out of order, and 300 needs more SNR than 400 does.
