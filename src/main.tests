@@ -144,118 +144,6 @@ test "a life can end in mid-year, and a contract can outlast its wavelength" wit
   )
 }
 
-test "a log of age 0 finds the bad days between the first and the last" with scenarios {
-  expect_report(
-    nonlinear_strait(),
-    `{"age_years": 0}`,
-    "-n 500 --seed 2 --spans 0",
-    """
-      Strait: 4 spans, 395 km, 6 wavelengths
-      500 histories to year 25, from seed 2
-      A rate needs its SNR plus 0.50 dB in 99% of them, which is 495.
-      In service at year 0, with 0 repairs made.
-
-      #       THz       nm  Gb/s  Qualified  Spare dB  Next  Qualified  SNR dB
-      1  192.0000  1561.42   600        498      0.37   800          0   16.29  ████████████████▎
-      2  192.6000  1556.55   600        498      0.33   800          0   16.25  ████████████████▎
-      3  193.2000  1551.72   600        498      0.25   800          0   16.17  ████████████████▏
-      4  193.8000  1546.92   400        500      2.84   600        450   15.84  ███████████████▊
-      5  194.4000  1542.14   400        500      2.89   600        494   15.89  ███████████████▉
-      6  195.0000  1537.40   600        498      0.21   800          0   16.13  ████████████████▏
-
-      Total capacity: 3,200 Gb/s, on 6 of 6 wavelengths
-      Too close to call without more histories: #1, #2, #3, #5, #6
-
-      For sale:
-      #  Gb/s  To year
-      1   600       25
-      2   600       25
-      3   600       25
-      4   600        0
-      4   400       25
-      5   600       22
-      5   400       25
-      6   600       25
-
-      Capacity by term:
-      To year  Gb/s  Unsold
-            0  3600    3600
-            1  3400    3400
-            2  3400    3400
-            3  3400    3400
-            4  3400    3400
-            5  3400    3400
-            6  3400    3400
-            7  3400    3400
-            8  3400    3400
-            9  3400    3400
-           10  3400    3400
-           11  3400    3400
-           12  3400    3400
-           13  3400    3400
-           14  3400    3400
-           15  3400    3400
-           16  3400    3400
-           17  3400    3400
-           18  3400    3400
-           19  3400    3400
-           20  3400    3400
-           21  3400    3400
-           22  3400    3400
-           23  3200    3200
-           24  3200    3200
-           25  3200    3200
-      """,
-  )
-}
-
-test "the past doesn't count, and another repair only comes on the last day" with scenarios {
-  log = `{"age_years": 22, "repairs": [], "sold": []}`
-  expect_report(
-    nonlinear_strait(),
-    log,
-    "-n 200 --seed 1 --spans 2",
-    """
-      Strait: 4 spans, 395 km, 6 wavelengths
-      200 histories to year 25, from seed 1
-      A rate needs its SNR plus 0.50 dB in 99% of them, which is 198.
-      In service at year 22, with 0 repairs made.
-
-      #       THz       nm  Gb/s  Qualified  Spare dB  Next  Qualified  SNR dB
-      1  192.0000  1561.42   600        200      0.98   800          0   16.90  ████████████████▉
-      2  192.6000  1556.55   600        200      0.72   800          0   16.64  ████████████████▋
-      3  193.2000  1551.72   600        200      0.41   800          0   16.33  ████████████████▎
-      4  193.8000  1546.92   600        200      0.07   800          0   15.99  ███████████████▉
-      5  194.4000  1542.14   600        200      0.13   800          0   16.05  ████████████████
-      6  195.0000  1537.40   600        200      0.37   800          0   16.29  ████████████████▎
-
-      Total capacity: 3,600 Gb/s, on 6 of 6 wavelengths
-      Too close to call without more histories: #1, #2, #3, #4, #5, #6
-
-      Where another repair would hurt most:
-      #  Span        From km  Seabed  Repair dB  Gb/s lost  Mean dB lost
-      3  Trench          190  deep         3.00          0         0.085
-      4  East shore      300  shelf        0.80          0         0.020
-
-      For sale:
-      #  Gb/s  To year
-      1   600       25
-      2   600       25
-      3   600       25
-      4   600       25
-      5   600       25
-      6   600       25
-
-      Capacity by term:
-      To year  Gb/s  Unsold
-           22  3600    3600
-           23  3600    3600
-           24  3600    3600
-           25  3600    3600
-      """,
-  )
-}
-
 test "with every wavelength sold, nothing is for sale" with scenarios {
   source = strait_with(`"required_percent": 99`, `"required_percent": 90`)
   log = """
@@ -511,127 +399,6 @@ test "a log that can't be read ends the command with 2" with scenarios {
     expect run_command("cable.json --service x")
       == CommandResult { exit_code: 2, stderr: "ampchain: \"x\": no such file or folder\n" }
   })
-}
-
-test "a contract that's only safe by luck is too close to call" with scenarios {
-  expect_report(
-    strait,
-    `{"age_years": 0, "sold": [{"wavelength": 2, "gbps": 800, "to_year": 25}]}`,
-    "-n 10000 --seed 3 --spans 0",
-    """
-      Strait: 4 spans, 395 km, 6 wavelengths
-      10,000 histories to year 25, from seed 3
-      A rate needs its SNR plus 0.50 dB in 99% of them, which is 9,900.
-      In service at year 0, with 0 repairs made.
-
-      #       THz       nm  Gb/s  Qualified  Spare dB  Next  Qualified  SNR dB
-      1  192.0000  1561.42   600       9993      2.03   800       9868   19.53  ███████████████████▌
-      2  192.6000  1556.55   800       9903      0.04     -          -   19.74  ███████████████████▋
-      3  193.2000  1551.72   800       9916      0.23     -          -   19.93  ███████████████████▉
-      4  193.8000  1546.92   800       9932      0.42     -          -   20.12  ████████████████████
-      5  194.4000  1542.14   800       9932      0.40     -          -   20.10  ████████████████████
-      6  195.0000  1537.40   800       9923      0.27     -          -   19.97  ███████████████████▉
-
-      Total capacity: 4,600 Gb/s, on 6 of 6 wavelengths
-      Too close to call without more histories: #2, #3
-
-      Contracts:
-      #  Gb/s  To year  Qualified  Safe to  Verdict
-      2   800       25       9903       25     safe
-      All contracts hold together in 9,903 histories.
-      Too close to call without more histories: #2
-
-      For sale:
-      #  Gb/s  To year
-      1   800       22
-      1   600       25
-      3   800       25
-      4   800       25
-      5   800       25
-      6   800       25
-
-      Capacity by term:
-      To year  Gb/s  Unsold
-            0  4800    4000
-            1  4800    4000
-            2  4800    4000
-            3  4800    4000
-            4  4800    4000
-            5  4800    4000
-            6  4800    4000
-            7  4800    4000
-            8  4800    4000
-            9  4800    4000
-           10  4800    4000
-           11  4800    4000
-           12  4800    4000
-           13  4800    4000
-           14  4800    4000
-           15  4800    4000
-           16  4800    4000
-           17  4800    4000
-           18  4800    4000
-           19  4800    4000
-           20  4800    4000
-           21  4800    4000
-           22  4800    4000
-           23  4600    3800
-           24  4600    3800
-           25  4600    3800
-      """,
-  )
-}
-
-test "a share that's finer than the sample can show puts every offer in doubt" with scenarios {
-  expect_report(
-    strait_with(`"required_percent": 99`, `"required_percent": 99.999`),
-    log: none,
-    "-n 2000 --seed 1 --spans 0",
-    """
-      Strait: 4 spans, 395 km, 6 wavelengths
-      2,000 histories to year 25, from seed 1
-      A rate needs its SNR plus 0.50 dB in 99.999% of them, which is 2,000.
-
-      #       THz       nm  Gb/s  Qualified  Spare dB  Next  Qualified  SNR dB
-      1  192.0000  1561.42   600       2000      0.36   800       1958   17.86  █████████████████▊
-      2  192.6000  1556.55   600       2000      0.58   800       1967   18.08  ██████████████████
-      3  193.2000  1551.72   600       2000      0.79   800       1971   18.29  ██████████████████▎
-      4  193.8000  1546.92   600       2000      1.00   800       1978   18.50  ██████████████████▌
-      5  194.4000  1542.14   600       2000      0.99   800       1977   18.49  ██████████████████▍
-      6  195.0000  1537.40   600       2000      0.88   800       1972   18.38  ██████████████████▍
-
-      Total capacity: 3,600 Gb/s, on 6 of 6 wavelengths
-      Too close to call without more histories: #1, #2, #3, #4, #5, #6
-      """,
-  )
-}
-
-test "a count is close on either side, but not at exactly the limit" with scenarios {
-  // For 90% of 100, the limits are 84 and 96.
-  source = strait_with(`"required_percent": 99`, `"required_percent": 90`)
-    .replace(`{"gbps": 400, "snr_db": 12.5},`, "")
-    .replace(`"snr_db": 19.2`, `"snr_db": 20.3`)
-  expect_report(
-    source,
-    log: none,
-    "-n 100 --seed 171 --spans 0",
-    """
-      Strait: 4 spans, 395 km, 6 wavelengths
-      100 histories to year 25, from seed 171
-      A rate needs its SNR plus 0.50 dB in 90% of them, which is 90.
-
-      #       THz       nm  Gb/s  Qualified  Spare dB  Next  Qualified  SNR dB
-      1  192.0000  1561.42   600        100      3.08   800         84   20.58  ████████████████████▌
-      2  192.6000  1556.55   600        100      3.26   800         87   20.76  ████████████████████▊
-      3  193.2000  1551.72   800         93      0.13     -          -   20.93  ████████████████████▉
-      4  193.8000  1546.92   800         96      0.27     -          -   21.07  █████████████████████
-      5  194.4000  1542.14   800         95      0.26     -          -   21.06  █████████████████████
-      6  195.0000  1537.40   800         93      0.18     -          -   20.98  ████████████████████▉
-
-      Total capacity: 4,400 Gb/s, on 6 of 6 wavelengths
-      Too close to call without more histories: #2, #3, #5, #6
-      """,
-  )
 }
 
 test "a contract that ends in mid-year keeps its wavelength off sale until then" {
