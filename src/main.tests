@@ -55,6 +55,37 @@ test "the report on the Strait in service" with scenarios {
   expect_report(strait, strait_log, "-n 300 --seed 2 --spans 4", strait_in_service.trim_end())
 }
 
+test "the default is 10,000 histories from seed 1" with scenarios {
+  expect_report(
+    strait,
+    log: none,
+    "",
+    """
+      Strait: 4 spans, 395 km, 6 wavelengths
+      10,000 histories to year 25, from seed 1
+      A rate needs its SNR plus 0.50 dB in 99% of them, which is 9,900.
+
+      #       THz       nm  Gb/s  Qualified  Spare dB  Next  Qualified  SNR dB
+      1  192.0000  1561.42   600       9997      1.84   800       9843   19.34  ███████████████████▎
+      2  192.6000  1556.55   600       9997      2.05   800       9884   19.55  ███████████████████▌
+      3  193.2000  1551.72   800       9907      0.05     -          -   19.75  ███████████████████▊
+      4  193.8000  1546.92   800       9929      0.24     -          -   19.94  ███████████████████▉
+      5  194.4000  1542.14   800       9926      0.21     -          -   19.91  ███████████████████▉
+      6  195.0000  1537.40   800       9910      0.09     -          -   19.79  ███████████████████▊
+
+      Total capacity: 4,400 Gb/s, on 6 of 6 wavelengths
+      Too close to call without more histories: #2, #3, #6
+
+      Where another repair would hurt most:
+      #  Span        From km  Seabed  Repair dB  Gb/s lost  Mean dB lost
+      3  Trench          190  deep         3.00       1200         1.761
+      2  Slope            90  deep         3.00       1000         1.089
+      4  East shore      300  shelf        0.80        400         0.173
+      1  West shore        0  shelf        0.80        200         0.113
+      """,
+  )
+}
+
 test "--seed chooses the histories" with scenarios {
   with_files(strait, log: none, () => {
     seeded = run_command("cable.json -n 50 --seed 7").stdout
@@ -77,7 +108,9 @@ test "a wrong command line or a missing file ends the command with 2" with scena
     expect run_command("x")
       == CommandResult { exit_code: 2, stderr: "ampchain: \"x\": no such file or folder\n" }
     expect run_command("").exit_code == 2
-    expect run_command("cable.json -n 0").exit_code == 2
+
+    refused = run_command("cable.json -n 0")
+    expect refused.exit_code == 2 and refused.stdout == "" and refused.stderr.contains("histories")
   })
 }
 

@@ -201,3 +201,64 @@ test "a boost of 0 is the same as none" with scenarios {
       """,
   )
 }
+
+test "a saturated amplifier can be turned up, and is counted" with scenarios {
+  log = """
+    \{"age_years": 21.75,
+     "repairs": [\{"span": 1, "db": 0.3, "boost_db": 5}, \{"span": 3, "db": 3.1, "boost_db": 1.25}],
+     "sold": [\{"wavelength": 5, "gbps": 800, "to_year": 23.5}]}
+    """
+  expect_report(
+    strait,
+    log,
+    "-n 200 --seed 1 --spans 2",
+    """
+      Strait: 4 spans, 395 km, 6 wavelengths
+      200 histories to year 25, from seed 1
+      A rate needs its SNR plus 0.50 dB in 99% of them, which is 198.
+      In service at year 21.75, with 2 repairs made and 2 amplifiers turned up.
+
+      #       THz       nm  Gb/s  Qualified  Spare dB  Next  Qualified  SNR dB
+      1  192.0000  1561.42   600        200      1.68   800        194   19.18  ███████████████████▏
+      2  192.6000  1556.55   600        200      1.86   800        194   19.36  ███████████████████▎
+      3  193.2000  1551.72   600        200      2.04   800        195   19.54  ███████████████████▌
+      4  193.8000  1546.92   800        198      0.01     -          -   19.71  ███████████████████▋
+      5  194.4000  1542.14   800        198      0.01     -          -   19.71  ███████████████████▋
+      6  195.0000  1537.40   600        200      2.12   800        196   19.62  ███████████████████▌
+
+      Total capacity: 4,000 Gb/s, on 6 of 6 wavelengths
+      Too close to call without more histories: #1, #2, #3, #4, #5, #6
+
+      Where another repair would hurt most:
+      #  Span    From km  Seabed  Repair dB  Gb/s lost  Mean dB lost
+      3  Trench      190  deep         3.00       1600         2.205
+      2  Slope        90  deep         3.00        400         0.924
+
+      Contracts:
+      #  Gb/s  To year  Qualified  Safe to  Verdict
+      5   800     23.5        198       25     safe
+      All contracts hold together in 198 histories.
+      Too close to call without more histories: #5
+
+      For sale:
+      #  Gb/s  To year
+      1   800       22
+      1   600       25
+      2   800       22
+      2   600       25
+      3   800       22
+      3   600       25
+      4   800       25
+      6   800       22
+      6   600       25
+
+      Capacity by term:
+      To year  Gb/s  Unsold
+        21.75  4800    4000
+           22  4800    4000
+           23  4000    3200
+           24  4000    3200
+           25  4000    3200
+      """,
+  )
+}

@@ -10,7 +10,16 @@ test "a mistake in the cable file ends the command with 1" with scenarios {
 
 test "with a log, a mistake in the cable file still names that" with scenarios {
   source = strait_with(`"seabed": "deep"`, `"seabed": "mud"`)
-  expect_refusal(source, strait_log, `cable.json: span "Slope": no seabed is named "mud"`)
+  log = each(strait_log, `{"age_years": 3}`)
+  expect_refusal(source, log, `cable.json: span "Slope": no seabed is named "mud"`)
+}
+
+test "the cable file is read before the log, but its names are looked up after" with scenarios {
+  (from, to, mistake) = each(
+    (`"km": 110`, `"km": -1`, `cable.json: "spans[2].km": must be 0.0 to 1000.0`),
+    (`"seabed": "deep"`, `"seabed": "mud"`, `log.json: "age_years": is needed`),
+  )
+  expect_refusal(strait_with(from, to), log: `{}`, mistake)
 }
 
 test "a mistake in the log ends the command with 1, and names the log" with scenarios {

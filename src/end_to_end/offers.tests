@@ -1,9 +1,10 @@
 // The heading, the rate that each wavelength is offered, and the total.
+import server/scenarios
 import ../cable
 import ../history { Sample }
-import ../main { report_of }
+import ../main { expect_report, report_of }
 import ../printed { number, rows_under }
-import ../samples { improving_strait, strait_with }
+import ../samples { SmallCable, SmallSpan, improving_strait, strait_with }
 import /test/cables { random_cable }
 
 test "the printed report keeps its promises" (seed: Int, is_wild: Bool, more: u8) {
@@ -54,4 +55,43 @@ test "a name can't send control characters to the terminal" {
     span_count: 3,
   )
   expect not text.bytes.has(27)
+}
+
+test "an SNR beyond either end of the scale is printed as that end" with scenarios {
+  small = SmallCable {
+    name: "Ends",
+    life_years: 0.0,
+    rates: [(400, 12.0), (600, 40.0), (300, 35.0)],
+    wavelengths: 3,
+    symbol_rate_gbd: 10.0,
+    launch_dbm: 3.0,
+    aging_db_per_km_year: 0.001,
+    gain_db: "[[193, 5]]",
+    noise_figure_db: "[[193, 3]]",
+    spans: [SmallSpan { km: 10.0, loss_db: 1.0 }, SmallSpan { km: 10.0, loss_db: 5.0 }],
+  }
+
+  filters = `"filters": {"f": {"loss_db": [[193, 0], [193.1, 16.103], [193.2, 60]]}}, `
+  source = small.file()
+    .replace(`"required_percent": 100`, `"required_percent": 50`)
+    .replace(`"seabeds"`, filters + `"seabeds"`)
+    .replace(`"amplifier": "a"`, `"amplifier": "a", "filter": "f"`)
+  expect_report(
+    source,
+    log: none,
+    "-n 1 --seed 1 --spans 0",
+    """
+      Ends: 2 spans, 20 km, 3 wavelengths
+      1 history to year 0, from seed 1
+      A rate needs its SNR plus 0.00 dB in 50% of them, which is 1.
+
+      #       THz       nm  Gb/s  Qualified  Spare dB  Next  Qualified  SNR dB
+      1  193.0000  1553.33   600          1     10.00     -          -  50.00+  ██████████████████████████████████████████████████
+      2  193.1000  1552.52   400          1     13.61   600          0   25.61  █████████████████████████▌
+      3  193.2000  1551.72     -          -         -   300          0    lost
+
+      Total capacity: 1,000 Gb/s, on 2 of 3 wavelengths
+      Too close to call without more histories: #1, #2, #3
+      """,
+  )
 }
