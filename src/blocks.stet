@@ -135,7 +135,7 @@ pub simd fn Block.draw(chain: Chain, sample: Sample, number: Int) -> Block {
 // The plain version adds up waits of -ln(1 - x), until they reach the number of repairs that's
 // expected. This multiplies the 1 - x instead, from e to the power of that number down to 1. For up
 // to `most_expected` repairs, the two agree unless the product comes this near to 1.
-const close_call = 1e-6
+const unsure_margin = 1e-6
 const most_expected = 50.0
 
 // Draws the repairs in up to `width` places, one in each lane. Returns the lanes that it's unsure
@@ -179,7 +179,7 @@ simd fn add_repairs(
   loop {
     waits = rng.floats()
     for k in 0..width { left[k] *= 1.0 - waits[k] }
-    unsure |= lanes_where(k => (left[k] - 1.0).abs() < close_call)
+    unsure |= lanes_where(k => (left[k] - 1.0).abs() < unsure_margin)
     if lanes_where(k => left[k] > 1.0) == 0 { break }
 
     sizes = rng.floats()
@@ -194,7 +194,7 @@ simd fn add_repairs(
         splices_db[k] = if until_today[k] > 1.0 { 0.0 } else { splices_db[k] }
       }
 
-      unsure |= lanes_where(k => (until_today[k] - 1.0).abs() < close_call)
+      unsure |= lanes_where(k => (until_today[k] - 1.0).abs() < unsure_margin)
     }
   }
 

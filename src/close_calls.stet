@@ -56,7 +56,7 @@ pub fn of_contracts(terms: Terms, kept: Kept, contracts: [Contract?]) -> List<In
   claim every channel, sold in contracts {
     result.has(channel)
       == (sold is some(contract)
-        and is_close(terms, kept.to_day[contract.last_day][channel][contract.rate]))
+        and is_close(terms, kept.to_day[contract.judged_to][channel][contract.rate]))
   }
 
   var close = List<Int>()

@@ -120,7 +120,7 @@ simd fn Estimate.gather(edit self, model: Model) {
     }
 
     for member in 0..group_size {
-      scrambled = row(k => squares[member][k] * model.nonlinearity)
+      scrambled = row(k => squares[member][k] * model.most_nonlinearity)
       @sums[group * group_size + member] = Sums { noise: noise[member], scrambled }
     }
   }
@@ -159,7 +159,7 @@ pub inline fn Estimate.scrambling_factors(
   channel: Int,
 ) -> Bounds {
   sums = @sums[channel]
-  peak_square = model.nonlinearity * model.peak_squares[channel]
+  peak_square = model.most_nonlinearity * model.peak_squares[channel]
   half_mean = 0.5 / F32(model.stage_count)
   var low = zeros, high = zeros
   for k in 0..width {

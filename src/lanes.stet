@@ -1,5 +1,5 @@
 // Follows histories exactly, with one in each SIMD lane, and counts them.
-part judged_days, proofs/lanes
+part lanes_in_service, proofs/lanes
 
 import cpu/simd512
 import ./blocks { Block }

@@ -35,7 +35,7 @@ pub data Model {
   stage_count: Size,
   channel_count: Size,
   launch_dimness: F32,
-  nonlinearity: F32,        // the most that any stage has
+  most_nonlinearity: F32,   // of any stage
   headroom: F32,            // the share of its limit that a saturated amplifier aims for
   dimming: List<F32>,       // the inverse of each stage's gain for the whole carrier
   cells: List<List<Cell>>,  // by group and then by stage. The last wavelength fills its group.
@@ -49,7 +49,7 @@ pub data Model {
 // One stage, for a group of wavelengths.
 pub data Cell {
   noise: [F32; group_size],  // the amplifier's noise over the carrier's shape
-  // The square of the shape that enters the fiber, times the stage's share of the model's
+  // The square of the shape that enters the fiber, times the stage's share of the most
   // nonlinearity. If that underflows, what's lost is far less than the rounding in any noise.
   square: [F32; group_size],
 }
@@ -66,7 +66,7 @@ pub fn of(chain: Chain) -> Model? {
     List.filled(min((run + 1) * run_size, stage_count), [F32(0); run_size])
   })
 
-  nonlinearity =
+  most_nonlinearity =
     chain.stages.map(stage => stage.nonlinearity).max() else panic("a cable has a span")
   var shape = List.filled(channel_count, 1.0 / F64(channel_count))
   var dimming = List<F32>(), noises = List<List<F64>>()
@@ -83,7 +83,12 @@ pub fn of(chain: Chain) -> Model? {
       mixes[at / run_size][from][at % run_size] = F32(math.dot(shape, noise))
     }
 
-    weight = if nonlinearity > 0.0 { F64(stage.nonlinearity) / F64(nonlinearity) } else { 0.0 }
+    weight = if most_nonlinearity > 0.0 {
+      F64(stage.nonlinearity) / F64(most_nonlinearity)
+    } else {
+      0.0
+    }
+
     for group, edit column in cells {
       for member in 0..group_size {
         channel = min(group * group_size + member, channel_count - 1)
@@ -102,7 +107,7 @@ pub fn of(chain: Chain) -> Model? {
     stage_count,
     channel_count,
     launch_dimness: F32(1.0 / (F64(chain.launch_mw) * F64(channel_count))),
-    nonlinearity,
+    most_nonlinearity,
     headroom: light.headroom(channel_count),
     dimming,
     cells,

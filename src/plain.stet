@@ -51,7 +51,9 @@ pub fn outcome_in_service(in_service: ServiceStudy) -> Outcome {
       count(edit kept[day], worst, needs)
       for channel, sold in service.contracts {
         contract = sold else continue
-        if day <= contract.last_day and worst[channel] < needs[contract.rate] { is_holding = false }
+        if day <= contract.judged_to and worst[channel] < needs[contract.rate] {
+          is_holding = false
+        }
       }
     }
 

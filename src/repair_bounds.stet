@@ -36,18 +36,19 @@ pub type Setup {
   most_dimming: F32,
   mix_ranges: List<(F32, F32)>,  // of each amplifier's noise, over all those from it on
   pub readonly when_new: List<Level>,
-  pub readonly needs: List<Int>,  // A repair is in doubt if it may take a wavelength below this.
+  // For each wavelength. A repair is in doubt if it may take one below this.
+  pub readonly offered_needs: List<Int>,
 }
 
 // What one more repair in a span could do to a block.
-pub data Verdict {
+pub data Outlook {
   settled: Lanes,  // the histories in which every wavelength would still meet its need
   level_sum: Int,  // no more than the sum of their levels
 }
 
 // One core's working space.
 pub type Bounder {
-  pub readonly verdicts: List<Verdict>,  // for each span, on the last block
+  pub readonly outlooks: List<Outlook>,  // for each span, on the last block
   estimate: Estimate,
   shares: List<Bounds>,  // the carrier's share of the power, with the noise up to each stage
   wakes: List<Wake>,
@@ -68,7 +69,7 @@ pub fn Setup.new(
   chain: Chain,
   model: Model,
   take when_new: List<Level>,
-  take needs: List<Int>,
+  take offered_needs: List<Int>,
 ) -> Setup {
   dimming = chain.stages.map(stage => up / stage.worst_repair)
   mix_ranges = List.filled_by(model.stage_count, from => {
@@ -82,7 +83,7 @@ pub fn Setup.new(
   })
 
   most_dimming = dimming.max() else panic("a cable has a span")
-  Setup { dimming, most_dimming, mix_ranges, when_new, needs }
+  Setup { dimming, most_dimming, mix_ranges, when_new, offered_needs }
 }
 
 pub fn Bounder.new(model: Model) -> Bounder {
@@ -92,7 +93,7 @@ pub fn Bounder.new(model: Model) -> Bounder {
   var steps = List<Step>()
   steps.reserve(count * usual_longest_wake)
   Bounder {
-    verdicts: List.filled(count, Verdict { settled: 0, level_sum: 0 }),
+    outlooks: List.filled(count, Outlook { settled: 0, level_sum: 0 }),
     estimate: Estimate(model),
     shares: List.filled(count, Bounds { low: zeros, high: zeros }),
     wakes: List.filled(count, Wake {
@@ -113,10 +114,10 @@ pub simd fn Bounder.bound(edit self, model: Model, setup: Setup, block: Block) {
   @find_wakes(setup, trust.lanes)
 
   @sums.fill([rounder; width])
-  @verdicts.fill(Verdict { settled: trust.lanes & block.live_lanes(), level_sum: 0 })
+  @outlooks.fill(Outlook { settled: trust.lanes & block.live_lanes(), level_sum: 0 })
   for group in 0..model.cells.size { @bound_group(model, setup, trust, group) }
 
-  for span, edit verdict in @verdicts {
+  for span, edit outlook in @outlooks {
     var total = [0.0; width]
     for at in span..@sums.size by model.stage_count {
       sum = @sums[at]
@@ -124,12 +125,12 @@ pub simd fn Bounder.bound(edit self, model: Model, setup: Setup, block: Block) {
     }
 
     // The numbers of a wavelength that's far below its noise can overflow.
-    verdict.settled &= ~lanes_where(k => total[k].is_nan())
+    outlook.settled &= ~lanes_where(k => total[k].is_nan())
     for k in 0..width {
-      total[k] = if verdict.settled & (u16(1) << k) != 0 { total[k] } else { 0.0 }
+      total[k] = if outlook.settled & (u16(1) << k) != 0 { total[k] } else { 0.0 }
     }
 
-    verdict.level_sum = total.sum().to_int() else panic("settled levels are finite")
+    outlook.level_sum = total.sum().to_int() else panic("settled levels are finite")
   }
 }
 
@@ -234,7 +235,7 @@ inline fn tangent_of(
     slope = if is_lost { 0.0 } else { snr.levels_per_neper * (1.0 + impurity) / impurity }
     level[k] = (if is_lost { F32(snr.lowest) + 0.5 } else { unclamped }) - round_down
     per_noise[k] = slope * (1.0 + 2.0 * trust.drift[k]) / (1.0 + noise)
-    per_square[k] = slope * factor * model.nonlinearity
+    per_square[k] = slope * factor * model.most_nonlinearity
   }
 
   Tangent { level, per_noise, per_square }
@@ -246,20 +247,21 @@ simd fn Bounder.bound_group(edit self, model: Model, setup: Setup, trust: Trust,
   var level = [zeros; group_size], per_noise = [zeros; group_size], per_square = [zeros; group_size]
   var end_power = [ones; group_size]
   var caps = [F32(0); group_size]
-  var needs = [F32(no_need); group_size]
+  var doubt_below = [F32(no_need); group_size]
   for member in 0..min(group_size, model.channel_count - group * group_size) {
     channel = group * group_size + member
     tangent = tangent_of(@estimate, model, trust, setup.most_dimming, channel)
     (level[member], per_noise[member], per_square[member]) =
       (tangent.level, tangent.per_noise, tangent.per_square)
     end_power[member] = row(k => 1.0 + @estimate.sums[channel].noise[k])
-    (caps[member], needs[member]) = (F32(setup.when_new[channel]), F32(setup.needs[channel]) - 0.5)
+    caps[member] = F32(setup.when_new[channel])
+    doubt_below[member] = F32(setup.offered_needs[channel]) - 0.5
   }
 
   count = model.stage_count
   cells = model.cells[group][..count]
   edit sums = @sums[group / groups_per_sum * count..][..count]
-  edit verdicts = @verdicts[..count]
+  edit outlooks = @outlooks[..count]
   (wakes, carriers) = (@wakes[..count], @estimate.carriers[..count])
   var later_noise = [zeros; group_size], later_squares = [zeros; group_size]
   for span in reverse 0..count {
@@ -300,10 +302,10 @@ simd fn Bounder.bound_group(edit self, model: Model, setup: Setup, trust: Trust,
           (carrier.sent_square[k] * cells[span].square[m]).mul_add(square, later)
       }
 
-      passing &= lanes_where(k => bound[k] > needs[m])
+      passing &= lanes_where(k => bound[k] > doubt_below[m])
     }
 
     sums[span] = sum
-    verdicts[span].settled &= passing
+    outlooks[span].settled &= passing
   }
 }

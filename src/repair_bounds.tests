@@ -33,17 +33,17 @@ fn check_bounds(source: Str, seed: Int, longest_wake: Size = 32) -> Int? {
 
   // A need that a repair just misses has to leave it in doubt.
   for channel in 0..built.channel_count {
-    var needs = copy no_needs
-    needs[channel] = exact[(seed ^ channel).floor_mod(exact.size)][channel] + 1
-    bounder.bound(tables, Setup { ..setup, needs }, block)
-    for span, verdict in bounder.verdicts {
-      expect verdict.settled == 0 or exact[span][channel] >= needs[channel]
+    var offered_needs = copy no_needs
+    offered_needs[channel] = exact[(seed ^ channel).floor_mod(exact.size)][channel] + 1
+    bounder.bound(tables, Setup { ..setup, offered_needs }, block)
+    for span, outlook in bounder.outlooks {
+      expect outlook.settled == 0 or exact[span][channel] >= offered_needs[channel]
     }
   }
 
   bounder.bound(tables, setup, block)
-  if bounder.verdicts.any(verdict => verdict.settled == 0) { return none }
-  gaps = List.filled_by(exact.size, span => exact[span].sum() - bounder.verdicts[span].level_sum)
+  if bounder.outlooks.any(outlook => outlook.settled == 0) { return none }
+  gaps = List.filled_by(exact.size, span => exact[span].sum() - bounder.outlooks[span].level_sum)
   expect gaps.all(gap => gap >= 0)
   gaps.max()
 }
@@ -82,10 +82,10 @@ test "the bounds count every wavelength of a wide cable" {
   when_new = List.filled_by(wavelengths, channel => Level(lowest_cap + channel))
   var bounder = Bounder(tables)
   bounder.bound(tables, Setup(built, tables, when_new, List.filled(wavelengths, no_need)), block)
-  for span, verdict in bounder.verdicts {
+  for span, outlook in bounder.outlooks {
     exact = repaired_levels(built, block, span, when_new).sum(levels => Int(levels[..3].sum()))
-    expect verdict.settled == 0b111
-    expect verdict.level_sum == exact
+    expect outlook.settled == 0b111
+    expect outlook.level_sum == exact
   }
 }
 

@@ -173,7 +173,7 @@ fn sale_table(terms: Terms, service: Service, kept: Kept) -> Text? {
   var rows: List<List<Text>> = [["#", "Gb/s", "To year"]]
   for channel in 0..service.contracts.size {
     for listing in sales.for_sale(terms, kept, service.contracts, channel) {
-      rows.push(["{channel + 1}", "{listing.gbps}", "{service.days[listing.last_day]}"])
+      rows.push(["{channel + 1}", "{listing.gbps}", "{service.days[listing.offered_to]}"])
     }
   }
 

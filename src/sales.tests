@@ -14,29 +14,29 @@ const kept = Kept {
 }
 
 test "a contract is safe with just the required share, and may be safe beyond its term" {
-  expect standing(terms, kept, 0, Contract { rate: 0, to_year: 1.0, last_day: 1 })
+  expect standing(terms, kept, 0, Contract { rate: 0, to_year: 1.0, judged_to: 1 })
     == Standing { qualified: 100, is_safe: true, safe_to: 2 }
-  expect standing(terms, kept, 0, Contract { rate: 0, to_year: 2.0, last_day: 2 })
+  expect standing(terms, kept, 0, Contract { rate: 0, to_year: 2.0, judged_to: 2 })
     == Standing { qualified: 99, is_safe: true, safe_to: 2 }
 }
 
 test "with one history fewer it's at risk, and may not even be safe today" {
-  expect standing(terms, kept, 0, Contract { rate: 1, to_year: 1.0, last_day: 1 })
+  expect standing(terms, kept, 0, Contract { rate: 1, to_year: 1.0, judged_to: 1 })
     == Standing { qualified: 98, is_safe: false, safe_to: 0 }
-  expect standing(terms, kept, 2, Contract { rate: 0, to_year: 1.0, last_day: 1 })
+  expect standing(terms, kept, 2, Contract { rate: 0, to_year: 1.0, judged_to: 1 })
     == Standing { qualified: 98, is_safe: false, safe_to: none }
 }
 
 test "each offer is for sale to its last day, and a rate that's never the offer isn't" {
   contracts: List<Contract?> = [none, none, none]
   expect for_sale(terms, kept, contracts, 0)
-    == [Listing { gbps: 600, last_day: 0 }, Listing { gbps: 400, last_day: 2 }]
-  expect for_sale(terms, kept, contracts, 1) == [Listing { gbps: 400, last_day: 3 }]
+    == [Listing { gbps: 600, offered_to: 0 }, Listing { gbps: 400, offered_to: 2 }]
+  expect for_sale(terms, kept, contracts, 1) == [Listing { gbps: 400, offered_to: 3 }]
   expect for_sale(terms, kept, contracts, 2).is_empty()
 }
 
 test "a wavelength under contract adds its offers to the capacity, but is never for sale" {
-  contracts: List<Contract?> = [Contract { rate: 2, to_year: 1.0, last_day: 1 }, none, none]
+  contracts: List<Contract?> = [Contract { rate: 2, to_year: 1.0, judged_to: 1 }, none, none]
   expect for_sale(terms, kept, contracts, 0).is_empty()
   totals = kept.to_day.map(qualified => capacity(terms, qualified, contracts))
   expect totals.map(total => total.gbps) == [1000, 800, 800, 400]

@@ -58,20 +58,21 @@ pub fn run(asked: Study, model: Model, setup: Setup, sample: Sample, parts: Int)
 // Returns no more than the tally that a repair in this span would leave.
 pub fn Screening.least_tally(self, asked: Study, setup: Setup, span: Int) -> Tally {
   // Misses are only looked for up to the offer's need, so no history is counted for a higher one.
-  claim result.qualified.size == setup.needs.size and every channel, counts in result.qualified {
-    counts.size == asked.needs.size and every rate, need in asked.needs {
-      counts[rate]
-        == if need > setup.needs[channel] {
-          0
-        } else {
-          asked.sample.size - @missed(channel, rate, span)
-        }
+  claim result.qualified.size == setup.offered_needs.size
+    and every channel, counts in result.qualified {
+      counts.size == asked.needs.size and every rate, need in asked.needs {
+        counts[rate]
+          == if need > setup.offered_needs[channel] {
+            0
+          } else {
+            asked.sample.size - @missed(channel, rate, span)
+          }
+      }
     }
-  }
 
-  qualified = List.filled_by(setup.needs.size, channel => {
+  qualified = List.filled_by(setup.offered_needs.size, channel => {
     List.filled_by(asked.needs.size, rate => {
-      if asked.needs[rate] > setup.needs[channel] { return 0 }
+      if asked.needs[rate] > setup.offered_needs[channel] { return 0 }
       misses = @misses.get((channel, rate)) else return asked.sample.size
       asked.sample.size - misses[span]
     })
@@ -141,9 +142,9 @@ spec fn Screening.has_added_level(
 fn Part.add(edit self, asked: Study, model: Model, setup: Setup, block: Block) {
   @bounder.bound(model, setup, block)
   for span, stage in asked.chain.stages {
-    verdict = @bounder.verdicts[span]
-    @found.level_sums[span] += verdict.level_sum
-    for_each_lane(block.live_lanes() & ~verdict.settled, lane => {
+    outlook = @bounder.outlooks[span]
+    @found.level_sums[span] += outlook.level_sum
+    for_each_lane(block.live_lanes() & ~outlook.settled, lane => {
       free = @waiting.live
       @waiting.add_lane(block, lane)
       @waiting.wear[span].transmission[free] *= stage.worst_repair
@@ -159,7 +160,7 @@ simd fn Part.follow_waiting(edit self, asked: Study, setup: Setup) {
   for channel, levels in light.levels(in_every_lane(setup.when_new)) {
     for k in 0..width { sums[k] += levels[k] }
 
-    offered = setup.needs[channel]
+    offered = setup.offered_needs[channel]
     for_each_lane(lanes_where(k => levels[k] < offered) & @waiting.live_lanes(), k => {
       @found.add_level(channel, @waiting_spans[k], levels[k], asked.needs, offered)
     })

@@ -22,13 +22,13 @@ pub data Service {
   contracts: List<Contract?>,  // the one that's running on each wavelength
 }
   where days.size >= 2, "today and the last day are judged",
-    contracts.all(sold => (sold?.last_day else 0) < days.size),
+    contracts.all(sold => (sold?.judged_to else 0) < days.size),
     "a contract is judged to one of the days"
 
 pub data Contract {
   rate: Size,  // a place in the cable's rates
   to_year: F64,
-  last_day: Size,  // the place of the first judged day that isn't before `to_year`
+  judged_to: Size,  // the place of the first judged day that isn't before `to_year`
 }
 
 // A mistake in a service log.
@@ -112,9 +112,9 @@ spec fn Contract.is_for(self, sale: Sale, described: Cable, days: [F64]) -> Bool
   described.rates.get(@rate) is some(rate)
     and rate.gbps == sale.gbps
     and @to_year == sale.to_year
-    and days.get(@last_day) is some(year)
+    and days.get(@judged_to) is some(year)
     and year >= sale.to_year
-    and every earlier in days[..@last_day] { not (earlier >= sale.to_year) }
+    and every earlier in days[..@judged_to] { not (earlier >= sale.to_year) }
 }
 
 spec fn Sale.fits(self, described: Cable) -> Bool {
@@ -172,8 +172,8 @@ fn running_contracts(sold: [Sale], described: Cable, days: [F64]) -> List<Contra
       fail mistake("sold[{i}].wavelength", "{sale.wavelength} already has a running contract")
     }
 
-    last_day = days.find_where(day => day >= to_year) else panic("the last day is judged")
-    contracts[sale.wavelength - 1] = Contract { rate, to_year, last_day }
+    judged_to = days.find_where(day => day >= to_year) else panic("the last day is judged")
+    contracts[sale.wavelength - 1] = Contract { rate, to_year, judged_to }
   }
 
   contracts

@@ -27,11 +27,11 @@ test "a log is read" {
     days: [21.5, 22.0, 23.0, 24.0, 25.0],
     contracts: [
       none,
-      Contract { rate: 2, to_year: 23.0, last_day: 2 },
+      Contract { rate: 2, to_year: 23.0, judged_to: 2 },
       none,
       none,
       none,
-      Contract { rate: 1, to_year: 25.0, last_day: 4 },
+      Contract { rate: 1, to_year: 25.0, judged_to: 4 },
     ],
   }
 }
@@ -52,7 +52,7 @@ test "the judged days are today, each later whole year and the last day, each on
 
 test "a contract ends on the day that the cable reaches its year" {
   expect read_with("21.5", "22.999").contracts[1]
-    == Contract { rate: 2, to_year: 23.0, last_day: 1 }
+    == Contract { rate: 2, to_year: 23.0, judged_to: 1 }
   expect read_with("21.5", "23").contracts[1] is none
 }
 
@@ -128,10 +128,10 @@ test "even a contract that has ended has to fit the cable" {
 }
 
 test "a contract adds no judged day, and is judged to the first that isn't before its end" {
-  (to_year, last_day) = each((21.500001, 1), (22.0, 1), (22.000001, 2), (24.999999, 4))
+  (to_year, judged_to) = each((21.500001, 1), (22.0, 1), (22.000001, 2), (24.999999, 4))
   service = read_with("23}", "{to_year}}")
   expect service.days == [21.5, 22.0, 23.0, 24.0, 25.0]
-  expect service.contracts[1] == Contract { rate: 2, to_year, last_day }
+  expect service.contracts[1] == Contract { rate: 2, to_year, judged_to }
 }
 
 test "a contract can run into the part year at the end of a life, but not past it" {
@@ -140,7 +140,7 @@ test "a contract can run into the part year at the end of a life, but not past i
 
   to_year = each(24.1, 24.5)
   expect read(log.replace("25}", "{to_year}}"), described).contracts[5]
-    == Contract { rate: 1, to_year, last_day: 4 }
+    == Contract { rate: 1, to_year, judged_to: 4 }
 }
 
 test "a wavelength can't have two running contracts" {

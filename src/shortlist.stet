@@ -20,8 +20,8 @@ const largest_pilot = 64
 pub fn worst(asked: Study, model: Model, promised: Plan, parts: Int) -> List<Hurt> {
   proved require parts > 0
 
-  needs = offered_needs(asked, promised)
-  setup = Setup(asked.chain, model, lanes.first_day_levels(asked.chain), needs)
+  offered_needs = needs_of_offers(asked, promised)
+  setup = Setup(asked.chain, model, lanes.first_day_levels(asked.chain), offered_needs)
   pilot = Sample { ..asked.sample, size: min(largest_pilot, asked.sample.size.ceil_div(64)) }
   screened_pilot = screen.run(asked, model, setup, pilot, parts)
 
@@ -52,7 +52,7 @@ fn measured_from(level_sum: Int, hurts: [Hurt]) -> List<Hurt> {
 }
 
 // Returns the level that each wavelength needs for the rate that it's offered.
-fn offered_needs(asked: Study, promised: Plan) -> List<Int> {
+fn needs_of_offers(asked: Study, promised: Plan) -> List<Int> {
   promised.offers.map(offer => {
     score = offer else return no_need
     rate = asked.terms.rates.find(score.rate) else panic("an offer is one of the rates")

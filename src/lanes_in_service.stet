@@ -6,13 +6,13 @@ part of lanes
 
 // What one core has counted.
 type ServiceCounter {
-  last_day: Counter,
+  at_end: Counter,  // of the last day, as it is and with each repair
   kept: List<Run>,  // for each judged day, of the worst levels up to and including it
   every_contract: Int = 0,
 }
 
 // A running contract, as the level that a wavelength has to keep.
-data Promise { channel: Size, need: Level, last_day: Size }
+data Promise { channel: Size, need: Level, judged_to: Size }
 
 // The histories are split into `parts`, as in `study`.
 pub fn outcome_in_service(in_service: ServiceStudy, parts: Int) -> Outcome {
@@ -29,16 +29,16 @@ pub fn outcome_in_service(in_service: ServiceStudy, parts: Int) -> Outcome {
   var all = finished.pop() else panic("there's a part")
   for counter in take finished { all.merge(counter) }
 
-  to_day = all.kept.map(run => all.last_day.tally_of(run).qualified)
+  to_day = all.kept.map(run => all.at_end.tally_of(run).qualified)
   kept = Kept { to_day, every_contract: all.every_contract }
-  Outcome { ..asked.outcome((take all.last_day).findings()), kept }
+  Outcome { ..asked.outcome((take all.at_end).findings()), kept }
 }
 
 fn promises_of(service: Service, needs: [Level]) -> List<Promise> {
   var promises = List<Promise>()
   for channel, sold in service.contracts {
     contract = sold else continue
-    promises.push(Promise { channel, need: needs[contract.rate], last_day: contract.last_day })
+    promises.push(Promise { channel, need: needs[contract.rate], judged_to: contract.judged_to })
   }
 
   promises
@@ -47,13 +47,13 @@ fn promises_of(service: Service, needs: [Level]) -> List<Promise> {
 fn ServiceCounter.new(asked: Study, day_count: Size) -> ServiceCounter {
   // Each history has its own earlier levels, which `add` finds.
   earlier = List.filled(asked.chain.channel_count, Level(snr.highest))
-  last_day = Counter.of_all(asked.chain, earlier, asked.needs, tries_repairs: asked.span_count > 0)
-  kept = List.filled(day_count, last_day.runs[0])
-  ServiceCounter { last_day, kept }
+  at_end = Counter.of_all(asked.chain, earlier, asked.needs, tries_repairs: asked.span_count > 0)
+  kept = List.filled(day_count, at_end.runs[0])
+  ServiceCounter { at_end, kept }
 }
 
 fn ServiceCounter.merge(edit self, other: ServiceCounter) {
-  @last_day.merge(other.last_day)
+  @at_end.merge(other.at_end)
   for day, run in other.kept { @kept[day].merge(run) }
   @every_contract += other.every_contract
 }
@@ -67,12 +67,12 @@ fn ServiceCounter.add(edit self, chain: Chain, days: [Block], promises: [Promise
   // Each day counts the histories that reach a need on that day and on every earlier one.
   claim if quick_levels_are_right() {
     every day in 0..days.size {
-      @kept[day].has_kept((old @kept)[day], old @last_day.needs, chain, days, day)
+      @kept[day].has_kept((old @kept)[day], old @at_end.needs, chain, days, day)
     }
   }
 
   // The last day and its repairs are counted against the worst of all the days before it.
-  claim if quick_levels_are_right() { are_worst(@last_day.earlier, chain, days, days.size - 1) }
+  claim if quick_levels_are_right() { are_worst(@at_end.earlier, chain, days, days.size - 1) }
 
   claim if quick_levels_are_right() {
     @every_contract
@@ -83,7 +83,7 @@ fn ServiceCounter.add(edit self, chain: Chain, days: [Block], promises: [Promise
   var worst = unjudged(chain), holding = days[0].live_lanes()
   for day in 0..days.size {
     invariant if quick_levels_are_right() and day == days.size {
-      are_worst(@last_day.earlier, chain, days, day - 1)
+      are_worst(@at_end.earlier, chain, days, day - 1)
     }
 
     invariant if quick_levels_are_right() {
@@ -93,13 +93,13 @@ fn ServiceCounter.add(edit self, chain: Chain, days: [Block], promises: [Promise
       }
     }
 
-    if day == days.size - 1 { @last_day.earlier = worst }
-    worst = @kept[day].add_day(worst, @last_day.needs, chain, days, day)
+    if day == days.size - 1 { @at_end.earlier = worst }
+    worst = @kept[day].add_day(worst, @at_end.needs, chain, days, day)
     holding = still_holding(holding, promises, worst, day)
   }
 
   @every_contract += count_lanes(holding, days[0].live)
-  @last_day.add(chain, days[days.size - 1])
+  @at_end.add(chain, days[days.size - 1])
 }
 
 // Counts the worst levels up to and including this day, and returns them.
@@ -132,13 +132,13 @@ fn still_holding(holding: Lanes, promises: [Promise], worst: [LevelRow], day: Si
   claim every lane in 0..width {
     has_lane(result, lane)
       == (has_lane(holding, lane) and every promise in promises {
-        if promise.last_day == day { worst[promise.channel][lane] >= promise.need }
+        if promise.judged_to == day { worst[promise.channel][lane] >= promise.need }
       })
   }
 
   var left = holding
   for promise in promises {
-    if promise.last_day == day {
+    if promise.judged_to == day {
       left &= lanes_where(k => worst[promise.channel][k] >= promise.need)
     }
   }
@@ -217,9 +217,9 @@ spec fn are_all_kept(
   require every block in days { block.wear.size == chain.stages.size }
 
   every promise in promises {
-    if promise.last_day < count {
+    if promise.judged_to < count {
       promise.channel < chain.channel_count
-        and worst_level(chain, days, promise.last_day + 1, promise.channel, lane) >= promise.need
+        and worst_level(chain, days, promise.judged_to + 1, promise.channel, lane) >= promise.need
     }
   }
 }
