@@ -60,7 +60,7 @@ pub fn Ranking.worst(self, count: Size) -> List<Hurt>? {
 }
 
 // Returns the spans whose bounds are as bad as the last on the list is likely to be, in order, if
-// bounds are about `slack` levels too high. A wrong guess only costs another round.
+// bounds leave about `slack` levels too few. A wrong guess only costs another round.
 pub fn Ranking.next_spans(self, slack: Size, count: Size) -> List<Int> {
   claim every span in result { 0 <= span < @hurts.size and not @exact.has(span) }
   claim every i in 1..result.size { result[i - 1] < result[i] }
@@ -72,7 +72,7 @@ pub fn Ranking.next_spans(self, slack: Size, count: Size) -> List<Int> {
     if @exact.has(hurt.span) {
       hurt
     } else {
-      Hurt { ..hurt, lost_levels: hurt.lost_levels - slack }
+      Hurt { ..hurt, levels_left: hurt.levels_left + slack }
     }
   })
 
@@ -91,4 +91,4 @@ pub fn Ranking.next_spans(self, slack: Size, count: Size) -> List<Int> {
   rivals.map(hurt => hurt.span)
 }
 
-fn rank(hurt: Hurt) -> (Int, Int, Int) { (-hurt.lost_gbps, -hurt.lost_levels, hurt.span) }
+fn rank(hurt: Hurt) -> (Int, Int, Int) { (-hurt.lost_gbps, hurt.levels_left, hurt.span) }

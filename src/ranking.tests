@@ -6,13 +6,13 @@ test "whatever the bounds and the slack, each round follows a new span until the
 ) {
   var rng = random.new(seed)
   truth = List.filled_by(rng.between(1, 12), span => {
-    Hurt { span, lost_gbps: rng.between(-1, 1), lost_levels: rng.between(-2, 2) }
+    Hurt { span, lost_gbps: rng.between(-1, 1), levels_left: rng.between(-2, 2) }
   })
 
   var ranking = Ranking(truth.map(hurt => Hurt {
     ..hurt,
     lost_gbps: hurt.lost_gbps + rng.below(2),
-    lost_levels: hurt.lost_levels + rng.below(3),
+    levels_left: hurt.levels_left - rng.below(3),
   }))
 
   count = rng.below(truth.size + 2)

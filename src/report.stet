@@ -4,7 +4,7 @@ import ./cable { Cable, Db, Thz }
 import ./close_calls
 import ./history { Sample }
 import ./plan { Plan, Score, Terms, next_up }
-import ./risk { Hurt }
+import ./risk { Cost }
 import ./sales
 import ./service { Service }
 import ./snr
@@ -109,21 +109,21 @@ fn too_close(channels: [Int]) -> Text {
   "Too close to call without more histories: {names.join(", ")}\n"
 }
 
-fn span_table(described: Cable, sample: Sample, worst: [Hurt]) -> Text {
+fn span_table(described: Cable, sample: Sample, worst: [Cost]) -> Text {
   var rows: List<List<Text>> = [
     ["#", "Span", "From km", "Seabed", "Repair dB", "Gb/s lost", "Mean dB lost"],
   ]
   level_count = F64(sample.size * described.channels.count)
-  for hurt in worst {
-    span = described.spans[hurt.span]
+  for cost in worst {
+    span = described.spans[cost.span]
     rows.push([
-      "{hurt.span + 1}",
+      "{cost.span + 1}",
       span.name,
-      described.spans[..hurt.span].map(earlier => earlier.km).sum().to_fixed(0),
+      described.spans[..cost.span].map(earlier => earlier.km).sum().to_fixed(0),
       span.seabed,
       described.seabeds[span.seabed].repair_db.high.to_fixed(2),
-      "{hurt.lost_gbps}",
-      (F64(hurt.lost_levels) / level_count / 100.0).round_to(3).to_fixed(3),
+      "{cost.lost_gbps}",
+      (F64(cost.lost_levels) / level_count / 100.0).round_to(3).to_fixed(3),
     ])
   }
 

@@ -2,13 +2,17 @@
 import ./plan { Plan, Terms }
 import ./tally { Findings }
 
-// What one more repair in a span would cost. Either loss can be negative, since less power also
-// means less nonlinear noise.
+// What one more repair in a span would do. That's enough to rank the spans, even before the
+// histories have been followed without it.
 pub data Hurt {
   span: Int,
   lost_gbps: Int,
-  lost_levels: Int,  // summed over every wavelength in every history
+  levels_left: Int,  // summed over every wavelength in every history
 }
+
+// A span on the report's list. Either loss can be negative, since less power also means less
+// nonlinear noise.
+pub data Cost { span: Int, lost_gbps: Int, lost_levels: Int }
 
 pub fn hurts(terms: Terms, findings: Findings) -> List<Hurt> {
   claim result.size == findings.repaired.size and is_by_span(result)
@@ -19,13 +23,28 @@ pub fn hurts(terms: Terms, findings: Findings) -> List<Hurt> {
     Hurt {
       span,
       lost_gbps: capacity_gbps - Plan(terms, repaired.qualified).capacity_gbps,
-      lost_levels: findings.as_is.level_sum - repaired.level_sum,
+      levels_left: repaired.level_sum,
     }
   })
 }
 
+// `level_sum` is that of the histories as they are, with no more repairs.
+pub fn costs(hurts: [Hurt], level_sum: Int) -> List<Cost> {
+  claim result.size == hurts.size and every i, cost in result {
+    cost.span == hurts[i].span
+      and cost.lost_gbps == hurts[i].lost_gbps
+      and cost.lost_levels + hurts[i].levels_left == level_sum
+  }
+
+  hurts.map(hurt => Cost {
+    span: hurt.span,
+    lost_gbps: hurt.lost_gbps,
+    lost_levels: level_sum - hurt.levels_left,
+  })
+}
+
 spec fn hurts_more(a: Hurt, b: Hurt) -> Bool {
-  a.lost_gbps > b.lost_gbps or (a.lost_gbps == b.lost_gbps and a.lost_levels > b.lost_levels)
+  a.lost_gbps > b.lost_gbps or (a.lost_gbps == b.lost_gbps and a.levels_left < b.levels_left)
 }
 
 // There's a Hurt for each span, in the cable's order.
@@ -69,7 +88,7 @@ pub fn worst(hurts: [Hurt], count: Int) -> List<Hurt> {
     result.has(hurt) or every listed in result { not hurts_more(hurt, listed) }
   }
 
-  var ranked = hurts.sorted_by(hurt => (-hurt.lost_gbps, -hurt.lost_levels))
+  var ranked = hurts.sorted_by(hurt => (-hurt.lost_gbps, hurt.levels_left))
   ranked.truncate(count)
   ranked
 }
@@ -91,7 +110,7 @@ test "capacity counts first, then SNR, then the place in the chain" {
   all = List.filled_by(6, span => Hurt {
     span,
     lost_gbps: losses[span].0,
-    lost_levels: losses[span].1,
+    levels_left: 10_000 - losses[span].1,
   })
 
   expect worst(all, 9).map(hurt => hurt.span) == [4, 1, 0, 2, 5, 3]

@@ -1,14 +1,12 @@
 // Finds the spans where another repair would hurt most. It bounds the hurt in every span, and then
 // only follows a repair through every history if its span could still make the list.
-//
-// Until the end, a Hurt's `lost_levels` is measured from 0, which doesn't change the order.
 import ./history { Sample }
 import ./lanes
 import ./model { Model }
 import ./plan { Plan, Terms }
 import ./ranking { Ranking }
 import ./repair_bounds { Setup, no_need }
-import ./risk { Hurt }
+import ./risk { Cost, Hurt }
 import ./screen { Screening }
 import ./studies { Study }
 import ./tally { Tally }
@@ -17,7 +15,7 @@ import ./tally { Tally }
 // are.
 const largest_pilot = 64
 
-pub fn worst(asked: Study, model: Model, promised: Plan, parts: Int) -> List<Hurt> {
+pub fn worst(asked: Study, model: Model, promised: Plan, parts: Int) -> List<Cost> {
   proved require parts > 0
 
   offered_needs = needs_of_offers(asked, promised)
@@ -36,7 +34,7 @@ pub fn worst(asked: Study, model: Model, promised: Plan, parts: Int) -> List<Hur
 
   var ranked = Ranking(bounds), level_sum = 0
   loop {
-    if ranked.worst(asked.span_count) is some(listed) { return measured_from(level_sum, listed) }
+    if ranked.worst(asked.span_count) is some(listed) { return risk.costs(listed, level_sum) }
 
     spans = ranked.next_spans(slack, asked.span_count)
     found = lanes.study_spans(asked.chain, asked.sample, asked.needs, spans, parts)
@@ -45,10 +43,6 @@ pub fn worst(asked: Study, model: Model, promised: Plan, parts: Int) -> List<Hur
       ranked.record(hurt_of(asked.terms, promised, span, found.repaired[i]))
     }
   }
-}
-
-fn measured_from(level_sum: Int, hurts: [Hurt]) -> List<Hurt> {
-  hurts.map(hurt => Hurt { ..hurt, lost_levels: level_sum + hurt.lost_levels })
 }
 
 // Returns the level that each wavelength needs for the rate that it's offered.
@@ -85,7 +79,7 @@ fn slack_of(asked: Study, screened: Screening, pilot: Sample, leaders: [Hurt], p
 
 fn hurt_of(terms: Terms, promised: Plan, span: Int, repaired: Tally) -> Hurt {
   lost_gbps = promised.capacity_gbps - Plan(terms, repaired.qualified).capacity_gbps
-  Hurt { span, lost_gbps, lost_levels: -repaired.level_sum }
+  Hurt { span, lost_gbps, levels_left: repaired.level_sum }
 }
 
 // This is why the least that a tally could be gives the most that its repair could hurt.

@@ -3,7 +3,7 @@ import ./cable { Cable }
 import ./chain { Chain }
 import ./history { Sample }
 import ./plan { Terms }
-import ./risk { Hurt }
+import ./risk { Cost }
 import ./service { Service }
 import ./snr { Level }
 import ./tally { Findings, Kept }
@@ -28,7 +28,7 @@ pub data ServiceStudy {
 pub data Outcome {
   qualified: List<List<Int>>,  // the number of histories, by wavelength and then by rate
   assured: List<Int>,  // the level that each wavelength reached in the required share of them
-  worst: List<Hurt>,  // the spans where another repair would hurt most, in order
+  worst: List<Cost>,  // the spans where another repair would hurt most, in order
   kept: Kept? = none,  // for a cable in service
 }
 
@@ -58,9 +58,10 @@ pub fn Study.outcome(self, findings: Findings) -> Outcome {
     spread.assures(result.assured[channel], @terms.quorum())
   }
 
+  worst = risk.worst(risk.hurts(@terms, findings), @span_count)
   Outcome {
     qualified: findings.as_is.qualified,
     assured: findings.spreads.map(spread => spread.assured(@terms.quorum())),
-    worst: risk.worst(risk.hurts(@terms, findings), @span_count),
+    worst: risk.costs(worst, findings.as_is.level_sum),
   }
 }
