@@ -80,7 +80,7 @@ pub fn on_judged_days(described: Cable, service: Service) -> List<Chain> {
       }
     })
 
-    Chain { ..boosted, to_year: year, stages, logged_to_year: service.age_years }
+    Chain { ..boosted, to_year: year, stages, logged_to_year: service.age_years() }
   })
 }
 

@@ -56,5 +56,5 @@ test "so it is for a cable in service" (seed: Int, spans: u8) {
   sample = Sample { seed, size: 17 }
   found = outcome(described, sample, Int(spans) % 3, logged, parts: 2)
   expect found == plain.outcome(described, sample, Int(spans) % 3, logged)
-  expect found.kept is not none
+  expect found.in_service is not none
 }

@@ -72,5 +72,5 @@ test "so it is in service on any number of cores, where earlier days are often t
   asked = ServiceStudy(cable.read(source), Sample { seed: 2, size: 203 }, 4, logged)
   found = outcome_in_service(asked, parts: each(1, 3, 100))
   expect found == plain.outcome_in_service(asked)
-  expect found.kept is some(kept) and 0 < kept.every_contract < 203
+  expect found.in_service?.kept is some(kept) and 0 < kept.every_contract < 203
 }

@@ -31,7 +31,7 @@ pub fn outcome_in_service(in_service: ServiceStudy, parts: Int) -> Outcome {
 
   to_day = all.kept.map(run => all.at_end.tally_of(run).qualified)
   kept = Kept { to_day, every_contract: all.every_contract }
-  Outcome { ..asked.outcome((take all.at_end).findings()), kept }
+  in_service.outcome((take all.at_end).findings(), kept)
 }
 
 fn promises_of(service: Service, needs: [Level]) -> List<Promise> {

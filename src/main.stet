@@ -51,7 +51,7 @@ fn report_on(
     fast.outcome(described, sample, span_count, logged, parts: cores.count())
   }
 
-  report.write(described, sample, outcome, logged)
+  report.write(described, sample, outcome)
 }
 
 fn refuse(file: cli.File, mistake: Str) -> u8 {

@@ -61,7 +61,7 @@ pub fn outcome_in_service(in_service: ServiceStudy) -> Outcome {
   }
 
   to_day = kept.map(counts => counts.qualified)
-  Outcome { ..asked.outcome(findings), kept: Kept { to_day, every_contract } }
+  in_service.outcome(findings, Kept { to_day, every_contract })
 }
 
 // Counts a history that ends with this wear, and whose worst levels until then were `earlier`.

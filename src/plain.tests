@@ -100,15 +100,15 @@ test "with only two days to judge, a log of age 0 changes nothing" (seed: Int) {
     .replace(`"low": 0, "high": 0.02`, `"low": 0, "high": 0.5`)
   sample = Sample { seed, size: 10 }
   found = in_service(source, `{"age_years": 0}`, sample, span_count: 4)
-  expect Outcome { ..found, kept: none } == outcome(cable.read(source), sample, 4, none)
-  expect found.kept?.to_day[1] == found.qualified
+  expect Outcome { ..found, in_service: none } == outcome(cable.read(source), sample, 4, none)
+  expect found.in_service?.kept.to_day[1] == found.qualified
 }
 
 test "a rate that fails today is never kept, but one that only failed in the past can be" {
   (age, keepers) = each((0, 0), (24, 5))
   log = "\{\"age_years\": {age}, \"sold\": [\{\"wavelength\": 1, \"gbps\": 600, \"to_year\": 25}]}"
   found = in_service(never_repaired(improving_strait()), log, Sample { seed: 1, size: 5 })
-  kept = found.kept else panic("it's in service")
+  kept = found.in_service?.kept else panic("it's in service")
   expect kept.to_day.map(counts => counts[0][1]) == List.filled(26 - age, keepers)
   expect kept.every_contract == keepers
 }

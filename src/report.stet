@@ -8,31 +8,27 @@ import ./risk { Cost }
 import ./sales
 import ./service { Service }
 import ./snr
-import ./studies { Outcome }
+import ./studies { InService, Outcome }
 import ./tally { Kept }
 
 const light_nm_thz = 299_792.458
 
-pub fn write(described: Cable, sample: Sample, outcome: Outcome, service: Service?) -> Text {
+pub fn write(described: Cable, sample: Sample, outcome: Outcome) -> Text {
   terms = Terms(described, sample.size)
   promised = Plan(terms, outcome.qualified)
 
   var parts: List<Text> = [
-    heading(described, sample, terms),
+    heading(described, sample, terms, outcome.in_service?.service),
     wavelength_table(described, terms, promised, outcome),
     capacity(promised) + too_close(close_calls.of_offers(terms, promised, outcome.qualified)),
   ]
   if not outcome.worst.is_empty() { parts.push(span_table(described, sample, outcome.worst)) }
-  if service is some(logged) {
-    kept = outcome.kept else panic("a study in service counts what's kept")
-    parts[0].add(service_line(logged))
-    parts.append(service_parts(terms, logged, kept))
-  }
+  if outcome.in_service is some(in_service) { parts.append(service_parts(terms, in_service)) }
 
   parts.join("\n")
 }
 
-fn heading(described: Cable, sample: Sample, terms: Terms) -> Text {
+fn heading(described: Cable, sample: Sample, terms: Terms, service: Service?) -> Text {
   spans = described.spans.size.with_noun("span", "spans")
   km = described.spans.map(span => span.km).sum()
   wavelengths = described.channels.count.with_noun("wavelength", "wavelengths")
@@ -45,6 +41,15 @@ fn heading(described: Cable, sample: Sample, terms: Terms) -> Text {
     + "{histories} to year {described.life_years}, from seed {sample.seed}\n"
     + "A rate needs its SNR plus {described.margin_db} dB in {percent}% of them, "
     + "which is {terms.quorum().with_commas()}.\n"
+    + if service is some(logged) { service_line(logged) } else { "" }
+}
+
+fn service_line(service: Service) -> Text {
+  repairs = service.repair_count.with_noun("repair", "repairs")
+  turned_up = service.boosts_db.count(boost_db => boost_db > 0)
+  amplifiers = turned_up.with_noun("amplifier", "amplifiers")
+  boosts = if turned_up > 0 { " and {amplifiers} turned up" } else { "" }
+  "In service at year {service.age_years()}, with {repairs} made{boosts}.\n"
 }
 
 fn wavelength_table(described: Cable, terms: Terms, promised: Plan, outcome: Outcome) -> Text {
@@ -131,16 +136,9 @@ fn span_table(described: Cable, sample: Sample, worst: [Cost]) -> Text {
     + unicode.format_table(rows, [:right, :left, :right, :left, :right, :right, :right])
 }
 
-fn service_line(service: Service) -> Text {
-  repairs = service.repair_count.with_noun("repair", "repairs")
-  turned_up = service.boosts_db.count(boost_db => boost_db > 0)
-  amplifiers = turned_up.with_noun("amplifier", "amplifiers")
-  boosts = if turned_up > 0 { " and {amplifiers} turned up" } else { "" }
-  "In service at year {service.age_years}, with {repairs} made{boosts}.\n"
-}
-
 // A part with no rows is left out.
-fn service_parts(terms: Terms, service: Service, kept: Kept) -> List<Text> {
+fn service_parts(terms: Terms, in_service: InService) -> List<Text> {
+  InService { service, kept } = in_service
   var parts = List<Text>()
   if contract_table(terms, service, kept) is some(text) { parts.push(text) }
   if sale_table(terms, service, kept) is some(text) { parts.push(text) }

@@ -104,7 +104,7 @@ fn cells_of(lines: [Str]) -> List<List<Text>> {
 
 fn expect_textbook_report(source: Str, sample: Sample, span_count: Size) {
   described = cable.read(source)
-  text = write(described, sample, fast.outcome(described, sample, span_count, none, parts: 2), none)
+  text = write(described, sample, fast.outcome(described, sample, span_count, none, parts: 2))
   earlier_db = Textbook(described).snrs(textbook.when_new(described))
   histories = List.filled_by(sample.size, n => {
     Ending { earlier_db, states: textbook.when_old(described, sample.seed, n) }
@@ -242,7 +242,7 @@ test "so is one whose counts and list come from estimates" {
 fn expect_textbook_service(source: Str, log_source: Str, sample: Sample) {
   described = cable.read(source)
   logged = service.read(log_source, described)
-  text = write(described, sample, fast.outcome(described, sample, 3, logged, parts: 2), logged)
+  text = write(described, sample, fast.outcome(described, sample, 3, logged, parts: 2))
 
   (book, log) = (Textbook(described), json.decode<Logbook>(log_source))
   years = textbook.judged_years(described, log)

@@ -116,7 +116,6 @@ pub fn days_of(source: Str, log: Str) -> List<Chain> {
 // Returns the chain to its last day, with a log that has these boosts and nothing else.
 pub fn with_boosts(described: Cable, boosts_db: [BoostDb]) -> Chain {
   logged = Service {
-    age_years: 0.0,
     repair_count: boosts_db.size,
     logged_db: List.filled(boosts_db.size, 0.0),
     boosts_db,

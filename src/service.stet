@@ -14,11 +14,10 @@ Log is Json
 
 // A log that has been checked against its cable.
 pub data Service {
-  age_years: F64,
   repair_count: Size,
   logged_db: List<F64>,        // the total of each span's repairs
   boosts_db: List<BoostDb>,    // and of their boosts
-  days: List<F64>,             // the judged ones, in years from new
+  days: List<F64>,             // the judged ones, in years from new. The first is today.
   contracts: List<Contract?>,  // the one that's running on each wavelength
 }
   where days.size >= 2, "today and the last day are judged",
@@ -34,6 +33,8 @@ pub data Contract {
 // A mistake in a service log.
 pub data LogMistake { message: Text }
 
+pub fn Service.age_years(self) -> F64 { @days[0] }
+
 pub fn read(source: Str, described: Cable) -> Service {
   log = json.decode_strict<Log>(source, accepts_non_finite: false) catch e {
     fail LogMistake { message: e.public_message() }
@@ -47,7 +48,6 @@ pub fn read(source: Str, described: Cable) -> Service {
   days = judged_days(age_years, described.life_years)
   (logged_db, boosts_db) = totals_by_span(log.repairs, described.spans.size)
   Service {
-    age_years,
     repair_count: log.repairs.size,
     logged_db,
     boosts_db,

@@ -20,7 +20,6 @@ fn mistake_with(from: Str, to: Str) -> Text {
 
 test "a log is read" {
   expect read(log, cable.read(strait)) == Service {
-    age_years: 21.5,
     repair_count: 3,
     logged_db: [0.5, 0.0, 102.5, 0.0],
     boosts_db: [0, 0, 0, 0],
@@ -38,7 +37,7 @@ test "a log is read" {
 
 test "both lists are optional, and an age of -0 is 0" {
   service = read(`{"age_years": -0.0}`, cable.read(strait))
-  expect "{service.age_years}" == "0" and service.days.size == 26
+  expect "{service.age_years()}" == "0" and service.days.size == 26
   expect service.repair_count == 0 and service.contracts.all(contract => contract is none)
 }
 

@@ -29,8 +29,11 @@ pub data Outcome {
   qualified: List<List<Int>>,  // the number of histories, by wavelength and then by rate
   assured: List<Int>,  // the level that each wavelength reached in the required share of them
   worst: List<Cost>,  // the spans where another repair would hurt most, in order
-  kept: Kept? = none,  // for a cable in service
+  in_service: InService? = none,
 }
+
+// A log, and how many histories keep each rate to each of its judged days.
+pub data InService { service: Service, kept: Kept }
 
 pub fn Study.new(described: Cable, sample: Sample, span_count: SpanCount) -> Study {
   study_of(chain.of(described), described, sample, span_count)
@@ -64,4 +67,9 @@ pub fn Study.outcome(self, findings: Findings) -> Outcome {
     assured: findings.spreads.map(spread => spread.assured(@terms.quorum())),
     worst: risk.costs(worst, findings.as_is.level_sum),
   }
+}
+
+// `findings` are those of the last day.
+pub fn ServiceStudy.outcome(self, findings: Findings, take kept: Kept) -> Outcome {
+  Outcome { ..@study.outcome(findings), in_service: InService { service: @service, kept } }
 }
