@@ -6,13 +6,13 @@ import cli
 import cores
 import io
 import system
-import ./cable
+import ./cable { Cable }
 import ./fast
 import ./history { HistoryCount, Sample }
 import ./lanes
 import ./plain
 import ./report
-import ./service
+import ./service { Service }
 import ./studies { SpanCount }
 
 // Plans the capacity of an undersea cable, over many random histories of aging and repairs.
@@ -27,12 +27,23 @@ data Options {
 
 Options is cli.Cli { file as "CABLE", histories as "-n --histories" }
 
+// A file that the command line names.
+data Input { file: cli.File, text: Text }
+
+fn Input.read(file: cli.File) -> Input { Input { file, text: io.read_text(file.path()) } }
+
+// Says that the file has this mistake, and returns the exit code.
+fn Input.refuse(self, mistake: Str) -> u8 {
+  io.report(1, "ampchain: {@file}: {system.unquoted_line(mistake)}")
+}
+
+// Fails if the cable uses a name that it doesn't define, or a curve that's too short.
 fn report_on(
-  source: Str,
+  described: Cable,
   sample: Sample,
   span_count: SpanCount,
-  is_plain: Bool = false,
-  log: Str? = none,
+  is_plain: Bool,
+  logged: Service?,
 ) -> Text {
   // The two versions print the same report, so no test could tell if --plain ran the fast one.
   claim if is_plain {
@@ -43,8 +54,6 @@ fn report_on(
     plain.outcome never called and plain.outcome_in_service never called
   }
 
-  described = cable.read(source)
-  logged = log.map(text => service.read(text, described))
   outcome = if is_plain {
     plain.outcome(described, sample, span_count, logged)
   } else {
@@ -54,29 +63,25 @@ fn report_on(
   report.write(described, sample, outcome)
 }
 
-fn refuse(file: cli.File, mistake: Str) -> u8 {
-  io.report(1, "ampchain: {file}: {system.unquoted_line(mistake)}")
-}
-
 fn main() -> u8 {
   claim before report_on(_, _, _, is_plain, _) {
     any cli.read<Options> returned options { options.plain == is_plain }
   }
 
   options = cli.read<Options>("ampchain") catch e { return cli.report(e) }
-  source = io.read_text(options.file.path()) catch e { return io.report(2, "ampchain: {e}") }
-  log = options.service.map(file => io.read_text(file.path())) catch e {
+  (source, log) = (Input.read(options.file), options.service.map(Input.read)) catch e {
     return io.report(2, "ampchain: {e}")
   }
 
+  described = cable.read(source.text) catch e { return source.refuse(e.message) }
+  var logged: Service? = none
+  if log is some(input) {
+    logged = service.read(input.text, described) catch e { return input.refuse(e.message) }
+  }
+
   sample = Sample { seed: options.seed, size: options.histories }
-  text = report_on(source, sample, options.spans, options.plain, log) catch e {
-    return match e {
-      cable.Mistake(mistake) => refuse(options.file, mistake.message)
-      service.LogMistake(mistake) => {
-        refuse(options.service else panic("only a log can have that"), mistake.message)
-      }
-    }
+  text = report_on(described, sample, options.spans, options.plain, logged) catch e {
+    return source.refuse(e.message)
   }
 
   io.with_stdout(add => add(text)) catch e {

@@ -44,7 +44,9 @@ pub fn report_of(
   is_plain: Bool = false,
   log: Str? = none,
 ) -> Text {
-  report_on(source, sample, span_count, is_plain, log)
+  described = cable.read(source)
+  logged = log.map(text => service.read(text, described))
+  report_on(described, sample, span_count, is_plain, logged)
 }
 
 test "the report on the Strait" with scenarios {
