@@ -1,17 +1,15 @@
-import ./history { Sample }
+import ./history
 import ./light { Light }
-import ./samples { chain_of, pacific, strait_with_spans }
+import ./samples { pacific, strait_with_spans }
+import ./trials { Trial, trial_of }
 import /test/cables { long_cable, random_cable, varied_cable }
 import ./chain
 import ./unlucky
 
 // Returns the trusted lanes, and the widest that any of their bounds were, as a share.
 fn check_bounds(source: Str, seed: Int) -> (Lanes, F32) {
-  built = chain_of(source)
-  tables = model.of(built) else return (0, 0.0)
-  block = Block.draw(built, Sample { seed, size: width }, 0)
-  var estimate = Estimate(tables), exact = Light.launch(built), widest = F32(0)
-  estimate.follow(tables, block)
+  Trial { built, tables, block, estimate } = trial_of(source, seed) else return (0, 0.0)
+  var exact = Light.launch(built), widest = F32(0)
   exact.travel(built, block, 0, built.stages.size)
   trust = estimate.trust(tables, 1.0)
   for channel in 0..built.channel_count {
@@ -58,11 +56,8 @@ test "an SNR is within its bounds when rounding builds up" {
 
 // For a cable with no scrambling, returns the largest error as a share of what's allowed for it.
 fn share_of_drift_used(source: Str) -> F32 {
-  built = chain_of(source)
-  tables = model.of(built) else panic("it has a model")
-  block = Block.draw(built, Sample { seed: 1, size: width }, 0)
-  var estimate = Estimate(tables), exact = Light.launch(built), most = F32(0)
-  estimate.follow(tables, block)
+  Trial { built, tables, block, estimate } = trial_of(source, 1) else panic("it has a model")
+  var exact = Light.launch(built), most = F32(0)
   exact.travel(built, block, 0, built.stages.size)
   drift = estimate.trust(tables, 1.0).drift
   for channel in 0..built.channel_count {
@@ -75,10 +70,7 @@ fn share_of_drift_used(source: Str) -> F32 {
 
 // Checks the first wavelength in one history. Returns false if its estimate isn't trusted.
 fn check_unlucky(source: Str, seed: Int) -> Bool {
-  built = chain_of(source)
-  tables = model.of(built) else return false
-  var estimate = Estimate(tables)
-  estimate.follow(tables, Block.draw(built, Sample { seed, size: 1 }, 0))
+  Trial { built, tables, estimate, .. } = trial_of(source, seed, histories: 1) else return false
   trust = estimate.trust(tables, 1.0)
   if trust.lanes & 1 == 0 { return false }
 
@@ -103,14 +95,11 @@ test "so it is on a long cable, or with any curves" (seed: Int, is_long: Bool, w
 }
 
 fn expect_repairs_covered(source: Str, seed: Int) {
-  built = chain_of(source)
-  tables = model.of(built) else return
+  Trial { built, tables, block, estimate: before } = trial_of(source, seed) else return
   span = seed.floor_mod(built.stages.size)
-  var block = Block.draw(built, Sample { seed, size: width }, 0)
-  var before = Estimate(tables), after = Estimate(tables)
-  before.follow(tables, block)
-  for edit transmission in block.wear[span].transmission { transmission /= 2.0 }
-  after.follow(tables, block)
+  var repaired = copy block, after = Estimate(tables)
+  for edit transmission in repaired.wear[span].transmission { transmission /= 2.0 }
+  after.follow(tables, repaired)
 
   trust = before.trust(tables, 2.0)
   rows.for_each_lane(trust.lanes, k => {

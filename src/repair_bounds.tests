@@ -1,6 +1,7 @@
-import ./history { Sample }
+import ./history
 import ./light { LevelRow, Light }
-import ./samples { chain_of, pacific, strait }
+import ./samples { pacific, strait }
+import ./trials { Trial, trial_of }
 import /test/cables { long_cable, random_cable, varied_cable }
 import ./lanes
 import ./unlucky
@@ -16,13 +17,11 @@ fn repaired_levels(built: Chain, block: Block, span: Int, when_new: [Level]) -> 
 // Compares one history's bounds with its exact levels, after a repair in each span. Returns the
 // most by which a sum of levels was above its bound, or none if the history was left in doubt.
 fn check_bounds(source: Str, seed: Int, longest_wake: Size = 32) -> Int? {
-  built = chain_of(source)
-  tables = try model.of(built)
+  Trial { built, tables, block, .. } = try trial_of(source, seed, histories: 1)
 
   // Where scrambling dominates, the first day is the worst, and would hide a bound that's too high.
   when_new =
     each(lanes.first_day_levels(built), List.filled(built.channel_count, Level(snr.highest)))
-  block = Block.draw(built, Sample { seed, size: 1 }, 0)
   exact = List.filled_by(built.stages.size, span => {
     repaired_levels(built, block, span, when_new).map(levels => Int(levels[0]))
   })
@@ -75,9 +74,8 @@ test "the bounds count every wavelength of a wide cable" {
       "\"count\": {wavelengths}, \"first_thz\": 192, \"spacing_ghz\": 10, \"symbol_rate_gbd\": 10",
     )
     .replace(`"limit_dbm": 10`, `"limit_dbm": 26`)
-  built = chain_of(source)
-  tables = model.of(built) else panic("it has a model")
-  block = Block.draw(built, Sample { seed: 1, size: 3 }, 0)
+  Trial { built, tables, block, .. } =
+    trial_of(source, 1, histories: 3) else panic("it has a model")
   lowest_cap = each(-500, 500)
   when_new = List.filled_by(wavelengths, channel => Level(lowest_cap + channel))
   var bounder = Bounder(tables)
@@ -92,12 +90,10 @@ test "the bounds count every wavelength of a wide cable" {
 // A level is too coarse to show whether a wake allows for its own rounding. So this takes the
 // estimate as true, follows each repair from it in 64-bit floats, and compares stage by stage.
 fn expect_wakes_hold(source: Str, seed: Int, longest_wake: Size) {
-  built = chain_of(source)
-  tables = model.of(built) else return
+  Trial { built, tables, estimate, .. } = trial_of(source, seed) else return
   setup = Setup { ..Setup(built, tables, [], []), longest_wake }
-  var bounder = Bounder(tables)
-  bounder.estimate.follow(tables, Block.draw(built, Sample { seed, size: width }, 0))
-  trusted = bounder.estimate.trust(tables, setup.most_dimming).lanes
+  var bounder = Bounder { ..Bounder(tables), estimate }
+  trusted = estimate.trust(tables, setup.most_dimming).lanes
   bounder.find_wakes(setup, trusted)
 
   rows.for_each_lane(trusted & 0b111, k => {
@@ -165,11 +161,8 @@ test "and with any curves" (seed: Int, wavelengths: u8) {
 
 // Checks the first wavelength in one history. Returns false if it's in doubt, or lost.
 fn check_unlucky_tangent(source: Str, seed: Int) -> Bool {
-  built = chain_of(source)
-  tables = model.of(built) else return false
+  Trial { built, tables, estimate, .. } = trial_of(source, seed, histories: 1) else return false
   dimming = Setup(built, tables, [], []).most_dimming
-  var estimate = Estimate(tables)
-  estimate.follow(tables, Block.draw(built, Sample { seed, size: 1 }, 0))
   trust = estimate.trust(tables, dimming)
   tangent = tangent_of(estimate, tables, trust, dimming, 0)
   if trust.lanes & 1 == 0 or tangent.per_noise[0] == 0.0 { return false }
