@@ -16,7 +16,7 @@ test "each lane draws the plain version's history" (seed: Int, is_wild: Bool, nu
   expect_plain_histories(chain_of(random_cable(seed, is_wild)), seed, Int(number) % 62_500_000)
 }
 
-test "so it does on each judged day of a cable in service" (seed: Int, is_wild: Bool) {
+test "each lane draws the plain version's history on each judged day" (seed: Int, is_wild: Bool) {
   source = random_cable(seed, is_wild)
   logged = samples.service_of(source, seed) else return
   for day in chain.on_judged_days(cable.read(source), logged) {
@@ -24,7 +24,7 @@ test "so it does on each judged day of a cable in service" (seed: Int, is_wild: 
   }
 }
 
-test "so does each lane of a real cable" {
+test "each lane draws the plain version's history of a real cable" {
   built = chain_of(pacific)
   for number in 0..20 { expect_plain_histories(built, 1, number) }
 }
@@ -58,7 +58,7 @@ test "a repair that comes on the cable's very last day is drawn as the plain ver
   expect_plain_histories(built, seed, 0)
 }
 
-test "so is one that comes today" (seed: Int) {
+test "a repair that comes today is drawn as the plain version draws it" (seed: Int) {
   var built = chain_of(samples.strait_with(`_year": 0.5`, `_year": 20`))
   year = first_wait(seed) / built.stages[0].expected_by(1.0)
   built.logged_to_year = year.nextafter(each(0.0, year, 99.0))

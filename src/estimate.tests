@@ -84,7 +84,11 @@ test "an SNR is within its bounds if every rounding goes the wrong way" {
   expect check_unlucky(unlucky.worst_cable(), 1)
 }
 
-test "so it is on a long cable, or with any curves" (seed: Int, is_long: Bool, wavelengths: u8) {
+test "an SNR is within its bounds with the worst rounding, on a long cable or with any curves" (
+  seed: Int,
+  is_long: Bool,
+  wavelengths: u8,
+) {
   source = if is_long {
     long_cable(seed)
   } else {

@@ -23,7 +23,11 @@ test "every count is the plain version's" (
   )
 }
 
-test "so it is with any curves and any number of rates" (seed: Int, wavelengths: u8, spans: u8) {
+test "every count is the plain version's, with any curves and any number of rates" (
+  seed: Int,
+  wavelengths: u8,
+  spans: u8,
+) {
   source = varied_cable(seed, 1 + Int(wavelengths) % 20, 1 + Int(spans) % 4)
   expect_agreement(source, Sample { seed, size: 18 }, true)
 }
@@ -36,7 +40,7 @@ test "the counts are the plain version's on any number of cores" {
   expect_agreement(strait, Sample { seed: 2, size: 1061 }, true, parts: each(1, 3, 32, 100))
 }
 
-test "a level that's exactly a rate's need qualifies" {
+test "the lanes count a level that's exactly a rate's need as the plain version does" {
   built = chain_of(strait)
   sample = Sample { seed: 1, size: 20 }
   needs: List<Level> = List.filled_by(400, i => i32(1900 + i))
@@ -59,12 +63,16 @@ test "the outcome in service is the plain version's" (
   expect_agreement_in_service(random_cable(seed, is_wild), sample, Int(spans) % 3)
 }
 
-test "so it is in service with any curves and rates" (seed: Int, wavelengths: u8, spans: u8) {
+test "the outcome in service is the plain version's, with any curves and rates" (
+  seed: Int,
+  wavelengths: u8,
+  spans: u8,
+) {
   source = varied_cable(seed, 1 + Int(wavelengths) % 8, 1 + Int(spans) % 4)
   expect_agreement_in_service(source, Sample { seed, size: 18 }, 4)
 }
 
-test "so it is in service on any number of cores, where earlier days are often the worst" {
+test "the outcome in service is the plain version's on any cores, where earlier days are worse" {
   source = samples.nonlinear_strait(snr_db: 16.1)
   log = `{"age_years": 17.5, "repairs": [{"span": 3, "db": 1}], "sold": [`
     + `{"wavelength": 2, "gbps": 600, "to_year": 25}, {"wavelength": 3, "gbps": 600, "to_year": 20}]}`

@@ -25,11 +25,11 @@ test "no amplifier in any lane puts out more than its limit" (seed: Int, is_wild
   expect_limits_kept(random_cable(seed, is_wild), seed)
 }
 
-test "nor does one with many wavelengths" (seed: Int, more: u8) {
+test "no amplifier puts out more than its limit, with many wavelengths" (seed: Int, more: u8) {
   expect_limits_kept(varied_cable(seed, wavelengths: 50 + Int(more), spans: 4), seed)
 }
 
-test "nor does one that's turned up all the way" (seed: Int, is_wild: Bool) {
+test "no amplifier exceeds its limit when it's turned up all the way" (seed: Int, is_wild: Bool) {
   expect_limits_kept(random_cable(seed, is_wild), seed, boost_db: 6)
 }
 

@@ -17,7 +17,7 @@ test "SNRs are the textbook's, rounded down" (seed: Int, is_wild: Bool) {
   expect_textbook_snrs(random_cable(seed, is_wild), seed)
 }
 
-test "so they are with any grid and curves" (seed: Int, wavelengths: u8, spans: u8) {
+test "SNRs are the textbook's, with any grid and curves" (seed: Int, wavelengths: u8, spans: u8) {
   expect_textbook_snrs(varied_cable(seed, 1 + Int(wavelengths) % 40, 1 + Int(spans) % 10), seed)
 }
 

@@ -155,7 +155,7 @@ test "a wake allows for its rounding, on a long cable" (seed: Int) {
   expect_wakes_hold(long_cable(seed), seed, longest_wake: each(1, 3, 32))
 }
 
-test "and with any curves" (seed: Int, wavelengths: u8) {
+test "a wake allows for its rounding, with any curves" (seed: Int, wavelengths: u8) {
   expect_wakes_hold(varied_cable(seed, 1 + Int(wavelengths), spans: 12), seed, longest_wake: 32)
 }
 
@@ -178,7 +178,10 @@ test "a tangent starts below the level, even if every rounding goes the wrong wa
   expect check_unlucky_tangent(unlucky.worst_cable(), 1)
 }
 
-test "so it does on a short cable, or a long one" (seed: Int, is_long: Bool) {
+test "a tangent starts below the level with the worst rounding, on a short cable or a long one" (
+  seed: Int,
+  is_long: Bool,
+) {
   _ = check_unlucky_tangent(
     if is_long { long_cable(seed) } else { random_cable(seed, false) },
     seed,

@@ -221,17 +221,21 @@ test "the Strait's report is the textbook's" {
   expect_textbook_report(strait, Sample { seed: 1, size: 1000 }, span_count: 10)
 }
 
-test "so is a short cable's" (seed: Int, is_wild: Bool, more: u8, count: u8) {
+test "a short cable's report is the textbook's" (seed: Int, is_wild: Bool, more: u8, count: u8) {
   sample = Sample { seed, size: 1 + Int(more) % 30 }
   expect_textbook_report(random_cable(seed, is_wild), sample, 1 + Int(count) % 8)
 }
 
-test "so is one with any grid, curves and rates" (seed: Int, wavelengths: u8, spans: u8) {
+test "a report is the textbook's, with any grid, curves and rates" (
+  seed: Int,
+  wavelengths: u8,
+  spans: u8,
+) {
   source = varied_cable(seed, 1 + Int(wavelengths) % 12, 1 + Int(spans) % 6)
   expect_textbook_report(source, Sample { seed, size: 20 }, span_count: 3)
 }
 
-test "so is one whose counts and list come from estimates" {
+test "a report is the textbook's when its counts and list come from estimates" {
   expect_textbook_report(
     varied_cable(each(1, 2), 3, 16),
     Sample { seed: 1, size: 320 },
@@ -367,13 +371,16 @@ test "a short cable's report in service is the textbook's" (seed: Int, is_wild: 
   expect_textbook_service(source, log, Sample { seed, size: 1 + Int(more) % 20 })
 }
 
-test "so is the Strait's, with any log and more or less nonlinear noise" (seed: Int, pick: u8) {
+test "the Strait's report is the textbook's, with any log and more or less nonlinear noise" (
+  seed: Int,
+  pick: u8,
+) {
   source = samples.strait_with(`: 39`, ": {27 + Int(pick) % 13}")
     .replace(`"required_percent": 99`, `"required_percent": 80`)
   expect_textbook_service(source, random_log(seed, cable.read(source)), Sample { seed, size: 20 })
 }
 
-test "so is one in service with any grid, curves and rates" (
+test "a report in service is the textbook's, with any grid, curves and rates" (
   seed: Int,
   wavelengths: u8,
   spans: u8,
@@ -384,7 +391,7 @@ test "so is one in service with any grid, curves and rates" (
   expect_textbook_service(source, log, Sample { seed, size: 10 })
 }
 
-test "so is one whose amplifiers have the most gain, and are turned up all the way" {
+test "a report is the textbook's when amplifiers with the most gain are turned up all the way" {
   // Some spans leave an amplifier saturated, and some leave it power to spare.
   source = samples.strait_with("[[192, 18.5], [194, 19.5], [195, 19]]", "[[193, 50]]")
     .replace(`"limit_dbm": 10`, `"limit_dbm": 40`)

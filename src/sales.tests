@@ -20,7 +20,7 @@ test "a contract is safe with just the required share, and may be safe beyond it
     == Standing { qualified: 99, is_safe: true, safe_to: 2 }
 }
 
-test "with one history fewer it's at risk, and may not even be safe today" {
+test "a contract that's one history short is at risk, and may not even be safe today" {
   expect standing(terms, kept, 0, Contract { rate: 1, to_year: 1.0, judged_to: 1 })
     == Standing { qualified: 98, is_safe: false, safe_to: 0 }
   expect standing(terms, kept, 2, Contract { rate: 0, to_year: 1.0, judged_to: 1 })

@@ -35,7 +35,7 @@ test "a log is read" {
   }
 }
 
-test "both lists are optional, and an age of -0 is 0" {
+test "a log's two lists are optional, and an age of -0 is 0" {
   service = read(`{"age_years": -0.0}`, cable.read(strait))
   expect "{service.age_years()}" == "0" and service.days.size == 26
   expect service.repair_count == 0 and service.contracts.all(contract => contract is none)

@@ -25,7 +25,11 @@ test "a long cable's list is the one from trying every span" (seed: Int, more: u
   expect_agreement(long_cable(seed), Sample { seed, size: 1 + Int(more) % 100 }, 1 + Int(count) % 5)
 }
 
-test "so is one with any curves and any rates" (seed: Int, wavelengths: u8, count: u8) {
+test "the list is the one from trying every span, with any curves and any rates" (
+  seed: Int,
+  wavelengths: u8,
+  count: u8,
+) {
   source = varied_cable(seed, 1 + Int(wavelengths) % 20, spans: 10)
   expect_agreement(source, Sample { seed, size: 40 }, 1 + Int(count) % 5)
 }

@@ -21,7 +21,11 @@ test "a long cable's survey is the plain version's" (seed: Int, more: u8) {
   expect_agreement(long_cable(seed), Sample { seed, size: 150 + Int(more) })
 }
 
-test "so is one with any curves and any rates" (seed: Int, wavelengths: u8, spans: u8) {
+test "a survey is the plain version's, with any curves and any rates" (
+  seed: Int,
+  wavelengths: u8,
+  spans: u8,
+) {
   source = varied_cable(seed, 1 + Int(wavelengths) % 20, 1 + Int(spans) % 8)
   expect_agreement(source, Sample { seed, size: 300 })
 }
