@@ -2,6 +2,14 @@
 import random
 import /src/cable { Cable, Db }
 
+// A cable draws from its seed's stream 0. Each of these has a stream of its own, so that it's
+// independent of those draws, and changing it leaves the rest of every cable and log as it was.
+// Some tests rely on what a fixed seed gives.
+const log_stream = 1
+const boost_stream = 2
+const short_share_stream = 3
+const first_span_stream = 4  // Each span has one for its length, so keep this last.
+
 // Returns the file of a small random cable. A wild one uses the whole range of every quantity,
 // and favors the ends. The others could be built, so their SNRs are near what their rates need.
 pub fn random_cable(seed: Int, is_wild: Bool) -> Text {
@@ -167,9 +175,9 @@ pub fn varied_cable(seed: Int, wavelengths: Int, spans: Int) -> Text {
 // Returns a span's usual length or a short one. A cable may have no short ones, some, or only
 // those.
 fn span_km(seed: Int, span: Int, usual_km: F64) -> F64 {
-  var dice = Dice { rng: random.stream(seed, 3), is_wild: false }
+  var dice = Dice { rng: random.stream(seed, short_share_stream), is_wild: false }
   short_share = dice.one_of([0, 0, 0, 0.1, 0.5, 0.9, 1])
-  dice.rng = random.stream(seed, 4 + span)
+  dice.rng = random.stream(seed, first_span_stream + span)
   if not dice.rng.chance(short_share) { return usual_km }
   dice.one_of([0, 0, 1e-30, 0.01, dice.usual(0, 50), dice.usual(0, 50), 49.99])
 }
@@ -177,12 +185,12 @@ fn span_km(seed: Int, span: Int, usual_km: F64) -> F64 {
 // Returns a log for a cable whose life isn't 0. Some of its contracts have ended, some end in
 // mid-year, and some of its repairs have a boost.
 pub fn random_log(seed: Int, described: Cable, most_years_left: F64 = 100.0) -> Text {
-  var dice = Dice { rng: random.stream(seed, 1), is_wild: false }
+  var dice = Dice { rng: random.stream(seed, log_stream), is_wild: false }
   life_years = described.life_years
   earliest = max(life_years - most_years_left, 0.0)
   any_age = earliest + (life_years - earliest) * dice.rng.float()
   age_years = dice.one_of([earliest, any_age, any_age.floor()])
-  var boost_rng = random.stream(seed, 2), room = List.filled(described.spans.size, 600)
+  var boost_rng = random.stream(seed, boost_stream), room = List.filled(described.spans.size, 600)
   repairs = List.filled_by(dice.rng.below(5), _ => {
     span = dice.rng.between(1, described.spans.size)
     db = dice.usual(0, dice.one_of([0.5, 1, 1, 3, 3, 3, 100]))
