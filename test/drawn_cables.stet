@@ -45,36 +45,34 @@ fn case_of(seed: Int) -> Case {
   }
 }
 
-fn main() -> u8 {
+// Returns the report on cable.json, or none if it isn't --plain's. `logs` names one file or none.
+fn agreed_report(drawn: Case, seed: Int, logs: [Text]) -> Text? {
   program = Env.get("PROGRAM") else fail error.other("PROGRAM isn't set")
+  Case { histories, spans, .. } = drawn
+  fast = exec.output(
+    "{program} cable.json --service={any_argument(logs)} -n {histories} --spans {spans} --seed {seed}",
+    timeout: 5m,
+  )
+  plain = exec.output(
+    "{program} cable.json --service={any_argument(logs)} -n {histories} --spans {spans} --seed {seed} --plain",
+    timeout: 5m,
+  )
+  if fast == plain { fast } else { none }
+}
+
+fn main() -> u8 {
   for seed in 0..120 {
     drawn = case_of(seed)
     io.save("cable.json", drawn.source, durable: false)
-    fast = exec.output(
-      "{program} cable.json -n {drawn.histories} --spans {drawn.spans} --seed {seed}",
-      timeout: 5m,
-    )
-    plain = exec.output(
-      "{program} cable.json -n {drawn.histories} --spans {drawn.spans} --seed {seed} --plain",
-      timeout: 5m,
-    )
-    if fast != plain or not fast.contains("Total capacity") {
+    if agreed_report(drawn, seed, logs: [])?.contains("Total capacity") != true {
       return io.report(1, "the reports on cable {seed} differ")
     }
 
     described = cable.read(drawn.source)
     if described.life_years == 0.0 { continue }
     io.save("log.json", random_log(seed, described), durable: false)
-    histories = min(drawn.histories, 150)
-    fast_in_service = exec.output(
-      "{program} cable.json --service log.json -n {histories} --spans {drawn.spans} --seed {seed}",
-      timeout: 5m,
-    )
-    plain_in_service = exec.output(
-      "{program} cable.json --service log.json -n {histories} --spans {drawn.spans} --seed {seed} --plain",
-      timeout: 5m,
-    )
-    if fast_in_service != plain_in_service or not fast_in_service.contains("Capacity by term") {
+    smaller = Case { ..drawn, histories: min(drawn.histories, 150) }
+    if agreed_report(smaller, seed, logs: ["log.json"])?.contains("Capacity by term") != true {
       return io.report(1, "the reports on cable {seed} in service differ")
     }
   }
