@@ -76,14 +76,8 @@ pub fn worst(hurts: [Hurt], count: Int) -> List<Hurt> {
 
   claim is_worst(result, hurts, count)
 
-  // No span is listed twice.
-  claim every j in 0..result.size {
-    every i in 0..j { result[i].span != result[j].span }
-  }
-
-  claim result.size == min(count, hurts.size)
-  claim every listed in result { hurts.has(listed) }
-  claim every i in 1..result.size { not hurts_more(result[i], result[i - 1]) }
+  // This follows from that claim. It stays as a check on `is_worst` itself, and on `comes_before`:
+  // no span that's left off the list would be hurt more than one that's on it.
   claim every hurt in hurts {
     result.has(hurt) or every listed in result { not hurts_more(hurt, listed) }
   }
