@@ -28,11 +28,10 @@ Reading the files:
 - A log's span, wavelength or rate can't have a decimal point.
 - A curve that no span uses doesn't have to reach every wavelength.
 - A contract that has ended is checked for mistakes, but plays no part in the report.
-- A logged repair may be outside its seabed's range, and a span's may add up to more than 100 dB. Its
-  boosts add up exactly, and may take its gain past a cable file's 50 dB.
+- A logged repair may be outside its seabed's range, and a span's may add up to more than 100 dB.
+  Its boosts add up exactly, and may take its gain past a cable file's 50 dB.
 
 The light:
-- Neither gain tilt nor adjustable equalizers are modeled.
 - Only noise within a wavelength's symbol rate counts toward an amplifier's limit.
 - A saturated amplifier runs just under its limit, by about 0.0001 dB for each 200 wavelengths, to
   leave room for rounding.
@@ -47,21 +46,15 @@ The histories:
 - In service, a history is the new cable's for that seed, apart from the repairs that the log
   replaces. Aging and fade are still drawn, and run from year 0.
 - Only a logged repair brings a boost. Drawn repairs and the list's extra one bring none.
-- The share is required of each wavelength by itself. The share of histories in which they all hold
-  can be lower: about 98.8% on the Ocean, which requires 99%.
-- Nothing is added to the share for sampling error. With 10,000 histories, seeds 1 to 8 give the
-  Strait from 4,000 to 4,600 Gb/s, and ten million give 4,400.
 
 The report:
 - An SNR is rounded down to 0.01 dB, and one that then equals a rate's need qualifies.
 - A share that isn't a whole number of histories is rounded up.
 - An SNR of -20 dB or less counts as -20, and prints as `lost`. One of 50 dB or more counts as 50,
   and prints as `50.00+`.
-- A wavelength that's offered no rate prints `-`. Its Next is the slowest rate, and it's too close to
-  call if that count is close.
+- A wavelength that's offered no rate prints `-`. Its Next is the slowest rate, and it's too close
+  to call if that count is close.
 - A line of wavelengths that are too close to call names them all, however long that makes it.
-- "Another repair" is one of the highest loss that the span's seabed allows, on top of every
-  history's last day. How likely it is plays no part.
 - Spans are listed by Gb/s lost, then by Mean dB lost, and then in the cable's order. A cost can be
   negative, where less power means less nonlinear noise.
 - A contract that ends between judged days is `AT RISK` if too few histories keep its rate to the

@@ -1,9 +1,15 @@
 # ampchain
 
-Plans the capacity of an undersea cable. It follows every wavelength down the chain of amplifiers
-in thousands of random histories of aging and repairs, one history in each SIMD lane. It reports the
-rate that each wavelength can be promised, and the spans where another repair would hurt most. For
-a cable that's in service, it also says whether what's sold is safe, and what can still be sold.
+ampchain tells the owners of an undersea cable how much capacity they can promise for its whole
+life. As a cable ages and is repaired, its signal-to-noise ratio (SNR) changes, and each data rate
+needs a certain SNR. Nobody knows which repairs will come, so ampchain tries thousands of random
+*histories* of aging and repairs, and offers each wavelength the highest rate that works in enough
+of them. It also names the spans where another repair would hurt most. For a cable that's already in
+service, it says whether what's sold is safe, and what can still be sold.
+
+## Planning a cable
+You describe your cable in a [cable file](#the-cable-file). These commands build the program and
+plan a small example. The numbers in all the examples are made up.
 
     stet build -o tmp/ampchain
     tmp/ampchain examples/strait.json -n 1000
@@ -36,10 +42,12 @@ Where another repair would hurt most:
   **Next** is the rate above it, with the count that fell short.
 - **SNR dB** is what the required share of histories reached. **Spare dB** is what's left of that
   after the rate's need and the margin.
-- **Gb/s lost** is the capacity that could no longer be offered after one more repair in that span,
-  found by running every history again with it. **Mean dB lost** is over all wavelengths and
-  histories.
 - **Too close to call** names the wavelengths whose offer [may be luck](#too-close-to-call).
+- **Gb/s lost** is the capacity that could no longer be offered after one more repair in that span.
+  That repair has the highest loss that the seabed allows. **Mean dB lost** is the SNR that it would
+  cost, over all wavelengths and histories.
+
+Read about [the limits of an answer](#the-limits-of-an-answer) before you rely on one.
 
 | Option | |
 |-|-|
@@ -49,101 +57,12 @@ Where another repair would hurt most:
 | `--service FILE` | plan from today, by a [service log](#a-cable-in-service) |
 | `--plain` | use the slow, plain version, which gives the same report |
 
-It exits with 1 for a mistake in the cable file or the log, 2 for a wrong option or a file that
-can't be read, and 3 if the report couldn't be written.
-
-**If your cable has strong nonlinear noise, check it with a log of age 0,** which is
-`{"age_years": 0}`. Without a log only the first day and the last are judged, and a day between them
-can be worse. Give the Strait a `nonlinear_snr_db` of 27 and change its `snr_db` of 17 to 15.42, and
-it's promised 3,600 Gb/s without a log, but 3,200 with one. Even with a log, **the days between
-judged ones aren't checked.**
-
-## Too close to call
-The histories are a sample, so a count near the required share could have fallen on either side of
-it. With n histories and a required share p (0.99 for 99%), a count is *close* if it differs from
-n × p by less than 2 × √(n × p × (1 − p)), either way. For 99% of 10,000, that's 9,881 to 9,919.
-Exactly that far isn't close, so at 100% nothing is.
-
-The line after Total capacity names each wavelength whose Qualified count is close, for its offer or
-for Next. In service, the line after "All contracts hold together" names the wavelength of each
-contract whose Qualified count is close. A line that would name none is left out. It changes no
-offer, verdict, count or exit code. To settle one, draw more histories with `-n`.
-
-It's a simple rule, and **one that isn't named can still be luck,** most of all at 100%. Safe to,
-For sale, the capacities by term and the span list aren't marked, and nor is the count of all
-contracts together.
-
-## A cable in service
-    tmp/ampchain examples/strait.json --service examples/strait-log.json -n 300 --seed 2 --spans 4
-
-The log is JSON. Both lists are optional, spans and wavelengths are numbered as in the report, and
-years count from new.
-
-    {"age_years": 10.5,
-     "repairs": [{"span": 3, "db": 2.4, "boost_db": 1.8}],
-     "sold": [{"wavelength": 2, "gbps": 800, "to_year": 15}]}
-
-| Field | |
-|-|-|
-| `age_years` | at least 0, and below `life_years` |
-| `repairs` | each adds 0 to 100 `db` to its `span`. They replace those that a history draws before today |
-| `boost_db` | optional, in a repair: how far the amplifier at that span's far end was turned up. It's 0 to 6, with at most two decimal places, and one span's add up to at most 6 |
-| `sold` | contracts for one of the cable's rates, each to a `to_year` that's any number from 0 to `life_years`. One whose `to_year` is at most the age has ended. A wavelength can only have one that's running |
-
-A boost raises that one amplifier's gain at every wavelength, so the signal, the noise that came
-with it and the noise that it adds all rise alike. It may be more than the repair's `db`, it applies
-in every history and to the span list, and it doesn't fade. The heading counts the amplifiers that
-were turned up. **A boost doesn't raise the power limit,** so it does nothing while the amplifier is
-saturated. It can also lower an SNR, since more light in the next span makes more nonlinear noise.
-
-The judged days are today, each later whole year and the last day. A history *keeps* a rate to a day
-if it qualifies on every judged day up to and including that one. The usual tables use each
-history's worst judged day and ignore contracts, and the list's extra repair comes on the last day
-alone. Three parts follow them, as in
-[examples/strait-in-service.txt](examples/strait-in-service.txt), and one with no rows is left out:
-- **Contracts** has the running ones. A contract adds no judged day: it's judged up to and including
-  the first one that isn't before its end, so 18.5 is judged to 19. **Qualified** counts the
-  histories that keep the rate to that day. It's `safe` if that's the required share, and otherwise
-  `AT RISK`, which still exits with 0. **Safe to** is the last judged day to which that share keeps
-  the rate. The line below counts the histories that keep every contract, each to that same day of
-  its own, which can be too few even if each is safe.
-- **For sale** has each rate that a wavelength with no running contract is offered, and the last
-  judged day to which that's its offer.
-- **Capacity by term** adds up the offers to each judged day, on all wavelengths, and under
-  **Unsold** on those with no running contract.
-
-## Speed
-[examples/pacific.json](examples/pacific.json) has 180 spans and 120 wavelengths, and
-[examples/ocean.json](examples/ocean.json) has 88 and 60. The numbers in all the examples are made
-up. On four cores:
-
-| Study | With AVX-512 | With AVX2 | Memory |
-|-|-|-|-|
-| `examples/pacific.json -n 100000` | 1.0 s | 2.1 s | 6.3 MB |
-| `examples/pacific.json -n 1000000 --spans 0` | 0.6 s | 1.1 s | 4.6 MB |
-
-The report is meant to be `--plain`'s to the last digit. The time is saved on work that can't change
-it:
-- Each history is first estimated, with bounds that allow for every rounding going the wrong way
-  (src/model.stet, src/estimate.stet). It's followed exactly if those leave a count in doubt, or it
-  may be one of the worst few (src/survey.stet).
-- One more pass bounds what a repair could cost in every span (src/repair_bounds.stet,
-  src/screen.stet). Only the spans that could still make the list are tried in every history
-  (src/shortlist.stet).
-
-So time usually grows with histories × wavelengths × spans. The bounds stop helping if the required
-share is well under 90%, many histories end with more noise than signal, any seabed's worst repair
-is more dB than the SNR, or the cable has more than about 2,000 spans or 16,000 wavelengths.
-Then a repair is tried in every span, and time grows with spans²: about 9 s for the first study
-above. Memory then grows with wavelengths × spans, to 3 GB for 100,000 and 100.
-
-With `--service` there are no estimates. Every history is followed on every judged day, and with a
-repair in every span, so time grows with histories × wavelengths × spans × (days + spans / 2). The
-Pacific's default study from age 0 takes 1.4 s and 13 MB with AVX-512, or 0.4 s with `--spans 0`.
-Memory grows with wavelengths × days too: judging 100,000 wavelengths on 101 days adds about 3 GB.
+The command exits with 1 for a mistake in the cable file or the log, 2 for a wrong option or a file
+that can't be read, and 3 if the report couldn't be written.
 
 ## The cable file
-It's JSON. Start from [examples/strait.json](examples/strait.json), which uses every field.
+The cable file is JSON. Start from a copy of [examples/strait.json](examples/strait.json), which
+uses every field.
 
 | Field | |
 |-|-|
@@ -177,94 +96,147 @@ repairs for each span. In each span the light passes through:
    hν × bandwidth. If all the signal and noise together would exceed its limit, every wavelength is
    scaled down alike.
 
-A wavelength's SNR in a history is the worst of its judged days'. [NOTES.md](NOTES.md) says what the
-model leaves out.
+A history is judged on the cable's first day and its last, or on more days if there's a service log.
+A wavelength's SNR in that history is the worst of those days'. [NOTES.md](NOTES.md) has the finer
+rules.
+
+## The limits of an answer
+- **Nothing has been compared with measurements of a real cable.** The model has neither gain tilt
+  nor adjustable equalizers.
+- **If your cable has strong nonlinear noise, check it with a log of age 0,** which is
+  `{"age_years": 0}`. Without a log only the first day and the last are judged, and a day between
+  them can be worse. Give the Strait a `nonlinear_snr_db` of 27 and change its `snr_db` of 17 to
+  15.42, and it's promised 3,600 Gb/s without a log, but 3,200 with one. Even with a log, **the days
+  between judged ones aren't checked.**
+- **The histories are a sample,** and nothing is added for sampling error. With 10,000 of them,
+  seeds 1 to 8 give the Strait from 4,000 to 4,600 Gb/s, and ten million give 4,400.
+- **The share is required of each wavelength, or each contract, by itself.** They can all hold
+  together in fewer histories: about 98.8% on examples/ocean.json, which requires 99%.
+- **The span list takes no account of how likely a repair is.** Its extra repair comes on the last
+  day alone, and an earlier one can cost more.
+- **A service log is taken at its word.** A repair that's left out or entered twice changes the
+  answer with no warning, and a log doesn't name its cable.
+
+### Too close to call
+A count near the required share could have fallen on either side of it. With n histories and a
+required share p (0.99 for 99%), a count is *close* if it differs from n × p by less than
+2 × √(n × p × (1 − p)), either way. For 99% of 10,000, that's 9,881 to 9,919. Exactly that far isn't
+close, so at 100% nothing is.
+
+The line after Total capacity names each wavelength whose Qualified count is close, for its offer or
+for Next. In service, the line after "All contracts hold together" names the wavelength of each
+contract whose Qualified count is close. A line that would name none is left out. It changes no
+offer, verdict, count or exit code. To settle one, draw more histories with `-n`.
+
+It's a simple rule, and **one that isn't named can still be luck,** most of all at 100%. Safe to,
+For sale, the capacities by term and the span list aren't marked, and nor is the count of all
+contracts together.
+
+## A cable in service
+To plan from today, give the command a service log too. This one prints
+[examples/strait-in-service.txt](examples/strait-in-service.txt):
+
+    tmp/ampchain examples/strait.json --service examples/strait-log.json -n 300 --seed 2 --spans 4
+
+The log is JSON, like this one. Both lists are optional, spans and wavelengths are numbered as in
+the report, and years count from new.
+
+    {"age_years": 10.5,
+     "repairs": [{"span": 3, "db": 2.4, "boost_db": 1.8}],
+     "sold": [{"wavelength": 2, "gbps": 800, "to_year": 15}]}
+
+| Field | |
+|-|-|
+| `age_years` | at least 0, and below `life_years` |
+| `repairs` | each adds 0 to 100 `db` to its `span`. They replace those that a history draws before today |
+| `boost_db` | optional, in a repair: how far the amplifier at that span's far end was turned up. It's 0 to 6, with at most two decimal places, and one span's add up to at most 6 |
+| `sold` | contracts for one of the cable's rates, each to a `to_year` that's any number from 0 to `life_years`. One whose `to_year` is at most the age has ended. A wavelength can only have one that's running |
+
+A boost raises that one amplifier's gain at every wavelength, so the signal, the noise that came
+with it and the noise that it adds all rise alike. It may be more than the repair's `db`, it applies
+in every history and to the span list, and it doesn't fade. The heading counts the amplifiers that
+were turned up. **A boost doesn't raise the power limit,** so it does nothing while the amplifier is
+saturated. It can also lower an SNR, since more light in the next span makes more nonlinear noise.
+
+The judged days are today, each later whole year and the last day. A history *keeps* a rate to a day
+if it qualifies on every judged day up to and including that one. The usual tables use each
+history's worst judged day and ignore contracts. Three parts follow them, and one with no rows is
+left out:
+- **Contracts** has the running ones. A contract adds no judged day: it's judged up to and including
+  the first one that isn't before its end, so 18.5 is judged to 19. **Qualified** counts the
+  histories that keep the rate to that day. It's `safe` if that's the required share, and otherwise
+  `AT RISK`, which still exits with 0. **Safe to** is the last judged day to which that share keeps
+  the rate. The line below counts the histories that keep every contract, each to that same day of
+  its own, which can be too few even if each is safe.
+- **For sale** has each rate that a wavelength with no running contract is offered, and the last
+  judged day to which that's its offer.
+- **Capacity by term** adds up the offers to each judged day, on all wavelengths, and under
+  **Unsold** on those with no running contract.
+
+## Speed
+The program follows 16 histories at a time with SIMD instructions, on every core. Without a log, it
+also takes shortcuts: it estimates each history, and only follows exactly what could change the
+report. So its time usually grows with histories × wavelengths × spans. These times are for
+[examples/pacific.json](examples/pacific.json), which has 180 spans and 120 wavelengths, on four
+cores:
+
+| Study | With AVX-512 | With AVX2 | Memory |
+|-|-|-|-|
+| `examples/pacific.json -n 100000` | 1.0 s | 2.1 s | 6.3 MB |
+| `examples/pacific.json -n 1000000 --spans 0` | 0.6 s | 1.1 s | 4.6 MB |
+
+The shortcuts stop helping if the required share is well under 90%, many histories end with more
+noise than signal, any seabed's worst repair is more dB than the SNR, or the cable has more than
+about 2,000 spans or 16,000 wavelengths. Then time grows with spans², and the first study above
+takes about 9 s. Memory then grows with wavelengths × spans, to 3 GB for 100,000 and 100.
+
+With `--service` there are no shortcuts, and time grows with histories × wavelengths × spans ×
+(days + spans / 2). The Pacific's default study from age 0 takes 1.4 s and 13 MB with AVX-512, or
+0.4 s with `--spans 0`. Memory grows with wavelengths × days too: judging 100,000 wavelengths on 101
+days adds about 3 GB.
 
 ## What's proved, and what's tested
-Each proof covers one step, and supposes that the step is given the right numbers. **That the steps
-add up to the right report is only tested.** So is the model: the proofs take the plain version's
-light and SNRs as correct.
+The program has a plain version, which follows one history at a time and defines the answers, and a
+fast one. Each proof covers one step, and supposes that the step is given the right numbers. **That
+the steps add up to the right report is only tested,** and so is the model itself.
 
-### Proved
-- **The power limit.** An amplifier never puts out more than the limit that its history gives it on
-  the day. That's in the fast version and the plain one, with any boosts, and with rounding
-  included. It's about light that's followed exactly, and not about the [estimates](#speed).
-- **The light.** Given a history, each SIMD lane carries exactly the plain version's light, to the
-  last bit, from the launch to the far end, with or without one more repair.
-- **The counts, for up to 16 histories at a time that are followed exactly.** A history is counted
-  just if its SNR in the plain version meets the need. That also holds with each repair that's
-  tried, and the sum behind Mean dB lost is the plain version's too. In service, a history is
-  counted to a day just if it meets the need on every judged day so far, and for all contracts just
-  if it keeps them all. These proofs suppose one fact about `ln`, which test/quick_levels.stet tries
-  on every float from -30 to 60 dB, and slow/every_ratio.sh on all.
+These steps are proved:
+- **The power limit.** Wherever light is followed exactly, no amplifier puts out more than its
+  limit, even with boosts and rounding.
+- **The light and the counts.** Given up to 16 histories to follow exactly, the fast version finds
+  the plain version's light, to the last bit, and counts them as the plain version would. The counts
+  suppose one fact about logarithms, which is only tested, on every 32-bit float.
 - **The offers.** Given the counts, each wavelength in the first table is offered the highest rate
-  that qualified in the required share, or none if no rate did. Total capacity is exactly the sum of
-  the offers. Given how many histories ended at each SNR, the one that's reported is the highest
-  that the required share reached.
-- **Contracts.** Given each day's counts, a contract is called safe just if the required share keeps
-  its rate on every judged day, up to the one that it's judged to. Safe to is the last day for which
-  that's so.
-- **Too close to call.** Given the counts and the offers, a wavelength is named just if the program
-  finds its count close, for the offer or for the slowest rate above that, and a contract just if it
-  finds its count so. Each is named once, in order. It finds just 9,881 to 9,919 close for 99% of
-  10,000, and nothing at 100%. That it follows the rule for other shares and sizes is only tested.
-- **Sales.** Given each day's counts, a rate is only for sale if the required share keeps it on
-  every judged day of the term, and never on a wavelength under a running contract. Every other
-  wavelength has each of its offers listed, to that offer's last day. A longer term is never offered
-  more than a shorter one, and each capacity by term is exactly the sum of its offers. That these
-  offers are the highest that could be made is only tested.
-- **The log.** If a log is accepted, each running contract is taken with its wavelength, rate and
-  end, and no other wavelength gets one. Given the judged days, it's judged to the first that isn't
-  before its end. Each span's boost is exactly the sum of those logged for it. Once each entry has
-  been read, the repairs are refused just if one names no span of the cable, or a span's boosts add
-  up to more than 6 dB. The contracts are refused just if one has a wavelength or a rate that the
-  cable lacks, or ends outside its life, or two are running on one wavelength.
-- **The list.** Given what each span's repair would cost, the list is in order, ties keep the
-  cable's order, no span is listed twice, and none that's left off costs more than one that's on it.
-- **`--plain`** runs the plain version and not the fast one. The two share the code that reads the
-  files, works out gains and needs, chooses offers and prints, so comparing them can't check that.
-- **Parts of the [shortcuts](#speed), if their bounds hold.** Without `--service`, most histories
-  are usually just estimated, so the counts and the list rest on those bounds, which aren't proved.
-  - A history that's just estimated is put on the right side of each need that's in question.
-  - If the lowest SNRs were counted exactly, the reported SNR is the true one. Each run checks that
-    enough of them were, and if not, follows every history.
-  - When a repair that's in doubt is followed exactly, it's counted as missing just the rates that
-    it misses, among those that need no more than the offer does. A count of qualifying histories
-    that's too low can only overstate what a repair costs.
-  - If no span's cost is understated, the list is the same as if every cost had been worked out.
+  that qualified in the required share. Every capacity is exactly the sum of its offers.
+- **Contracts and sales.** Given the counts, a contract is safe just if the required share keeps its
+  rate on every judged day of its term, and a rate is only for sale on the same condition. A
+  wavelength under a running contract is never for sale, and a longer term is never offered more.
+- **The log.** Once its entries have been read, no running contract is lost, changed or judged to a
+  day before its end, and each span's boosts are added up exactly.
+- **The span list.** Given what each repair would cost, the list is in order, and no span that's
+  left off costs more than one that's on it.
+- **Too close to call.** A wavelength or a contract is named just if the program finds its count
+  close. It finds the right counts close for 99% of 10,000, and none at 100%. Other shares and sizes
+  are only tested.
 
-### Checked as it runs
-If one of these fails, the command prints no report and exits with 101. That would be a bug.
-- Gains, losses, noise and limits are within the ranges that the proofs need.
-- Each span whose cost is worked out for the shortlist costs no more than its bound.
-- No more histories keep a rate to a later day than to an earlier one. The proofs about sales rely
-  on that.
+These are only tested:
+- **The shortcuts rest on bounds that were derived by hand.** Without `--service`, most counts and
+  the span list usually depend on them. Tests compare them with exact runs, but wouldn't notice the
+  loss of a few of their allowances for rounding.
+- **The fast version's whole report is compared with `--plain`'s,** on the examples and on random
+  cables, with different numbers of cores. That only tries the instructions that the machine has,
+  and can't check the code that the two share, which reads the files, works out gains and needs,
+  chooses offers and prints.
+- **Each number in a report's tables is compared with a separate model,** on cables of up to 12
+  wavelengths and 16 spans, to within 0.001 dB on each SNR.
+- **The steps around the proved ones have only tests.** They read the files, work out gains, noise
+  and needs, choose the judged days, draw the histories, add up their counts, work out a repair's
+  cost and print. Nor is it proved that what's for sale is the highest rate that could be.
 
-### Only tested
-- That the whole outcome is the plain version's, on any number of cores. `fast.outcome` and
-  `lanes.study` each have a tested claim. Scripts compare the built program's real vector code with
-  `--plain` on the examples and on 120 drawn cables, with up to 300 wavelengths, bent curves, short
-  spans and up to 40 rates, both new and in service. They only try the instructions that the machine
-  has.
-- The bounds that let the fast version skip a history, or leave a span off the list without working
-  out its cost. They were derived by hand, and the comments give the reasoning. Tests compare them
-  with exact runs, some of their steps with 64-bit floats, and the bounds on an SNR with a run in
-  which every rounding goes the wrong way (src/unlucky.tests). A few of the allowances for rounding
-  could still be removed without failing those tests: the drift's growth with scrambling in
-  `Estimate.trust`, and in src/repair_bounds.stet `round_down`'s extra and the drifts in
-  `tangent_of`'s `factor` and `per_noise`.
-- The steps around the proved ones:
-  - reading the files, and refusing their other mistakes
-  - working out gains, noise, power limits and each span's nonlinearity, and turning an amplifier up
-    by its boost
-  - adding up the logged repairs' losses, choosing the judged days and drawing the histories
-  - working out the SNR that each rate and contract needs, with the margin
-  - adding up the counts of all the histories, working out a repair's cost, and printing.
+A few things are checked as the program runs. Its numbers have to be in the ranges that the proofs
+need, a span that the shortcuts choose to try has to cost no more than its bound, and no more
+histories may keep a rate to a later day than to an earlier one. If a check fails, the command
+prints no report and exits with 101. That would be a bug.
 
-  On cables of up to 12 wavelengths and 16 spans, each number in a report's tables is compared with
-  a separate 64-bit model, which works from the cable file and the log alone (src/textbook.tests),
-  to within 0.001 dB on each SNR. The three parts on service are compared exactly, except where that
-  much would change one of their numbers.
-- The plain version meets a rule of thumb, and an amplifier holds back no more power than it has to.
-
-Nothing has been compared with measurements of a real cable.
+To run the proofs and the tests, use `stet prove --thorough` and `stet test --thorough --scripts`.
+slow/every_ratio.sh has one more test, which is too slow for those.

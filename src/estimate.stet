@@ -1,6 +1,6 @@
 // Estimates the noise in a block of histories by the model, with one history in each SIMD lane, and
 // bounds how far the plain version's can be from that. The bounds allow for every rounding going
-// the wrong way.
+// the wrong way. Tests compare them with exact runs, and with such a run (unlucky.tests).
 import ./blocks { Block }
 import ./model { Cell, Model, group_size, run_size }
 import ./rows { Lane, Lanes, Row, greater, lanes_where, lesser, ones, row, width, zeros }
@@ -136,7 +136,7 @@ pub inline fn Estimate.trust(self, model: Model, dimming: F32) -> Trust {
 
   // Scrambled light drifts as noise does, and is part of the total power. And an error in the
   // amplifiers' noise moves the squeeze by their share of that power, which adds to the error. The
-  // last 2% covers the errors' squares.
+  // last 2% covers the errors' squares. No test would fail without the growth with scrambling.
   drift = row(k => 1.02 * model.drift * (1.0 + scrambled[k]) * (1.0 + @peak_noise[k] * dimming))
   is_quiet = lanes_where(k => @peak_noise[k] * dimming <= 1.0)
   Trust { lanes: is_quiet & lanes_where(k => scrambled[k] <= most_scrambled), drift }

@@ -1,4 +1,13 @@
-// The fast way to a study's outcome.
+// The fast way to a study's outcome, which is meant to be the plain version's to the last digit.
+// For a cable with no log, it saves time on work that can't change that:
+// - Each history is first estimated, with bounds that allow for every rounding going the wrong way
+//   (model, estimate). It's followed exactly if those leave a count in doubt, or it may be one of
+//   the worst few (survey).
+// - One more pass bounds what a repair could cost in every span (repair_bounds, screen). Only the
+//   spans that could still make the list are tried in every history (shortlist, ranking).
+//
+// The bounds were derived by hand and aren't proved. The claims in survey, screen, shortlist and
+// ranking suppose that they hold.
 import ./cable { Cable }
 import ./history { Sample }
 import ./lanes

@@ -550,7 +550,7 @@ pub inline fn quick_level_is_right(ratio: F32) -> Bool {
 }
 
 // The prover knows too little about logarithms to show this, so test/quick_levels.stet tries every
-// float.
+// float from -30 to 60 dB, and slow/every_ratio.sh tries them all.
 pub spec fn quick_levels_are_right() -> Bool {
   every ratio: F32 { quick_level_is_right(ratio) }
 }

@@ -20,7 +20,7 @@ const up = F32(1.0 + 6e-7)
 const down = F32(1.0 - 6e-7)
 
 // Adding a float to this rounds it to a whole number. Taking off a half first makes that round
-// down, and the extra covers the rounding in working out a level.
+// down, and the extra covers the rounding in working out a level. No test would fail without it.
 const rounder = F32(3 << 22)
 const round_down = F32(0.505)
 
@@ -215,6 +215,7 @@ simd fn Bounder.find_wakes(edit self, setup: Setup, trusted: Lanes) {
 // noise and to its sum of squares. That's a tangent, which the true curve is always above.
 data Tangent { level: Row, per_noise: Row, per_square: Row }
 
+// No test would fail without the drifts in `factor` and `per_noise`, but the bound needs them.
 inline fn tangent_of(
   estimate: Estimate,
   model: Model,

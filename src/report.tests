@@ -1,4 +1,5 @@
-// Checks every number in a printed report against the textbook's.
+// Checks every number in a printed report against the textbook's. The three parts on service are
+// compared exactly, except where `error_db` would change one of their numbers.
 import json
 import ./printed { number }
 import ./samples { strait }

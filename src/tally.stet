@@ -19,7 +19,7 @@ pub data Tally {
 pub data Kept {
   to_day: List<List<List<Int>>>,  // by judged day, then by wavelength and then by rate
   every_contract: Int,
-} where never_rise(to_day)
+} where never_rise(to_day)  // The proofs about sales rely on this.
 
 fn never_rise(to_day: [List<List<Int>>]) -> Bool {
   every day in 1..to_day.size {
